@@ -1,0 +1,42 @@
+// A small rate table, with round numbers that are easy to check by hand.
+import json
+import ./tariff { Tariff }
+import ./units { Dimensions, Side }
+
+pub const tariff_json: Str = `
+  {
+    "name": "t",
+    "tolerance": {"pounds": 10, "percent": 2, "inches": 1},
+    "classes": [
+      {"name": "250", "from_density": 0},
+      {"name": "100", "from_density": 6},
+      {"name": "70", "from_density": 15}
+    ],
+    "zones": {
+      "near": {"minimum_charge": 50, "brackets": [
+        {"from_pounds": 0, "rates": {"250": 100, "100": 50, "70": 40}},
+        {"from_pounds": 500, "rates": {"250": 80, "100": 40, "70": 30}},
+        {"from_pounds": 1000, "rates": {"250": 60, "100": 30, "70": 20}}
+      ]},
+      "far": {"brackets": [
+        {"from_pounds": 0, "rates": {"250": 200, "100": 100, "70": 80}},
+        {"from_pounds": 500, "rates": {"250": 190, "100": 95, "70": 75}},
+        {"from_pounds": 1000, "rates": {"250": 70, "100": 35, "70": 25}}
+      ]}
+    },
+    "services": {
+      "liftgate": {"per_hundredweight": 5, "minimum": 20, "maximum": 60},
+      "residential": {"minimum": 35}
+    },
+    "overlength": [{"from_inches": 96, "charge": 90}, {"from_inches": 144, "charge": 150}]
+  }
+  `
+
+pub fn sample_tariff() -> Tariff { json.decode_strict<Tariff>(tariff_json) }
+
+pub fn inches(length: Side, width: Side, height: Side) -> Dimensions {
+  Dimensions { length, width, height }
+}
+
+// 64 cubic feet, so it's class 100 from 384 pounds, and class 70 from 960.
+pub fn cube() -> Dimensions { inches(48, 48, 48) }

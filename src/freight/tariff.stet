@@ -1,0 +1,81 @@
+// A rate table. Its types refuse one that couldn't price every pallet.
+import json { Json }
+import ./tolerance { Tolerance }
+import ./units { Dimensions, Name, PalletWeight, Pounds, PoundsPerCubicFoot, Price, Side }
+
+pub data Tariff {
+  name: Name,
+  tolerance: Tolerance,
+  classes: Classes,
+  zones: Map<Text, Zone>,
+  services: Services = Map(),
+  overlength: OverlengthTiers = [],
+}
+  where zones.all((_, zone) => classes.all(class => zone.has_rates_for(class.name))),
+    "every bracket of every zone needs a rate for every class"
+
+pub Tariff is Json
+
+// A pallet is in the last class whose density it reaches.
+pub data DensityClass { name: Name, from_density: Density }
+
+pub type Density = PoundsPerCubicFoot where 0 <= it <= 1000
+
+pub type Classes = List<DensityClass>
+  where it.size > 0
+      and it[0].from_density == 0
+      and every i in 1..it.size { it[i - 1].from_density < it[i].from_density },
+    "must start at density 0, and rise"
+
+// The prices of carrying freight to one destination zone.
+pub data Zone { minimum_charge: Price = 0, brackets: Brackets }
+
+// `rates` has the price of a hundred pounds of each class.
+pub data Bracket { from_pounds: BracketWeight, rates: Map<Text, Price> }
+
+pub type BracketWeight = Pounds where 0 <= it <= 1_000_000
+
+pub type Brackets = List<Bracket>
+  where it.size > 0
+      and it[0].from_pounds == 0
+      and every i in 1..it.size { it[i - 1].from_pounds < it[i].from_pounds },
+    "must start at 0 pounds, and rise"
+
+// A delivery service, such as a liftgate. A flat fee has only a `minimum`.
+pub data Service { per_hundredweight: Price = 0, minimum: Price = 0, maximum: Price? }
+  where minimum <= (maximum else minimum), "the minimum is above the maximum"
+
+pub const max_services = 1000
+
+pub type Services = Map<Text, Service> where it.size <= max_services
+
+// A shipment pays once, for the last tier that its longest pallet reaches.
+pub data OverlengthTier { from_inches: Side, charge: Price }
+
+pub type OverlengthTiers = List<OverlengthTier>
+  where every i in 1..it.size { it[i - 1].from_inches < it[i].from_inches }, "must rise in length"
+
+pub fn Zone.has_rates_for(self, class: Str) -> Bool {
+  @brackets.all(bracket => bracket.rates.has(class))
+}
+
+const cubic_inches_per_cubic_foot = 1728
+
+// Compares by multiplying, so that rounding can't move a pallet into another class.
+fn DensityClass.is_reached_by(self, pounds: PalletWeight, inches: Dimensions) -> Bool {
+  i128(pounds.units) * cubic_inches_per_cubic_foot * 1_000_000
+    >= i128(@from_density.units) * inches.volume()
+}
+
+pub fn Tariff.class_of(self, pounds: PalletWeight, inches: Dimensions) -> Name {
+  claim @classes.any(class => class.name == result)
+
+  class = @classes.last_where(class => class.is_reached_by(pounds, inches))
+    else panic("the first class starts at density 0")
+  class.name
+}
+
+pub fn Tariff.overlength_charge(self, longest: Side) -> Price {
+  tier = @overlength.last_where(tier => longest >= tier.from_inches) else return 0
+  tier.charge
+}

@@ -1,0 +1,42 @@
+import ./samples { cube, inches, sample_tariff, tariff_json }
+
+test "a class starts exactly at its density" {
+  tariff = sample_tariff()
+  expect tariff.class_of(0.01, cube()) == "250"
+  expect tariff.class_of(383.99, cube()) == "250"
+  expect tariff.class_of(384, cube()) == "100"
+  expect tariff.class_of(959.99, cube()) == "100"
+  expect tariff.class_of(960, cube()) == "70"
+  expect tariff.class_of(960, inches(48, 48, 48.01)) == "100"
+}
+
+test "the largest and smallest pallets have a class" {
+  expect sample_tariff().class_of(100_000, inches(0.01, 0.01, 0.01)) == "70"
+  expect sample_tariff().class_of(0.01, inches(1000, 1000, 1000)) == "250"
+}
+
+test "overlength is charged by the last tier that's reached" {
+  tariff = sample_tariff()
+  expect tariff.overlength_charge(95.99) == 0
+  expect tariff.overlength_charge(96) == 90
+  expect tariff.overlength_charge(144) == 150
+}
+
+// Why the sample is refused once `from` is replaced in it.
+fn refusal(from: Str, to: Str) -> Text {
+  _ = json.decode_strict<Tariff>(tariff_json.replace(from, to)) catch e { return "{e.reason}" }
+  "accepted"
+}
+
+test refusal {
+  `"70": 25`, `"77": 25`                      => "every bracket of every zone needs a rate for every class"
+  `"from_density": 0`, `"from_density": 1`    => "must start at density 0, and rise"
+  `"from_density": 15`, `"from_density": 6`   => "must start at density 0, and rise"
+  `"from_pounds": 0`, `"from_pounds": 1`      => "must start at 0 pounds, and rise"
+  `"from_pounds": 1000`, `"from_pounds": 500` => "must start at 0 pounds, and rise"
+  `"from_inches": 144`, `"from_inches": 90`   => "must rise in length"
+  `"maximum": 60`, `"maximum": 19`            => "the minimum is above the maximum"
+  `"70": 25`, `"70": -25`                     => "must be 0 to 100000"
+  `"70": 25`, `"70": 25.001`                  => "must have at most 2 digits after the point"
+  `"inches": 1`, `"inches": -1`               => "can't be negative"
+}
