@@ -3,11 +3,11 @@
 part lemmas/linehaul
 
 import ./tariff { Bracket, Brackets }
-import ./units { Dimensions, Name, PalletWeight, Pounds, Price, max_pallets }
+import ./units { Dimensions, Name, PalletWeight, Pounds, Price, ShipmentWeight, max_pallets }
 
 pub const units_per_cent = 10_000
 
-pub data ClassedPallet { id: Name, pounds: PalletWeight, inches: Dimensions, class: Name }
+pub data ClassedPallet { id: Text, pounds: PalletWeight, inches: Dimensions, class: Name }
 
 pub type ClassedPallets = List<ClassedPallet> where 1 <= it.size <= max_pallets
 
@@ -19,7 +19,7 @@ pub data Linehaul {
   amount: Amount,
 }
 
-pub fn total_weight(pallets: ClassedPallets) -> Pounds {
+pub fn total_weight(pallets: ClassedPallets) -> ShipmentWeight {
   Pounds.units(pallets.sum(pallet => pallet.pounds.units))
 }
 

@@ -10,6 +10,7 @@ pub type Percentage = Decimal(2)
 pub type PoundsPerCubicFoot = Decimal(2)
 
 pub type PalletWeight = Pounds where 0 < it <= 100_000
+pub type ShipmentWeight = Pounds where 0 <= it <= 1_000_000_000
 pub type Side = Inches where 0 < it <= 1000
 pub type Percent = Percentage where 0 <= it <= 100
 
