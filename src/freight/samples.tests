@@ -1,7 +1,9 @@
-// A small rate table, with round numbers that are easy to check by hand.
+// A small rate table, with round numbers that are easy to check by hand, and short ways to write
+// events.
 import json
+import ./events { Destination, Event, Finding, Reading, Scan, ServiceUse, Weighing, Withdrawal }
 import ./tariff { Tariff }
-import ./units { Dimensions, Side }
+import ./units { Dimensions, Name, PalletWeight, Side }
 
 pub const tariff_json: Str = `
   {
@@ -40,3 +42,31 @@ pub fn inches(length: Side, width: Side, height: Side) -> Dimensions {
 
 // 64 cubic feet, so it's class 100 from 384 pounds, and class 70 from 960.
 pub fn cube() -> Dimensions { inches(48, 48, 48) }
+
+pub fn weight(pallet: Name, pounds: PalletWeight) -> Finding {
+  :weight(Weighing { pallet, pounds })
+}
+
+pub fn size(pallet: Name, sides: Dimensions) -> Finding {
+  :dimensions(Scan { pallet, inches: sides })
+}
+
+pub fn zone(name: Name) -> Finding { :zone(Destination { zone: name }) }
+
+pub fn service(name: Name, provided: Bool) -> Finding {
+  :service(ServiceUse { service: name, provided })
+}
+
+pub fn certified(id: Name, minute: Int, finding: Finding, shipment: Name = "S") -> Event {
+  :reading(Reading { shipment, id, device: "dock", certified: true, at: at(minute), finding })
+}
+
+pub fn uncertified(id: Name, minute: Int, finding: Finding, shipment: Name = "S") -> Event {
+  :reading(Reading { shipment, id, device: "forklift", certified: false, at: at(minute), finding })
+}
+
+pub fn withdrawal(id: Name, shipment: Name = "S") -> Event {
+  :withdrawal(Withdrawal { shipment, id })
+}
+
+fn at(minute: Int) -> Moment { Moment.epoch() + 1m * minute }

@@ -1,0 +1,79 @@
+// What depots and drivers report about a shipment.
+import json { Json }
+import ./units { Dimensions, Name, PalletWeight }
+
+pub type Event = reading(Reading) | withdrawal(Withdrawal)
+
+pub Event is Json { tag = :member("type") }
+
+pub data Reading {
+  shipment: Name,
+  id: Name,
+  device: Name,
+  certified: Bool,  // whether the device was certified when it took the reading
+  at: Moment,
+  finding: Finding,
+}
+
+// Takes back the shipment's reading that has this id, for good, even if that arrives later.
+pub data Withdrawal { shipment: Name, id: Name }
+
+pub type Finding = weight(Weighing) | dimensions(Scan) | zone(Destination) | service(ServiceUse)
+
+pub Finding is Json { tag = :member("of") }
+
+pub data Weighing { pallet: Name, pounds: PalletWeight }
+pub data Scan { pallet: Name, inches: Dimensions }
+pub data Destination { zone: Name }
+pub data ServiceUse { service: Name, provided: Bool }
+
+pub fn Event.shipment(self) -> Str {
+  match self {
+    :reading(reading) => reading.shipment
+    :withdrawal(withdrawal) => withdrawal.shipment
+  }
+}
+
+// Returns each event once, in an order that doesn't depend on how they arrived.
+pub fn in_standard_order(events: [Event]) -> List<Event> {
+  claim has_same_events(result, events)
+  claim result.strictly_sorted((a, b) => a.sort_key() < b.sort_key())
+
+  var sorted = events.sorted_by(event => event.sort_key())
+  sorted.dedup()
+  sorted
+}
+
+// The lists may differ in their order, and in how often they repeat an event.
+pub spec fn has_same_events(a: [Event], b: [Event]) -> Bool {
+  (every event in a { b.has(event) }) and (every event in b { a.has(event) })
+}
+
+pub proof fn has_one_standard_order(a: [Event], b: [Event]) {
+  require has_same_events(a, b)
+  claim identical(in_standard_order(a), in_standard_order(b))
+
+  same_members_sorted(
+    in_standard_order(a),
+    in_standard_order(b),
+    (x, y) => x.sort_key() < y.sort_key(),
+  )
+}
+
+// These keys hold every field, so that different events never tie.
+fn Event.sort_key(self) -> (Str, Str, Str, Bool, Moment, (Int, Str, Int, Int, Int)) {
+  match self {
+    :reading(r) => (r.shipment, r.id, r.device, r.certified, r.at, r.finding.sort_key())
+    :withdrawal(w) => (w.shipment, w.id, "", false, Moment.epoch(), (0, "", 0, 0, 0))
+  }
+}
+
+fn Finding.sort_key(self) -> (Int, Str, Int, Int, Int) {
+  match self {
+    :weight(weighing) => (1, weighing.pallet, weighing.pounds.units, 0, 0)
+    :dimensions(Scan { pallet, inches }) =>
+      (2, pallet, inches.length.units, inches.width.units, inches.height.units)
+    :zone(destination) => (3, destination.zone, 0, 0, 0)
+    :service(use) => (4, use.service, if use.provided { 1 } else { 0 }, 0, 0)
+  }
+}

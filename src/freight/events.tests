@@ -1,0 +1,39 @@
+import ./samples { certified, inches, service, size, uncertified, weight, withdrawal, zone }
+
+fn reading_json(finding: Str) -> Text {
+  head = `{"type":"reading","shipment":"S","id":"a","device":"dock","certified":true,`
+  head + `"at":"1970-01-01T01:05:00+01:00","finding":` + finding + "}"
+}
+
+fn read_finding(finding: Str) -> Event { json.decode<Event>(reading_json(finding)) }
+
+test "each kind of event is read" {
+  expect read_finding(`{"of":"weight","pallet":"p","pounds":612.5}`)
+    == certified("a", 5, weight("p", 612.5))
+  expect read_finding(`{"of":"dimensions","pallet":"p","inches":{"length":1,"width":2,"height":3}}`)
+    == certified("a", 5, size("p", inches(1, 2, 3)))
+  expect read_finding(`{"of":"zone","zone":"far"}`) == certified("a", 5, zone("far"))
+  expect read_finding(`{"of":"service","service":"liftgate","provided":false}`)
+    == certified("a", 5, service("liftgate", false))
+  expect json.decode<Event>(`{"type":"withdrawal","shipment":"S","id":"a"}`) == withdrawal("a")
+}
+
+test "an impossible measurement is refused" {
+  pounds = each("0", "-1", "100000.01", "1e30")
+  expect read_finding(`{"of":"weight","pallet":"p","pounds":` + pounds + "}") fails json.Error {
+    path: "finding.pounds",
+    ..,
+  }
+}
+
+test "a reading has to say whether it's certified" {
+  line = reading_json(`{"of":"zone","zone":"far"}`).replace(`"certified":true,`, "")
+  expect json.decode<Event>(line) fails json.Error { path: "certified", .. }
+}
+
+test "repeats are dropped, but not a different reading with the same id" {
+  first = certified("a", 1, weight("p", 100))
+  clash = uncertified("a", 1, weight("p", 100))
+  last = withdrawal("b")
+  expect in_standard_order([last, first, clash, first, last]) == [first, clash, last]
+}
