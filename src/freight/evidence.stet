@@ -1,0 +1,100 @@
+// Decides which of a shipment's conflicting readings govern it.
+import ./events { Event, Finding, Reading }
+
+// Readings conflict if they have the same subject. A pallet's weight and its dimensions are
+// separate subjects, since a scale and a scanner each see only one.
+pub type Subject = weight(Text) | dimensions(Text) | zone | service(Text)
+
+pub fn subject_of(reading: Reading) -> Subject {
+  match reading.finding {
+    :weight(weighing) => :weight(weighing.pallet)
+    :dimensions(scan) => :dimensions(scan.pallet)
+    :zone(_) => :zone
+    :service(use) => :service(use.service)
+  }
+}
+
+// A certified reading comes first, then a later one, and then the one that reports less.
+pub fn outranks(a: Reading, b: Reading) -> Bool {
+  if a.certified != b.certified { return a.certified }
+  if a.at != b.at { return a.at > b.at }
+  magnitude(a.finding) < magnitude(b.finding)
+}
+
+fn magnitude(finding: Finding) -> Int {
+  match finding {
+    :weight(weighing) => weighing.pounds.units
+    :dimensions(scan) => scan.inches.volume()
+    :zone(_) => 0
+    :service(use) => if use.provided { 1 } else { 0 }
+  }
+}
+
+pub spec fn is_withdrawn(events: [Event], shipment: Str, id: Str) -> Bool {
+  any event in events {
+    event is :withdrawal(w) and w.shipment == shipment and w.id == id
+  }
+}
+
+// The reading was reported of this shipment, and wasn't withdrawn.
+pub spec fn stands(events: [Event], shipment: Str, reading: Reading) -> Bool {
+  reading.shipment == shipment
+    and (any event in events { event is :reading(r) and r == reading })
+    and not is_withdrawn(events, shipment, reading.id)
+}
+
+pub fn withdrawn_ids(events: [Event], shipment: Str) -> Set<Text> {
+  claim every id: Text { result.has(id) == is_withdrawn(events, shipment, id) }
+
+  var ids = Set<Text>()
+  for event in events {
+    if event is :withdrawal(withdrawal) and withdrawal.shipment == shipment {
+      ids.add(withdrawal.id)
+    }
+  }
+
+  ids
+}
+
+pub fn readings_of(events: [Event], shipment: Str) -> List<Reading> {
+  events.filter_map(event => if event is :reading(reading) and reading.shipment == shipment {
+    reading
+  } else {
+    none
+  })
+}
+
+// Returns the reading that governs each subject. If two tie, it's the first in `events`.
+pub fn governing(events: [Event], shipment: Str) -> Map<Subject, Reading> {
+  claim every subject, reading in result {
+    subject_of(reading) == subject and stands(events, shipment, reading)
+  }
+
+  claim every reading: Reading {
+    if stands(events, shipment, reading) {
+      result.get(subject_of(reading)) is some(winner) and not outranks(reading, winner)
+    }
+  }
+
+  withdrawn = withdrawn_ids(events, shipment)
+  best_by_subject(readings_of(events, shipment).filter(reading => not withdrawn.has(reading.id)))
+}
+
+fn best_by_subject(readings: [Reading]) -> Map<Subject, Reading> {
+  claim every subject, reading in result {
+    subject_of(reading) == subject and readings.has(reading)
+  }
+
+  claim every reading in readings {
+    result.get(subject_of(reading)) is some(winner) and not outranks(reading, winner)
+  }
+
+  var best = Map<Subject, Reading>()
+  for reading in readings {
+    subject = subject_of(reading)
+    if best.get(subject) is some(leader) and not outranks(reading, leader) { continue }
+    best[subject] = reading
+  }
+
+  best
+}

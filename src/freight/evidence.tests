@@ -1,0 +1,57 @@
+import ./samples { certified, cube, inches, service, size, uncertified, weight, withdrawal, zone }
+
+fn governing_ids(reported: [Event]) -> Text {
+  governing(reported, "S").map((_, reading) => reading.id).join(" ")
+}
+
+test "a certified reading beats an uncertified one, however late that is" {
+  expect governing_ids([
+    certified("a", 1, weight("p", 500)),
+    uncertified("b", 99_999_999, weight("p", 400)),
+  ]) == "a"
+  expect governing_ids([uncertified("b", 2, weight("p", 400)), certified("a", 1, weight("p", 500))])
+    == "a"
+}
+
+test "among equals the later governs" {
+  expect governing_ids([certified("a", 1, weight("p", 400)), certified("b", 2, weight("p", 500))])
+    == "b"
+  expect governing_ids([uncertified("a", 2, zone("far")), uncertified("b", 1, zone("near"))]) == "a"
+}
+
+test "at the same instant, the one that reports less governs" {
+  expect governing_ids([certified("a", 1, weight("p", 500)), certified("b", 1, weight("p", 400))])
+    == "b"
+  expect governing_ids([
+    certified("a", 1, size("p", cube())),
+    certified("b", 1, size("p", inches(60, 40, 40))),
+  ]) == "b"
+  expect governing_ids([
+    certified("a", 1, service("x", true)),
+    certified("b", 1, service("x", false)),
+  ]) == "b"
+}
+
+test "each pallet's weight and dimensions are decided separately" {
+  expect governing_ids([
+    certified("a", 1, weight("p", 500)),
+    uncertified("b", 1, size("p", cube())),
+    uncertified("c", 1, weight("q", 500)),
+  ]) == "a b c"
+}
+
+test "a withdrawal uncovers the next best, whenever it arrives" {
+  best = certified("a", 1, weight("p", 500))
+  next = uncertified("b", 1, weight("p", 400))
+  expect governing_ids([best, next, withdrawal("a")]) == "b"
+  expect governing_ids([withdrawal("a"), best, next]) == "b"
+  expect governing_ids([best, withdrawal("a"), best]) == ""
+}
+
+test "another shipment's events don't count, even with the same ids" {
+  expect governing_ids([
+    certified("a", 1, weight("p", 500)),
+    withdrawal("a", shipment: "T"),
+    certified("b", 2, weight("p", 400), shipment: "T"),
+  ]) == "a"
+}
