@@ -2,6 +2,7 @@
 // events.
 import json
 import ./events { Destination, Event, Finding, Reading, Scan, ServiceUse, Weighing, Withdrawal }
+import ./invoice { Load, Pallet }
 import ./tariff { Tariff }
 import ./units { Dimensions, Name, PalletWeight, Side }
 
@@ -42,6 +43,16 @@ pub fn inches(length: Side, width: Side, height: Side) -> Dimensions {
 
 // 64 cubic feet, so it's class 100 from 384 pounds, and class 70 from 960.
 pub fn cube() -> Dimensions { inches(48, 48, 48) }
+
+// Two pallets of class 100, which come to $320 of linehaul and $35 for a residential delivery.
+pub fn sample_load() -> Load {
+  pallet = Pallet { pounds: 400, inches: cube() }
+  Load {
+    zone: "near",
+    pallets: Map.of_pairs([("p", pallet), ("q", pallet)]),
+    services: Set.of(["residential"]),
+  }
+}
 
 pub fn weight(pallet: Name, pounds: PalletWeight) -> Finding {
   :weight(Weighing { pallet, pounds })

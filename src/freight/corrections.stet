@@ -1,0 +1,79 @@
+// Compares findings with what the shipper declared, and applies those that differ.
+import ./events { Finding }
+import ./invoice { Load }
+import ./tolerance { Tolerance }
+
+pub type Comparison = agrees | differs | unknown_pallet
+
+pub fn compare(tolerance: Tolerance, declared: Load, finding: Finding) -> Comparison {
+  agrees = match finding {
+    :weight(weighing) => {
+      pallet = declared.pallets.get(weighing.pallet) else return :unknown_pallet
+      tolerance.allows_weight(pallet.pounds, weighing.pounds)
+    }
+    :dimensions(scan) => {
+      pallet = declared.pallets.get(scan.pallet) else return :unknown_pallet
+      tolerance.allows_dimensions(pallet.inches, scan.inches)
+    }
+    :zone(destination) => destination.zone == declared.zone
+    :service(use) => use.provided == declared.services.has(use.service)
+  }
+
+  if agrees { :agrees } else { :differs }
+}
+
+pub fn can_apply(load: Load, finding: Finding) -> Bool {
+  match finding {
+    :weight(weighing) => load.pallets.has(weighing.pallet)
+    :dimensions(scan) => load.pallets.has(scan.pallet)
+    :zone(_) | :service(_) => true
+  }
+}
+
+// Returns the load with what was found in place of what was declared.
+pub fn corrected(declared: Load, findings: [Finding]) -> Load {
+  require findings.all(finding => can_apply(declared, finding))
+  claim if findings.is_empty() { identical(result, declared) }
+  claim is_explained(declared, result, findings)
+
+  var load = declared
+  for done, finding in findings {
+    invariant if done == 0 { identical(load, declared) }
+    invariant is_explained(declared, load, findings)
+
+    match finding {
+      :weight(weighing) => load.pallets[weighing.pallet].pounds = weighing.pounds
+      :dimensions(scan) => load.pallets[scan.pallet].inches = scan.inches
+      :zone(destination) => load.zone = destination.zone
+      :service(use) => if use.provided {
+        load.services.add(use.service)
+      } else {
+        load.services.swap_remove(use.service)
+      }
+    }
+  }
+
+  load
+}
+
+// Both have the same pallets, and each detail of `load` was either declared or found.
+pub spec fn is_explained(declared: Load, load: Load, findings: [Finding]) -> Bool {
+  (every id: Text { load.pallets.has(id) == declared.pallets.has(id) })
+    and (every id, pallet in load.pallets {
+      pallet.pounds == declared.pallets[id].pounds or any finding in findings {
+        finding is :weight(w) and w.pallet == id and w.pounds == pallet.pounds
+      }
+    })
+    and (every id, pallet in load.pallets {
+      pallet.inches == declared.pallets[id].inches or any finding in findings {
+        finding is :dimensions(s) and s.pallet == id and s.inches == pallet.inches
+      }
+    })
+    and (load.zone == declared.zone
+      or any finding in findings { finding is :zone(d) and d.zone == load.zone })
+    and (every name: Text {
+      load.services.has(name) == declared.services.has(name) or any finding in findings {
+        finding is :service(u) and u.service == name and u.provided == load.services.has(name)
+      }
+    })
+}
