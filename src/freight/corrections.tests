@@ -9,8 +9,8 @@ test compared {
   weight("p", 410)              => :agrees
   weight("p", 411)              => :differs
   weight("x", 400)              => :unknown_pallet
-  size("q", inches(49, 47, 48)) => :agrees
-  size("q", inches(48, 48, 50)) => :differs
+  size("q", inches(49, 47, 36)) => :agrees
+  size("q", inches(48, 48, 38)) => :differs
   size("x", cube())             => :unknown_pallet
   zone("near")                  => :agrees
   zone("far")                   => :differs
@@ -32,7 +32,7 @@ test "each finding replaces just its own detail" {
     zone: "far",
     pallets: Map.of_pairs([
       ("p", Pallet { pounds: 500, inches: cube() }),
-      ("q", Pallet { pounds: 400, inches: inches(1, 2, 3) }),
+      ("q", Pallet { pounds: 300, inches: inches(1, 2, 3) }),
     ]),
     services: Set.of(["liftgate"]),
   }

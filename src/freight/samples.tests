@@ -1,14 +1,14 @@
 // A small rate table, with round numbers that are easy to check by hand, and short ways to write
 // events.
 import json
+import ./adjustment { Quote }
 import ./events { Destination, Event, Finding, Reading, Scan, ServiceUse, Weighing, Withdrawal }
-import ./invoice { Load, Pallet }
-import ./tariff { Tariff }
+import ./invoice { Load, Pallet, Terms }
+import ./tariff { Tariff, Tariffs }
 import ./units { Dimensions, Name, PalletWeight, Side }
 
 pub const tariff_json: Str = `
   {
-    "name": "t",
     "tolerance": {"pounds": 10, "percent": 2, "inches": 1},
     "classes": [
       {"name": "250", "from_density": 0},
@@ -37,6 +37,8 @@ pub const tariff_json: Str = `
 
 pub fn sample_tariff() -> Tariff { json.decode_strict<Tariff>(tariff_json) }
 
+pub fn sample_tariffs() -> Tariffs { Map.of_pairs([("t", sample_tariff())]) }
+
 pub fn inches(length: Side, width: Side, height: Side) -> Dimensions {
   Dimensions { length, width, height }
 }
@@ -44,13 +46,24 @@ pub fn inches(length: Side, width: Side, height: Side) -> Dimensions {
 // 64 cubic feet, so it's class 100 from 384 pounds, and class 70 from 960.
 pub fn cube() -> Dimensions { inches(48, 48, 48) }
 
-// Two pallets of class 100, which come to $320 of linehaul and $35 for a residential delivery.
+// Two pallets of class 100, which come to $280 of linehaul and $35 for a residential delivery.
 pub fn sample_load() -> Load {
-  pallet = Pallet { pounds: 400, inches: cube() }
+  p = Pallet { pounds: 400, inches: cube() }
+  q = Pallet { pounds: 300, inches: inches(48, 48, 36) }
   Load {
     zone: "near",
-    pallets: Map.of_pairs([("p", pallet), ("q", pallet)]),
+    pallets: Map.of_pairs([("p", p), ("q", q)]),
     services: Set.of(["residential"]),
+  }
+}
+
+pub fn sample_quote(shipment: Name = "S") -> Quote {
+  Quote {
+    shipment,
+    tariff: "t",
+    terms: Terms { fuel_percent: 10 },
+    declared: sample_load(),
+    total: 343,
   }
 }
 

@@ -3,8 +3,10 @@ import json { Json }
 import ./tolerance { Tolerance }
 import ./units { Dimensions, Name, PalletWeight, Pounds, PoundsPerCubicFoot, Price, Side }
 
+// Rate tables by name.
+pub type Tariffs = Map<Text, Tariff>
+
 pub data Tariff {
-  name: Name,
   tolerance: Tolerance,
   classes: Classes,
   zones: Map<Text, Zone>,

@@ -1,0 +1,80 @@
+import ./samples {
+  certified, inches, sample_quote, sample_tariffs, service, size, uncertified, weight, withdrawal,
+  zone,
+}
+
+fn rebilled(reported: [Event]) -> Adjustment { rebill(sample_tariffs(), sample_quote(), reported) }
+
+// The net adjustment, and the ids that it cites.
+fn summary(reported: [Event]) -> (Dollars, Text) {
+  adjustment = rebilled(reported)
+  (adjustment.net, adjustment.cited.map(reading => reading.id).join(" "))
+}
+
+test "the quote stands with no events, or with small differences" {
+  expect summary([]) == (0, "")
+
+  // These would be class 250 if they were applied.
+  expect summary([
+    certified("a", 1, weight("p", 390)),
+    certified("b", 1, size("p", inches(49, 49, 49))),
+  ]) == (0, "")
+}
+
+test "a heavier pallet raises the linehaul and the fuel" {
+  expect summary([certified("a", 1, weight("p", 430))]) == (13.20, "a")
+}
+
+test "a lighter pallet earns a credit" {
+  expect summary([certified("a", 1, weight("q", 288))]) == (-5.28, "a")
+}
+
+test "a reweigh near or into a higher bracket lowers both pallets' rates" {
+  expect summary([certified("a", 1, weight("p", 480))]) == (22, "a")
+  expect summary([certified("a", 1, weight("p", 720))]) == (28.60, "a")
+}
+
+test "a larger pallet falls into a dearer class" {
+  expect summary([certified("a", 1, size("p", inches(48, 48, 60)))]) == (154, "a")
+}
+
+test "corrected delivery details are billed, and a service follows the corrected weight" {
+  expect summary([uncertified("a", 1, zone("far"))]) == (77, "a")
+  expect summary([uncertified("a", 1, service("residential", false))]) == (-35, "a")
+  expect summary([uncertified("a", 1, service("liftgate", true))]) == (35, "a")
+  expect summary([
+    uncertified("a", 1, service("liftgate", true)),
+    certified("b", 1, weight("p", 430)),
+  ]) == (49.70, "a b")
+}
+
+test "corrections that cancel out are still cited" {
+  expect summary([certified("a", 1, weight("p", 412)), certified("b", 1, weight("q", 288))])
+    == (0, "a b")
+}
+
+test "a certified reading within tolerance shields the quote from an uncertified one" {
+  reported = [certified("a", 1, weight("p", 405)), uncertified("b", 2, weight("p", 430))]
+  expect summary(reported) == (0, "")
+  expect summary(reported + [withdrawal("a")]) == (13.20, "b")
+}
+
+test "an uncertified device can't displace a certified reading by reusing its id" {
+  expect summary([certified("a", 1, weight("p", 430)), uncertified("a", 2, weight("p", 900))])
+    == (13.20, "a")
+}
+
+test "a shipment that can't be priced is held" {
+  expect rebill(Map(), sample_quote(), []) fails :unknown_tariff("t")
+  expect rebill(
+    sample_tariffs(),
+    Quote { ..sample_quote(), total: 343.01 },
+    [],
+  ) fails :quote_mismatch(Mismatch { quoted: 343.01, by_tariff: 343 })
+  expect rebilled([certified("a", 1, zone("moon"))]) fails :unknown_zone("moon")
+  expect rebilled([certified("a", 1, service("crane", true))]) fails :unknown_service("crane")
+}
+
+test "an unknown zone that doesn't govern holds nothing up" {
+  expect summary([certified("a", 1, zone("moon")), certified("b", 2, zone("near"))]) == (0, "")
+}
