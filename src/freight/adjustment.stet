@@ -1,5 +1,6 @@
 // Rebills one shipment.
 import json { Json }
+import ./audit { Audit }
 import ./corrections { compare, corrected }
 import ./events { Event, Reading, has_same_events, in_standard_order }
 import ./evidence { outranks, stands, subject_of }
@@ -24,6 +25,7 @@ pub data Adjustment {
   quoted: Invoice,
   billed: Invoice,
   cited: List<Reading>,  // the readings that replaced something that was declared
+  audit: Audit,
 }
 
 // Why a shipment can't be billed until someone looks at it.
@@ -99,7 +101,16 @@ pub fn rebill(tariffs: Tariffs, quote: Quote, reported: [Event]) -> Adjustment f
   cited = governing.values().filter(reading => differs(tariff, quote, reading))
   prove if is_within_tolerance(tariff, quote, reported) { cited.is_empty() }
   billed = price_or_hold(tariff, quote.terms, corrected_load(quote, cited))
-  Adjustment { shipment: quote.shipment, net: billed.total - quoted.total, quoted, billed, cited }
+  Adjustment {
+    shipment: quote.shipment,
+    net: billed.total - quoted.total,
+    quoted,
+    billed,
+    cited,
+    audit: audit.audit(history, quote.shipment, governing, reading => {
+      compare(tariff.tolerance, quote.declared, reading.finding)
+    }),
+  }
 }
 
 spec fn is_sound(tariffs: Tariffs, quote: Quote) -> Bool {

@@ -78,3 +78,33 @@ test "a shipment that can't be priced is held" {
 test "an unknown zone that doesn't govern holds nothing up" {
   expect summary([certified("a", 1, zone("moon")), certified("b", 2, zone("near"))]) == (0, "")
 }
+
+test "every reading that isn't cited has a reason" {
+  adjustment = rebilled([
+    certified("a", 1, weight("p", 430)),
+    uncertified("b", 2, weight("p", 900)),
+    certified("c", 3, weight("p", 900)),
+    withdrawal("c"),
+    certified("d", 1, weight("q", 301)),
+    certified("e", 1, weight("x", 500)),
+    certified("f", 1, weight("p", 500), shipment: "T"),
+  ])
+  expect adjustment.net == 13.20
+  expect adjustment.audit.uncited.map(entry => "{entry.reading.id} {entry.reason}")
+    == ["b outranked", "c withdrawn", "d agrees_with_quote", "e unknown_pallet"]
+}
+
+test "reused ids and withdrawals of nothing are pointed out, but plain repeats aren't" {
+  repeated = certified("a", 1, weight("p", 430))
+  found = rebilled([
+    repeated,
+    repeated,
+    certified("b", 1, weight("q", 300)),
+    certified("b", 1, weight("q", 301)),
+    withdrawal("b"),
+    withdrawal("z"),
+  ]).audit
+  expect found.reused_ids == ["b"]
+  expect found.unmatched_withdrawals == ["z"]
+  expect found.uncited.map(entry => entry.reason) == [:withdrawn, :withdrawn]
+}

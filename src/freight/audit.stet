@@ -1,0 +1,46 @@
+// Accounts for the events that an adjustment doesn't cite, so that none is dropped in silence.
+import ./corrections { Comparison }
+import ./events { Event, Reading }
+import ./evidence { Subject, subject_of }
+
+pub type Reason = agrees_with_quote | outranked | withdrawn | unknown_pallet
+
+pub data Uncited { reason: Reason, reading: Reading }
+
+pub data Audit {
+  uncited: List<Uncited>,
+  reused_ids: List<Text>,             // Different readings have each of these. They all count.
+  unmatched_withdrawals: List<Text>,  // No reading has these ids yet.
+}
+
+// `history` has no repeats, and `compare` sets a reading beside the quote.
+pub fn audit(
+  history: [Event],
+  shipment: Str,
+  governing: Map<Subject, Reading>,
+  compare: fn(Reading) -> Comparison,
+) -> Audit {
+  withdrawn = evidence.withdrawn_ids(history, shipment)
+  var uncited = List<Uncited>(), uses_of_id = Map<Text, Int>()
+  for reading in evidence.readings_of(history, shipment) {
+    uses_of_id.increment(reading.id)
+    governs = governing.get(subject_of(reading)) is some(winner) and winner == reading
+    if reason_not_cited(withdrawn.has(reading.id), governs, compare(reading)) is some(reason) {
+      uncited.push(Uncited { reason, reading })
+    }
+  }
+
+  Audit {
+    uncited,
+    reused_ids: uses_of_id.keys().filter(id => uses_of_id[id] > 1),
+    unmatched_withdrawals: withdrawn.keys().filter(id => not uses_of_id.has(id)),
+  }
+}
+
+table reason_not_cited(is_withdrawn: Bool, governs: Bool, comparison: Comparison) -> Reason? {
+  true | _     | _               => :withdrawn
+  _    | _     | :unknown_pallet => :unknown_pallet
+  _    | false | _               => :outranked
+  _    | true  | :agrees         => :agrees_with_quote
+  _    | true  | :differs        => none
+}
