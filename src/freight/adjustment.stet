@@ -34,6 +34,8 @@ pub type Hold =
   | unknown_zone(Text)
   | unknown_service(Text)
   | quote_mismatch(Mismatch)
+  | conflicting_quotes
+  | no_quote
 
 pub data Mismatch { quoted: Dollars, by_tariff: Dollars }
 
