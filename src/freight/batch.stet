@@ -1,9 +1,12 @@
 // Rebills many shipments from one stream of events.
+import json { Json }
 import ./adjustment { Adjustment, Hold, Quote, rebill }
 import ./events { Event, has_same_events, in_standard_order }
 import ./tariff { Tariffs }
 
 pub type Outcome = adjustment(Adjustment) | held(Held)
+
+pub Outcome is Json { tag = :member("type") }
 
 pub data Held { shipment: Text, reason: Hold }
 

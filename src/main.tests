@@ -1,0 +1,62 @@
+// These tests run the real main on a simulated machine.
+import server/scenarios { CommandResult, run_command, write_file }
+
+const demo_tariffs: Str = embed "../demo/tariffs.json"
+const demo_quotes: Str = embed "../demo/quotes.jsonl"
+const demo_events: Str = embed "../demo/events.jsonl"
+
+fn with_demo(scene: fn()) {
+  files = [
+    ("tariffs", demo_tariffs.bytes),
+    ("quotes", demo_quotes.bytes),
+    ("events", demo_events.bytes),
+  ]
+  scenarios.run(main, autostart: false, files: files, scene)
+}
+
+fn refused(message: Str) -> CommandResult {
+  CommandResult { exit_code: 2, stderr: "rebill: {message}\n" }
+}
+
+test "each shipment gets a line of JSON" with scenarios {
+  with_demo(() => {
+    run = run_command("tariffs quotes events")
+    expect (run.exit_code, run.stderr) == (0, "")
+    nets = run.stdout.lines().map(line => json.parse(line).at("net").json())
+    expect nets == ["32.53", "0.00", "-46.80"]
+  })
+}
+
+test "events may come from standard input, in any order, with blank lines" with scenarios {
+  with_demo(() => {
+    shuffled = demo_events.lines().reversed().join("\r\n\n") + "\n" + demo_events
+    expect run_command("tariffs quotes -", input: shuffled) == run_command("tariffs quotes events")
+  })
+}
+
+test "a held shipment is printed with the rest, and the exit code is 1" with scenarios {
+  with_demo(() => {
+    run = run_command("tariffs quotes -", input: `{"type":"withdrawal","shipment":"S0","id":"a"}`)
+    expect (run.exit_code, run.stderr) == (1, "rebill: held 1 of 4 shipments\n")
+    expect run.stdout.lines()[0] == `{"type":"held","shipment":"S0","reason":"no_quote"}`
+    expect run.stdout.lines().size == 4
+  })
+}
+
+test "bad input is refused with its place, and nothing is billed" with scenarios {
+  with_demo(() => {
+    expect run_command("tariffs quotes nowhere") == refused(`"nowhere": no such file or folder`)
+    expect run_command("tariffs quotes -", input: demo_events.replace("905", "0"))
+      == refused("events, line 8: finding.pounds: must be more than 0 and at most 100000")
+    write_file("quotes", demo_quotes.replace("discount_percent", "discount"))
+    expect run_command("tariffs quotes events") == refused(
+      "quotes, line 1: terms.discount: line 1: the name at column 47 isn't allowed here. Did you mean discount_percent?"
+    )
+    write_file("quotes", demo_quotes.replace("P2", "P1"))
+    expect run_command("tariffs quotes events")
+      == refused("quotes, line 1: declared.pallets.P1: appears twice")
+    write_file("tariffs", demo_tariffs.replace(`"70": 21`, `"70": -21`))
+    expect run_command("tariffs quotes events")
+      == refused("tariffs: ltl-2027.zones.local.brackets[3].rates.70: must be 0 to 100000")
+  })
+}
