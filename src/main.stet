@@ -7,16 +7,20 @@ import ./freight/adjustment { Quote }
 import ./freight/batch { Outcome }
 import ./freight/events { Event }
 import ./freight/tariff { Tariffs }
+import ./statement { statement }
 
 // Prints each shipment's net adjustment. Exits with 1 if a shipment is held, and with 2 if an input
 // is refused.
 data Options {
+  as_json: Bool,           // print a line of JSON for each shipment
   tariffs: cli.File,       // a JSON object of rate tables, by name
   quotes: cli.File,        // one quote on each line, in JSON
   events: cli.FileOrDash,  // one event on each line, in JSON, or - for standard input
 }
 
-Options is cli.Cli { tariffs as "TARIFFS", quotes as "QUOTES", events as "EVENTS" }
+Options is cli.Cli {
+  as_json as "--json", tariffs as "TARIFFS", quotes as "QUOTES", events as "EVENTS"
+}
 
 type BadInput { message: Text }
 
@@ -48,6 +52,10 @@ fn rebill_files(options: Options) -> List<Outcome> {
   batch.rebill_all(tariffs, quotes, reported)
 }
 
+fn output_for(outcome: Outcome, options: Options) -> Text {
+  if options.as_json { json.encode(outcome) + "\n" } else { statement(outcome) }
+}
+
 fn main() -> u8 {
   options = cli.read<Options>("rebill") catch e { return cli.report(e) }
   outcomes = rebill_files(options) catch e {
@@ -57,7 +65,7 @@ fn main() -> u8 {
     }
   }
 
-  io.with_stdout(add => for outcome in outcomes { add(json.encode(outcome) + "\n") }) catch e {
+  io.with_stdout(add => for outcome in outcomes { add(output_for(outcome, options)) }) catch e {
     return io.report(3, "rebill: the output is incomplete: {e}")
   }
 

@@ -4,6 +4,7 @@ import server/scenarios { CommandResult, run_command, write_file }
 const demo_tariffs: Str = embed "../demo/tariffs.json"
 const demo_quotes: Str = embed "../demo/quotes.jsonl"
 const demo_events: Str = embed "../demo/events.jsonl"
+const demo_statement: Str = embed "../demo/statement.txt"
 
 fn with_demo(scene: fn()) {
   files = [
@@ -18,9 +19,15 @@ fn refused(message: Str) -> CommandResult {
   CommandResult { exit_code: 2, stderr: "rebill: {message}\n" }
 }
 
-test "each shipment gets a line of JSON" with scenarios {
+test "the demo prints its statement" with scenarios {
   with_demo(() => {
-    run = run_command("tariffs quotes events")
+    expect run_command("tariffs quotes events") == CommandResult { stdout: demo_statement }
+  })
+}
+
+test "with --json, each shipment gets a line" with scenarios {
+  with_demo(() => {
+    run = run_command("--json tariffs quotes events")
     expect (run.exit_code, run.stderr) == (0, "")
     nets = run.stdout.lines().map(line => json.parse(line).at("net").json())
     expect nets == ["32.53", "0.00", "-46.80"]
@@ -36,7 +43,10 @@ test "events may come from standard input, in any order, with blank lines" with 
 
 test "a held shipment is printed with the rest, and the exit code is 1" with scenarios {
   with_demo(() => {
-    run = run_command("tariffs quotes -", input: `{"type":"withdrawal","shipment":"S0","id":"a"}`)
+    run = run_command(
+      "--json tariffs quotes -",
+      input: `{"type":"withdrawal","shipment":"S0","id":"a"}`,
+    )
     expect (run.exit_code, run.stderr) == (1, "rebill: held 1 of 4 shipments\n")
     expect run.stdout.lines()[0] == `{"type":"held","shipment":"S0","reason":"no_quote"}`
     expect run.stdout.lines().size == 4
