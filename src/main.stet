@@ -1,4 +1,6 @@
 // The command: it reads the three inputs, and prints what the library in freight/ makes of them.
+must only panic explicitly
+
 import cli
 import io
 import json { Json }

@@ -1,7 +1,7 @@
 // Rebills one shipment.
 import json { Json }
 import ./audit { Audit }
-import ./corrections { compare, corrected }
+import ./corrections { can_apply, compare, corrected }
 import ./events { Event, Reading, has_same_events, in_standard_order }
 import ./evidence { outranks, stands, subject_of }
 import ./invoice { Invoice, Load, Terms, price }
@@ -18,10 +18,13 @@ pub data Quote {
 
 pub Quote is Json
 
+// The difference between two invoices' totals.
+pub type Net = Dollars where -2_000_000_000_000_000 <= it <= 2_000_000_000_000_000
+
 // An adjustment is always measured from the quote, so it replaces any earlier one.
 pub data Adjustment {
   shipment: Name,
-  net: Dollars,  // The shipper owes this, or is owed it if it's negative.
+  net: Net,  // The shipper owes this, or is owed it if it's negative.
   quoted: Invoice,
   billed: Invoice,
   cited: List<Reading>,  // the readings that replaced something that was declared
@@ -141,6 +144,8 @@ fn differs(tariff: Tariff, quote: Quote, reading: Reading) -> Bool {
 }
 
 fn corrected_load(quote: Quote, cited: [Reading]) -> Load {
+  require cited.all(reading => can_apply(quote.declared, reading.finding))
+
   corrected(quote.declared, cited.map(reading => reading.finding))
 }
 

@@ -1,4 +1,6 @@
 // Rebills many shipments from one stream of events.
+must not panic
+
 import json { Json }
 import ./adjustment { Adjustment, Hold, Quote, rebill }
 import ./events { Event, has_same_events, in_standard_order }

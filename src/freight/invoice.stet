@@ -21,6 +21,9 @@ pub data Terms { discount_percent: Percent = 0, fuel_percent: Percent }
 // The most that one line can come to, given the ranges in `units`.
 pub type Charge = Dollars where 0 <= it <= 1_000_000_000_000
 
+// The most that all of an invoice's lines can come to.
+pub type Total = Dollars where 0 <= it <= 2_000_000_000_000_000
+
 pub data ServiceCharge { service: Text, charge: Charge }
 
 pub data Invoice {
@@ -32,7 +35,7 @@ pub data Invoice {
   fuel: Charge,
   overlength: Charge,
   services: List<ServiceCharge>,
-  total: Dollars,
+  total: Total,
 }
 
 pub type NotInTariff = zone(Text) | service(Text)
@@ -40,6 +43,17 @@ pub type NotInTariff = zone(Text) | service(Text)
 pub fn price(tariff: Tariff, terms: Terms, load: Load) -> Invoice {
   claim fails
     == not (tariff.zones.has(load.zone) and load.services.all(name => tariff.services.has(name)))
+
+  // The invoice lists the load's own pallets, and is priced on that list.
+  claim if succeeds {
+    result.pallets.size == load.pallets.size and every pallet in result.pallets {
+      load.pallets.get(pallet.id) == Pallet { pounds: pallet.pounds, inches: pallet.inches }
+    }
+  }
+
+  claim if succeeds {
+    result == price_classed(tariff, terms, load.zone, load.services, result.pallets)
+  }
 
   if not tariff.zones.has(load.zone) { fail NotInTariff.zone(load.zone) }
   for name in load.services {

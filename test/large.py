@@ -1,0 +1,68 @@
+#!/usr/bin/env python3
+# Runs the built program on large inputs, whose totals are known, in two orders.
+import json
+import os
+import random
+import subprocess
+import sys
+from decimal import Decimal
+
+SHIPMENTS = int(sys.argv[1]) if len(sys.argv) > 1 else 10_000
+MAX_PALLETS = 10_000
+
+# Every pound costs a dollar, so a net adjustment is the difference in weight.
+TARIFF = {
+    "tolerance": {"pounds": 1, "percent": 0, "inches": 0},
+    "classes": [{"name": "any", "from_density": 0}],
+    "zones": {"z": {"brackets": [{"from_pounds": 0, "rates": {"any": 100}}]}},
+}
+PALLET = {"pounds": 500, "inches": {"length": 48, "width": 40, "height": 48}}
+
+
+def quote(shipment, pallets):
+    declared = {"zone": "z", "pallets": {f"p{p}": PALLET for p in range(pallets)}}
+    return {"shipment": shipment, "tariff": "t", "terms": {"fuel_percent": 0}, "declared": declared}
+
+
+def weighing(shipment, event_id, pallet, pounds, certified, hour):
+    return {
+        "type": "reading", "shipment": shipment, "id": event_id, "device": "scale",
+        "certified": certified, "at": f"2027-01-05T{hour:02}:00:00Z",
+        "finding": {"of": "weight", "pallet": pallet, "pounds": pounds},
+    }
+
+
+# Each pallet ends up 20 pounds heavier, despite a repeat, a rival and a withdrawn reading.
+def events(shipment, pallets):
+    for p in range(pallets):
+        governing = weighing(shipment, f"a{p}", f"p{p}", 520, True, 1)
+        yield governing
+        yield governing
+        yield weighing(shipment, f"b{p}", f"p{p}", 700, False, 2)
+        yield weighing(shipment, f"c{p}", f"p{p}", 900, True, 3)
+        yield {"type": "withdrawal", "shipment": shipment, "id": f"c{p}"}
+
+
+def write(name, lines):
+    with open(name, "w") as file:
+        file.writelines(line + "\n" for line in lines)
+
+
+def run():
+    command = [os.environ["PROGRAM"], "--json", "tariffs", "quotes", "events"]
+    return subprocess.run(command, check=True, stdout=subprocess.PIPE, timeout=120).stdout
+
+
+sizes = {f"s{n}": 2 for n in range(SHIPMENTS)} | {"largest": MAX_PALLETS}
+stream = [json.dumps(event) for name, size in sizes.items() for event in events(name, size)]
+write("tariffs", [json.dumps({"t": TARIFF})])
+write("quotes", (json.dumps(quote(name, size)) for name, size in sizes.items()))
+write("events", stream)
+output = run()
+adjustments = [json.loads(line, parse_float=Decimal) for line in output.splitlines()]
+assert len(adjustments) == len(sizes)
+assert {a["shipment"]: a["net"] for a in adjustments} == {s: 20 * n for s, n in sizes.items()}
+
+random.Random(1).shuffle(stream)
+write("events", stream)
+assert run() == output, "the order of the events changed the output"
