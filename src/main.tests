@@ -70,3 +70,11 @@ test "bad input is refused with its place, and nothing is billed" with scenarios
       == refused("tariffs: ltl-2027.zones.local.brackets[3].rates.70: must be 0 to 100000")
   })
 }
+
+test "a stream that's cut off mid-line, or a missing operand, is refused" with scenarios {
+  with_demo(() => {
+    expect run_command("tariffs quotes -", input: demo_events.first_bytes(40))
+      == refused("events, line 1: must be JSON, but ends too soon")
+    expect run_command("tariffs quotes").exit_code == 2
+  })
+}

@@ -50,6 +50,14 @@ test "a held shipment says why" {
     == "S: HELD, because it was quoted $1,200.00, but its tariff gives $343.00\n"
 }
 
+test hold_text {
+  :unknown_tariff("x")  => "there's no tariff named x"
+  :unknown_zone("x")    => "its tariff has no zone named x"
+  :unknown_service("x") => "its tariff has no service named x"
+  :conflicting_quotes   => "it has quotes that differ"
+  :no_quote             => "it has no quote"
+}
+
 test "a name can't start a line of its own" {
   expect statement(:held(Held { shipment: "S\nT: credit", reason: :no_quote })).lines().size == 1
 }
