@@ -1,4 +1,97 @@
 # rebill
 
-Turns corrected weights, dimensions and delivery details into adjusted freight invoices.
-SPEC.md is the brief, and NOTES.md has the rules.
+A library, and a small command, that turn corrected weights, dimensions and delivery details into
+adjusted freight invoices. It picks the reading that governs each pallet, works out the density
+classes, weight bracket and surcharges again, and gives each shipment one net adjustment that cites
+the readings behind it. NOTES.md has the rules, and the open questions.
+
+Of conflicting readings, a certified one governs, then the later, and then the one that reports
+less. It changes the bill only if it's out of tolerance. Nothing is stored between runs: give it
+every event so far, and the new adjustment replaces any earlier one for that shipment.
+
+## The command
+    stet build
+    tmp/main demo/tariffs.json demo/quotes.jsonl demo/events.jsonl
+
+That prints demo/statement.txt, which ends:
+
+    S3: credit $46.80, from $475.00 to $428.20
+      quoted: local, 1500 lb in the bracket from 1000 lb, P1 class 70
+              linehaul $312.00 + fuel $78.00 + residential $85.00
+      billed: local, 1320 lb in the bracket from 1000 lb, P1 class 70
+              linehaul $274.56 + fuel $68.64 + residential $85.00
+      cites w5, P1 weighs 1320 lb (certified scale-7, 2027-01-05T08:25:00.000Z)
+
+`--json` prints a line of JSON for each shipment instead, and `-` reads the events from standard
+input. The exit code is 1 if a shipment is held because it can't be priced (the others are still
+billed), 2 if an input is refused (nothing is billed), and 3 if the output can't be written.
+A million events take about 3 seconds and 1 GB.
+
+## The inputs
+Units are pounds, inches and dollars. demo/ has a sample of each file.
+
+**Tariffs** are one JSON object of rate tables by name. Each has:
+
+| Field | Meaning |
+|-|-|
+| `tolerance` | A pallet may be off by `pounds` or `percent`, whichever is more, and by `inches` a side |
+| `classes` | Each class's `name` and `from_density` in pounds a cubic foot, rising from 0 |
+| `zones` | For each zone, an optional `minimum_charge`, and `brackets` that rise from 0 `from_pounds`, with `rates` for 100 lb of each class |
+| `services` | Optional. For each service, any of `per_hundredweight`, `minimum` and `maximum`. A flat fee is just a `minimum` |
+| `overlength` | Optional. Rising tiers of `from_inches` and `charge`, paid once for the longest pallet |
+
+**Quotes** are one on each line. `discount_percent`, `services` and `total` may be left out. If
+`total` isn't what the tariff gives, the shipment is held.
+
+    {"shipment":"S9","tariff":"ltl-2027","terms":{"discount_percent":20,"fuel_percent":25},"declared":{"zone":"local","pallets":{"P1":{"pounds":600,"inches":{"length":48,"width":40,"height":48}}},"services":["residential"]},"total":331}
+
+**Events** are one on each line, in any order, and may be repeated.
+
+    {"type":"reading","shipment":"S9","id":"w1","device":"scale-7","certified":true,"at":"2027-01-05T08:10:00Z","finding":{"of":"weight","pallet":"P1","pounds":650}}
+    {"type":"withdrawal","shipment":"S9","id":"w1"}
+
+The other kinds of `finding` are:
+
+    {"of":"dimensions","pallet":"P1","inches":{"length":48,"width":40,"height":60}}
+    {"of":"zone","zone":"regional"}
+    {"of":"service","service":"liftgate","provided":true}
+
+## The library
+It's the folder src/freight, which needs nothing else in this project and does no input or output.
+`adjustment.rebill` takes one quote, and `batch.rebill_all` takes many. From a module in src/:
+
+```stet
+import json
+import ./freight/adjustment { Quote, rebill }
+import ./freight/events { Event }
+import ./freight/tariff { Tariffs }
+
+// Fails with a json.Error for bad input, or with a Hold if the shipment can't be priced.
+pub fn net_cents(tariffs: Str, quote: Str, event_lines: Str) -> Int {
+  reported = event_lines.lines().map(line => json.decode_strict<Event>(line))
+  rebill(json.decode_strict<Tariffs>(tariffs), json.decode_strict<Quote>(quote), reported).net.units
+}
+```
+
+## What's proved
+- The same events give the same adjustments, whatever their order and however often they're repeated.
+- If no reading that stands is out of tolerance, a quote that matches its tariff is left as it is.
+- No reading is cited if it was withdrawn or is within tolerance, or if a better one stands. So an
+  uncertified reading is never cited over a certified one of the same thing.
+- Every weight, size, zone and service that's priced was either declared or is in a cited reading.
+- A shipment never costs more, surcharges included, than the same pallets in the same classes would
+  at any greater weight, such as the next bracket's minimum.
+- Each quoted shipment gets exactly one adjustment or hold. The quote plus the adjustment is the
+  new total, which is the sum of its lines.
+- The library never panics or overflows on values that its types allow.
+
+## What's only tested
+These are checked by worked examples, and most also against a plain model on generated events:
+- the amounts themselves: density classes, rates, discounts, surcharges and rounding
+- which readings are about the same thing, which declared value each is compared with, and that the
+  later or smaller one ranks higher
+- that each cited reading is applied, and that a correction isn't held without cause
+- that a batch gives each shipment its own events
+- the reasons given for readings that aren't cited, reading JSON, and all that the command prints
+
+Ranges, and that a tariff has every rate, are checked as the input is read.
