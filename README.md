@@ -83,7 +83,7 @@ pub fn net_cents(tariffs: Str, quote: Str, event_lines: Str) -> Int {
   at any greater weight, such as the next bracket's minimum.
 - Each quoted shipment gets exactly one adjustment or hold. The quote plus the adjustment is the
   new total, which is the sum of its lines.
-- The library never panics or overflows on values that its types allow.
+- `rebill` and `rebill_all` never panic or overflow on values that their types allow.
 
 ## What's only tested
 These are checked by worked examples, and most also against a plain model on generated events:
