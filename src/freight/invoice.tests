@@ -34,6 +34,22 @@ test "the minimum charge isn't discounted, and fuel is charged on it" {
   expect (invoice.linehaul, invoice.fuel) == (50, 5)
 }
 
+// The linehaul and the fuel for a pallet of class 100, which lists at $40 for 100 lb.
+fn carriage(pounds: PalletWeight, discount: Percent, fuel: Percent) -> (Dollars, Dollars) {
+  terms = Terms { discount_percent: discount, fuel_percent: fuel }
+  invoice = price(sample_tariff(), terms, load_of(pounds))
+  (invoice.linehaul, invoice.fuel)
+}
+
+test carriage {
+  600, 62.5, 0    => (90, 0)
+  600, 0, 28.35   => (240, 68.04)
+  600, 0.01, 0.01 => (239.98, 0.02)
+  600, 100, 100   => (50, 50)
+  600.1, 62.5, 25 => (90.02, 22.51)  // 90.015 and 22.505 round up.
+  600.02, 50, 0   => (120.01, 0)     // 240.008 is rounded before it's halved.
+}
+
 fn liftgate(pounds: PalletWeight) -> Dollars {
   price(sample_tariff(), list_price, load_of(pounds, services: ["liftgate"])).services[0].charge
 }

@@ -10,6 +10,18 @@ test "a class starts exactly at its density" {
   expect tariff.class_of(960, inches(48, 48, 48.01)) == "100"
 }
 
+test "a class may start between two whole densities" {
+  tariff = json.decode_strict<Tariff>(
+    tariff_json
+      .replace(`"from_density": 6`, `"from_density": 10.5`)
+      .replace(`"from_density": 15`, `"from_density": 22.5`)
+  )
+  expect tariff.class_of(671.99, cube()) == "250"
+  expect tariff.class_of(672, cube()) == "100"
+  expect tariff.class_of(1439.99, cube()) == "100"
+  expect tariff.class_of(1440, cube()) == "70"
+}
+
 test "the largest and smallest pallets have a class" {
   expect sample_tariff().class_of(100_000, inches(0.01, 0.01, 0.01)) == "70"
   expect sample_tariff().class_of(0.01, inches(1000, 1000, 1000)) == "250"
