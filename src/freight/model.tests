@@ -1,66 +1,93 @@
 // Compares the library with a slow model that's written from SPEC.md and NOTES.md, and calls none
 // of its code. The world is small, so that readings often conflict, tie and share an id.
+// Every quantity is a count of hundredths, so 383_99 is 383.99 pounds.
 import random
 import ./adjustment { Quote }
 import ./batch { rebill_all }
 import ./events { Event }
 import ./invoice { Load, Pallet, Terms }
 import ./samples
-import ./tariff { Tariffs }
-import ./units { Dimensions, Dollars, Inches, Percentage, Pounds }
+import ./tariff { DensityClass, Tariffs }
+import ./units { Dimensions, Dollars, Inches, Percentage, Pounds, PoundsPerCubicFoot }
 
 type Two = Int where 0 <= it <= 1
 type Few = Int where 0 <= it <= 3
-type WholePercent = Int where 0 <= it <= 100
+type BasisPoints = Int where 0 <= it <= 100_00
 type RateCents = Int where 0 <= it <= 20_000
 
-// These are on both sides of the sample tariff's tolerances, classes and brackets.
+// These are on both sides of the tolerances, classes, brackets and overlength tiers.
 table Weight | pounds: Int {
-  w100       | 100
-  w383       | 383
-  w384       | 384
-  w394       | 394
-  w400       | 400
-  w600       | 600
-  w612       | 612
-  w613       | 613
-  w960       | 960
+  w100       | 100_00
+  w383       | 383_00
+  under_384  | 383_99
+  w384       | 384_00
+  w394       | 394_00
+  w400       | 400_00
+  w600       | 600_00
+  w612       | 612_00
+  over_612   | 612_01
+  w613       | 613_00
+  under_672  | 671_99
+  w672       | 672_00
+  w960       | 960_00
 }
 
-table Shape | length: Int | width: Int | height: Int {
-  cube      | 48          | 48         | 48
-  near_cube | 49          | 47         | 49
-  tall      | 48          | 48         | 50
-  standard  | 48          | 40         | 30
-  turned    | 40          | 48         | 30
-  long      | 24          | 96         | 48
-  longer    | 150         | 20         | 20
+table Shape   | length: Int | width: Int | height: Int {
+  cube        | 48_00       | 48_00      | 48_00
+  near_cube   | 49_00       | 47_00      | 49_00
+  barely_tall | 48_00       | 48_00      | 49_01
+  tall        | 48_00       | 48_00      | 50_00
+  standard    | 48_00       | 40_00      | 30_00
+  turned      | 40_00       | 48_00      | 30_00
+  nearly_long | 95_99       | 24_50      | 48_00
+  long        | 24_00       | 96_00      | 48_00
+  longer      | 150_00      | 20_00      | 20_00
 }
 
-type Seen = weight(Two, Weight) | shape(Two, Shape) | is_far(Bool) | liftgate(Bool)
+// The densities at which the second and third classes start.
+table Densities | second: Int | third: Int {
+  whole         | 6_00        | 15_00
+  halves        | 10_50       | 22_50
+  close         | 9_57        | 13_50
+}
+
+type Extra = liftgate | residential
+
+type Seen =
+  | weight(Two, Weight)
+  | shape(Two, Shape)
+  | is_far(Bool)
+  | extra(Extra, Bool)
+  | stray(Weight)  // a pallet that isn't in the quote
 
 data Report { shipment: Two, id: Few, certified: Bool, minute: Two, seen: Seen }
 data Retraction { shipment: Two, id: Few }
-data Facts { weights: [Weight; 2], shapes: [Shape; 2], is_far: Bool, liftgate: Bool }
+data Facts { weights: [Weight; 2], shapes: [Shape; 2], is_far: Bool, extras: [Bool; 2] }
 
-// The near zone's rates are by bracket and then class, and needn't fall as either rises.
-data Deal { near_rates: [[RateCents; 3]; 3], discount: WholePercent, fuel: WholePercent }
-
-const class_names = ["250", "100", "70"]
-const bracket_minimums = [0, 500, 1000]
-const far_rates = [[200_00, 100_00, 80_00], [190_00, 95_00, 75_00], [70_00, 35_00, 25_00]]
-
-fn rounded(hundredths: Int) -> Int {
-  hundredths / 100 + if hundredths % 100 >= 50 { 1 } else { 0 }
+data Deal {
+  near_rates: [[RateCents; 3]; 3],  // by bracket and then class. They needn't fall as either rises.
+  near_minimum: RateCents,
+  densities: Densities,
+  discount: BasisPoints,
+  fuel: BasisPoints,
 }
 
-fn cubic_inches(shape: Shape) -> Int { shape.length * shape.width * shape.height }
+const class_names = ["250", "100", "70"]
+const bracket_minimums = [0, 500_00, 1000_00]
+const far_rates = [[200_00, 100_00, 80_00], [190_00, 95_00, 75_00], [70_00, 35_00, 25_00]]
+
+// From ten-thousandths of a cent.
+fn rounded(exact: Int) -> Int {
+  exact / 10_000 + if exact % 10_000 >= 5000 { 1 } else { 0 }
+}
+
+fn volume(shape: Shape) -> Int { shape.length * shape.width * shape.height }
 
 fn model_cents(deal: Deal, facts: Facts) -> Int {
   pounds = facts.weights[0].pounds + facts.weights[1].pounds
   classes = [0, 1].map(p => {
-    density = facts.weights[p].pounds * 1728 / cubic_inches(facts.shapes[p])
-    if density >= 15 { 2 } else if density >= 6 { 1 } else { 0 }
+    density = facts.weights[p].pounds * (12_00 * 12_00 * 12_00) / volume(facts.shapes[p])
+    [deal.densities.second, deal.densities.third].count(start => density >= start)
   })
 
   var cheapest = Int.max_value()
@@ -79,7 +106,8 @@ fn model_cents(deal: Deal, facts: Facts) -> Int {
     }
   }
 
-  linehaul = max(rounded(cheapest * (100 - deal.discount)), if facts.is_far { 0 } else { 50_00 })
+  minimum = if facts.is_far { 0 } else { Int(deal.near_minimum) }
+  linehaul = max(rounded(cheapest * (100_00 - deal.discount)), minimum)
   overlength = if facts.shapes.has(:longer) {
     150_00
   } else if facts.shapes.has(:long) {
@@ -88,8 +116,14 @@ fn model_cents(deal: Deal, facts: Facts) -> Int {
     0
   }
 
-  liftgate = if facts.liftgate { (pounds * 5).clamp(20_00, 60_00) } else { 0 }
-  linehaul + rounded(linehaul * deal.fuel) + overlength + liftgate
+  liftgate = if facts.extras[Int(Extra.liftgate)] {
+    rounded(pounds * 5_00).clamp(20_00, 60_00)
+  } else {
+    0
+  }
+
+  residential = if facts.extras[Int(Extra.residential)] { 35_00 } else { 0 }
+  linehaul + rounded(linehaul * deal.fuel) + overlength + liftgate + residential
 }
 
 fn subject(seen: Seen) -> Text {
@@ -97,17 +131,18 @@ fn subject(seen: Seen) -> Text {
     :weight(p, _) => "weight {p}"
     :shape(p, _) => "shape {p}"
     :is_far(_) => "zone"
-    :liftgate(_) => "liftgate"
+    :extra(extra, _) => extra.name
+    :stray(_) => "stray"
   }
 }
 
 // The report that sorts first governs.
 fn precedence(report: Report) -> (Bool, Int, Int, Int, Int) {
   (amount, last_resort) = match report.seen {
-    :weight(_, weight) => (weight.pounds, 0)
-    :shape(_, shape) => (cubic_inches(shape), shape.length)
+    :weight(_, weight) | :stray(weight) => (weight.pounds, 0)
+    :shape(_, shape) => (volume(shape), shape.length)
     :is_far(is_far) => (0, if is_far { 0 } else { 1 })
-    :liftgate(provided) => (if provided { 1 } else { 0 }, 0)
+    :extra(_, provided) => (if provided { 1 } else { 0 }, 0)
   }
 
   (not report.certified, -report.minute, amount, report.id, last_resort)
@@ -115,37 +150,52 @@ fn precedence(report: Report) -> (Bool, Int, Int, Int, Int) {
 
 fn is_close(a: Shape, b: Shape) -> Bool {
   [[b.length, b.width], [b.width, b.length]].any(sides => {
-    [a.length - sides[0], a.width - sides[1], a.height - b.height].all(gap => -1 <= gap <= 1)
+    [a.length - sides[0], a.width - sides[1], a.height - b.height].all(gap => gap.abs() <= 1_00)
   })
 }
 
-// The facts to bill on, and the ids of the reports that changed them.
-fn model_facts(declared: Facts, standing: [Report]) -> (Facts, List<Text>) {
-  var facts = declared, cited = List<Text>(), settled = List<Text>()
-  for report in standing.sorted_by(precedence) {
-    if settled.has(subject(report.seen)) { continue }
+// The facts to bill on, and what became of each report, as in "r1 outranked".
+fn model_facts(declared: Facts, reports: [Report], withdrawn: [Few]) -> (Facts, List<Text>) {
+  var facts = declared, fates = List<Text>(), settled = List<Text>()
+  for report in Set.of(reports).keys().sorted_by(precedence) {
+    if withdrawn.has(report.id) {
+      fates.push("r{report.id} withdrawn")
+      continue
+    }
+
+    if report.seen is :stray(_) {
+      fates.push("r{report.id} unknown_pallet")
+      continue
+    }
+
+    if settled.has(subject(report.seen)) {
+      fates.push("r{report.id} outranked")
+      continue
+    }
+
     settled.push(subject(report.seen))
     before = facts
     match report.seen {
       :weight(p, weight) => {
         gap = (weight.pounds - declared.weights[p].pounds).abs()
-        if gap > 10 and gap * 50 > declared.weights[p].pounds { facts.weights[p] = weight }
+        if gap > 10_00 and gap * 50 > declared.weights[p].pounds { facts.weights[p] = weight }
       }
       :shape(p, shape) => if not is_close(declared.shapes[p], shape) { facts.shapes[p] = shape }
       :is_far(is_far) => facts.is_far = is_far
-      :liftgate(provided) => facts.liftgate = provided
+      :extra(extra, provided) => facts.extras[Int(extra)] = provided
+      :stray(_) => {}
     }
 
-    if facts != before { cited.push("r{report.id}") }
+    fates.push("r{report.id} {if facts == before { "agrees_with_quote" } else { "cited" }}")
   }
 
-  (facts, cited.sorted())
+  (facts, fates.sorted())
 }
 
 // The rest turns the model's world into the library's inputs.
 
 fn dimensions(shape: Shape) -> Dimensions {
-  samples.inches(Inches(shape.length), Inches(shape.width), Inches(shape.height))
+  samples.inches(Inches.units(shape.length), Inches.units(shape.width), Inches.units(shape.height))
 }
 
 fn zone_name(is_far: Bool) -> Text {
@@ -154,6 +204,12 @@ fn zone_name(is_far: Bool) -> Text {
 
 fn tariffs_for(deal: Deal) -> Tariffs {
   var rates = samples.sample_tariff()
+  rates.classes = [
+    rates.classes[0],
+    DensityClass { name: "100", from_density: PoundsPerCubicFoot.units(deal.densities.second) },
+    DensityClass { name: "70", from_density: PoundsPerCubicFoot.units(deal.densities.third) },
+  ]
+  rates.zones["near"].minimum_charge = Dollars.units(deal.near_minimum)
   for b in 0..3 {
     for c in 0..3 {
       rates.zones["near"].brackets[b].rates[class_names[c]] = Dollars.units(deal.near_rates[b][c])
@@ -167,18 +223,21 @@ fn quote_for(shipment: Int, deal: Deal, facts: Facts) -> Quote {
   pallets = Map.of([0, 1], p => {
     (
       "p{p}",
-      Pallet { pounds: Pounds(facts.weights[p].pounds), inches: dimensions(facts.shapes[p]) },
+      Pallet { pounds: Pounds.units(facts.weights[p].pounds), inches: dimensions(facts.shapes[p]) },
     )
   })
 
   var services = Set<Text>()
-  if facts.liftgate { services.add("liftgate") }
+  for extra in Extra.all {
+    if facts.extras[Int(extra)] { services.add(extra.name) }
+  }
+
   Quote {
     shipment: "s{shipment}",
     tariff: "t",
     terms: Terms {
-      discount_percent: Percentage(deal.discount),
-      fuel_percent: Percentage(deal.fuel),
+      discount_percent: Percentage.units(deal.discount),
+      fuel_percent: Percentage.units(deal.fuel),
     },
     declared: Load { zone: zone_name(facts.is_far), pallets, services },
     total: Dollars.units(model_cents(deal, facts)),
@@ -187,10 +246,11 @@ fn quote_for(shipment: Int, deal: Deal, facts: Facts) -> Quote {
 
 fn event_for(report: Report) -> Event {
   finding = match report.seen {
-    :weight(p, weight) => samples.weight("p{p}", Pounds(weight.pounds))
+    :weight(p, weight) => samples.weight("p{p}", Pounds.units(weight.pounds))
     :shape(p, shape) => samples.size("p{p}", dimensions(shape))
     :is_far(is_far) => samples.zone(zone_name(is_far))
-    :liftgate(provided) => samples.service("liftgate", provided)
+    :extra(extra, provided) => samples.service(extra.name, provided)
+    :stray(weight) => samples.weight("stray", Pounds.units(weight.pounds))
   }
 
   if report.certified {
@@ -221,11 +281,13 @@ test "shuffled and repeated events are billed as the model says" (
   for s in 0..2 {
     :adjustment(found) = outcomes[s] else panic("shipment {s} was held")
     own = reports.filter(report => report.shipment == s)
-    standing = own.filter(report => not retractions.has(Retraction { shipment: s, id: report.id }))
-    (facts, cited) = model_facts(declared[s], standing)
+    withdrawn = retractions.filter(gone => gone.shipment == s).map(gone => gone.id)
+    (facts, fates) = model_facts(declared[s], own, withdrawn)
     expect found.billed.total.units == model_cents(deal, facts)
     expect found.net.units == model_cents(deal, facts) - model_cents(deal, declared[s])
-    expect found.cited.map(reading => Text(reading.id)).sorted() == cited
-    expect found.cited.size + found.audit.uncited.size == Set.of(own).size
+
+    cited = found.cited.map(reading => "{reading.id} cited")
+    uncited = found.audit.uncited.map(entry => "{entry.reading.id} {entry.reason}")
+    expect (cited + uncited).sorted() == fates
   }
 }
