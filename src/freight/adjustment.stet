@@ -1,9 +1,9 @@
 // Rebills one shipment.
 import json { Json }
 import ./audit { Audit }
-import ./corrections { can_apply, compare, corrected }
+import ./corrections { can_apply, compare, contradicts, corrected }
 import ./events { Event, Reading, has_same_events, in_standard_order }
-import ./evidence { outranks, stands, subject_of }
+import ./evidence { are_rivals, outranks, stands }
 import ./invoice { Invoice, Load, Terms, price }
 import ./tariff { Tariff, Tariffs }
 import ./units { Dollars, Name }
@@ -70,7 +70,8 @@ pub fn rebill(tariffs: Tariffs, quote: Quote, reported: [Event]) -> Adjustment f
   // A reading is never cited if it was withdrawn, or is within tolerance.
   claim if succeeds {
     every reading in result.cited {
-      stands(reported, quote.shipment, reading) and differs(tariffs[quote.tariff], quote, reading)
+      stands(reported, quote.shipment, reading)
+        and contradicts(tariffs[quote.tariff].tolerance, quote.declared, reading.finding)
     }
   }
 
@@ -78,7 +79,7 @@ pub fn rebill(tariffs: Tariffs, quote: Quote, reported: [Event]) -> Adjustment f
   claim if succeeds {
     every reading in result.cited {
       every rival: Reading {
-        if stands(reported, quote.shipment, rival) and subject_of(rival) == subject_of(reading) {
+        if stands(reported, quote.shipment, rival) and are_rivals(rival.finding, reading.finding) {
           not outranks(rival, reading) and (reading.certified or not rival.certified)
         }
       }
@@ -89,7 +90,7 @@ pub fn rebill(tariffs: Tariffs, quote: Quote, reported: [Event]) -> Adjustment f
   claim if succeeds {
     every reading: Reading {
       if stands(reported, quote.shipment, reading)
-          and differs(tariffs[quote.tariff], quote, reading) {
+          and contradicts(tariffs[quote.tariff].tolerance, quote.declared, reading.finding) {
         result.cited.has(reading) or has_rival(reported, quote.shipment, reading)
       }
     }
@@ -104,7 +105,15 @@ pub fn rebill(tariffs: Tariffs, quote: Quote, reported: [Event]) -> Adjustment f
 
   governing = evidence.governing(history, quote.shipment)
   cited = governing.values().filter(reading => differs(tariff, quote, reading))
-  prove if is_within_tolerance(tariff, quote, reported) { cited.is_empty() }
+  prove every reading in cited {
+    stands(reported, quote.shipment, reading)
+      and contradicts(tariff.tolerance, quote.declared, reading.finding)
+  }
+
+  prove if not cited.is_empty() {
+    cited.has(cited[0]) and not is_within_tolerance(tariff, quote, reported)
+  }
+
   billed = price_or_hold(tariff, quote.terms, corrected_load(quote, cited))
   Adjustment {
     shipment: quote.shipment,
@@ -126,7 +135,8 @@ spec fn is_sound(tariffs: Tariffs, quote: Quote) -> Bool {
 
 spec fn is_within_tolerance(tariff: Tariff, quote: Quote, reported: [Event]) -> Bool {
   every reading: Reading {
-    not stands(reported, quote.shipment, reading) or not differs(tariff, quote, reading)
+    not stands(reported, quote.shipment, reading)
+      or not contradicts(tariff.tolerance, quote.declared, reading.finding)
   }
 }
 
@@ -134,7 +144,7 @@ spec fn has_rival(reported: [Event], shipment: Str, reading: Reading) -> Bool {
   any rival: Reading {
     rival != reading
       and stands(reported, shipment, rival)
-      and subject_of(rival) == subject_of(reading)
+      and are_rivals(rival.finding, reading.finding)
       and not outranks(reading, rival)
   }
 }

@@ -6,6 +6,9 @@ import ./tolerance { Tolerance }
 pub type Comparison = agrees | differs | unknown_pallet
 
 pub fn compare(tolerance: Tolerance, declared: Load, finding: Finding) -> Comparison {
+  claim (result == :differs) == contradicts(tolerance, declared, finding)
+  claim (result == :unknown_pallet) == names_unknown_pallet(declared, finding)
+
   agrees = match finding {
     :weight(weighing) => {
       pallet = declared.pallets.get(weighing.pallet) else return :unknown_pallet
@@ -20,6 +23,23 @@ pub fn compare(tolerance: Tolerance, declared: Load, finding: Finding) -> Compar
   }
 
   if agrees { :agrees } else { :differs }
+}
+
+// The finding is out of tolerance for its own pallet, or it isn't the delivery that was declared.
+pub spec fn contradicts(tolerance: Tolerance, declared: Load, finding: Finding) -> Bool {
+  match finding {
+    :weight(w) => declared.pallets.get(w.pallet) is some(pallet)
+      and not tolerance.allows_weight(pallet.pounds, w.pounds)
+    :dimensions(s) => declared.pallets.get(s.pallet) is some(pallet)
+      and not tolerance.allows_dimensions(pallet.inches, s.inches)
+    :zone(d) => d.zone != declared.zone
+    :service(u) => u.provided != declared.services.has(u.service)
+  }
+}
+
+spec fn names_unknown_pallet(declared: Load, finding: Finding) -> Bool {
+  (finding is :weight(w) and not declared.pallets.has(w.pallet))
+    or (finding is :dimensions(s) and not declared.pallets.has(s.pallet))
 }
 
 pub fn can_apply(load: Load, finding: Finding) -> Bool {

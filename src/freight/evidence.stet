@@ -14,11 +14,37 @@ pub fn subject_of(reading: Reading) -> Subject {
   }
 }
 
+// The two findings can't both be billed on, so one has to give way.
+pub spec fn are_rivals(a: Finding, b: Finding) -> Bool {
+  (a is :weight(x) and b is :weight(y) and x.pallet == y.pallet)
+    or (a is :dimensions(x) and b is :dimensions(y) and x.pallet == y.pallet)
+    or (a is :zone(_) and b is :zone(_))
+    or (a is :service(x) and b is :service(y) and x.service == y.service)
+}
+
+// So a reading's device, time, id and value never keep it apart from a rival.
+pub proof fn only_rivals_share_a_subject(a: Reading, b: Reading) {
+  claim (subject_of(a) == subject_of(b)) == are_rivals(a.finding, b.finding)
+}
+
 // A certified reading comes first, then a later one, and then the one that reports less.
 pub fn outranks(a: Reading, b: Reading) -> Bool {
+  claim if are_rivals(a.finding, b.finding) {
+    result
+      == ((a.certified and not b.certified)
+        or (a.certified == b.certified and a.at > b.at)
+        or (a.certified == b.certified and a.at == b.at and reports_less(a.finding, b.finding)))
+  }
+
   if a.certified != b.certified { return a.certified }
   if a.at != b.at { return a.at > b.at }
   magnitude(a.finding) < magnitude(b.finding)
+}
+
+spec fn reports_less(a: Finding, b: Finding) -> Bool {
+  (a is :weight(x) and b is :weight(y) and x.pounds < y.pounds)
+    or (a is :dimensions(x) and b is :dimensions(y) and x.inches.volume() < y.inches.volume())
+    or (a is :service(x) and b is :service(y) and not x.provided and y.provided)
 }
 
 fn magnitude(finding: Finding) -> Int {
