@@ -44,10 +44,11 @@ pub fn price(tariff: Tariff, terms: Terms, load: Load) -> Invoice {
   claim fails
     == not (tariff.zones.has(load.zone) and load.services.all(name => tariff.services.has(name)))
 
-  // The invoice lists the load's own pallets, and is priced on that list.
+  // The invoice lists the load's own pallets and delivery, and is priced on that list.
+  claim if succeeds { result.describes(load) }
   claim if succeeds {
-    result.pallets.size == load.pallets.size and every pallet in result.pallets {
-      load.pallets.get(pallet.id) == Pallet { pounds: pallet.pounds, inches: pallet.inches }
+    every pallet in result.pallets {
+      tariff.puts_in_class(pallet.pounds, pallet.inches, pallet.class)
     }
   }
 
@@ -61,10 +62,47 @@ pub fn price(tariff: Tariff, terms: Terms, load: Load) -> Invoice {
   }
 
   pallets = load.pallets.map((id, pallet) => classed(tariff, id, pallet))
+  prove every pallet in pallets {
+    tariff.puts_in_class(pallet.pounds, pallet.inches, pallet.class)
+  }
+
+  prove every id, _ in load.pallets {
+    any pallet in pallets { pallet.id == id }
+  }
+
+  prove every pallet in pallets {
+    load.pallets.get(pallet.id) == Pallet { pounds: pallet.pounds, inches: pallet.inches }
+  }
+
   price_classed(tariff, terms, load.zone, load.services, pallets)
 }
 
+// The invoice has each of the load's pallets and services once, and no others.
+pub spec fn Invoice.describes(self, load: Load) -> Bool {
+  @zone == load.zone
+    and @pallets.size == load.pallets.size
+    and (every id, _ in load.pallets {
+      any pallet in @pallets { pallet.id == id }
+    })
+    and (every pallet in @pallets {
+      load.pallets.get(pallet.id) == Pallet { pounds: pallet.pounds, inches: pallet.inches }
+    })
+    and lists_once(@services, load.services)
+}
+
+spec fn lists_once(lines: [ServiceCharge], names: Set<Text>) -> Bool {
+  (every line in lines { names.has(line.service) })
+    and (every name in names {
+      any line in lines { line.service == name }
+    })
+    and (every i in 0..lines.size {
+      every j in 0..i { lines[j].service != lines[i].service }
+    })
+}
+
 fn classed(tariff: Tariff, id: Str, pallet: Pallet) -> ClassedPallet {
+  claim tariff.puts_in_class(result.pounds, result.inches, result.class)
+
   class = tariff.class_of(pallet.pounds, pallet.inches)
   ClassedPallet { id, pounds: pallet.pounds, inches: pallet.inches, class }
 }
@@ -81,11 +119,31 @@ fn price_classed(
   pallets: ClassedPallets,
 ) -> Invoice {
   require can_rate(tariff, zone, pallets)
+  claim result.zone == zone and result.pallets == pallets
+  claim if every name in service_names { tariff.services.has(name) } {
+    lists_once(result.services, service_names)
+  }
+
   claim result.total.units
     == result.linehaul.units
       + result.fuel.units
       + result.overlength.units
       + result.services.sum(line => line.charge.units)
+
+  // The carriage is rounded, discounted and rounded again, and then raised to the zone's minimum.
+  spec cheapest = linehaul.cheapest(tariff.zones[zone].brackets, pallets)
+  spec net_of_discount = rounded(rounded(cheapest.amount) * (100_00 - terms.discount_percent.units))
+  claim result.linehaul.units == max(net_of_discount, tariff.zones[zone].minimum_charge.units)
+  claim result.bracket_from == cheapest.bracket_from
+  claim result.fuel.units == rounded(result.linehaul.units * terms.fuel_percent.units)
+  claim result.overlength == tariff.overlength_charge(longest_side(pallets))
+
+  // Services go by the real weight, whichever bracket it's billed in.
+  claim result.pounds == linehaul.total_weight(pallets)
+  claim every line in result.services {
+    tariff.services.get(line.service) is some(service)
+      and line.charge.units == service_cents(service, result.pounds)
+  }
 
   pounds = linehaul.total_weight(pallets)
   rated = linehaul.cheapest(tariff.zones[zone].brackets, pallets)
@@ -106,6 +164,18 @@ fn price_classed(
   }
 }
 
+// The nearest cent to `exact`, which is in ten-thousandths of a cent.
+spec fn rounded(exact: Int) -> Int {
+  exact / 10_000 + if exact % 10_000 >= 5000 { 1 } else { 0 }
+}
+
+spec fn service_cents(service: Service, pounds: Pounds) -> Int {
+  by_weight = rounded(pounds.units * service.per_hundredweight.units)
+  if by_weight < service.minimum.units { return service.minimum.units }
+  if service.maximum is some(maximum) and by_weight > maximum.units { return maximum.units }
+  by_weight
+}
+
 // Half a cent rounds up.
 fn to_cents(amount: Amount) -> Charge {
   Dollars.units((amount + linehaul.units_per_cent / 2) / linehaul.units_per_cent)
@@ -124,8 +194,13 @@ fn discounted(amount: Amount, discount: Percent, minimum: Charge) -> Charge {
 }
 
 fn longest_side(pallets: ClassedPallets) -> Side {
-  claim every pallet in pallets { pallet.inches.long_side() <= result }
-  claim any pallet in pallets { pallet.inches.long_side() == result }
+  claim every pallet in pallets {
+    pallet.inches.length <= result and pallet.inches.width <= result
+  }
+
+  claim any pallet in pallets {
+    pallet.inches.length == result or pallet.inches.width == result
+  }
 
   pallets.map(pallet => pallet.inches.long_side()).max() else panic("there's a pallet")
 }
@@ -137,6 +212,11 @@ fn service_charges(
   pounds: ShipmentWeight,
 ) -> List<ServiceCharge> {
   claim result.size <= max_services
+  claim if every name in names { tariff.services.has(name) } { lists_once(result, names) }
+  claim every line in result {
+    tariff.services.get(line.service) is some(service)
+      and line.charge.units == service_cents(service, pounds)
+  }
 
   tariff.services.entry_list()
     .filter(entry => names.has(entry.key))
@@ -144,6 +224,8 @@ fn service_charges(
 }
 
 fn service_charge(service: Service, pounds: ShipmentWeight) -> Charge {
+  claim result.units == service_cents(service, pounds)
+
   charge = max(to_cents(pounds.units * service.per_hundredweight.units), service.minimum)
   if service.maximum is some(maximum) { min(charge, maximum) } else { charge }
 }

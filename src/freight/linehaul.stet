@@ -20,6 +20,8 @@ pub data Linehaul {
 }
 
 pub fn total_weight(pallets: ClassedPallets) -> ShipmentWeight {
+  claim result.units == pallets.sum(pallet => pallet.pounds.units)
+
   Pounds.units(pallets.sum(pallet => pallet.pounds.units))
 }
 

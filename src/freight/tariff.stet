@@ -71,13 +71,45 @@ fn DensityClass.is_reached_by(self, pounds: PalletWeight, inches: Dimensions) ->
 
 pub fn Tariff.class_of(self, pounds: PalletWeight, inches: Dimensions) -> Name {
   claim @classes.any(class => class.name == result)
+  claim @puts_in_class(pounds, inches, result)
 
   class = @classes.last_where(class => class.is_reached_by(pounds, inches))
     else panic("the first class starts at density 0")
   class.name
 }
 
+// The pallet is at least as dense as this class, and less dense than any that's listed after it.
+pub spec fn Tariff.puts_in_class(
+  self,
+  pounds: PalletWeight,
+  inches: Dimensions,
+  name: Str,
+) -> Bool {
+  opaque
+  density = density_in_hundredths(pounds, inches)
+  any i, class in @classes {
+    class.name == name
+      and class.from_density.units <= density
+      and every later in i + 1..@classes.size { density < @classes[later].from_density.units }
+  }
+}
+
+// Classes start at whole hundredths, so rounding this down can't cross one.
+spec fn density_in_hundredths(pounds: PalletWeight, inches: Dimensions) -> Int {
+  foot = 12_00
+  pounds.units * foot * foot * foot
+    / (inches.length.units * inches.width.units * inches.height.units)
+}
+
 pub fn Tariff.overlength_charge(self, longest: Side) -> Price {
+  claim if every tier in @overlength { longest < tier.from_inches } { result == 0 }
+  claim every i, tier in @overlength {
+    if tier.from_inches <= longest
+        and every later in i + 1..@overlength.size { longest < @overlength[later].from_inches } {
+      result == tier.charge
+    }
+  }
+
   tier = @overlength.last_where(tier => longest >= tier.from_inches) else return 0
   tier.charge
 }
