@@ -1,9 +1,13 @@
 // Rebills one shipment.
+part lemmas/adjustment
+
 import json { Json }
 import ./audit { Audit }
-import ./corrections { can_apply, compare, contradicts, corrected }
-import ./events { Event, Reading, has_same_events, in_standard_order }
-import ./evidence { are_rivals, outranks, stands }
+import ./corrections {
+  can_apply, compare, contradicts, corrected, has_no_rivals, is_explained, reflects,
+}
+import ./events { Event, Finding, Reading, has_same_events, in_standard_order }
+import ./evidence { Subject, are_rivals, is_unbeaten, outranks, stands, subject_of }
 import ./invoice { Invoice, Load, Terms, price }
 import ./tariff { Tariff, Tariffs }
 import ./units { Dollars, Name }
@@ -57,6 +61,19 @@ pub fn rebill(tariffs: Tariffs, quote: Quote, reported: [Event]) -> Adjustment f
     result.billed == price(tariffs[quote.tariff], quote.terms, corrected_load(quote, result.cited))
   }
 
+  // Each cited reading shows on the bill, and no two are about the same thing.
+  claim if succeeds {
+    every reading in result.cited { shows(result.billed, reading.finding) }
+  }
+
+  claim if succeeds { has_no_rivals(findings_of(result.cited)) }
+
+  // Whatever else is on the bill was declared.
+  claim if succeeds {
+    load = corrected_load(quote, result.cited)
+    result.billed.describes(load) and is_explained(quote.declared, load, findings_of(result.cited))
+  }
+
   claim if succeeds and result.cited.is_empty() {
     result.billed == result.quoted and result.net == 0
   }
@@ -75,25 +92,13 @@ pub fn rebill(tariffs: Tariffs, quote: Quote, reported: [Event]) -> Adjustment f
     }
   }
 
-  // Nor if a better one stands, even one that's within tolerance.
+  // Nor if a better one stands, such as a certified one when it isn't.
   claim if succeeds {
-    every reading in result.cited {
-      every rival: Reading {
-        if stands(reported, quote.shipment, rival) and are_rivals(rival.finding, reading.finding) {
-          not outranks(rival, reading) and (reading.certified or not rival.certified)
-        }
-      }
-    }
+    every reading in result.cited { is_unbeaten(reported, quote.shipment, reading) }
   }
 
-  // A difference is only passed over for a reading that ranks at least as high.
   claim if succeeds {
-    every reading: Reading {
-      if stands(reported, quote.shipment, reading)
-          and contradicts(tariffs[quote.tariff].tolerance, quote.declared, reading.finding) {
-        result.cited.has(reading) or has_rival(reported, quote.shipment, reading)
-      }
-    }
+    misses_no_difference(tariffs[quote.tariff], quote, reported, result.cited)
   }
 
   history = in_standard_order(reported)
@@ -104,17 +109,13 @@ pub fn rebill(tariffs: Tariffs, quote: Quote, reported: [Event]) -> Adjustment f
   }
 
   governing = evidence.governing(history, quote.shipment)
-  cited = governing.values().filter(reading => differs(tariff, quote, reading))
-  prove every reading in cited {
-    stands(reported, quote.shipment, reading)
-      and contradicts(tariff.tolerance, quote.declared, reading.finding)
-  }
-
-  prove if not cited.is_empty() {
-    cited.has(cited[0]) and not is_within_tolerance(tariff, quote, reported)
-  }
-
+  cited = differing(tariff, quote, governing)
+  proof cites_the_best(tariff, quote, reported, history)
   billed = price_or_hold(tariff, quote.terms, corrected_load(quote, cited))
+  prove every reading in cited { shows(billed, reading.finding) } by {
+    invoice_shows_load(billed, corrected_load(quote, cited), reading.finding)
+  }
+
   Adjustment {
     shipment: quote.shipment,
     net: billed.total - quoted.total,
@@ -134,9 +135,26 @@ spec fn is_sound(tariffs: Tariffs, quote: Quote) -> Bool {
 }
 
 spec fn is_within_tolerance(tariff: Tariff, quote: Quote, reported: [Event]) -> Bool {
+  opaque
   every reading: Reading {
     not stands(reported, quote.shipment, reading)
       or not contradicts(tariff.tolerance, quote.declared, reading.finding)
+  }
+}
+
+// A difference is only passed over for a reading that ranks at least as high.
+spec fn misses_no_difference(
+  tariff: Tariff,
+  quote: Quote,
+  reported: [Event],
+  cited: [Reading],
+) -> Bool {
+  opaque
+  every reading: Reading {
+    if stands(reported, quote.shipment, reading)
+        and contradicts(tariff.tolerance, quote.declared, reading.finding) {
+      cited.has(reading) or has_rival(reported, quote.shipment, reading)
+    }
   }
 }
 
@@ -149,12 +167,46 @@ spec fn has_rival(reported: [Event], shipment: Str, reading: Reading) -> Bool {
   }
 }
 
-fn differs(tariff: Tariff, quote: Quote, reading: Reading) -> Bool {
-  compare(tariff.tolerance, quote.declared, reading.finding) == :differs
+spec fn findings_of(readings: [Reading]) -> [Finding] { readings.map(reading => reading.finding) }
+
+spec fn shows(invoice: Invoice, finding: Finding) -> Bool {
+  opaque
+  match finding {
+    :weight(w) => any pallet in invoice.pallets {
+      pallet.id == w.pallet and pallet.pounds == w.pounds
+    }
+    :dimensions(s) => any pallet in invoice.pallets {
+      pallet.id == s.pallet and pallet.inches == s.inches
+    }
+    :zone(d) => invoice.zone == d.zone
+    :service(u) => u.provided == any line in invoice.services { line.service == u.service }
+  }
+}
+
+fn differing(tariff: Tariff, quote: Quote, governing: Map<Subject, Reading>) -> List<Reading> {
+  claim every reading in result {
+    governing.values().has(reading)
+      and contradicts(tariff.tolerance, quote.declared, reading.finding)
+  }
+
+  claim every _, reading in governing {
+    if contradicts(tariff.tolerance, quote.declared, reading.finding) { result.has(reading) }
+  }
+
+  claim if every subject, reading in governing { subject_of(reading) == subject } {
+    has_no_rivals(findings_of(result))
+  }
+
+  governing.values()
+    .filter(reading => compare(tariff.tolerance, quote.declared, reading.finding) == :differs)
 }
 
 fn corrected_load(quote: Quote, cited: [Reading]) -> Load {
   require cited.all(reading => can_apply(quote.declared, reading.finding))
+  claim is_explained(quote.declared, result, findings_of(cited))
+  claim if has_no_rivals(findings_of(cited)) {
+    every reading in cited { reflects(result, reading.finding) }
+  }
 
   corrected(quote.declared, cited.map(reading => reading.finding))
 }

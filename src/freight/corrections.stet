@@ -1,5 +1,6 @@
 // Compares findings with what the shipper declared, and applies those that differ.
 import ./events { Finding }
+import ./evidence { are_rivals }
 import ./invoice { Load }
 import ./tolerance { Tolerance }
 
@@ -55,11 +56,17 @@ pub fn corrected(declared: Load, findings: [Finding]) -> Load {
   require findings.all(finding => can_apply(declared, finding))
   claim if findings.is_empty() { identical(result, declared) }
   claim is_explained(declared, result, findings)
+  claim if has_no_rivals(findings) {
+    every finding in findings { reflects(result, finding) }
+  }
 
   var load = declared
   for done, finding in findings {
     invariant if done == 0 { identical(load, declared) }
     invariant is_explained(declared, load, findings)
+    invariant if has_no_rivals(findings) {
+      every i in 0..done { reflects(load, findings[i]) }
+    }
 
     match finding {
       :weight(weighing) => load.pallets[weighing.pallet].pounds = weighing.pounds
@@ -74,6 +81,22 @@ pub fn corrected(declared: Load, findings: [Finding]) -> Load {
   }
 
   load
+}
+
+pub spec fn has_no_rivals(findings: [Finding]) -> Bool {
+  every i in 0..findings.size {
+    every j in 0..i { not are_rivals(findings[j], findings[i]) }
+  }
+}
+
+// The load is just as it was found to be.
+pub spec fn reflects(load: Load, finding: Finding) -> Bool {
+  match finding {
+    :weight(w) => load.pallets.get(w.pallet) is some(pallet) and pallet.pounds == w.pounds
+    :dimensions(s) => load.pallets.get(s.pallet) is some(pallet) and pallet.inches == s.inches
+    :zone(d) => load.zone == d.zone
+    :service(u) => load.services.has(u.service) == u.provided
+  }
 }
 
 // Both have the same pallets, and each detail of `load` was either declared or found.

@@ -69,6 +69,16 @@ pub spec fn stands(events: [Event], shipment: Str, reading: Reading) -> Bool {
     and not is_withdrawn(events, shipment, reading.id)
 }
 
+// The reading stands, and no rival that stands is better, even one that's within tolerance.
+pub spec fn is_unbeaten(events: [Event], shipment: Str, reading: Reading) -> Bool {
+  opaque
+  stands(events, shipment, reading) and every rival: Reading {
+    if stands(events, shipment, rival) and are_rivals(rival.finding, reading.finding) {
+      not outranks(rival, reading) and (reading.certified or not rival.certified)
+    }
+  }
+}
+
 pub fn withdrawn_ids(events: [Event], shipment: Str) -> Set<Text> {
   claim every id: Text { result.has(id) == is_withdrawn(events, shipment, id) }
 

@@ -79,6 +79,7 @@ pub fn price(tariff: Tariff, terms: Terms, load: Load) -> Invoice {
 
 // The invoice has each of the load's pallets and services once, and no others.
 pub spec fn Invoice.describes(self, load: Load) -> Bool {
+  opaque
   @zone == load.zone
     and @pallets.size == load.pallets.size
     and (every id, _ in load.pallets {

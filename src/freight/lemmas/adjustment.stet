@@ -1,0 +1,25 @@
+part of adjustment
+
+proof fn cites_the_best(tariff: Tariff, quote: Quote, reported: [Event], history: [Event]) {
+  require every reading: Reading {
+    stands(history, quote.shipment, reading) == stands(reported, quote.shipment, reading)
+  }
+
+  require evidence.governing(history, quote.shipment) returns _
+
+  spec governing = evidence.governing(history, quote.shipment)
+  spec cited = differing(tariff, quote, governing)
+  claim every reading in cited { stands(reported, quote.shipment, reading) }
+  claim every reading in cited { is_unbeaten(reported, quote.shipment, reading) }
+  claim misses_no_difference(tariff, quote, reported, cited)
+  claim if is_within_tolerance(tariff, quote, reported) { cited.is_empty() }
+
+  prove if not cited.is_empty() {
+    cited.has(cited[0]) and not is_within_tolerance(tariff, quote, reported)
+  }
+}
+
+proof fn invoice_shows_load(invoice: Invoice, load: Load, finding: Finding) {
+  require invoice.describes(load), reflects(load, finding)
+  claim shows(invoice, finding)
+}
