@@ -101,6 +101,9 @@ pub fn rebill(tariffs: Tariffs, quote: Quote, reported: [Event]) -> Adjustment f
     misses_no_difference(tariffs[quote.tariff], quote, reported, result.cited)
   }
 
+  // A shipment is only held for a reason that's true.
+  claim if fails hold { has_cause(tariffs, quote, reported, hold) }
+
   history = in_standard_order(reported)
   tariff = tariffs.get(quote.tariff) else fail :unknown_tariff(quote.tariff)
   quoted = price_or_hold(tariff, quote.terms, quote.declared)
@@ -111,6 +114,7 @@ pub fn rebill(tariffs: Tariffs, quote: Quote, reported: [Event]) -> Adjustment f
   governing = evidence.governing(history, quote.shipment)
   cited = differing(tariff, quote, governing)
   proof cites_the_best(tariff, quote, reported, history)
+  proof delivery_was_declared_or_found(quote, reported, cited)
   billed = price_or_hold(tariff, quote.terms, corrected_load(quote, cited))
   prove every reading in cited { shows(billed, reading.finding) } by {
     invoice_shows_load(billed, corrected_load(quote, cited), reading.finding)
@@ -164,6 +168,40 @@ spec fn has_rival(reported: [Event], shipment: Str, reading: Reading) -> Bool {
       and stands(reported, shipment, rival)
       and are_rivals(rival.finding, reading.finding)
       and not outranks(reading, rival)
+  }
+}
+
+// A zone or a service only holds a shipment up if it was declared, or is in an unbeaten reading.
+spec fn has_cause(tariffs: Tariffs, quote: Quote, reported: [Event], hold: Hold) -> Bool {
+  match hold {
+    :unknown_tariff(name) => name == quote.tariff and not tariffs.has(name)
+    :unknown_zone(name) => tariffs.get(quote.tariff) is some(tariff)
+      and not tariff.zones.has(name)
+      and (name == quote.declared.zone or is_found_in_zone(reported, quote.shipment, name))
+    :unknown_service(name) => tariffs.get(quote.tariff) is some(tariff)
+      and not tariff.services.has(name)
+      and (quote.declared.services.has(name) or is_found_to_use(reported, quote.shipment, name))
+    :quote_mismatch(totals) => tariffs.get(quote.tariff) is some(tariff)
+      and price(tariff, quote.terms, quote.declared) returns invoice
+      and totals.by_tariff == invoice.total
+      and quote.total == totals.quoted
+      and totals.quoted != totals.by_tariff
+    :conflicting_quotes | :no_quote => false
+  }
+}
+
+spec fn is_found_in_zone(reported: [Event], shipment: Str, zone: Str) -> Bool {
+  any reading: Reading {
+    is_unbeaten(reported, shipment, reading) and reading.finding is :zone(d) and d.zone == zone
+  }
+}
+
+spec fn is_found_to_use(reported: [Event], shipment: Str, service: Str) -> Bool {
+  any reading: Reading {
+    is_unbeaten(reported, shipment, reading)
+      and reading.finding is :service(u)
+      and u.service == service
+      and u.provided
   }
 }
 

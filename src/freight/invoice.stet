@@ -44,6 +44,9 @@ pub fn price(tariff: Tariff, terms: Terms, load: Load) -> Invoice {
   claim fails
     == not (tariff.zones.has(load.zone) and load.services.all(name => tariff.services.has(name)))
 
+  claim if fails :zone(name) { name == load.zone and not tariff.zones.has(name) }
+  claim if fails :service(name) { load.services.has(name) and not tariff.services.has(name) }
+
   // The invoice lists the load's own pallets and delivery, and is priced on that list.
   claim if succeeds { result.describes(load) }
   claim if succeeds {

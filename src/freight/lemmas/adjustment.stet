@@ -23,3 +23,14 @@ proof fn invoice_shows_load(invoice: Invoice, load: Load, finding: Finding) {
   require invoice.describes(load), reflects(load, finding)
   claim shows(invoice, finding)
 }
+
+proof fn delivery_was_declared_or_found(quote: Quote, reported: [Event], cited: List<Reading>) {
+  require cited.all(reading => can_apply(quote.declared, reading.finding))
+  require every reading in cited { is_unbeaten(reported, quote.shipment, reading) }
+
+  spec load = corrected_load(quote, cited)
+  claim load.zone == quote.declared.zone or is_found_in_zone(reported, quote.shipment, load.zone)
+  claim every name in load.services {
+    quote.declared.services.has(name) or is_found_to_use(reported, quote.shipment, name)
+  }
+}
