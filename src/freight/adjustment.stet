@@ -6,7 +6,7 @@ import ./audit { Audit }
 import ./corrections {
   can_apply, compare, contradicts, corrected, has_no_rivals, is_explained, reflects,
 }
-import ./events { Event, Finding, Reading, has_same_events, in_standard_order }
+import ./events { Event, Finding, Reading, agree_about, has_same_events, history_of }
 import ./evidence { Subject, are_rivals, is_unbeaten, outranks, stands, subject_of }
 import ./invoice { Invoice, Load, Terms, price }
 import ./tariff { Tariff, Tariffs }
@@ -104,7 +104,7 @@ pub fn rebill(tariffs: Tariffs, quote: Quote, reported: [Event]) -> Adjustment f
   // A shipment is only held for a reason that's true.
   claim if fails hold { has_cause(tariffs, quote, reported, hold) }
 
-  history = in_standard_order(reported)
+  history = history_of(reported, quote.shipment)
   tariff = tariffs.get(quote.tariff) else fail :unknown_tariff(quote.tariff)
   quoted = price_or_hold(tariff, quote.terms, quote.declared)
   if quote.total is some(total) and total != quoted.total {
@@ -258,6 +258,14 @@ fn price_or_hold(tariff: Tariff, terms: Terms, load: Load) -> Invoice fails Hold
   }
 }
 
+pub proof fn only_its_own_events_matter(tariffs: Tariffs, quote: Quote, a: [Event], b: [Event]) {
+  require agree_about(a, b, quote.shipment)
+  claim if rebill(tariffs, quote, a) returns adjustment { rebill(tariffs, quote, b) == adjustment }
+  claim if rebill(tariffs, quote, a) fails hold { rebill(tariffs, quote, b) fails hold }
+
+  events.has_one_history(a, b, quote.shipment)
+}
+
 pub proof fn order_and_repeats_never_matter(
   tariffs: Tariffs,
   quote: Quote,
@@ -267,5 +275,5 @@ pub proof fn order_and_repeats_never_matter(
   require has_same_events(a, b)
   claim if rebill(tariffs, quote, a) returns adjustment { rebill(tariffs, quote, b) == adjustment }
 
-  events.has_one_standard_order(a, b)
+  only_its_own_events_matter(tariffs, quote, a, b)
 }

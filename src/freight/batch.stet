@@ -2,8 +2,8 @@
 must not panic
 
 import json { Json }
-import ./adjustment { Adjustment, Hold, Quote, rebill }
-import ./events { Event, has_same_events, in_standard_order }
+import ./adjustment { Adjustment, Hold, Quote, only_its_own_events_matter, rebill }
+import ./events { Event, agree_about, has_same_events, in_standard_order }
 import ./tariff { Tariffs }
 
 pub type Outcome = adjustment(Adjustment) | held(Held)
@@ -27,7 +27,46 @@ pub fn rebill_all(tariffs: Tariffs, quotes: [Quote], reported: [Event]) -> List<
     any outcome in result { outcome.shipment() == quote.shipment }
   }
 
+  claim every event in reported {
+    any outcome in result { outcome.shipment() == event.shipment() }
+  }
+
+  claim every outcome in result { is_named(outcome.shipment(), quotes, reported) }
+
+  // So all that's claimed of `rebill` holds of each adjustment and hold in a batch.
+  claim every outcome in result {
+    is_right(outcome, tariffs, quotes_for(outcome.shipment(), quotes), reported)
+  }
+
   outcomes_of(tariffs, quotes, in_standard_order(reported))
+}
+
+spec fn is_named(shipment: Str, quotes: [Quote], reported: [Event]) -> Bool {
+  (any quote in quotes { quote.shipment == shipment })
+    or (any event in reported { event.shipment() == shipment })
+}
+
+spec fn quotes_for(shipment: Str, quotes: [Quote]) -> [Quote] {
+  quotes.filter(quote => quote.shipment == shipment)
+}
+
+// A shipment whose quotes are all the same gets just what `rebill` makes of the whole stream.
+spec fn is_right(
+  outcome: Outcome,
+  tariffs: Tariffs,
+  own_quotes: [Quote],
+  reported: [Event],
+) -> Bool {
+  opaque
+  quote = own_quotes.first() else return is_held_for(outcome, :no_quote)
+  if any other in own_quotes { other != quote } { return is_held_for(outcome, :conflicting_quotes) }
+  (if rebill(tariffs, quote, reported) returns alone {
+    outcome is :adjustment(found) and found == alone
+  }) and (if rebill(tariffs, quote, reported) fails reason { is_held_for(outcome, reason) })
+}
+
+spec fn is_held_for(outcome: Outcome, reason: Hold) -> Bool {
+  outcome is :held(held) and held.reason == reason
 }
 
 fn outcomes_of(tariffs: Tariffs, quotes: [Quote], history: [Event]) -> List<Outcome> {
@@ -36,13 +75,38 @@ fn outcomes_of(tariffs: Tariffs, quotes: [Quote], history: [Event]) -> List<Outc
     any outcome in result { outcome.shipment() == quote.shipment }
   }
 
+  claim every event in history {
+    any outcome in result { outcome.shipment() == event.shipment() }
+  }
+
+  claim every outcome in result { is_named(outcome.shipment(), quotes, history) }
+  claim every stream: List<Event> {
+    if has_same_events(history, stream) {
+      every outcome in result {
+        is_right(outcome, tariffs, quotes_for(outcome.shipment(), quotes), stream)
+      }
+    }
+  }
+
   quotes_of = quotes.group_by(quote => Text(quote.shipment))
   events_of = history.group_by(event => Text(event.shipment()))
   var shipments = quotes_of.keys() + events_of.keys()
   shipments.sort()
   shipments.dedup()
   prove every quote in quotes { shipments.has(quote.shipment) }
+  prove every event in history { shipments.has(event.shipment()) }
   prove every shipment, group in quotes_of { group.size > 0 and group[0].shipment == shipment }
+  prove every shipment, _ in quotes_of { is_named(shipment, quotes, history) }
+  prove every shipment, _ in events_of { is_named(shipment, quotes, history) }
+  prove every shipment in shipments { is_named(shipment, quotes, history) }
+  prove every shipment in shipments {
+    identical(quotes_of.get(shipment) else [], quotes_for(shipment, quotes))
+  }
+
+  prove every shipment in shipments {
+    agree_about(events_of.get(shipment) else [], history, shipment)
+  }
+
   outcomes = shipments.map(shipment => outcome_of(tariffs, shipment, quotes_of, events_of))
   prove outcomes.size == shipments.size
   prove every i in 0..shipments.size { outcomes[i].shipment() == shipments[i] }
@@ -60,6 +124,15 @@ fn outcome_of(
   }
 
   claim result.shipment() == shipment
+  claim every stream: List<Event> {
+    if agree_about(events_of.get(shipment) else [], stream, shipment) {
+      is_right(result, tariffs, quotes_of.get(shipment) else [], stream)
+    }
+  } by {
+    if quotes_of.get(shipment) is some(own) {
+      only_its_own_events_matter(tariffs, own[0], stream, events_of.get(shipment) else [])
+    }
+  }
 
   quotes = quotes_of.get(shipment) else return :held(Held { shipment, reason: :no_quote })
   if quotes.any(quote => quote != quotes[0]) {

@@ -35,13 +35,37 @@ pub fn Event.shipment(self) -> Str {
 }
 
 // Returns each event once, in an order that doesn't depend on how they arrived.
-pub fn in_standard_order(events: [Event]) -> List<Event> {
-  claim has_same_events(result, events)
+pub fn in_standard_order(take events: List<Event>) -> List<Event> {
+  claim has_same_events(result, old events)
   claim result.strictly_sorted((a, b) => a.sort_key() < b.sort_key())
 
-  var sorted = events.sorted_by(event => event.sort_key())
+  var sorted = events
+  sorted.sort_by(event => event.sort_key())
   sorted.dedup()
   sorted
+}
+
+// Returns one shipment's events, in the standard order.
+pub fn history_of(events: [Event], shipment: Str) -> List<Event> {
+  claim agree_about(result, events, shipment)
+
+  in_standard_order(events.filter(event => event.shipment() == shipment))
+}
+
+// The lists have the same events for this shipment, whatever they have for others.
+pub spec fn agree_about(a: [Event], b: [Event], shipment: Str) -> Bool {
+  (every event in a { event.shipment() != shipment or b.has(event) })
+    and (every event in b { event.shipment() != shipment or a.has(event) })
+}
+
+pub proof fn has_one_history(a: [Event], b: [Event], shipment: Str) {
+  require agree_about(a, b, shipment)
+  claim identical(history_of(a, shipment), history_of(b, shipment))
+
+  has_one_standard_order(
+    a.filter(event => event.shipment() == shipment),
+    b.filter(event => event.shipment() == shipment),
+  )
 }
 
 // The lists may differ in their order, and in how often they repeat an event.
