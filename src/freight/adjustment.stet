@@ -8,7 +8,8 @@ import ./corrections {
 }
 import ./events { Event, Finding, Reading, agree_about, has_same_events, history_of }
 import ./evidence { Subject, are_rivals, is_unbeaten, outranks, stands, subject_of }
-import ./invoice { Invoice, Load, Terms, price }
+import ./invoice { Invoice, Load, Terms, price, price_classed }
+import ./linehaul { ClassedPallets, is_no_heavier }
 import ./tariff { Tariff, Tariffs }
 import ./units { Dollars, Name }
 
@@ -255,6 +256,29 @@ fn price_or_hold(tariff: Tariff, terms: Terms, load: Load) -> Invoice fails Hold
       :zone(name) => Hold.unknown_zone(name)
       :service(name) => Hold.unknown_service(name)
     }
+  }
+}
+
+// `heavy` is the billed pallets, in their billed classes, at any greater weights. One such choice
+// is the next bracket's minimum, however the missing pounds are spread.
+pub proof fn never_billed_more_than_if_heavier(
+  tariffs: Tariffs,
+  quote: Quote,
+  reported: [Event],
+  heavy: ClassedPallets,
+) {
+  claim if rebill(tariffs, quote, reported) returns adjustment
+      and is_no_heavier(adjustment.billed.pallets, heavy) {
+    load = corrected_load(quote, adjustment.cited)
+    tariff = tariffs[quote.tariff]
+    if price_classed(tariff, quote.terms, load.zone, load.services, heavy) returns heavier {
+      adjustment.billed.total <= heavier.total
+    }
+  }
+
+  if rebill(tariffs, quote, reported) returns adjustment {
+    load = corrected_load(quote, adjustment.cited)
+    invoice.priced_no_dearer_than(tariffs[quote.tariff], quote.terms, load, heavy)
   }
 }
 

@@ -2,6 +2,7 @@ import ./samples {
   certified, inches, sample_quote, sample_tariffs, service, size, uncertified, weight, withdrawal,
   zone,
 }
+import ./units { PalletWeight }
 
 fn rebilled(reported: [Event]) -> Adjustment { rebill(sample_tariffs(), sample_quote(), reported) }
 
@@ -32,6 +33,15 @@ test "a lighter pallet earns a credit" {
 test "a reweigh near or into a higher bracket lowers both pallets' rates" {
   expect summary([certified("a", 1, weight("p", 480))]) == (22, "a")
   expect summary([certified("a", 1, weight("p", 720))]) == (28.60, "a")
+}
+
+fn billed_with_p_at(pounds: PalletWeight) -> Dollars {
+  rebilled([certified("a", 1, weight("p", pounds))]).billed.total
+}
+
+test "just short of a bracket, the bill is what it would be at that bracket's minimum" {
+  expect billed_with_p_at(each(450, 699.99)) == billed_with_p_at(700)
+  expect billed_with_p_at(449) < billed_with_p_at(700)
 }
 
 test "a larger pallet falls into a dearer class" {

@@ -56,7 +56,9 @@ pub fn price(tariff: Tariff, terms: Terms, load: Load) -> Invoice {
   }
 
   claim if succeeds {
-    result == price_classed(tariff, terms, load.zone, load.services, result.pallets)
+    can_rate(tariff, load.zone, result.pallets)
+      and price_classed(tariff, terms, load.zone, load.services, result.pallets) returns _
+      and result == price_classed(tariff, terms, load.zone, load.services, result.pallets)
   }
 
   if not tariff.zones.has(load.zone) { fail NotInTariff.zone(load.zone) }
@@ -115,7 +117,8 @@ fn can_rate(tariff: Tariff, zone: Str, pallets: ClassedPallets) -> Bool {
   tariff.zones.has(zone) and tariff.zones[zone].brackets.all(bracket => has_rates(bracket, pallets))
 }
 
-fn price_classed(
+// Prices the pallets in the classes that they're given. Rule 3 is stated in terms of this.
+internal fn price_classed(
   tariff: Tariff,
   terms: Terms,
   zone: Name,

@@ -23,3 +23,24 @@ proof fn services_rise(
     service_charge(entry.value, light) <= service_charge(entry.value, heavy)
   }
 }
+
+internal proof fn priced_no_dearer_than(
+  tariff: Tariff,
+  terms: Terms,
+  load: Load,
+  heavy: ClassedPallets,
+) {
+  claim if price(tariff, terms, load) returns invoice and is_no_heavier(invoice.pallets, heavy) {
+    can_rate(tariff, load.zone, heavy)
+      and if price_classed(tariff, terms, load.zone, load.services, heavy) returns heavier {
+        invoice.total <= heavier.total
+      }
+  }
+
+  if price(tariff, terms, load) returns invoice and is_no_heavier(invoice.pallets, heavy) {
+    prove can_rate(tariff, load.zone, heavy)
+    never_dearer_than_a_heavier_load(
+      tariff, terms, load.zone, load.services, invoice.pallets, heavy,
+    )
+  }
+}
