@@ -34,6 +34,55 @@ test "with --json, each shipment gets a line" with scenarios {
   })
 }
 
+// At 10.49 pounds a cubic foot, the pallet just misses its quoted class. So it's 559.5 lb at $81
+// for 100, which is $453.20, less 62.5%, plus 28.35% for fuel, plus $85 for a residential delivery.
+test "terms that aren't whole are billed to the cent, and --json shows all of it" with scenarios {
+  with_demo(() => {
+    write_file("tariffs", demo_tariffs.replace(`"from_density": 10}`, `"from_density": 10.5}`))
+    write_file(
+      "quotes",
+      demo_quotes.lines()[1]
+        .replace(`20,"fuel_percent":25`, `62.5,"fuel_percent":28.35`)
+        .replace("local", "regional")
+        .replace("246", "181.94"),
+    )
+    weighed = `"shipment":"S2","id":"w","device":"scale","certified":true,`
+      + `"at":"2027-01-05T08:10:00.000Z","finding":{"of":"weight","pallet":"P1","pounds":559.50}}`
+    delivered = `"shipment":"S2","id":"s","device":"driver","certified":false,`
+      + `"at":"2027-01-05T16:45:00.000Z",`
+      + `"finding":{"of":"service","service":"residential","provided":true}}`
+    write_file("events", [weighed, delivered].map(rest => `{"type":"reading",` + rest).join("\n"))
+
+    inches = `"inches":{"length":48.00,"width":40.00,"height":48.00}`
+    expected = `{"type":"adjustment","shipment":"S2","net":121.19,`
+      + `"quoted":{"zone":"regional","pallets":[{"id":"P1","pounds":600.00,`
+      + inches
+      + `,"class":"92.5"}],"pounds":600.00,"bracket_from":500.00,"linehaul":141.75,"fuel":40.19,`
+      + `"overlength":0.00,"services":[],"total":181.94},`
+      + `"billed":{"zone":"regional","pallets":[{"id":"P1","pounds":559.50,`
+      + inches
+      + `,"class":"125"}],"pounds":559.50,"bracket_from":500.00,"linehaul":169.95,"fuel":48.18,`
+      + `"overlength":0.00,"services":[{"service":"residential","charge":85.00}],"total":303.13},`
+      + `"cited":[{`
+      + delivered
+      + `,{`
+      + weighed
+      + `],`
+      + `"audit":{"uncited":[],"reused_ids":[],"unmatched_withdrawals":[]}}`
+    expect run_command("--json tariffs quotes events") == CommandResult { stdout: expected + "\n" }
+  })
+}
+
+test "a quote that differs, between two that agree, holds its shipment" with scenarios {
+  with_demo(() => {
+    other = demo_quotes.lines()[0].replace("regional", "local")
+    write_file("quotes", demo_quotes + other + "\n" + demo_quotes)
+    run = run_command("tariffs quotes events")
+    expect (run.exit_code, run.stderr) == (1, "rebill: held 1 of 3 shipments\n")
+    expect run.stdout.lines()[0] == "S1: HELD, because it has quotes that differ"
+  })
+}
+
 test "events may come from standard input, in any order, with blank lines" with scenarios {
   with_demo(() => {
     shuffled = demo_events.lines().reversed().join("\r\n\n") + "\n" + demo_events

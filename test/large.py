@@ -66,3 +66,11 @@ assert {a["shipment"]: a["net"] for a in adjustments} == {s: 20 * n for s, n in 
 random.Random(1).shuffle(stream)
 write("events", stream)
 assert run() == output, "the order of the events changed the output"
+
+# A bill that couldn't be written in full mustn't look like a success.
+command = [os.environ["PROGRAM"], "tariffs", "quotes", os.devnull]
+if os.path.exists("/dev/full"):
+    with open("/dev/full", "w") as full:
+        cut_off = subprocess.run(command, stdout=full, stderr=subprocess.PIPE, timeout=120)
+    assert cut_off.returncode == 3, cut_off
+    assert cut_off.stderr.startswith(b"rebill: the output is incomplete: "), cut_off
