@@ -47,6 +47,8 @@ fn amount_in(bracket: Bracket, pallets: ClassedPallets) -> Amount {
       + max(bracket.from_pounds.units - total_weight(pallets).units, 0)
         * lowest_rate(bracket, pallets).units
 
+  // This keeps the proof that the sum can't panic from needing a long search.
+  prove every i in 0..pallets.size { bracket.rates.has(pallets[i].class) }
   deficit = max(bracket.from_pounds - total_weight(pallets), 0)
   pallets.sum(pallet => pallet.pounds.units * bracket.rates[pallet.class].units)
     + deficit.units * lowest_rate(bracket, pallets).units

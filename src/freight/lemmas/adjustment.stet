@@ -13,10 +13,6 @@ proof fn cites_the_best(tariff: Tariff, quote: Quote, reported: [Event], history
   claim every reading in cited { is_unbeaten(reported, quote.shipment, reading) }
   claim misses_no_difference(tariff, quote, reported, cited)
   claim if is_within_tolerance(tariff, quote, reported) { cited.is_empty() }
-
-  prove if not cited.is_empty() {
-    cited.has(cited[0]) and not is_within_tolerance(tariff, quote, reported)
-  }
 }
 
 proof fn invoice_shows_load(invoice: Invoice, load: Load, finding: Finding) {

@@ -38,7 +38,6 @@ internal proof fn priced_no_dearer_than(
   }
 
   if price(tariff, terms, load) returns invoice and is_no_heavier(invoice.pallets, heavy) {
-    prove can_rate(tariff, load.zone, heavy)
     never_dearer_than_a_heavier_load(
       tariff, terms, load.zone, load.services, invoice.pallets, heavy,
     )
