@@ -7,7 +7,7 @@ import ./corrections {
   can_apply, compare, contradicts, corrected, has_no_rivals, is_explained, reflects,
 }
 import ./events { Event, Finding, Reading, agree_about, has_same_events, history_of }
-import ./evidence { Subject, are_rivals, is_unbeaten, outranks, stands, subject_of }
+import ./evidence { Subject, are_rivals, is_unbeaten, stands, subject_of }
 import ./invoice { Invoice, Load, Terms, price, price_classed }
 import ./linehaul { ClassedPallets, is_no_heavier }
 import ./tariff { Tariff, Tariffs }
@@ -147,7 +147,8 @@ spec fn is_within_tolerance(tariff: Tariff, quote: Quote, reported: [Event]) -> 
   }
 }
 
-// A difference is only passed over for a reading that ranks at least as high.
+// A difference is only passed over for an unbeaten reading that's cited or within tolerance. So two
+// differences that tie can't excuse each other.
 spec fn misses_no_difference(
   tariff: Tariff,
   quote: Quote,
@@ -158,17 +159,12 @@ spec fn misses_no_difference(
   every reading: Reading {
     if stands(reported, quote.shipment, reading)
         and contradicts(tariff.tolerance, quote.declared, reading.finding) {
-      cited.has(reading) or has_rival(reported, quote.shipment, reading)
+      any best: Reading {
+        are_rivals(best.finding, reading.finding)
+          and is_unbeaten(reported, quote.shipment, best)
+          and (cited.has(best) or not contradicts(tariff.tolerance, quote.declared, best.finding))
+      }
     }
-  }
-}
-
-spec fn has_rival(reported: [Event], shipment: Str, reading: Reading) -> Bool {
-  any rival: Reading {
-    rival != reading
-      and stands(reported, shipment, rival)
-      and are_rivals(rival.finding, reading.finding)
-      and not outranks(reading, rival)
   }
 }
 

@@ -74,6 +74,11 @@ test "an uncertified device can't displace a certified reading by reusing its id
     == (13.20, "a")
 }
 
+test "the same difference, reported under two ids, is billed once" {
+  expect summary([certified("b", 1, weight("p", 430)), certified("a", 1, weight("p", 430))])
+    == (13.20, "a")
+}
+
 test "a shipment that can't be priced is held" {
   expect rebill(Map(), sample_quote(), []) fails :unknown_tariff("t")
   expect rebill(
@@ -87,6 +92,13 @@ test "a shipment that can't be priced is held" {
 
 test "an unknown zone that doesn't govern holds nothing up" {
   expect summary([certified("a", 1, zone("moon")), certified("b", 2, zone("near"))]) == (0, "")
+}
+
+test "a quote that can't be priced is held, even if a reading corrects it" {
+  quote = Quote { ..sample_quote(), declared: Load { ..sample_quote().declared, zone: "moon" } }
+  expect rebill(sample_tariffs(), quote, [certified("a", 1, zone("near"))]) fails :unknown_zone(
+    "moon"
+  )
 }
 
 test "every reading that isn't cited has a reason" {

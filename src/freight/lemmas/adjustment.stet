@@ -13,6 +13,8 @@ proof fn cites_the_best(tariff: Tariff, quote: Quote, reported: [Event], history
   claim every reading in cited { is_unbeaten(reported, quote.shipment, reading) }
   claim misses_no_difference(tariff, quote, reported, cited)
   claim if is_within_tolerance(tariff, quote, reported) { cited.is_empty() }
+
+  prove every _, best in governing { is_unbeaten(reported, quote.shipment, best) }
 }
 
 proof fn invoice_shows_load(invoice: Invoice, load: Load, finding: Finding) {
