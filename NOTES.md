@@ -44,7 +44,8 @@ SPEC.md is silent on these. Each says what the program does until the owner deci
 - Services go by the shipment's weight without any deficit. They and overlength get no discount
   and no fuel.
 - A quote that's repeated is billed once. A shipment is held if its quotes differ, if it has events
-  but no quote, or if its tariff, or the zone or a service to be billed, is unknown.
+  but no quote, or if its tariff is unknown. So is one with an unknown zone or service, either in a
+  reading that governs, or in its quote, even if a reading corrects that.
 - Input that's malformed, out of range or has an unknown field stops the whole run, even a reading
   that's later withdrawn.
 - Numbers have at most two decimal places. To keep the arithmetic exact, a pallet has at most

@@ -74,24 +74,55 @@ pub fn net_cents(tariffs: Str, quote: Str, event_lines: Str) -> Int {
 ```
 
 ## What's proved
-- The same events give the same adjustments, whatever their order and however often they're repeated.
+These hold of `rebill`, and of `rebill_all`, which is what the command calls.
+
+**Which readings count**
+- The same events give the same adjustments and holds, whatever their order and however often
+  they're repeated. Other shipments' events change nothing.
 - If no reading that stands is out of tolerance, a quote that matches its tariff is left as it is.
-- No reading is cited if it was withdrawn or is within tolerance, or if a better one stands. So an
-  uncertified reading is never cited over a certified one of the same thing.
-- Every weight, size, zone and service that's priced was either declared or is in a cited reading.
-- A shipment never costs more, surcharges included, than the same pallets in the same classes would
-  at any greater weight, such as the next bracket's minimum.
-- Each quoted shipment gets exactly one adjustment or hold. The quote plus the adjustment is the
-  new total, which is the sum of its lines.
-- `rebill` and `rebill_all` never panic or overflow on values that their types allow.
+  A weight or a size is compared with what was declared for that same pallet.
+- No reading is cited if it was withdrawn or is within tolerance, or if a better one of the same
+  thing stands: a certified one, then a later one, then one that reports less. So an uncertified
+  reading is never cited over a certified one. "The same thing" is one pallet's weight, one pallet's
+  size, the zone or one service.
+- A reading that's out of tolerance is only passed over if the best reading of the same thing is
+  cited instead, or is within tolerance.
+
+**The bill**
+- Every cited reading shows on the bill, and everything else on it was declared. It has each of the
+  quote's pallets once, and each service to be billed once.
+- Each pallet is in the last class whose density it reaches. The linehaul is the cheapest of the
+  shipment's own bracket and the higher ones. The discount, minimum charge, fuel, overlength and
+  services are what NOTES.md and the tariff say, to the cent.
+- The quote plus the adjustment is the billed total, which is the sum of its lines.
+- The billed total is never more than the same pallets in the same classes would cost at any greater
+  weights, such as the next bracket's minimum.
+
+**Holds and batches**
+- A shipment is only held for a reason that's true. An unknown zone or service holds it only if that
+  was declared, or is in a reading that no other beats.
+- A batch has exactly one adjustment or hold for each shipment that a quote or an event names, and
+  no others. The shipment is held if it has no quote, or if any two of its quotes differ. Otherwise
+  it gets just what `rebill` gives for its quote and the whole stream.
+- Neither call panics or overflows on values that their types allow.
+
+## Where the proofs stop
+- They start from the tariffs, quotes and events once those are read, and end at the outcomes that
+  the library returns. They take a reading's word for whether its device was certified.
+- The heavier shipment keeps its classes. One that really weighed more in the same space could be in
+  a denser class, and cost less (question 3 in NOTES.md). No pallet of it is over 100,000 lb.
+- They say nothing about time or memory.
 
 ## What's only tested
-These are checked by worked examples, and most also against a plain model on generated events:
-- the amounts themselves: density classes, rates, discounts, surcharges and rounding
-- which readings are about the same thing, which declared value each is compared with, and that the
-  later or smaller one ranks higher
-- that each cited reading is applied, and that a correction isn't held without cause
-- that a batch gives each shipment its own events
-- the reasons given for readings that aren't cited, reading JSON, and all that the command prints
+- Which of two readings that tie in every way is cited, and which of two brackets that cost the same
+  is shown. That the choice doesn't depend on the events' order is proved.
+- Which reason a hold gives, when several are true.
+- The audit: why each other reading wasn't cited, reused ids, and withdrawals of nothing.
+- Reading the files and their JSON, all that the command prints, and its exit codes.
 
-Ranges, and that a tariff has every rate, are checked as the input is read.
+A plain model that shares no code with the library checks the totals, the citations and the reasons
+for uncited readings, on generated shipments with fractional weights, densities and percentages.
+
+## What's checked at run time
+Ranges, that classes, brackets and overlength tiers rise, and that a tariff has every rate, are
+checked as the input is read.
