@@ -1,0 +1,40 @@
+// Calls the library as another project does, which sees only what rebill.stet exports.
+import json
+import rebill { Destination, Event, Quote, Reading, Tariffs, Withdrawal }
+
+const demo_tariffs: Str = embed "../demo/tariffs.json"
+const demo_quotes: Str = embed "../demo/quotes.jsonl"
+const demo_events: Str = embed "../demo/events.jsonl"
+
+fn tariffs() -> Tariffs { json.decode_strict<Tariffs>(demo_tariffs) }
+
+fn quotes() -> List<Quote> { demo_quotes.lines().map(line => json.decode_strict<Quote>(line)) }
+
+test "another project can rebill a batch" {
+  reported = demo_events.lines().map(line => json.decode_strict<Event>(line))
+  nets = rebill.rebill_all(tariffs(), quotes(), reported).map(outcome => match outcome {
+    :adjustment(adjustment) => "{adjustment.shipment} {adjustment.net}"
+    :held(held) => "{held.shipment} {held.reason}"
+  })
+
+  expect nets == ["S1 32.53", "S2 0.00", "S3 -46.80"]
+}
+
+fn delivered_to(zone: rebill.Name) -> Event {
+  :reading(Reading {
+    shipment: "S2",
+    id: "z",
+    device: "driver",
+    certified: false,
+    at: Moment.epoch(),
+    finding: :zone(Destination { zone }),
+  })
+}
+
+test "another project can build events, rebill one shipment, and see why it's held" {
+  quote = quotes()[1]
+  withdrawal = Event.withdrawal(Withdrawal { shipment: "S2", id: "z" })
+  expect rebill.rebill(tariffs(), quote, [delivered_to("regional")]).net == 132
+  expect rebill.rebill(tariffs(), quote, [delivered_to("moon")]) fails :unknown_zone("moon")
+  expect rebill.rebill(tariffs(), quote, [delivered_to("moon"), withdrawal]).net == 0
+}
