@@ -57,19 +57,19 @@ The other kinds of `finding` are:
     {"of":"service","service":"liftgate","provided":true}
 
 ## The library
-It's the folder src/freight, which needs nothing else in this project and does no input or output.
-`adjustment.rebill` takes one quote, and `batch.rebill_all` takes many. From a module in src/:
+Add it to a project with `stet add DIR acme/rebill`, where DIR is this folder and `acme` is any scope
+you like. rebill.stet lists what it exports. It does no input or output. `rebill` takes one quote,
+and `rebill_all` takes many.
 
 ```stet
 import json
-import ./freight/adjustment { Quote, rebill }
-import ./freight/events { Event }
-import ./freight/tariff { Tariffs }
+import acme/rebill { Event, Quote, Tariffs }
 
 // Fails with a json.Error for bad input, or with a Hold if the shipment can't be priced.
 pub fn net_cents(tariffs: Str, quote: Str, event_lines: Str) -> Int {
   reported = event_lines.lines().map(line => json.decode_strict<Event>(line))
-  rebill(json.decode_strict<Tariffs>(tariffs), json.decode_strict<Quote>(quote), reported).net.units
+  rates = json.decode_strict<Tariffs>(tariffs)
+  rebill.rebill(rates, json.decode_strict<Quote>(quote), reported).net.units
 }
 ```
 

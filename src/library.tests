@@ -8,7 +8,9 @@ const demo_events: Str = embed "../demo/events.jsonl"
 
 fn tariffs() -> Tariffs { json.decode_strict<Tariffs>(demo_tariffs) }
 
-fn quotes() -> List<Quote> { demo_quotes.lines().map(line => json.decode_strict<Quote>(line)) }
+fn quotes() -> List<Quote> {
+  demo_quotes.lines().map(line => json.decode_strict<Quote>(line))
+}
 
 test "another project can rebill a batch" {
   reported = demo_events.lines().map(line => json.decode_strict<Event>(line))

@@ -237,7 +237,7 @@ fn differing(tariff: Tariff, quote: Quote, governing: Map<Subject, Reading>) -> 
 }
 
 fn corrected_load(quote: Quote, cited: [Reading]) -> Load {
-  require cited.all(reading => can_apply(quote.declared, reading.finding))
+  proved require cited.all(reading => can_apply(quote.declared, reading.finding))
   claim is_explained(quote.declared, result, findings_of(cited))
   claim if has_no_rivals(findings_of(cited)) {
     every reading in cited { reflects(result, reading.finding) }

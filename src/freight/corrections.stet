@@ -53,7 +53,7 @@ pub fn can_apply(load: Load, finding: Finding) -> Bool {
 
 // Returns the load with what was found in place of what was declared.
 pub fn corrected(declared: Load, findings: [Finding]) -> Load {
-  require findings.all(finding => can_apply(declared, finding))
+  proved require findings.all(finding => can_apply(declared, finding))
   claim if findings.is_empty() { identical(result, declared) }
   claim is_explained(declared, result, findings)
   claim if has_no_rivals(findings) {
