@@ -1,3 +1,4 @@
+import json
 import ./samples {
   certified, inches, sample_quote, sample_tariffs, service, size, uncertified, weight, withdrawal,
   zone,
@@ -129,4 +130,23 @@ test "reused ids and withdrawals of nothing are pointed out, but plain repeats a
   expect found.reused_ids == ["b"]
   expect found.unmatched_withdrawals == ["z"]
   expect found.uncited.map(entry => entry.reason) == [:withdrawn, :withdrawn]
+}
+
+const quote_json: Str = `
+  {"shipment":"S","tariff":"t","terms":{"fuel_percent":0},"declared":{
+    "zone":"near","services":["residential"],
+    "pallets":{"p":{"pounds":1,"inches":{"length":1,"width":1,"height":1}}}}}
+  `
+
+// Each name in that quote that a reading may correct, and a finding that does so.
+table Named | name: Str       | finding: Str {
+  zone      | `"near"`        | `{"of":"zone","zone":"near"}`
+  pallet    | `"p"`           | `{"of":"weight","pallet":"p","pounds":2}`
+  service   | `"residential"` | `{"of":"service","service":"residential","provided":false}`
+}
+
+test "a quote and a reading both take any name but an empty one" (place: Named, name: Text) {
+  quote = json.try_decode<Quote>(quote_json.replace(place.name, json.quote(name)))
+  finding = json.try_decode<Finding>(place.finding.replace(place.name, json.quote(name)))
+  expect (quote is none, finding is none) == (name.is_empty(), name.is_empty())
 }
