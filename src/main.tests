@@ -131,6 +131,7 @@ test "a stream that's cut off mid-line, or a missing operand, is refused" with s
 test "a quote's pallet needs an id, or no reading could correct it" with scenarios {
   with_demo(() => {
     write_file("quotes", demo_quotes.replace(`"P2"`, `""`))
-    expect run_command("tariffs quotes events").exit_code == 2
+    expect run_command("tariffs quotes events")
+      == refused("quotes, line 1: declared.pallets.: its name can't be blank")
   })
 }

@@ -10,10 +10,10 @@ import ./units {
 pub data Pallet { pounds: PalletWeight, inches: Dimensions }
 
 // The keys are the pallets' ids.
-pub type Pallets = Map<Text, Pallet> where 1 <= it.size <= max_pallets
+pub type Pallets = Map<Name, Pallet> where 1 <= it.size <= max_pallets
 
 // What's carried and how it's delivered, either as declared or as it turned out.
-pub data Load { zone: Name, pallets: Pallets, services: Set<Text> = Set() }
+pub data Load { zone: Name, pallets: Pallets, services: Set<Name> = Set() }
 
 // What was agreed with the shipper. No measurement changes it.
 pub data Terms { discount_percent: Percent = 0, fuel_percent: Percent }
@@ -96,7 +96,7 @@ pub spec fn Invoice.describes(self, load: Load) -> Bool {
     and lists_once(@services, load.services)
 }
 
-spec fn lists_once(lines: [ServiceCharge], names: Set<Text>) -> Bool {
+spec fn lists_once(lines: [ServiceCharge], names: Set<Name>) -> Bool {
   (every line in lines { names.has(line.service) })
     and (every name in names {
       any line in lines { line.service == name }
@@ -122,7 +122,7 @@ internal fn price_classed(
   tariff: Tariff,
   terms: Terms,
   zone: Name,
-  service_names: Set<Text>,
+  service_names: Set<Name>,
   pallets: ClassedPallets,
 ) -> Invoice {
   require can_rate(tariff, zone, pallets)
@@ -215,7 +215,7 @@ fn longest_side(pallets: ClassedPallets) -> Side {
 // The lines are in the tariff's order.
 fn service_charges(
   tariff: Tariff,
-  names: Set<Text>,
+  names: Set<Name>,
   pounds: ShipmentWeight,
 ) -> List<ServiceCharge> {
   claim result.size <= max_services
@@ -242,7 +242,7 @@ pub proof fn never_dearer_than_a_heavier_load(
   tariff: Tariff,
   terms: Terms,
   zone: Name,
-  services: Set<Text>,
+  services: Set<Name>,
   light: ClassedPallets,
   heavy: ClassedPallets,
 ) {

@@ -2,7 +2,7 @@ import ./samples { cube, inches, sample_tariff }
 
 const list_price = Terms { fuel_percent: 0 }
 
-fn load_of(pounds: PalletWeight, size: Dimensions = cube(), services: [Text] = []) -> Load {
+fn load_of(pounds: PalletWeight, size: Dimensions = cube(), services: [Name] = []) -> Load {
   Load {
     zone: "near",
     pallets: Map.of_pairs([("p", Pallet { pounds, inches: size })]),
@@ -69,7 +69,7 @@ test "a zone or a service that the tariff lacks isn't priced" {
 test "the heaviest shipment at the highest prices is exact" {
   var dearest = sample_tariff()
   dearest.zones["near"].brackets[2].rates["70"] = 100_000
-  var pallets = Map<Text, Pallet>()
+  var pallets = Map<Name, Pallet>()
   for n in 0..max_pallets { pallets["{n}"] = Pallet { pounds: 100_000, inches: cube() } }
   invoice = price(dearest, Terms { fuel_percent: 100 }, Load { zone: "near", pallets })
   expect invoice.total == 2_000_000_000_000

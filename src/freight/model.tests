@@ -8,7 +8,7 @@ import ./events { Event }
 import ./invoice { Load, Pallet, Terms }
 import ./samples
 import ./tariff { DensityClass, Tariffs }
-import ./units { Dimensions, Dollars, Inches, Percentage, Pounds, PoundsPerCubicFoot }
+import ./units { Dimensions, Dollars, Inches, Name, Percentage, Pounds, PoundsPerCubicFoot }
 
 type Two = Int where 0 <= it <= 1
 type Few = Int where 0 <= it <= 3
@@ -222,12 +222,12 @@ fn tariffs_for(deal: Deal) -> Tariffs {
 fn quote_for(shipment: Int, deal: Deal, facts: Facts) -> Quote {
   pallets = Map.of([0, 1], p => {
     (
-      "p{p}",
+      Name("p{p}"),
       Pallet { pounds: Pounds.units(facts.weights[p].pounds), inches: dimensions(facts.shapes[p]) },
     )
   })
 
-  var services = Set<Text>()
+  var services = Set<Name>()
   for extra in Extra.all {
     if facts.extras[Int(extra)] { services.add(extra.name) }
   }

@@ -11,7 +11,7 @@ proof fn carriage_rises(low: Amount, high: Amount, terms: Terms, minimum: Charge
 
 proof fn services_rise(
   tariff: Tariff,
-  names: Set<Text>,
+  names: Set<Name>,
   light: ShipmentWeight,
   heavy: ShipmentWeight,
 ) {
