@@ -135,3 +135,14 @@ test "a quote's pallet needs an id, or no reading could correct it" with scenari
       == refused("quotes, line 1: declared.pallets.: its name can't be blank")
   })
 }
+
+test "an unknown field is reported on its own line, and not on line 1" with scenarios {
+  with_demo(() => {
+    write_file(
+      "events",
+      demo_events + `{"type":"withdrawal","shipment":"S1","id":"w1","why":"wet"}`,
+    )
+    expect run_command("tariffs quotes events")
+      == refused("events, line 10: why: the name at column 48 isn't allowed here")
+  })
+}
