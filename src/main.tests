@@ -146,3 +146,27 @@ test "an unknown field is reported on its own line, and not on line 1" with scen
       == refused("events, line 10: why: the name at column 48 isn't allowed here")
   })
 }
+
+type LineIndex = Int where 0 <= it <= 8
+type Column = Int where 0 <= it <= 200
+
+test "wherever a typo is, its error names that line and no other" (
+  index: LineIndex,
+  column: Column,
+  is_in_quotes: Bool,
+) with scenarios {
+  (file, text) = if is_in_quotes { ("quotes", demo_quotes) } else { ("events", demo_events) }
+  var lines = text.lines().map(line => Text(line))
+  at = index % lines.size
+  lines[at].insert(column % lines[at].size, "x")
+  with_demo(() => {
+    write_file(file, lines.join("\n"))
+    run = run_command("tariffs quotes events")
+
+    // A typo inside a name, such as a device's, is still good input.
+    if run.exit_code == 2 {
+      expect run.stderr.starts_with("rebill: {file}, line {at + 1}: ")
+      expect run.stderr.count("line ") == 1
+    }
+  })
+}
