@@ -26,14 +26,18 @@ Options is cli.Cli {
 
 type BadInput { message: Text }
 
-fn bad_input(place: Str, error: json.Error) -> BadInput {
+fn bad_input(source: [u8], place: Str, error: json.Error) -> BadInput {
   field = if error.path.is_empty() { "" } else { "{error.path}: " }
-  BadInput { message: "{place}: {field}{error.reason}" }
+
+  // The JSON reader calls a lone line "line 1", wherever in its file that line is.
+  full_reason = "{error.reason}"
+  reason = if source.has('\n') { full_reason[..] } else { full_reason.trim_prefix("line 1: ") }
+  BadInput { message: "{place}: {field}{reason}" }
 }
 
 // Unknown fields are refused, since a misspelled discount would otherwise be billed as none.
 fn decode<T: Json + Owned>(source: [u8], place: Str) -> T {
-  json.decode_strict<T>(source) catch error { fail bad_input(place, error) }
+  json.decode_strict<T>(source) catch error { fail bad_input(source, place, error) }
 }
 
 // A bad line stops the run. It might have been a withdrawal, so no bill would be safe without it.

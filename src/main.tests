@@ -109,7 +109,7 @@ test "bad input is refused with its place, and nothing is billed" with scenarios
       == refused("events, line 8: finding.pounds: must be more than 0 and at most 100000")
     write_file("quotes", demo_quotes.replace("discount_percent", "discount"))
     expect run_command("tariffs quotes events") == refused(
-      "quotes, line 1: terms.discount: line 1: the name at column 47 isn't allowed here. Did you mean discount_percent?"
+      "quotes, line 1: terms.discount: the name at column 47 isn't allowed here. Did you mean discount_percent?"
     )
     write_file("quotes", demo_quotes.replace("P2", "P1"))
     expect run_command("tariffs quotes events")
@@ -144,6 +144,10 @@ test "an unknown field is reported on its own line, and not on line 1" with scen
     )
     expect run_command("tariffs quotes events")
       == refused("events, line 10: why: the name at column 48 isn't allowed here")
+    write_file("tariffs", demo_tariffs.replace(`"minimum": 85`, `"minimun": 85`))
+    expect run_command("tariffs quotes events") == refused(
+      "tariffs: ltl-2027.services.residential.minimun: line 26: minimun isn't allowed here. Did you mean minimum?"
+    )
   })
 }
 
