@@ -150,3 +150,28 @@ test "a quote and a reading both take any name but an empty one" (place: Named, 
   finding = json.try_decode<Finding>(place.finding.replace(place.name, json.quote(name)))
   expect (quote is none, finding is none) == (name.is_empty(), name.is_empty())
 }
+
+test "a quote may leave out only its discount, its services and its total" {
+  bare = json.decode<Quote>(quote_json.replace(`"services"`, `"_"`))
+  expect (bare.terms.discount_percent, bare.declared.services.size, bare.total) == (0, 0, none)
+
+  // `json.decode` skips a field that it doesn't know, so renaming one leaves it out.
+  field = each(
+    "shipment",
+    "tariff",
+    "terms",
+    "fuel_percent",
+    "declared",
+    "zone",
+    "pallets",
+    "pounds",
+    "inches",
+    "length",
+    "width",
+    "height",
+  )
+  expect json.decode<Quote>(quote_json.replace("\"{field}\"", `"_"`)) fails json.Error {
+    cause: :missing,
+    ..,
+  }
+}

@@ -37,3 +37,19 @@ test "repeats are dropped, but not a different reading with the same id" {
   last = withdrawal("b")
   expect in_standard_order([last, first, clash, first, last]) == [first, clash, last]
 }
+
+test "no field of an event may be left out" {
+  line = each(
+    reading_json(`{"of":"weight","pallet":"p","pounds":612.5}`),
+    reading_json(`{"of":"dimensions","pallet":"p","inches":{"length":1,"width":2,"height":3}}`),
+    reading_json(`{"of":"zone","zone":"far"}`),
+    reading_json(`{"of":"service","service":"liftgate","provided":false}`),
+    Text(`{"type":"withdrawal","shipment":"S","id":"a"}`),
+  )
+
+  // `json.decode` skips a field that it doesn't know, so renaming one leaves it out.
+  for at in 0..line.size {
+    if not line[at..].starts_with(`":`) { continue }
+    expect json.decode<Event>("{line[..at]}_{line[at..]}") fails json.Error { cause: :missing, .. }
+  }
+}

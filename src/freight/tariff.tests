@@ -52,3 +52,36 @@ test refusal {
   `"70": 25`, `"70": 25.001`                  => "must have at most 2 digits after the point"
   `"inches": 1`, `"inches": -1`               => "can't be negative"
 }
+
+// `json.decode` skips a field that it doesn't know, so renaming one leaves it out.
+fn without(field: Str) -> Tariff {
+  json.decode<Tariff>(tariff_json.replace("\"{field}\"", `"_"`))
+}
+
+test "a field that sets a price is never guessed" {
+  field = each(
+    "tolerance",
+    "pounds",
+    "percent",
+    "inches",
+    "classes",
+    "name",
+    "from_density",
+    "zones",
+    "brackets",
+    "from_pounds",
+    "rates",
+    "from_inches",
+    "charge",
+  )
+  expect without(field) fails json.Error { cause: :missing, .. }
+}
+
+test "a charge that's left out is nothing" {
+  expect without("minimum_charge").zones["near"].minimum_charge == 0
+  expect without("per_hundredweight").services["liftgate"].per_hundredweight == 0
+  expect without("minimum").services["liftgate"].minimum == 0
+  expect without("maximum").services["liftgate"].maximum is none
+  expect without("services").services.is_empty()
+  expect without("overlength").overlength.is_empty()
+}
