@@ -43,6 +43,10 @@ def events(shipment, pallets):
         yield {"type": "withdrawal", "shipment": shipment, "id": f"c{p}"}
 
 
+# What becomes of those readings, by the first letter of their ids.
+FATES = {"a": "cited", "b": "outranked", "c": "withdrawn"}
+
+
 def write(name, lines):
     with open(name, "w") as file:
         file.writelines(line + "\n" for line in lines)
@@ -62,6 +66,13 @@ output = run()
 adjustments = [json.loads(line, parse_float=Decimal) for line in output.splitlines()]
 assert len(adjustments) == len(sizes)
 assert {a["shipment"]: a["net"] for a in adjustments} == {s: 20 * n for s, n in sizes.items()}
+for adjustment in adjustments:
+    uncited = adjustment["audit"].pop("uncited")
+    fates = [(reading["id"], "cited") for reading in adjustment["cited"]]
+    fates += [(entry["reading"]["id"], entry["reason"]) for entry in uncited]
+    pallets = range(sizes[adjustment["shipment"]])
+    assert sorted(fates) == sorted((f"{c}{p}", fate) for c, fate in FATES.items() for p in pallets)
+    assert adjustment["audit"] == {"reused_ids": [], "unmatched_withdrawals": []}
 
 random.Random(1).shuffle(stream)
 write("events", stream)
