@@ -24,7 +24,8 @@ That prints demo/statement.txt, which ends:
 
 `--json` prints a line of JSON for each shipment instead, and `-` reads the events from standard
 input. The exit code is 1 if a shipment is held because it can't be priced (the others are still
-billed), 2 if an input is refused (nothing is billed), and 3 if the output can't be written.
+billed), 2 if an input is refused (nothing is billed), and 3 if the output can't be written. If a
+pipe's reader stops early, the command ends with SIGPIPE, as other filters do.
 A million events take about 3 seconds and 1 GB.
 
 ## The inputs
@@ -109,8 +110,13 @@ These hold of `rebill`, and of `rebill_all`, which is what the command calls.
 ## Where the proofs stop
 - They start from the tariffs, quotes and events once those are read, and end at the outcomes that
   the library returns. They take a reading's word for whether its device was certified.
-- The heavier shipment keeps its classes. One that really weighed more in the same space could be in
-  a denser class, and cost less (question 3 in NOTES.md). No pallet of it is over 100,000 lb.
+- The heavier shipment keeps its classes, and no pallet of it is over 100,000 lb. One that really
+  weighed more in the same space is often in a denser class, and then can cost much less. So
+  SPEC.md's rule about the next bracket isn't kept in that sense (question 1 in NOTES.md).
+- A reading counts as withdrawn if any withdrawal has its shipment and id, whichever device that was
+  meant for. So a certified reading is only safe while its id is its own (question 2).
+- A class comes from the weight and size on the bill, of which one may be measured and the other
+  declared (question 3).
 - They say nothing about time or memory.
 
 ## What's only tested
@@ -118,7 +124,8 @@ These hold of `rebill`, and of `rebill_all`, which is what the command calls.
   is shown. That the choice doesn't depend on the events' order is proved.
 - Which reason a hold gives, when several are true.
 - The audit: why each other reading wasn't cited, reused ids, and withdrawals of nothing.
-- Reading the files and their JSON, all that the command prints, and its exit codes.
+- Reading the files and their JSON, with the fields that may be left out, all that the command
+  prints, and its exit codes.
 
 A plain model that shares no code with the library checks the totals, the citations and the reasons
 for uncited readings, on generated shipments with fractional weights, densities and percentages.

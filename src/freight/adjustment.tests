@@ -80,6 +80,34 @@ test "the same difference, reported under two ids, is billed once" {
     == (13.20, "a")
 }
 
+// The next four show what's done until the owner answers the open questions in NOTES.md.
+
+test "a light pallet keeps its class, though more weight would be denser and cheaper" {
+  // 383 lb at class 250's $60 and 617 lb at class 100's $30, plus 10% for fuel and a $35 service.
+  expect billed_with_p_at(383) == 491.39
+  expect billed_with_p_at(700) == 365
+}
+
+test "a size within tolerance isn't used for the class, even when the weight is corrected" {
+  reweigh = certified("a", 1, weight("p", 383))
+  scan = certified("b", 1, size("p", inches(48, 48, 47)))
+  expect rebilled([reweigh, scan]).billed.pallets[0].class == "250"
+  expect sample_tariffs()["t"].class_of(383, inches(48, 48, 47)) == "100"
+}
+
+test "a withdrawal takes a certified reading that shares its id with an uncertified one" {
+  expect summary([
+    certified("a", 1, weight("p", 400)),
+    uncertified("a", 1, weight("p", 9000)),
+    withdrawal("a"),
+    uncertified("b", 2, weight("p", 430)),
+  ]) == (13.20, "b")
+}
+
+test "an unknown service that wasn't provided holds nothing up" {
+  expect summary([certified("a", 1, service("residental", false))]) == (0, "")
+}
+
 test "a shipment that can't be priced is held" {
   expect rebill(Map(), sample_quote(), []) fails :unknown_tariff("t")
   expect rebill(
