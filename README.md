@@ -111,12 +111,13 @@ These hold of `rebill`, and of `rebill_all`, which is what the command calls.
 - They start from the tariffs, quotes and events once those are read, and end at the outcomes that
   the library returns. They take a reading's word for whether its device was certified.
 - The heavier shipment keeps its classes, and no pallet of it is over 100,000 lb. One that really
-  weighed more in the same space is often in a denser class, and then can cost much less. So
-  SPEC.md's rule about the next bracket isn't kept in that sense (question 1 in NOTES.md).
+  weighed more in the same space is often in a denser class, and then can cost much less.
+  SPEC.md's rule about the next bracket means the same freight in the same classes, as carriers bill
+  deficit weight.
 - A reading counts as withdrawn if any withdrawal has its shipment and id, whichever device that was
-  meant for. So a certified reading is only safe while its id is its own (question 2).
+  meant for. So a certified reading is only safe while its id is its own (question 1 in NOTES.md).
 - A class comes from the weight and size on the bill, of which one may be measured and the other
-  declared (question 3).
+  declared.
 - They say nothing about time or memory.
 
 ## What's only tested

@@ -80,8 +80,6 @@ test "the same difference, reported under two ids, is billed once" {
     == (13.20, "a")
 }
 
-// The next four show what's done until the owner answers the open questions in NOTES.md.
-
 test "a light pallet keeps its class, though more weight would be denser and cheaper" {
   // 383 lb at class 250's $60 and 617 lb at class 100's $30, plus 10% for fuel and a $35 service.
   expect billed_with_p_at(383) == 491.39
