@@ -174,3 +174,36 @@ test "wherever a typo is, its error names that line and no other" (
     }
   })
 }
+
+fn weighing(id: Str, device: Str, certified: Bool, time: Str, pounds: Str) -> Text {
+  `{"type":"reading","shipment":"S2",`
+    + "\"id\":\"{id}\",\"device\":\"{device}\",\"certified\":{certified},"
+    + "\"at\":\"2027-01-05T{time}:00Z\","
+    + `"finding":{"of":"weight","pallet":"P1","pounds":`
+    + pounds
+    + "}}\n"
+}
+
+fn withdrawal(id: Str) -> Text { `{"type":"withdrawal","shipment":"S2","id":"` + id + "\"}\n" }
+
+// The scale confirms S2's quote. The forklift numbers its own readings, so both have a reading 1.
+fn clashing_ids() -> Text {
+  weighing("1", "scale-7", true, "08:00", "605")
+    + weighing("1", "forklift-2", false, "09:00", "1900")
+    + weighing("2", "forklift-2", false, "09:05", "750")
+}
+
+test "a withdrawal that could mean either of two devices holds its shipment" with scenarios {
+  with_demo(() => {
+    write_file("events", clashing_ids() + withdrawal("1"))
+    run = run_command("tariffs quotes events")
+    expect run.stdout.lines() == [
+      "S1: the quote of $567.00 stands",
+      "S2: HELD, because the withdrawal of 1 names no device, and more than one used that id",
+      "S3: the quote of $475.00 stands",
+    ]
+    expect (run.exit_code, run.stderr) == (1, "rebill: held 1 of 3 shipments\n")
+    expect run_command("--json tariffs quotes events").stdout.lines()[1]
+      == `{"type":"held","shipment":"S2","reason":{"unclear_withdrawal":"1"}}`
+  })
+}
