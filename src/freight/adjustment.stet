@@ -7,7 +7,7 @@ import ./corrections {
   can_apply, compare, contradicts, corrected, has_no_rivals, is_explained, reflects,
 }
 import ./events { Event, Finding, Reading, agree_about, has_same_events, history_of }
-import ./evidence { Subject, are_rivals, is_unbeaten, stands, subject_of }
+import ./evidence { Subject, are_rivals, is_unbeaten, loses_no_reading, stands, subject_of }
 import ./invoice { Invoice, Load, Terms, price, price_classed }
 import ./linehaul { ClassedPallets, is_no_heavier }
 import ./tariff { Tariff, Tariffs }
@@ -101,6 +101,9 @@ pub fn rebill(tariffs: Tariffs, quote: Quote, reported: [Event]) -> Adjustment f
   claim if succeeds {
     misses_no_difference(tariffs[quote.tariff], quote, reported, result.cited)
   }
+
+  // No bill goes without one device's reading because another's was taken back.
+  claim if succeeds { loses_no_reading(reported, quote.shipment) }
 
   // A shipment is only held for a reason that's true.
   claim if fails hold { has_cause(tariffs, quote, reported, hold) }

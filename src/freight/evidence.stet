@@ -62,11 +62,35 @@ pub spec fn is_withdrawn(events: [Event], shipment: Str, id: Str) -> Bool {
   }
 }
 
-// The reading was reported of this shipment, and wasn't withdrawn.
+pub spec fn was_reported(events: [Event], shipment: Str, reading: Reading) -> Bool {
+  reading.shipment == shipment and any event in events { event is :reading(r) and r == reading }
+}
+
 pub spec fn stands(events: [Event], shipment: Str, reading: Reading) -> Bool {
-  reading.shipment == shipment
-    and (any event in events { event is :reading(r) and r == reading })
-    and not is_withdrawn(events, shipment, reading.id)
+  was_reported(events, shipment, reading) and not is_withdrawn(events, shipment, reading.id)
+}
+
+// Every reading stands, unless there's a withdrawal that can only have meant its own device.
+pub spec fn loses_no_reading(events: [Event], shipment: Str) -> Bool {
+  opaque
+  every reading: Reading {
+    if was_reported(events, shipment, reading) and not stands(events, shipment, reading) {
+      any event in events {
+        event is :withdrawal(w)
+          and w.shipment == shipment
+          and w.id == reading.id
+          and has_id_to_itself(events, reading)
+      }
+    }
+  }
+}
+
+spec fn has_id_to_itself(events: [Event], reading: Reading) -> Bool {
+  every other: Reading {
+    if was_reported(events, reading.shipment, other) and other.id == reading.id {
+      other.device == reading.device
+    }
+  }
 }
 
 // The reading stands, and no rival that stands is better, even one that's within tolerance.
