@@ -21,6 +21,7 @@ SPEC.md doesn't settle these. Each says what the program does until it's changed
 5. I'm never billed on a measurement that was withdrawn.
 6. Every change to my bill cites the measurement behind it.
 7. A shipment gets one adjustment, and the quote plus that adjustment is the new total.
+8. A withdrawal that names a device never takes another device's reading.
 
 ## Other rules
 - Of two readings that are both certified, or both not, the later governs. Times are trusted, so one
@@ -41,8 +42,9 @@ SPEC.md doesn't settle these. Each says what the program does until it's changed
 - A reading of a pallet that isn't in the quote is listed and not billed, so a certified reading of
   "p1" doesn't outrank an uncertified one of "P1". An unknown service that wasn't provided "agrees
   with the quote", so "residental" leaves the residential fee on the bill.
-- Ids belong to a shipment. If different readings share one, they all count, a withdrawal takes
-  them all, and the adjustment points that out.
+- Ids belong to a shipment. If different readings share one, they all count, and the adjustment
+  points that out. A withdrawal takes them all, or all of them from the device that it names.
+- A withdrawal's `device` may be left out, but a null stops the run, as an empty name does.
 - A withdrawal can't be undone. Send the reading again under a new id.
 - Weights aren't rounded to whole pounds, and densities aren't rounded at all.
 - At a higher bracket's minimum weight, the pallets keep their classes, and the missing pounds are

@@ -49,7 +49,11 @@ Units are pounds, inches and dollars. demo/ has a sample of each file.
 **Events** are one on each line, in any order, and may be repeated.
 
     {"type":"reading","shipment":"S9","id":"w1","device":"scale-7","certified":true,"at":"2027-01-05T08:10:00Z","finding":{"of":"weight","pallet":"P1","pounds":650}}
-    {"type":"withdrawal","shipment":"S9","id":"w1"}
+    {"type":"withdrawal","shipment":"S9","id":"w1","device":"scale-7"}
+
+A withdrawal takes that device's readings with its id, for good, even if they arrive later. Until
+there is one, the statement points it out, and the JSON audit has it in
+`unmatched_device_withdrawals`, which is left out when it's empty.
 
 The other kinds of `finding` are:
 

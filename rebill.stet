@@ -9,6 +9,7 @@ import ./src/freight/adjustment
 import ./src/freight/audit
 import ./src/freight/batch
 import ./src/freight/events
+import ./src/freight/evidence
 import ./src/freight/invoice
 import ./src/freight/linehaul
 import ./src/freight/tariff
@@ -84,6 +85,7 @@ pub type ClassedPallet = linehaul.ClassedPallet
 pub type Audit = audit.Audit
 pub type Uncited = audit.Uncited
 pub type Reason = audit.Reason
+pub type DeviceId = evidence.DeviceId
 
 // Names and quantities.
 pub type Name = units.Name

@@ -186,11 +186,70 @@ fn weighing(id: Str, device: Str, certified: Bool, time: Str, pounds: Str) -> Te
 
 fn withdrawal(id: Str) -> Text { `{"type":"withdrawal","shipment":"S2","id":"` + id + "\"}\n" }
 
+fn withdrawal_for(device: Str, id: Str) -> Text {
+  withdrawal(id).replace("}", ",\"device\":\"{device}\"}")
+}
+
+// What's printed about S2, when these events hold nothing up.
+fn s2_lines(events: Str) -> List<Text> {
+  run = run_command("tariffs quotes -", input: events)
+  expect (run.exit_code, run.stderr) == (0, "")
+  lines = run.stdout.lines().map(line => Text(line))
+  from = lines.find_where(line => line.starts_with("S2: ")) else panic("S2 has a quote")
+  to = lines.find_where(line => line.starts_with("S3: ")) else panic("S3 has a quote")
+  copy lines[from..to]
+}
+
 // The scale confirms S2's quote. The forklift numbers its own readings, so both have a reading 1.
 fn clashing_ids() -> Text {
   weighing("1", "scale-7", true, "08:00", "605")
     + weighing("1", "forklift-2", false, "09:00", "1900")
     + weighing("2", "forklift-2", false, "09:05", "750")
+}
+
+test "a withdrawal that names the forklift leaves the scale's reading" with scenarios {
+  with_demo(() => {
+    expect s2_lines(clashing_ids() + withdrawal_for("forklift-2", "1")) == [
+      "S2: the quote of $246.00 stands",
+      "  withdrawn: 1, P1 weighs 1900 lb (uncertified forklift-2, 2027-01-05T09:00:00.000Z)",
+      "  agrees with the quote: 1, P1 weighs 605 lb (certified scale-7, 2027-01-05T08:00:00.000Z)",
+      "  outranked: 2, P1 weighs 750 lb (uncertified forklift-2, 2027-01-05T09:05:00.000Z)",
+      "  different readings have the id 1",
+    ]
+  })
+}
+
+test "a withdrawal that names the scale lets the forklift govern" with scenarios {
+  with_demo(() => {
+    lines = s2_lines(clashing_ids() + withdrawal_for("scale-7", "1"))
+    expect lines[0] == "S2: charge $61.50, from $246.00 to $307.50"
+    expect lines.filter(line => line.starts_with("  cites"))
+      == ["  cites 2, P1 weighs 750 lb (uncertified forklift-2, 2027-01-05T09:05:00.000Z)"]
+  })
+}
+
+test "a withdrawal for a device that hasn't used its id is pointed out" with scenarios {
+  with_demo(() => {
+    events = clashing_ids() + withdrawal_for("scale-9", "1")
+    expect s2_lines(events)
+      == s2_lines(clashing_ids()) + ["  1 was withdrawn for scale-9, which hasn't reported it"]
+    expect s2_lines(events)[0] == "S2: the quote of $246.00 stands"
+    expect run_command("--json tariffs quotes -", input: events).stdout
+      .lines()[1]
+      .ends_with(
+        `"unmatched_withdrawals":[],"unmatched_device_withdrawals":[{"id":"1","device":"scale-9"}]}}`
+      )
+  })
+}
+
+test "a withdrawal's device can't be blank or null" with scenarios {
+  with_demo(() => {
+    blank = withdrawal_for("", "1")
+    expect run_command("tariffs quotes -", input: blank)
+      == refused("events, line 1: device: can't be blank")
+    expect run_command("tariffs quotes -", input: blank.replace(`""`, "null"))
+      == refused("events, line 1: device: is null")
+  })
 }
 
 test "a withdrawal that could mean either of two devices holds its shipment" with scenarios {

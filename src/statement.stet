@@ -36,6 +36,10 @@ fn adjustment_lines(adjustment: Adjustment) -> List<Text> {
     lines.push("  {id} was withdrawn, but hasn't been reported")
   }
 
+  for named in adjustment.audit.unmatched_device_withdrawals {
+    lines.push("  {named.id} was withdrawn for {named.device}, which hasn't reported it")
+  }
+
   lines
 }
 

@@ -1,7 +1,8 @@
 // Accounts for the events that an adjustment doesn't cite, so that none is dropped in silence.
+import json { Json }
 import ./corrections { Comparison }
 import ./events { Event, Reading }
-import ./evidence { Subject, subject_of }
+import ./evidence { DeviceId, Subject, device_id, subject_of }
 
 pub type Reason = agrees_with_quote | outranked | withdrawn | unknown_pallet
 
@@ -9,9 +10,12 @@ pub data Uncited { reason: Reason, reading: Reading }
 
 pub data Audit {
   uncited: List<Uncited>,
-  reused_ids: List<Text>,             // Different readings have each of these. They all count.
+  reused_ids: List<Text>,  // Different readings have each of these. They all count.
   unmatched_withdrawals: List<Text>,  // No reading has these ids yet.
+  unmatched_device_withdrawals: List<DeviceId> = [],  // These devices haven't used these ids yet.
 }
+
+pub Audit is Json { omits_defaults = true }
 
 // `history` has no repeats, and `compare` sets a reading beside the quote.
 pub fn audit(
@@ -20,12 +24,13 @@ pub fn audit(
   governing: Map<Subject, Reading>,
   compare: fn(Reading) -> Comparison,
 ) -> Audit {
-  withdrawn = evidence.withdrawn_ids(history, shipment)
-  var uncited = List<Uncited>(), uses_of_id = Map<Text, Int>()
+  withdrawn = evidence.withdrawn_from(history, shipment)
+  var uncited = List<Uncited>(), uses_of_id = Map<Text, Int>(), matched = Set<DeviceId>()
   for reading in evidence.readings_of(history, shipment) {
     uses_of_id.increment(reading.id)
+    if withdrawn.device_ids.has(device_id(reading)) { matched.add(device_id(reading)) }
     governs = governing.get(subject_of(reading)) is some(winner) and winner == reading
-    if reason_not_cited(withdrawn.has(reading.id), governs, compare(reading)) is some(reason) {
+    if reason_not_cited(withdrawn.takes(reading), governs, compare(reading)) is some(reason) {
       uncited.push(Uncited { reason, reading })
     }
   }
@@ -33,7 +38,8 @@ pub fn audit(
   Audit {
     uncited,
     reused_ids: uses_of_id.keys().filter(id => uses_of_id[id] > 1),
-    unmatched_withdrawals: withdrawn.keys().filter(id => not uses_of_id.has(id)),
+    unmatched_withdrawals: withdrawn.ids.keys().filter(id => not uses_of_id.has(id)),
+    unmatched_device_withdrawals: withdrawn.device_ids.difference(matched).keys(),
   }
 }
 

@@ -15,8 +15,12 @@ pub data Reading {
   finding: Finding,
 }
 
-// Takes back the shipment's reading that has this id, for good, even if that arrives later.
-pub data Withdrawal { shipment: Name, id: Name }
+// Takes back the shipment's readings that have this id, for good, even if they arrive later.
+// Devices number their own readings, so one that names a device takes only that device's.
+pub data Withdrawal { shipment: Name, id: Name, device: Name? = none }
+
+// A sender that lost the device's name mustn't be taken to mean any device.
+pub Withdrawal is Json { null_is_none = false }
 
 pub type Finding = weight(Weighing) | dimensions(Scan) | zone(Destination) | service(ServiceUse)
 
@@ -88,7 +92,7 @@ pub proof fn has_one_standard_order(a: [Event], b: [Event]) {
 fn Event.sort_key(self) -> (Str, Str, Str, Bool, Moment, (Int, Str, Int, Int, Int)) {
   match self {
     :reading(r) => (r.shipment, r.id, r.device, r.certified, r.at, r.finding.sort_key())
-    :withdrawal(w) => (w.shipment, w.id, "", false, Moment.epoch(), (0, "", 0, 0, 0))
+    :withdrawal(w) => (w.shipment, w.id, w.device else "", false, Moment.epoch(), (0, "", 0, 0, 0))
   }
 }
 

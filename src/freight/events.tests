@@ -38,7 +38,7 @@ test "repeats are dropped, but not a different reading with the same id" {
   expect in_standard_order([last, first, clash, first, last]) == [first, clash, last]
 }
 
-test "no field of an event may be left out" {
+test "no field of an event may be left out, except a withdrawal's device" {
   line = each(
     reading_json(`{"of":"weight","pallet":"p","pounds":612.5}`),
     reading_json(`{"of":"dimensions","pallet":"p","inches":{"length":1,"width":2,"height":3}}`),

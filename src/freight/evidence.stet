@@ -56,9 +56,12 @@ fn magnitude(finding: Finding) -> Int {
   }
 }
 
-pub spec fn is_withdrawn(events: [Event], shipment: Str, id: Str) -> Bool {
+pub spec fn is_withdrawn(events: [Event], shipment: Str, reading: Reading) -> Bool {
   any event in events {
-    event is :withdrawal(w) and w.shipment == shipment and w.id == id
+    event is :withdrawal(w)
+      and w.shipment == shipment
+      and w.id == reading.id
+      and (w.device is none or w.device == reading.device)
   }
 }
 
@@ -67,7 +70,7 @@ pub spec fn was_reported(events: [Event], shipment: Str, reading: Reading) -> Bo
 }
 
 pub spec fn stands(events: [Event], shipment: Str, reading: Reading) -> Bool {
-  was_reported(events, shipment, reading) and not is_withdrawn(events, shipment, reading.id)
+  was_reported(events, shipment, reading) and not is_withdrawn(events, shipment, reading)
 }
 
 // Every reading stands, unless there's a withdrawal that can only have meant its own device.
@@ -79,7 +82,8 @@ pub spec fn loses_no_reading(events: [Event], shipment: Str) -> Bool {
         event is :withdrawal(w)
           and w.shipment == shipment
           and w.id == reading.id
-          and has_id_to_itself(events, reading)
+          and (w.device == reading.device
+            or (w.device is none and has_id_to_itself(events, reading)))
       }
     }
   }
@@ -103,17 +107,37 @@ pub spec fn is_unbeaten(events: [Event], shipment: Str, reading: Reading) -> Boo
   }
 }
 
-pub fn withdrawn_ids(events: [Event], shipment: Str) -> Set<Text> {
-  claim every id: Text { result.has(id) == is_withdrawn(events, shipment, id) }
+// A reading's id, with the device that gave it.
+pub data DeviceId { id: Text, device: Text }
 
-  var ids = Set<Text>()
+pub fn device_id(reading: Reading) -> DeviceId {
+  DeviceId { id: reading.id, device: reading.device }
+}
+
+// What one shipment's withdrawals name: an id alone, or an id and a device.
+pub data Withdrawn { ids: Set<Text>, device_ids: Set<DeviceId> }
+
+pub fn Withdrawn.takes(self, reading: Reading) -> Bool {
+  @ids.has(reading.id) or @device_ids.has(device_id(reading))
+}
+
+pub fn withdrawn_from(events: [Event], shipment: Str) -> Withdrawn {
+  claim every reading: Reading {
+    result.takes(reading) == is_withdrawn(events, shipment, reading)
+  }
+
+  var ids = Set<Text>(), device_ids = Set<DeviceId>()
   for event in events {
     if event is :withdrawal(withdrawal) and withdrawal.shipment == shipment {
-      ids.add(withdrawal.id)
+      if withdrawal.device is some(device) {
+        device_ids.add(DeviceId { id: withdrawal.id, device })
+      } else {
+        ids.add(withdrawal.id)
+      }
     }
   }
 
-  ids
+  Withdrawn { ids, device_ids }
 }
 
 pub fn readings_of(events: [Event], shipment: Str) -> List<Reading> {
@@ -136,8 +160,8 @@ pub fn governing(events: [Event], shipment: Str) -> Map<Subject, Reading> {
     }
   }
 
-  withdrawn = withdrawn_ids(events, shipment)
-  best_by_subject(readings_of(events, shipment).filter(reading => not withdrawn.has(reading.id)))
+  withdrawn = withdrawn_from(events, shipment)
+  best_by_subject(readings_of(events, shipment).filter(reading => not withdrawn.takes(reading)))
 }
 
 fn best_by_subject(readings: [Reading]) -> Map<Subject, Reading> {

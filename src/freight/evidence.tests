@@ -1,4 +1,6 @@
-import ./samples { certified, cube, inches, service, size, uncertified, weight, withdrawal, zone }
+import ./samples {
+  certified, cube, inches, service, size, uncertified, weight, withdrawal, withdrawal_for, zone,
+}
 
 fn governing_ids(reported: [Event]) -> Text {
   governing(reported, "S").map((_, reading) => reading.id).join(" ")
@@ -46,6 +48,16 @@ test "a withdrawal uncovers the next best, whenever it arrives" {
   expect governing_ids([best, next, withdrawal("a")]) == "b"
   expect governing_ids([withdrawal("a"), best, next]) == "b"
   expect governing_ids([best, withdrawal("a"), best]) == ""
+}
+
+test "a withdrawal that names a device takes only that device's readings, whenever they arrive" {
+  dock = certified("a", 1, weight("p", 500))
+  forklift = uncertified("a", 1, weight("q", 400))
+  gone = withdrawal_for("forklift", "a")
+  expect governing([dock, forklift, gone], "S").values().map(reading => reading.device) == ["dock"]
+  expect governing_ids([gone, forklift, uncertified("a", 2, zone("far"))]) == ""
+  expect governing_ids([gone, uncertified("b", 2, zone("far"))]) == "b"
+  expect governing_ids([forklift, withdrawal_for("forklift", "a", shipment: "T")]) == "a"
 }
 
 test "another shipment's events don't count, even with the same ids" {

@@ -93,4 +93,8 @@ pub fn withdrawal(id: Name, shipment: Name = "S") -> Event {
   :withdrawal(Withdrawal { shipment, id })
 }
 
+pub fn withdrawal_for(device: Name, id: Name, shipment: Name = "S") -> Event {
+  :withdrawal(Withdrawal { shipment, id, device })
+}
+
 fn at(minute: Int) -> Moment { Moment.epoch() + 1m * minute }
