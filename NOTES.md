@@ -3,18 +3,14 @@
 ## Open questions
 SPEC.md doesn't settle these. Each says what the program does until it's changed.
 
-1. **Can two devices use the same id for one shipment?** A withdrawal names no device, so it takes
-   every reading with its id. If a forklift withdraws its reading "1", a certified scale's "1" goes
-   too, and the forklift's next reading governs, **which gets around rule 2.** The adjustment points
-   out the shared id, but is billed. The alternatives are to hold such a shipment, or to have a
-   withdrawal name its device.
-2. **Should one impossible reading stop every shipment's bill?** It does, even if it's withdrawn. A
+1. **Should one impossible reading stop every shipment's bill?** It does, even if it's withdrawn. A
    weight of 0 lb, or one with three decimal places, has to be taken out of the stream by hand. The
    alternative is to hold only its shipment, until it's withdrawn.
 
 ## Rules that must always hold
-1. If what was measured is within tolerance of what I declared, I pay what I was quoted.
-2. An uncertified device never overrules a certified one (but see question 1).
+1. If what was measured is within tolerance of what I declared, I pay what I was quoted,
+   though an unclear withdrawal holds the bill until it's cleared up.
+2. An uncertified device never overrules a certified one.
 3. My shipment never costs more than it would at the next bracket's minimum weight, as the same
    freight in the same classes.
 4. The same events give the same total in cents, in any order and however often they're repeated.

@@ -55,6 +55,12 @@ A withdrawal takes that device's readings with its id, for good, even if they ar
 there is one, the statement points it out, and the JSON audit has it in
 `unmatched_device_withdrawals`, which is left out when it's empty.
 
+`device` may be left out, and then the withdrawal takes every reading with its id. But if two or
+more devices used that id for the shipment, it's held with `{"unclear_withdrawal":"w1"}`, whatever
+those readings say. The hold lifts once each of those devices has a withdrawal of that id that names
+it, and the good reading can then be sent again under a new id. **The clash can't be seen until both
+readings have arrived.** Until then, the withdrawal takes the one that has, whichever it meant.
+
 The other kinds of `finding` are:
 
     {"of":"dimensions","pallet":"P1","inches":{"length":48,"width":40,"height":60}}
@@ -84,8 +90,12 @@ These hold of `rebill`, and of `rebill_all`, which is what the command calls.
 **Which readings count**
 - The same events give the same adjustments and holds, whatever their order and however often
   they're repeated. Other shipments' events change nothing.
-- If no reading that stands is out of tolerance, a quote that matches its tariff is left as it is.
-  A weight or a size is compared with what was declared for that same pallet.
+- If no reading that stands is out of tolerance, a quote that matches its tariff is left as it is,
+  unless an unclear withdrawal holds it. A weight or a size is compared with what was declared for
+  that same pallet.
+- On any bill, a reading only counts as withdrawn if a withdrawal of its id names its device, or
+  names none and no other device used that id. So one that names a device never takes another's
+  reading, and a shipment with an unclear withdrawal is never billed.
 - No reading is cited if it was withdrawn or is within tolerance, or if a better one of the same
   thing stands: a certified one, then a later one, then one that reports less. So an uncertified
   reading is never cited over a certified one. "The same thing" is one pallet's weight, one pallet's
@@ -118,8 +128,8 @@ These hold of `rebill`, and of `rebill_all`, which is what the command calls.
   weighed more in the same space is often in a denser class, and then can cost much less.
   SPEC.md's rule about the next bracket means the same freight in the same classes, as carriers bill
   deficit weight.
-- A reading counts as withdrawn if any withdrawal has its shipment and id, whichever device that was
-  meant for. So a certified reading is only safe while its id is its own (question 1 in NOTES.md).
+- They only know of the readings that have arrived, so they can't tell that a withdrawal which names
+  no device was meant for one that's still on its way.
 - A class comes from the weight and size on the bill, of which one may be measured and the other
   declared.
 - They say nothing about time or memory.

@@ -266,3 +266,14 @@ test "a withdrawal that could mean either of two devices holds its shipment" wit
       == `{"type":"held","shipment":"S2","reason":{"unclear_withdrawal":"1"}}`
   })
 }
+
+test "that hold lifts once each device has a withdrawal that names it" with scenarios {
+  with_demo(() => {
+    events = clashing_ids() + withdrawal("1") + withdrawal_for("forklift-2", "1")
+    expect run_command("tariffs quotes -", input: events)
+      == run_command("tariffs quotes -", input: clashing_ids() + withdrawal("1"))
+
+    resent = withdrawal_for("scale-7", "1") + weighing("3", "scale-7", true, "08:00", "605")
+    expect s2_lines(events + resent)[0] == "S2: the quote of $246.00 stands"
+  })
+}

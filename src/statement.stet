@@ -101,6 +101,8 @@ fn hold_text(hold: Hold) -> Text {
     :unknown_service(name) => "its tariff has no service named {name}"
     :quote_mismatch(totals) =>
       "it was quoted {money(totals.quoted)}, but its tariff gives {money(totals.by_tariff)}"
+    :unclear_withdrawal(id) =>
+      "the withdrawal of {id} names no device, and more than one used that id"
     :conflicting_quotes => "it has quotes that differ"
     :no_quote => "it has no quote"
   }

@@ -7,7 +7,10 @@ import ./corrections {
   can_apply, compare, contradicts, corrected, has_no_rivals, is_explained, reflects,
 }
 import ./events { Event, Finding, Reading, agree_about, has_same_events, history_of }
-import ./evidence { Subject, are_rivals, is_unbeaten, loses_no_reading, stands, subject_of }
+import ./evidence {
+  Subject, are_rivals, has_no_doubts, is_in_doubt, is_unbeaten, loses_no_reading, stands,
+  subject_of,
+}
 import ./invoice { Invoice, Load, Terms, price, price_classed }
 import ./linehaul { ClassedPallets, is_no_heavier }
 import ./tariff { Tariff, Tariffs }
@@ -42,6 +45,7 @@ pub type Hold =
   | unknown_zone(Text)
   | unknown_service(Text)
   | quote_mismatch(Mismatch)
+  | unclear_withdrawal(Text)  // It names no device, and several devices used this id.
   | conflicting_quotes
   | no_quote
 
@@ -79,10 +83,16 @@ pub fn rebill(tariffs: Tariffs, quote: Quote, reported: [Event]) -> Adjustment f
     result.billed == result.quoted and result.net == 0
   }
 
-  // A sound quote stands, and isn't held, unless some reading is out of tolerance.
+  // A sound quote stands, and isn't held, unless some reading is out of tolerance or in doubt.
   claim if is_sound(tariffs, quote)
-      and is_within_tolerance(tariffs[quote.tariff], quote, reported) {
+      and is_within_tolerance(tariffs[quote.tariff], quote, reported)
+      and has_no_doubts(reported, quote.shipment) {
     succeeds and result.cited.is_empty()
+  }
+
+  // Doubt can hold such a quote, but never changes it.
+  claim if succeeds and is_within_tolerance(tariffs[quote.tariff], quote, reported) {
+    result.cited.is_empty()
   }
 
   // A reading is never cited if it was withdrawn, or is within tolerance.
@@ -113,6 +123,12 @@ pub fn rebill(tariffs: Tariffs, quote: Quote, reported: [Event]) -> Adjustment f
   quoted = price_or_hold(tariff, quote.terms, quote.declared)
   if quote.total is some(total) and total != quoted.total {
     fail :quote_mismatch(Mismatch { quoted: total, by_tariff: quoted.total })
+  }
+
+  proof evidence.has_same_doubts(history, reported, quote.shipment)
+  proof evidence.only_doubt_loses_a_reading(reported, quote.shipment)
+  if evidence.unclear_withdrawal(history, quote.shipment) is some(id) {
+    fail :unclear_withdrawal(id)
   }
 
   governing = evidence.governing(history, quote.shipment)
@@ -186,6 +202,9 @@ spec fn has_cause(tariffs: Tariffs, quote: Quote, reported: [Event], hold: Hold)
       and totals.by_tariff == invoice.total
       and quote.total == totals.quoted
       and totals.quoted != totals.by_tariff
+    :unclear_withdrawal(id) => any reading: Reading {
+      is_in_doubt(reported, quote.shipment, reading) and reading.id == id
+    }
     :conflicting_quotes | :no_quote => false
   }
 }

@@ -1,7 +1,7 @@
 import json
 import ./samples {
   certified, inches, sample_quote, sample_tariffs, service, size, uncertified, weight, withdrawal,
-  zone,
+  withdrawal_for, zone,
 }
 import ./units { PalletWeight }
 
@@ -93,13 +93,24 @@ test "a size within tolerance isn't used for the class, even when the weight is 
   expect sample_tariffs()["t"].class_of(383, inches(48, 48, 47)) == "100"
 }
 
-test "a withdrawal takes a certified reading that shares its id with an uncertified one" {
+test "a withdrawal of an id that two devices used holds the shipment, whatever they found" {
+  found = each(weight("p", 9000), weight("p", 400), weight("x", 1), zone("near"))
+  reported = [certified("a", 1, weight("p", 400)), uncertified("a", 1, found), withdrawal("a")]
+  expect rebilled(reported) fails :unclear_withdrawal("a")
+  expect rebilled(
+    reported + [withdrawal_for(each("dock", "forklift"), "a"), withdrawal_for("crane", "a")]
+  ) fails :unclear_withdrawal("a")
+  expect summary(reported + [withdrawal_for("dock", "a"), withdrawal_for("forklift", "a")])
+    == (0, "")
+}
+
+test "a withdrawal is clear if one device used its id twice, or another used it elsewhere" {
   expect summary([
-    certified("a", 1, weight("p", 400)),
-    uncertified("a", 1, weight("p", 9000)),
+    certified("a", 1, weight("p", 430)),
+    certified("a", 2, weight("q", 430)),
+    uncertified("a", 1, weight("p", 430), shipment: "T"),
     withdrawal("a"),
-    uncertified("b", 2, weight("p", 430)),
-  ]) == (13.20, "b")
+  ]) == (0, "")
 }
 
 test "an unknown service that wasn't provided holds nothing up" {

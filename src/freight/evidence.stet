@@ -1,5 +1,5 @@
 // Decides which of a shipment's conflicting readings govern it.
-import ./events { Event, Finding, Reading }
+import ./events { Event, Finding, Reading, agree_about }
 
 // Readings conflict if they have the same subject. A pallet's weight and its dimensions are
 // separate subjects, since a scale and a scanner each see only one.
@@ -56,13 +56,15 @@ fn magnitude(finding: Finding) -> Int {
   }
 }
 
-pub spec fn is_withdrawn(events: [Event], shipment: Str, reading: Reading) -> Bool {
+spec fn has_withdrawal(events: [Event], shipment: Str, id: Str, device: Text?) -> Bool {
   any event in events {
-    event is :withdrawal(w)
-      and w.shipment == shipment
-      and w.id == reading.id
-      and (w.device is none or w.device == reading.device)
+    event is :withdrawal(w) and w.shipment == shipment and w.id == id and w.device == device
   }
+}
+
+pub spec fn is_withdrawn(events: [Event], shipment: Str, reading: Reading) -> Bool {
+  has_withdrawal(events, shipment, reading.id, none)
+    or has_withdrawal(events, shipment, reading.id, reading.device)
 }
 
 pub spec fn was_reported(events: [Event], shipment: Str, reading: Reading) -> Bool {
@@ -122,8 +124,12 @@ pub fn Withdrawn.takes(self, reading: Reading) -> Bool {
 }
 
 pub fn withdrawn_from(events: [Event], shipment: Str) -> Withdrawn {
-  claim every reading: Reading {
-    result.takes(reading) == is_withdrawn(events, shipment, reading)
+  claim every id: Text {
+    result.ids.has(id) == has_withdrawal(events, shipment, id, none)
+  }
+
+  claim every named: DeviceId {
+    result.device_ids.has(named) == has_withdrawal(events, shipment, named.id, named.device)
   }
 
   var ids = Set<Text>(), device_ids = Set<DeviceId>()
@@ -138,6 +144,77 @@ pub fn withdrawn_from(events: [Event], shipment: Str) -> Withdrawn {
   }
 
   Withdrawn { ids, device_ids }
+}
+
+// A withdrawal would take this reading, but may have meant another device's with the same id.
+pub spec fn is_in_doubt(events: [Event], shipment: Str, reading: Reading) -> Bool {
+  opaque
+  was_reported(events, shipment, reading)
+    and has_withdrawal(events, shipment, reading.id, none)
+    and not has_withdrawal(events, shipment, reading.id, reading.device)
+    and not has_id_to_itself(events, reading)
+}
+
+pub proof fn has_same_doubts(a: [Event], b: [Event], shipment: Str) {
+  require agree_about(a, b, shipment)
+  claim every reading: Reading {
+    is_in_doubt(a, shipment, reading) == is_in_doubt(b, shipment, reading)
+  }
+}
+
+pub spec fn has_no_doubts(events: [Event], shipment: Str) -> Bool {
+  every reading: Reading { not is_in_doubt(events, shipment, reading) }
+}
+
+pub proof fn only_doubt_loses_a_reading(events: [Event], shipment: Str) {
+  claim if has_no_doubts(events, shipment) { loses_no_reading(events, shipment) }
+}
+
+// Returns an id that several devices used and a withdrawal gave without a device, unless each of
+// those devices has a withdrawal of it that names it.
+pub fn unclear_withdrawal(events: [Event], shipment: Str) -> Text? {
+  claim if result is some(id) {
+    any reading: Reading { is_in_doubt(events, shipment, reading) and reading.id == id }
+  }
+
+  claim if result is none { has_no_doubts(events, shipment) }
+
+  withdrawn = withdrawn_from(events, shipment)
+  taken = readings_of(events, shipment).filter(reading => withdrawn.ids.has(reading.id))
+  shared = ids_of_several_devices(taken)
+  taken.first_where(reading => {
+    shared.has(reading.id) and not withdrawn.device_ids.has(device_id(reading))
+  })?.id
+}
+
+fn ids_of_several_devices(readings: [Reading]) -> Set<Text> {
+  claim every reading in readings {
+    result.has(reading.id)
+      == any other in readings { other.id == reading.id and other.device != reading.device }
+  }
+
+  var first_devices = Map<Text, Text>(), shared = Set<Text>()
+  for done, reading in readings {
+    invariant every id, device in first_devices {
+      any first in readings { first.id == id and first.device == device }
+    }
+
+    invariant every id in shared {
+      first_devices.get(id) is some(device)
+        and any other in readings { other.id == id and other.device != device }
+    }
+
+    invariant every i in 0..done {
+      first_devices.get(readings[i].id) is some(device)
+        and (device == readings[i].device or shared.has(readings[i].id))
+    }
+
+    if first_devices.get_or_insert(reading.id, reading.device) != reading.device {
+      shared.add(reading.id)
+    }
+  }
+
+  shared
 }
 
 pub fn readings_of(events: [Event], shipment: Str) -> List<Reading> {

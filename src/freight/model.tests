@@ -2,9 +2,9 @@
 // of its code. The world is small, so that readings often conflict, tie and share an id.
 // Every quantity is a count of hundredths, so 383_99 is 383.99 pounds.
 import random
-import ./adjustment { Quote }
+import ./adjustment { Hold, Quote }
 import ./batch { rebill_all }
-import ./events { Event }
+import ./events { Event, Reading }
 import ./invoice { Load, Pallet, Terms }
 import ./samples
 import ./tariff { DensityClass, Tariffs }
@@ -60,8 +60,10 @@ type Seen =
   | extra(Extra, Bool)
   | stray(Weight)  // a pallet that isn't in the quote
 
-data Report { shipment: Two, id: Few, certified: Bool, minute: Two, seen: Seen }
-data Retraction { shipment: Two, id: Few }
+type Device = d0 | d1 | d2
+
+data Report { shipment: Two, id: Few, device: Device, certified: Bool, minute: Two, seen: Seen }
+data Retraction { shipment: Two, id: Few, device: Device? }
 data Facts { weights: [Weight; 2], shapes: [Shape; 2], is_far: Bool, extras: [Bool; 2] }
 
 data Deal {
@@ -137,7 +139,7 @@ fn subject(seen: Seen) -> Text {
 }
 
 // The report that sorts first governs.
-fn precedence(report: Report) -> (Bool, Int, Int, Int, Int) {
+fn precedence(report: Report) -> (Bool, Int, Int, Int, Int, Int) {
   (amount, last_resort) = match report.seen {
     :weight(_, weight) | :stray(weight) => (weight.pounds, 0)
     :shape(_, shape) => (volume(shape), shape.length)
@@ -145,7 +147,7 @@ fn precedence(report: Report) -> (Bool, Int, Int, Int, Int) {
     :extra(_, provided) => (if provided { 1 } else { 0 }, 0)
   }
 
-  (not report.certified, -report.minute, amount, report.id, last_resort)
+  (not report.certified, -report.minute, amount, report.id, Int(report.device), last_resort)
 }
 
 fn is_close(a: Shape, b: Shape) -> Bool {
@@ -154,22 +156,40 @@ fn is_close(a: Shape, b: Shape) -> Bool {
   })
 }
 
-// The facts to bill on, and what became of each report, as in "r1 outranked".
-fn model_facts(declared: Facts, reports: [Report], withdrawn: [Few]) -> (Facts, List<Text>) {
+// The reports that have to be withdrawn by device before anything is billed.
+fn in_doubt(reports: [Report], retractions: [Retraction]) -> List<Report> {
+  reports.filter(report => {
+    named = retractions.filter(gone => gone.id == report.id).map(gone => gone.device)
+    users = Set.of(reports.filter(other => other.id == report.id).map(other => other.device))
+    named.has(none) and users.size >= 2 and not named.has(report.device)
+  })
+}
+
+fn takes(gone: Retraction, report: Report) -> Bool {
+  gone.id == report.id and (gone.device else report.device) == report.device
+}
+
+// The facts to bill on, and what became of each report, as in "r1 d0 outranked".
+fn model_facts(
+  declared: Facts,
+  reports: [Report],
+  retractions: [Retraction],
+) -> (Facts, List<Text>) {
   var facts = declared, fates = List<Text>(), settled = List<Text>()
   for report in Set.of(reports).keys().sorted_by(precedence) {
-    if withdrawn.has(report.id) {
-      fates.push("r{report.id} withdrawn")
+    name = "r{report.id} {report.device}"
+    if retractions.any(gone => takes(gone, report)) {
+      fates.push("{name} withdrawn")
       continue
     }
 
     if report.seen is :stray(_) {
-      fates.push("r{report.id} unknown_pallet")
+      fates.push("{name} unknown_pallet")
       continue
     }
 
     if settled.has(subject(report.seen)) {
-      fates.push("r{report.id} outranked")
+      fates.push("{name} outranked")
       continue
     }
 
@@ -186,7 +206,7 @@ fn model_facts(declared: Facts, reports: [Report], withdrawn: [Few]) -> (Facts, 
       :stray(_) => {}
     }
 
-    fates.push("r{report.id} {if facts == before { "agrees_with_quote" } else { "cited" }}")
+    fates.push("{name} {if facts == before { "agrees_with_quote" } else { "cited" }}")
   }
 
   (facts, fates.sorted())
@@ -253,41 +273,93 @@ fn event_for(report: Report) -> Event {
     :stray(weight) => samples.weight("stray", Pounds.units(weight.pounds))
   }
 
-  if report.certified {
-    samples.certified("r{report.id}", report.minute, finding, "s{report.shipment}")
+  :reading(Reading {
+    shipment: "s{report.shipment}",
+    id: "r{report.id}",
+    device: report.device.name,
+    certified: report.certified,
+    at: Moment.epoch() + 1m * report.minute,
+    finding,
+  })
+}
+
+fn withdrawal_for(gone: Retraction) -> Event {
+  if gone.device is some(device) {
+    samples.withdrawal_for(device.name, "r{gone.id}", "s{gone.shipment}")
   } else {
-    samples.uncertified("r{report.id}", report.minute, finding, "s{report.shipment}")
+    samples.withdrawal("r{gone.id}", "s{gone.shipment}")
   }
 }
 
-type Retractions = List<Retraction> where it.size <= 3
-
-test "shuffled and repeated events are billed as the model says" (
+// Returns the withdrawals that a clerk would send to clear up the holds.
+fn check_run(
   deal: Deal,
   declared: [Facts; 2],
-  reports: List<Report>,
-  retractions: Retractions,
+  reports: [Report],
+  retractions: [Retraction],
   seed: u32,
-) {
+) -> List<Retraction> {
   var rng = random.new(seed)
-  var reported = reports.map(event_for)
-    + retractions.map(gone => samples.withdrawal("r{gone.id}", "s{gone.shipment}"))
+  var reported = reports.map(event_for) + retractions.map(withdrawal_for)
   reported += reported.filter(_ => rng.below(2) == 0)
   rng.shuffle(edit reported)
 
   outcomes =
     rebill_all(tariffs_for(deal), [0, 1].map(s => quote_for(s, deal, declared[s])), reported)
   expect outcomes.size == 2
+  var remedies = List<Retraction>()
   for s in 0..2 {
-    :adjustment(found) = outcomes[s] else panic("shipment {s} was held")
     own = reports.filter(report => report.shipment == s)
-    withdrawn = retractions.filter(gone => gone.shipment == s).map(gone => gone.id)
+    withdrawn = retractions.filter(gone => gone.shipment == s)
     (facts, fates) = model_facts(declared[s], own, withdrawn)
+    holds =
+      in_doubt(own, withdrawn).map(report => (Hold.unclear_withdrawal("r{report.id}"), report))
+    if not holds.is_empty() {
+      expect outcomes[s] is :held(held) and holds.any(((hold, _)) => hold == held.reason)
+      remedies += holds.map(((_, report)) => Retraction {
+        shipment: s,
+        id: report.id,
+        device: report.device,
+      })
+
+      continue
+    }
+
+    :adjustment(found) = outcomes[s] else panic("shipment {s} was held")
     expect found.billed.total.units == model_cents(deal, facts)
     expect found.net.units == model_cents(deal, facts) - model_cents(deal, declared[s])
 
-    cited = found.cited.map(reading => "{reading.id} cited")
-    uncited = found.audit.uncited.map(entry => "{entry.reading.id} {entry.reason}")
+    cited = found.cited.map(reading => "{reading.id} {reading.device} cited")
+    uncited =
+      found.audit.uncited.map(entry => "{entry.reading.id} {entry.reading.device} {entry.reason}")
     expect (cited + uncited).sorted() == fates
+
+    unmatched = withdrawn.filter(gone => not own.any(report => takes(gone, report)))
+    pointed_out = found.audit.unmatched_withdrawals.map(id => "{id} any")
+      + found.audit.unmatched_device_withdrawals.map(named => "{named.id} {named.device}")
+    expect pointed_out.sorted()
+      == Set.of(unmatched)
+        .map(gone => "r{gone.id} {gone.device.map(d => d.name) else "any"}")
+        .sorted()
+  }
+
+  remedies
+}
+
+type Retractions = List<Retraction> where it.size <= 6
+
+test "shuffled and repeated events are billed or held as the model says" (
+  deal: Deal,
+  declared: [Facts; 2],
+  reports: List<Report>,
+  retractions: Retractions,
+  seed: u32,
+) {
+  // The holds are cleared up in turn, so that every case ends with two bills to compare.
+  var sent: List<Retraction> = retractions
+  loop {
+    remedies = check_run(deal, declared, reports, sent, seed)
+    if remedies.is_empty() { break }
+    sent += remedies
   }
 }
