@@ -277,3 +277,34 @@ test "that hold lifts once each device has a withdrawal that names it" with scen
     expect s2_lines(events + resent)[0] == "S2: the quote of $246.00 stands"
   })
 }
+
+test "an empty scale holds only its own shipment, until it's withdrawn" with scenarios {
+  with_demo(() => {
+    events = demo_events + weighing("z", "scale-7", true, "14:00", "0")
+    run = run_command("tariffs quotes -", input: events)
+    expect (run.exit_code, run.stderr) == (1, "rebill: held 1 of 3 shipments\n")
+    expect run.stdout.lines().filter(line => not line.starts_with(" ")) == [
+      "S1: charge $32.53, from $567.00 to $599.53",
+      "S2: HELD, because reading z is impossible",
+      "S3: credit $46.80, from $475.00 to $428.20",
+    ]
+    expect run_command("--json tariffs quotes -", input: events).stdout.lines()[1]
+      == `{"type":"held","shipment":"S2","reason":{"impossible_reading":"z"}}`
+    expect s2_lines(events + withdrawal("z"))
+      == s2_lines(demo_events)
+        + ["  withdrawn: z, P1 weighs 0 lb (certified scale-7, 2027-01-05T14:00:00.000Z)"]
+  })
+}
+
+test "a weight is rounded to two places, half up" with scenarios {
+  with_demo(() => {
+    expect s2_lines(weighing("z", "scale-7", true, "14:00", "612.004"))[0]
+      == "S2: the quote of $246.00 stands"
+    lines = s2_lines(weighing("z", "scale-7", true, "14:00", "612.005"))
+    expect lines[0] == "S2: charge $4.93, from $246.00 to $250.93"
+    expect lines[3..5] == [
+      "  billed: local, 612.01 lb in the bracket from 500 lb, P1 class 92.5",
+      "          linehaul $200.74 + fuel $50.19",
+    ]
+  })
+}
