@@ -1,4 +1,5 @@
 // These tests run the real main on a simulated machine.
+import decimal
 import server/scenarios { CommandResult, run_command, write_file }
 
 const demo_tariffs: Str = embed "../demo/tariffs.json"
@@ -306,5 +307,48 @@ test "a weight is rounded to two places, half up" with scenarios {
       "  billed: local, 612.01 lb in the bracket from 500 lb, P1 class 92.5",
       "          linehaul $200.74 + fuel $50.19",
     ]
+  })
+}
+
+// Each number that a device measures, with its limit in hundredths.
+table Measured | limit: Int | finding: Str {
+  pounds       | 100_000_00 | `"weight","pallet":"P1","pounds":N`
+  length       | 1000_00    | `"dimensions","pallet":"P1","inches":{"length":N,"width":40,"height":48}`
+  width        | 1000_00    | `"dimensions","pallet":"P1","inches":{"length":48,"width":N,"height":48}`
+  height       | 1000_00    | `"dimensions","pallet":"P1","inches":{"length":48,"width":40,"height":N}`
+}
+
+fn run_measuring(measured: Measured, number: Str) -> CommandResult {
+  reading = weighing("z", "scale-7", true, "14:00", "N")
+    .replace(Measured.pounds.finding, measured.finding.replace("N", number))
+  run_command("--json tariffs quotes -", input: demo_events + reading)
+}
+
+type Places = Int where 0 <= it <= 9
+type Power = Int where -3 <= it <= 16
+
+test "any number is billed as rounded or holds its shipment, and leaves the others alone" (
+  measured: Measured,
+  digits: i32,
+  places: Places,
+  power: Power?,
+) with scenarios {
+  number = decimal.text(digits, places) + (power.map(p => "e{p}") else "")
+  shift = (power else 0) - places + 2
+  unit = i128(10.pow(shift.abs()))
+  hundredths = if shift >= 0 { digits * unit } else { (digits + unit / 2) / unit }
+  with_demo(() => {
+    usual = run_command("--json tariffs quotes events").stdout
+    run = run_measuring(measured, number)
+    is_possible = 0 < hundredths <= measured.limit
+    expect run.exit_code == if is_possible { 0 } else { 1 }
+
+    lines = run.stdout.lines()
+    expect (lines[0], lines[2]) == (usual.lines()[0], usual.lines()[2])
+    if is_possible {
+      expect run == run_measuring(measured, decimal.text(hundredths, 2))
+    } else {
+      expect lines[1] == `{"type":"held","shipment":"S2","reason":{"impossible_reading":"z"}}`
+    }
   })
 }
