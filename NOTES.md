@@ -1,23 +1,21 @@
 # Notes
 
 ## Open questions
-SPEC.md doesn't settle these. Each says what the program does until it's changed.
-
-1. **Should one impossible reading stop every shipment's bill?** It does, even if it's withdrawn. A
-   weight of 0 lb, or one with three decimal places, has to be taken out of the stream by hand. The
-   alternative is to hold only its shipment, until it's withdrawn.
+None.
 
 ## Rules that must always hold
 1. If what was measured is within tolerance of what I declared, I pay what I was quoted,
-   though an unclear withdrawal holds the bill until it's cleared up.
+   though an unclear withdrawal or an impossible reading holds the bill until it's cleared up.
 2. An uncertified device never overrules a certified one.
 3. My shipment never costs more than it would at the next bracket's minimum weight, as the same
    freight in the same classes.
-4. The same events give the same total in cents, in any order and however often they're repeated.
+4. The same events give the same totals in cents and the same holds, in any order and however often
+   they're repeated.
 5. I'm never billed on a measurement that was withdrawn.
 6. Every change to my bill cites the measurement behind it.
 7. A shipment gets one adjustment, and the quote plus that adjustment is the new total.
 8. A withdrawal that names a device never takes another device's reading.
+9. An impossible reading is never billed on, and never changes or stops another shipment's bill.
 
 ## Other rules
 - Of two readings that are both certified, or both not, the later governs. Times are trusted, so one
@@ -54,8 +52,14 @@ SPEC.md doesn't settle these. Each says what the program does until it's changed
   but no quote, or if its tariff is unknown. So is one whose quote has an unknown zone or service,
   even if a reading corrects that, or whose governing reading says that one was used.
 - A shipment is held if its quote's total isn't what its rate table gives, even by a cent.
-- Input that's malformed, out of range or has an unknown field stops the whole run. So does an
-  empty name in a quote or an event.
-- Numbers have at most two decimal places. To keep the arithmetic exact, a pallet has at most
-  100,000 lb and 1,000 inches a side, a shipment 10,000 pallets, and a tariff 1,000 services, prices
-  up to $100,000, brackets up to 1,000,000 lb and densities up to 1,000. Percentages are 0 to 100.
+- Input that's malformed or has an unknown field stops the whole run. So does an empty name in a
+  quote or an event, a measurement that isn't a number, and a quote or a tariff that's out of range.
+- Readings that are the same once they're rounded are repeats. An impossible one is listed with its
+  rounded numbers, and one with more than 15 whole digits isn't rounded, as in `1e+30`.
+- If several impossible readings govern a shipment, or several of its withdrawals are unclear, the
+  hold names just one.
+- A number may be in quotation marks, if it has no exponent.
+- A quote's or a tariff's numbers have at most two decimal places. To keep the arithmetic exact, a
+  pallet has at most 100,000 lb and 1,000 inches a side, a shipment 10,000 pallets, and a tariff
+  1,000 services, prices up to $100,000, brackets up to 1,000,000 lb and densities up to 1,000.
+  Percentages are 0 to 100.

@@ -3,7 +3,7 @@
 A library, and a small command, that turn corrected weights, dimensions and delivery details into
 adjusted freight invoices. It picks the reading that governs each pallet, works out the density
 classes, weight bracket and surcharges again, and gives each shipment one net adjustment that cites
-the readings behind it. NOTES.md has the rules, and the open questions.
+the readings behind it. NOTES.md has the rules.
 
 Of conflicting readings, a certified one governs, then the later, and then the one that reports
 less. It changes the bill only if it's out of tolerance. Nothing is stored between runs: give it
@@ -67,10 +67,17 @@ The other kinds of `finding` are:
     {"of":"zone","zone":"regional"}
     {"of":"service","service":"liftgate","provided":true}
 
+A reading's weight and sides are first rounded to two decimal places, half up. If one is then 0 or
+less, or over 100,000 lb or 1,000 inches, the reading is **impossible**. It's ranked like any other,
+but comes first in a tie, and it counts as a use of its id. If it governs a pallet of the quote, that
+shipment alone is held with `{"impossible_reading":"w1"}`. If it's withdrawn, is outranked or names a
+pallet that isn't in the quote, it's listed with that reason, and changes no amount.
+
 ## The library
 Add it to a project with `stet add DIR acme/rebill`, where DIR is this folder and `acme` is any scope
 you like. rebill.stet lists what it exports. It does no input or output. `rebill` takes one quote,
-and `rebill_all` takes many.
+and `rebill_all` takes many. Events that are read from JSON are rounded as the command's are. To build
+one from a device's own number, use `Measurement.read` and `Finding.from_sent`.
 
 ```stet
 import json

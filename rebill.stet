@@ -12,6 +12,7 @@ import ./src/freight/events
 import ./src/freight/evidence
 import ./src/freight/invoice
 import ./src/freight/linehaul
+import ./src/freight/measurement
 import ./src/freight/tariff
 import ./src/freight/tolerance
 import ./src/freight/units
@@ -68,6 +69,15 @@ pub type Weighing = events.Weighing
 pub type Scan = events.Scan
 pub type Destination = events.Destination
 pub type ServiceUse = events.ServiceUse
+pub type ImpossibleWeighing = events.ImpossibleWeighing
+pub type ImpossibleScan = events.ImpossibleScan
+
+// What a device sent, which `Finding.from_sent` takes.
+pub type SentFinding = events.SentFinding
+pub type SentWeighing = events.SentWeighing
+pub type SentScan = events.SentScan
+pub type SentSides = events.SentSides
+pub type Measurement = measurement.Measurement
 
 // What comes back.
 pub type Outcome = batch.Outcome

@@ -1,6 +1,8 @@
 // Calls the library as another project does, which sees only what rebill.stet exports.
 import json
-import rebill { Destination, Event, Quote, Reading, Tariffs, Withdrawal }
+import rebill {
+  Destination, Event, Finding, Measurement, Quote, Reading, SentWeighing, Tariffs, Withdrawal,
+}
 
 const demo_tariffs: Str = embed "../demo/tariffs.json"
 const demo_quotes: Str = embed "../demo/quotes.jsonl"
@@ -39,4 +41,28 @@ test "another project can build events, rebill one shipment, and see why it's he
   expect rebill.rebill(tariffs(), quote, [delivered_to("regional")]).net == 132
   expect rebill.rebill(tariffs(), quote, [delivered_to("moon")]) fails :unknown_zone("moon")
   expect rebill.rebill(tariffs(), quote, [delivered_to("moon"), withdrawal]).net == 0
+}
+
+fn weighed(number: Str) -> Event {
+  pounds = Measurement.read(number) else panic("that's a number")
+  :reading(Reading {
+    shipment: "S2",
+    id: "z",
+    device: "scale-7",
+    certified: true,
+    at: Moment.epoch(),
+    finding: Finding.from_sent(:weight(SentWeighing { pallet: "P1", pounds })),
+  })
+}
+
+test "another project's readings are rounded or held as the command's are" {
+  quote = quotes()[1]
+  withdrawal = Event.withdrawal(Withdrawal { shipment: "S2", id: "z", device: "scale-7" })
+  expect rebill.rebill(tariffs(), quote, [weighed("612.005")]).net == 4.93
+  expect rebill.rebill(tariffs(), quote, [weighed("1e30")]) fails :impossible_reading("z")
+  expect rebill.rebill(tariffs(), quote, [weighed("1e30"), withdrawal]).net == 0
+
+  number = each("612.005", "1e30")
+  line = json.encode(weighed("600")).replace("600.00", number)
+  expect json.decode_strict<Event>(line) == weighed(number)
 }

@@ -106,8 +106,18 @@ test "a held shipment is printed with the rest, and the exit code is 1" with sce
 test "bad input is refused with its place, and nothing is billed" with scenarios {
   with_demo(() => {
     expect run_command("tariffs quotes nowhere") == refused(`"nowhere": no such file or folder`)
-    expect run_command("tariffs quotes -", input: demo_events.replace("905", "0"))
-      == refused("events, line 8: finding.pounds: must be more than 0 and at most 100000")
+    expect run_command("tariffs quotes -", input: demo_events.replace("905", "null"))
+      == refused("events, line 8: finding.pounds: is null")
+    expect run_command("tariffs quotes -", input: demo_events.replace("905", `"heavy"`))
+      == refused("events, line 8: finding.pounds: must be a number")
+    write_file("quotes", demo_quotes.replace("600", "0"))
+    expect run_command("tariffs quotes events") == refused(
+      "quotes, line 2: declared.pallets.P1.pounds: must be more than 0 and at most 100000"
+    )
+    write_file("quotes", demo_quotes.replace("600", "600.125"))
+    expect run_command("tariffs quotes events") == refused(
+      "quotes, line 2: declared.pallets.P1.pounds: must have at most 2 digits after the point"
+    )
     write_file("quotes", demo_quotes.replace("discount_percent", "discount"))
     expect run_command("tariffs quotes events") == refused(
       "quotes, line 1: terms.discount: the name at column 47 isn't allowed here. Did you mean discount_percent?"
@@ -318,10 +328,50 @@ table Measured | limit: Int | finding: Str {
   height       | 1000_00    | `"dimensions","pallet":"P1","inches":{"length":48,"width":40,"height":N}`
 }
 
-fn run_measuring(measured: Measured, number: Str) -> CommandResult {
-  reading = weighing("z", "scale-7", true, "14:00", "N")
+fn measuring(measured: Measured, number: Str) -> Text {
+  weighing("z", "scale-7", true, "14:00", "N")
     .replace(Measured.pounds.finding, measured.finding.replace("N", number))
-  run_command("--json tariffs quotes -", input: demo_events + reading)
+}
+
+fn run_measuring(measured: Measured, number: Str) -> CommandResult {
+  run_command("--json tariffs quotes -", input: demo_events + measuring(measured, number))
+}
+
+test "an impossible reading is ranked by certification and then time" with scenarios {
+  with_demo(() => {
+    for (certified, time, standing) in [
+      (true, "08:19", "certified"),
+      (false, "14:00", "uncertified"),
+    ] {
+      expect s2_lines(demo_events + weighing("z", "scale-7", certified, time, "0"))
+        == s2_lines(demo_events)
+          + ["  outranked: z, P1 weighs 0 lb ({standing} scale-7, 2027-01-05T{time}:00.000Z)"]
+    }
+
+    tied = demo_events + weighing("z", "scale-7", true, "08:20", "0")
+    expect run_command("tariffs quotes -", input: tied).stdout
+      .contains("S2: HELD, because reading z is impossible\n")
+  })
+}
+
+test "an impossible reading only holds a shipment whose quote has its pallet" with scenarios {
+  (measured, number, shown) = each(
+    (Measured.pounds, "-5", "weighs -5 lb"),
+    (Measured.pounds, "0.004", "weighs 0 lb"),
+    (Measured.pounds, "100000.01", "weighs 100000.01 lb"),
+    (Measured.pounds, "1e30", "weighs 1e+30 lb"),
+    (Measured.height, "0", "measures 48 x 40 x 0 in"),
+  )
+  with_demo(() => {
+    event = measuring(measured, number)
+    run = run_command("tariffs quotes -", input: event)
+    expect (run.exit_code, run.stdout.lines()[1])
+      == (1, "S2: HELD, because reading z is impossible")
+    expect s2_lines(event.replace("P1", "P9")) == [
+      "S2: the quote of $246.00 stands",
+      "  no such pallet in the quote: z, P9 {shown} (certified scale-7, 2027-01-05T14:00:00.000Z)",
+    ]
+  })
 }
 
 type Places = Int where 0 <= it <= 9

@@ -3,9 +3,9 @@ import printf
 import ./freight/adjustment { Adjustment, Hold }
 import ./freight/audit { Reason }
 import ./freight/batch { Outcome }
-import ./freight/events { Finding, Reading }
+import ./freight/events { Finding, Reading, SentSides }
 import ./freight/invoice { Invoice }
-import ./freight/units { Dimensions, Dollars }
+import ./freight/units { Dollars }
 
 pub fn statement(outcome: Outcome) -> Text {
   lines: List<Text> = match outcome {
@@ -75,16 +75,16 @@ fn reading_text(reading: Reading) -> Text {
 }
 
 fn finding_text(finding: Finding) -> Text {
-  match finding {
-    :weight(weighing) => "{weighing.pallet} weighs {number(weighing.pounds)} lb"
+  match finding.stand_in() {
+    :weight(weighing) => "{weighing.pallet} weighs {weighing.pounds} lb"
     :dimensions(scan) => "{scan.pallet} measures {dimensions_text(scan.inches)} in"
     :zone(destination) => "delivered to {destination.zone}"
     :service(use) => "{use.service} {if use.provided { "provided" } else { "not provided" }}"
   }
 }
 
-fn dimensions_text(inches: Dimensions) -> Text {
-  "{number(inches.length)} x {number(inches.width)} x {number(inches.height)}"
+fn dimensions_text(inches: SentSides) -> Text {
+  "{inches.length} x {inches.width} x {inches.height}"
 }
 
 table reason_text(reason: Reason) -> Str {
@@ -103,6 +103,7 @@ fn hold_text(hold: Hold) -> Text {
       "it was quoted {money(totals.quoted)}, but its tariff gives {money(totals.by_tariff)}"
     :unclear_withdrawal(id) =>
       "the withdrawal of {id} names no device, and more than one used that id"
+    :impossible_reading(id) => "reading {id} is impossible"
     :conflicting_quotes => "it has quotes that differ"
     :no_quote => "it has no quote"
   }

@@ -4,7 +4,8 @@ part lemmas/adjustment
 import json { Json }
 import ./audit { Audit }
 import ./corrections {
-  can_apply, compare, contradicts, corrected, has_no_rivals, is_explained, reflects,
+  can_apply, compare, contradicts, corrected, has_no_rivals, is_explained, is_impossible_for,
+  reflects,
 }
 import ./events { Event, Finding, Reading, agree_about, has_same_events, history_of }
 import ./evidence {
@@ -46,6 +47,7 @@ pub type Hold =
   | unknown_service(Text)
   | quote_mismatch(Mismatch)
   | unclear_withdrawal(Text)  // It names no device, and several devices used this id.
+  | impossible_reading(Text)  // The reading with this id governs one of the quote's pallets.
   | conflicting_quotes
   | no_quote
 
@@ -83,14 +85,16 @@ pub fn rebill(tariffs: Tariffs, quote: Quote, reported: [Event]) -> Adjustment f
     result.billed == result.quoted and result.net == 0
   }
 
-  // A sound quote stands, and isn't held, unless some reading is out of tolerance or in doubt.
+  // A sound quote stands, and isn't held, unless some reading is out of tolerance or in doubt,
+  // or an impossible one governs.
   claim if is_sound(tariffs, quote)
       and is_within_tolerance(tariffs[quote.tariff], quote, reported)
-      and has_no_doubts(reported, quote.shipment) {
+      and has_no_doubts(reported, quote.shipment)
+      and not is_governed_by_impossible(quote, reported) {
     succeeds and result.cited.is_empty()
   }
 
-  // Doubt can hold such a quote, but never changes it.
+  // Those last two can hold such a quote, but never change it.
   claim if succeeds and is_within_tolerance(tariffs[quote.tariff], quote, reported) {
     result.cited.is_empty()
   }
@@ -115,6 +119,12 @@ pub fn rebill(tariffs: Tariffs, quote: Quote, reported: [Event]) -> Adjustment f
   // No bill goes without one device's reading because another's was taken back.
   claim if succeeds { loses_no_reading(reported, quote.shipment) }
 
+  // An impossible reading is never billed on, and nothing is billed in its place while it governs.
+  claim if succeeds {
+    (every reading in result.cited { not reading.finding.is_impossible() })
+      and not is_governed_by_impossible(quote, reported)
+  }
+
   // A shipment is only held for a reason that's true.
   claim if fails hold { has_cause(tariffs, quote, reported, hold) }
 
@@ -132,6 +142,10 @@ pub fn rebill(tariffs: Tariffs, quote: Quote, reported: [Event]) -> Adjustment f
   }
 
   governing = evidence.governing(history, quote.shipment)
+  if impossible_among(tariff, quote, governing) is some(reading) {
+    fail :impossible_reading(reading.id)
+  }
+
   cited = differing(tariff, quote, governing)
   proof cites_the_best(tariff, quote, reported, history)
   proof delivery_was_declared_or_found(quote, reported, cited)
@@ -156,6 +170,13 @@ spec fn is_sound(tariffs: Tariffs, quote: Quote) -> Bool {
   tariffs.get(quote.tariff) is some(tariff)
     and price(tariff, quote.terms, quote.declared) returns quoted
     and quoted.total == (quote.total else quoted.total)
+}
+
+spec fn is_governed_by_impossible(quote: Quote, reported: [Event]) -> Bool {
+  any reading: Reading {
+    is_unbeaten(reported, quote.shipment, reading)
+      and is_impossible_for(quote.declared, reading.finding)
+  }
 }
 
 spec fn is_within_tolerance(tariff: Tariff, quote: Quote, reported: [Event]) -> Bool {
@@ -205,6 +226,11 @@ spec fn has_cause(tariffs: Tariffs, quote: Quote, reported: [Event], hold: Hold)
     :unclear_withdrawal(id) => any reading: Reading {
       is_in_doubt(reported, quote.shipment, reading) and reading.id == id
     }
+    :impossible_reading(id) => any reading: Reading {
+      is_unbeaten(reported, quote.shipment, reading)
+        and is_impossible_for(quote.declared, reading.finding)
+        and reading.id == id
+    }
     :conflicting_quotes | :no_quote => false
   }
 }
@@ -237,7 +263,14 @@ spec fn shows(invoice: Invoice, finding: Finding) -> Bool {
     }
     :zone(d) => invoice.zone == d.zone
     :service(u) => u.provided == any line in invoice.services { line.service == u.service }
+    :impossible_weight(_) | :impossible_dimensions(_) => false
   }
+}
+
+fn impossible_among(tariff: Tariff, quote: Quote, governing: Map<Subject, Reading>) -> Reading? {
+  governing.values().first_where(
+    reading => compare(tariff.tolerance, quote.declared, reading.finding) == :impossible
+  )
 }
 
 fn differing(tariff: Tariff, quote: Quote, governing: Map<Subject, Reading>) -> List<Reading> {

@@ -1,7 +1,7 @@
 import json
 import ./samples {
-  certified, inches, sample_quote, sample_tariffs, service, size, uncertified, weight, withdrawal,
-  withdrawal_for, zone,
+  certified, inches, sample_quote, sample_tariffs, sent_height, sent_weight, service, size,
+  uncertified, weight, withdrawal, withdrawal_for, zone,
 }
 import ./units { PalletWeight }
 
@@ -111,6 +111,31 @@ test "a withdrawal is clear if one device used its id twice, or another used it 
     uncertified("a", 1, weight("p", 430), shipment: "T"),
     withdrawal("a"),
   ]) == (0, "")
+}
+
+test "an impossible reading comes first in a tie, even if it's too large" {
+  (possible, impossible) = each(
+    (weight("p", 0.01), sent_weight("p", "1e30")),
+    (size("p", inches(1, 1, 1)), sent_height("p", "1000.01")),
+  )
+  expect rebilled([
+    certified("a", 1, possible),
+    certified("z", 1, impossible),
+  ]) fails :impossible_reading("z")
+}
+
+test "a good size doesn't outrank an impossible weight" {
+  expect rebilled([
+    uncertified("z", 1, sent_weight("p", "0")),
+    certified("a", 2, size("p", inches(48, 48, 48))),
+  ]) fails :impossible_reading("z")
+}
+
+test "an impossible reading counts as a use of its id" {
+  reported = [certified("a", 1, weight("p", 400)), uncertified("a", 1, sent_weight("p", "0"))]
+  expect rebilled(reported).audit.reused_ids == ["a"]
+  expect rebilled(reported + [withdrawal("a")]) fails :unclear_withdrawal("a")
+  expect rebilled([reported[1], withdrawal("a")]).audit.unmatched_withdrawals.is_empty()
 }
 
 test "an unknown service that wasn't provided holds nothing up" {

@@ -44,9 +44,9 @@ pub fn audit(
 }
 
 table reason_not_cited(is_withdrawn: Bool, governs: Bool, comparison: Comparison) -> Reason? {
-  true | _     | _               => :withdrawn
-  _    | _     | :unknown_pallet => :unknown_pallet
-  _    | false | _               => :outranked
-  _    | true  | :agrees         => :agrees_with_quote
-  _    | true  | :differs        => none
+  true | _     | _                       => :withdrawn
+  _    | _     | :unknown_pallet         => :unknown_pallet
+  _    | false | _                       => :outranked
+  _    | true  | :agrees                 => :agrees_with_quote
+  _    | true  | :differs or :impossible => none  // It's cited, or it holds the shipment.
 }

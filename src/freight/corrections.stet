@@ -1,14 +1,15 @@
 // Compares findings with what the shipper declared, and applies those that differ.
 import ./events { Finding }
-import ./evidence { are_rivals }
+import ./evidence { are_rivals, scanned_pallet, weighed_pallet }
 import ./invoice { Load }
 import ./tolerance { Tolerance }
 
-pub type Comparison = agrees | differs | unknown_pallet
+pub type Comparison = agrees | differs | impossible | unknown_pallet
 
 pub fn compare(tolerance: Tolerance, declared: Load, finding: Finding) -> Comparison {
   claim (result == :differs) == contradicts(tolerance, declared, finding)
   claim (result == :unknown_pallet) == names_unknown_pallet(declared, finding)
+  claim (result == :impossible) == is_impossible_for(declared, finding)
 
   agrees = match finding {
     :weight(weighing) => {
@@ -21,6 +22,16 @@ pub fn compare(tolerance: Tolerance, declared: Load, finding: Finding) -> Compar
     }
     :zone(destination) => destination.zone == declared.zone
     :service(use) => use.provided == declared.services.has(use.service)
+    :impossible_weight(weighing) => return if declared.pallets.has(weighing.pallet) {
+      :impossible
+    } else {
+      :unknown_pallet
+    }
+    :impossible_dimensions(scan) => return if declared.pallets.has(scan.pallet) {
+      :impossible
+    } else {
+      :unknown_pallet
+    }
   }
 
   if agrees { :agrees } else { :differs }
@@ -35,12 +46,18 @@ pub spec fn contradicts(tolerance: Tolerance, declared: Load, finding: Finding) 
       and not tolerance.allows_dimensions(pallet.inches, s.inches)
     :zone(d) => d.zone != declared.zone
     :service(u) => u.provided != declared.services.has(u.service)
+    :impossible_weight(_) | :impossible_dimensions(_) => false
   }
 }
 
 spec fn names_unknown_pallet(declared: Load, finding: Finding) -> Bool {
-  (finding is :weight(w) and not declared.pallets.has(w.pallet))
-    or (finding is :dimensions(s) and not declared.pallets.has(s.pallet))
+  (weighed_pallet(finding) is some(pallet) and not declared.pallets.has(pallet))
+    or (scanned_pallet(finding) is some(pallet) and not declared.pallets.has(pallet))
+}
+
+// The finding is impossible, and is about one of these pallets.
+pub spec fn is_impossible_for(declared: Load, finding: Finding) -> Bool {
+  finding.is_impossible() and not names_unknown_pallet(declared, finding)
 }
 
 pub fn can_apply(load: Load, finding: Finding) -> Bool {
@@ -48,6 +65,7 @@ pub fn can_apply(load: Load, finding: Finding) -> Bool {
     :weight(weighing) => load.pallets.has(weighing.pallet)
     :dimensions(scan) => load.pallets.has(scan.pallet)
     :zone(_) | :service(_) => true
+    :impossible_weight(_) | :impossible_dimensions(_) => false
   }
 }
 
@@ -77,6 +95,7 @@ pub fn corrected(declared: Load, findings: [Finding]) -> Load {
       } else {
         load.services.swap_remove(use.service)
       }
+      :impossible_weight(_) | :impossible_dimensions(_) => panic("`can_apply` rules these out")
     }
   }
 
@@ -96,6 +115,7 @@ pub spec fn reflects(load: Load, finding: Finding) -> Bool {
     :dimensions(s) => load.pallets.get(s.pallet) is some(pallet) and pallet.inches == s.inches
     :zone(d) => load.zone == d.zone
     :service(u) => load.services.has(u.service) == u.provided
+    :impossible_weight(_) | :impossible_dimensions(_) => false
   }
 }
 

@@ -1,5 +1,6 @@
 // What depots and drivers report about a shipment.
 import json { Json }
+import ./measurement { Measurement }
 import ./units { Dimensions, Name, PalletWeight }
 
 pub type Event = reading(Reading) | withdrawal(Withdrawal)
@@ -22,14 +23,84 @@ pub data Withdrawal { shipment: Name, id: Name, device: Name? = none }
 // A sender that lost the device's name mustn't be taken to mean any device.
 pub Withdrawal is Json { null_is_none = false }
 
-pub type Finding = weight(Weighing) | dimensions(Scan) | zone(Destination) | service(ServiceUse)
-
-pub Finding is Json { tag = :member("of") }
+// An impossible finding has no PalletWeight or Dimensions, so nothing can be priced from it.
+pub type Finding =
+  | weight(Weighing)
+  | dimensions(Scan)
+  | zone(Destination)
+  | service(ServiceUse)
+  | impossible_weight(ImpossibleWeighing)
+  // Boxed, so that it doesn't make every event larger.
+  | impossible_dimensions(Box<ImpossibleScan>)
 
 pub data Weighing { pallet: Name, pounds: PalletWeight }
 pub data Scan { pallet: Name, inches: Dimensions }
 pub data Destination { zone: Name }
 pub data ServiceUse { service: Name, provided: Bool }
+
+pub type ImpossibleWeighing = SentWeighing where it.pounds.as_weight() is none
+pub type ImpossibleScan = SentScan where it.inches.as_dimensions() is none
+
+// A finding as its device sent it, which is also its JSON.
+pub type SentFinding =
+  | weight(SentWeighing)
+  | dimensions(SentScan)
+  | zone(Destination)
+  | service(ServiceUse)
+
+pub SentFinding is Json { tag = :member("of") }
+
+pub data SentWeighing { pallet: Name, pounds: Measurement }
+pub data SentScan { pallet: Name, inches: SentSides }
+pub data SentSides { length: Measurement, width: Measurement, height: Measurement }
+
+pub fn SentSides.as_dimensions(self) -> Dimensions? {
+  Dimensions {
+    length: try @length.as_side(),
+    width: try @width.as_side(),
+    height: try @height.as_side(),
+  }
+}
+
+pub fn Finding.from_sent(take sent: SentFinding) -> Finding {
+  match take sent {
+    :weight(weighing) => {
+      pounds = weighing.pounds.as_weight() else return :impossible_weight(weighing)
+      :weight(Weighing { pallet: weighing.pallet, pounds })
+    }
+    :dimensions(scan) => {
+      inches = scan.inches.as_dimensions() else return :impossible_dimensions(Box.of(scan))
+      :dimensions(Scan { pallet: scan.pallet, inches })
+    }
+    :zone(destination) => :zone(destination)
+    :service(use) => :service(use)
+  }
+}
+
+pub Finding is StandIn {
+  fn from_stand_in(take sent: SentFinding) -> Finding? { Finding.from_sent(sent) }
+
+  fn stand_in(self) -> SentFinding {
+    match self {
+      :weight(Weighing { pallet, pounds }) =>
+        :weight(SentWeighing { pallet, pounds: Measurement.from_hundredths(pounds.units) })
+      :dimensions(Scan { pallet, inches }) => {
+        length = Measurement.from_hundredths(inches.length.units)
+        width = Measurement.from_hundredths(inches.width.units)
+        height = Measurement.from_hundredths(inches.height.units)
+        :dimensions(SentScan { pallet, inches: SentSides { length, width, height } })
+      }
+      :zone(destination) => :zone(destination)
+      :service(use) => :service(use)
+      :impossible_weight(weighing) => :weight(weighing)
+      :impossible_dimensions(scan) => :dimensions(scan.value)
+    }
+  }
+}
+
+pub fn Finding.is_impossible(self) -> Bool {
+  self is :impossible_weight(_) | :impossible_dimensions(_)
+}
 
 pub fn Event.shipment(self) -> Str {
   match self {
@@ -89,19 +160,28 @@ pub proof fn has_one_standard_order(a: [Event], b: [Event]) {
 }
 
 // These keys hold every field, so that different events never tie.
-fn Event.sort_key(self) -> (Str, Str, Str, Bool, Moment, (Int, Str, Int, Int, Int)) {
+fn Event.sort_key(
+  self,
+) -> (Str, Str, Str, Bool, Moment, (Int, Str, (Int, Int, Int), (Str, Str, Str))) {
   match self {
     :reading(r) => (r.shipment, r.id, r.device, r.certified, r.at, r.finding.sort_key())
-    :withdrawal(w) => (w.shipment, w.id, w.device else "", false, Moment.epoch(), (0, "", 0, 0, 0))
+    :withdrawal(w) =>
+      (w.shipment, w.id, w.device else "", false, Moment.epoch(), (0, "", (0, 0, 0), ("", "", "")))
   }
 }
 
-fn Finding.sort_key(self) -> (Int, Str, Int, Int, Int) {
+fn Finding.sort_key(self) -> (Int, Str, (Int, Int, Int), (Str, Str, Str)) {
   match self {
-    :weight(weighing) => (1, weighing.pallet, weighing.pounds.units, 0, 0)
+    :weight(weighing) => (1, weighing.pallet, (weighing.pounds.units, 0, 0), ("", "", ""))
     :dimensions(Scan { pallet, inches }) =>
-      (2, pallet, inches.length.units, inches.width.units, inches.height.units)
-    :zone(destination) => (3, destination.zone, 0, 0, 0)
-    :service(use) => (4, use.service, if use.provided { 1 } else { 0 }, 0, 0)
+      (2, pallet, (inches.length.units, inches.width.units, inches.height.units), ("", "", ""))
+    :zone(destination) => (3, destination.zone, (0, 0, 0), ("", "", ""))
+    :service(use) => (4, use.service, (if use.provided { 1 } else { 0 }, 0, 0), ("", "", ""))
+    :impossible_weight(weighing) =>
+      (5, weighing.pallet, (0, 0, 0), (weighing.pounds.spelling, "", ""))
+    :impossible_dimensions(scan) => {
+      SentSides { length, width, height } = scan.inches
+      (6, scan.pallet, (0, 0, 0), (length.spelling, width.spelling, height.spelling))
+    }
   }
 }

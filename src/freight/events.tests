@@ -1,4 +1,6 @@
-import ./samples { certified, inches, service, size, uncertified, weight, withdrawal, zone }
+import ./samples {
+  certified, inches, sent_weight, service, size, uncertified, weight, withdrawal, zone,
+}
 
 fn reading_json(finding: Str) -> Text {
   head = `{"type":"reading","shipment":"S","id":"a","device":"dock","certified":true,`
@@ -18,12 +20,23 @@ test "each kind of event is read" {
   expect json.decode<Event>(`{"type":"withdrawal","shipment":"S","id":"a"}`) == withdrawal("a")
 }
 
-test "an impossible measurement is refused" {
-  pounds = each("0", "-1", "100000.01", "1e30")
-  expect read_finding(`{"of":"weight","pallet":"p","pounds":` + pounds + "}") fails json.Error {
-    path: "finding.pounds",
-    ..,
-  }
+test "an impossible measurement is kept as one, and written back as it was rounded" {
+  (sent, rounded) =
+    each(("0", "0.00"), ("-1", "-1.00"), ("100000.005", "100000.01"), ("1e30", "1e+30"))
+  shape = each(
+    `{"of":"weight","pallet":"p","pounds":N}`,
+    `{"of":"dimensions","pallet":"p","inches":{"length":1.00,"width":N,"height":3.00}}`,
+  )
+  finding = json.decode_strict<Finding>(shape.replace("N", sent))
+  expect finding.is_impossible()
+  expect json.encode(finding) == shape.replace("N", rounded)
+}
+
+test "impossible readings are repeats only if their numbers are the same" {
+  readings = ["1e30", "0", "2e30", "10e29", "0.004"].map(
+    pounds => certified("a", 1, sent_weight("p", pounds))
+  )
+  expect in_standard_order(readings) == [readings[1], readings[0], readings[2]]
 }
 
 test "a reading has to say whether it's certified" {

@@ -11,15 +11,33 @@ pub fn subject_of(reading: Reading) -> Subject {
     :dimensions(scan) => :dimensions(scan.pallet)
     :zone(_) => :zone
     :service(use) => :service(use.service)
+    :impossible_weight(weighing) => :weight(weighing.pallet)
+    :impossible_dimensions(scan) => :dimensions(scan.pallet)
   }
 }
 
 // The two findings can't both be billed on, so one has to give way.
 pub spec fn are_rivals(a: Finding, b: Finding) -> Bool {
-  (a is :weight(x) and b is :weight(y) and x.pallet == y.pallet)
-    or (a is :dimensions(x) and b is :dimensions(y) and x.pallet == y.pallet)
+  (weighed_pallet(a) is some(pallet) and weighed_pallet(b) == pallet)
+    or (scanned_pallet(a) is some(pallet) and scanned_pallet(b) == pallet)
     or (a is :zone(_) and b is :zone(_))
     or (a is :service(x) and b is :service(y) and x.service == y.service)
+}
+
+pub spec fn weighed_pallet(finding: Finding) -> Str? {
+  match finding {
+    :weight(w) => w.pallet
+    :impossible_weight(w) => w.pallet
+    else => none
+  }
+}
+
+pub spec fn scanned_pallet(finding: Finding) -> Str? {
+  match finding {
+    :dimensions(s) => s.pallet
+    :impossible_dimensions(s) => s.pallet
+    else => none
+  }
 }
 
 // So a reading's device, time, id and value never keep it apart from a rival.
@@ -27,7 +45,8 @@ pub proof fn only_rivals_share_a_subject(a: Reading, b: Reading) {
   claim (subject_of(a) == subject_of(b)) == are_rivals(a.finding, b.finding)
 }
 
-// A certified reading comes first, then a later one, and then the one that reports less.
+// A certified reading comes first, then a later one, and then the one that reports less. An
+// impossible one counts as less than any other, so that a tie never hides it.
 pub fn outranks(a: Reading, b: Reading) -> Bool {
   claim if are_rivals(a.finding, b.finding) {
     result
@@ -42,7 +61,8 @@ pub fn outranks(a: Reading, b: Reading) -> Bool {
 }
 
 spec fn reports_less(a: Finding, b: Finding) -> Bool {
-  (a is :weight(x) and b is :weight(y) and x.pounds < y.pounds)
+  (a.is_impossible() and not b.is_impossible())
+    or (a is :weight(x) and b is :weight(y) and x.pounds < y.pounds)
     or (a is :dimensions(x) and b is :dimensions(y) and x.inches.volume() < y.inches.volume())
     or (a is :service(x) and b is :service(y) and not x.provided and y.provided)
 }
@@ -53,6 +73,7 @@ fn magnitude(finding: Finding) -> Int {
     :dimensions(scan) => scan.inches.volume()
     :zone(_) => 0
     :service(use) => if use.provided { 1 } else { 0 }
+    :impossible_weight(_) | :impossible_dimensions(_) => -1
   }
 }
 

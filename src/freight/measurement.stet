@@ -39,6 +39,12 @@ pub fn Measurement.read(number: Str) -> Measurement? {
 pub fn Measurement.as_weight(self) -> PalletWeight? { PalletWeight.of(try Pounds.read(@spelling)) }
 pub fn Measurement.as_side(self) -> Side? { Side.of(try Inches.read(@spelling)) }
 
+pub Measurement is Shown {
+  fn text(self) -> Text {
+    if @spelling.has('e') { @spelling } else { @spelling.without_trailing_zeros() }
+  }
+}
+
 pub Measurement is Json {
   fn put_to(self, edit out: json.Out, _: format.Levels) {
     out.put_json(text => text.add(@spelling))

@@ -53,12 +53,22 @@ table Densities | second: Int | third: Int {
 
 type Extra = liftgate | residential
 
+// No pallet has these weights or heights.
+table Impossible | number: Str {
+  zero           | "0"
+  negative       | "-5"
+  huge           | "1e30"
+}
+
 type Seen =
   | weight(Two, Weight)
   | shape(Two, Shape)
   | is_far(Bool)
   | extra(Extra, Bool)
   | stray(Weight)  // a pallet that isn't in the quote
+  | impossible_weight(Two, Impossible)
+  | impossible_shape(Two, Impossible)
+  | impossible_stray(Impossible)
 
 type Device = d0 | d1 | d2
 
@@ -130,11 +140,11 @@ fn model_cents(deal: Deal, facts: Facts) -> Int {
 
 fn subject(seen: Seen) -> Text {
   match seen {
-    :weight(p, _) => "weight {p}"
-    :shape(p, _) => "shape {p}"
+    :weight(p, _) | :impossible_weight(p, _) => "weight {p}"
+    :shape(p, _) | :impossible_shape(p, _) => "shape {p}"
     :is_far(_) => "zone"
     :extra(extra, _) => extra.name
-    :stray(_) => "stray"
+    :stray(_) | :impossible_stray(_) => "stray"
   }
 }
 
@@ -145,6 +155,8 @@ fn precedence(report: Report) -> (Bool, Int, Int, Int, Int, Int) {
     :shape(_, shape) => (volume(shape), shape.length)
     :is_far(is_far) => (0, if is_far { 0 } else { 1 })
     :extra(_, provided) => (if provided { 1 } else { 0 }, 0)
+    :impossible_weight(_, _) | :impossible_shape(_, _) | :impossible_stray(_) =>
+      (Int.min_value(), 0)
   }
 
   (not report.certified, -report.minute, amount, report.id, Int(report.device), last_resort)
@@ -169,13 +181,14 @@ fn takes(gone: Retraction, report: Report) -> Bool {
   gone.id == report.id and (gone.device else report.device) == report.device
 }
 
-// The facts to bill on, and what became of each report, as in "r1 d0 outranked".
+// The facts to bill on, what became of each report, as in "r1 d0 outranked", and the impossible
+// reports that govern.
 fn model_facts(
   declared: Facts,
   reports: [Report],
   retractions: [Retraction],
-) -> (Facts, List<Text>) {
-  var facts = declared, fates = List<Text>(), settled = List<Text>()
+) -> (Facts, List<Text>, List<Report>) {
+  var facts = declared, fates = List<Text>(), settled = List<Text>(), impossible = List<Report>()
   for report in Set.of(reports).keys().sorted_by(precedence) {
     name = "r{report.id} {report.device}"
     if retractions.any(gone => takes(gone, report)) {
@@ -183,7 +196,7 @@ fn model_facts(
       continue
     }
 
-    if report.seen is :stray(_) {
+    if report.seen is :stray(_) | :impossible_stray(_) {
       fates.push("{name} unknown_pallet")
       continue
     }
@@ -203,13 +216,14 @@ fn model_facts(
       :shape(p, shape) => if not is_close(declared.shapes[p], shape) { facts.shapes[p] = shape }
       :is_far(is_far) => facts.is_far = is_far
       :extra(extra, provided) => facts.extras[Int(extra)] = provided
-      :stray(_) => {}
+      :impossible_weight(_, _) | :impossible_shape(_, _) => impossible.push(report)
+      :stray(_) | :impossible_stray(_) => {}
     }
 
     fates.push("{name} {if facts == before { "agrees_with_quote" } else { "cited" }}")
   }
 
-  (facts, fates.sorted())
+  (facts, fates.sorted(), impossible)
 }
 
 // The rest turns the model's world into the library's inputs.
@@ -271,6 +285,9 @@ fn event_for(report: Report) -> Event {
     :is_far(is_far) => samples.zone(zone_name(is_far))
     :extra(extra, provided) => samples.service(extra.name, provided)
     :stray(weight) => samples.weight("stray", Pounds.units(weight.pounds))
+    :impossible_weight(p, pounds) => samples.sent_weight("p{p}", pounds.number)
+    :impossible_shape(p, height) => samples.sent_height("p{p}", height.number)
+    :impossible_stray(pounds) => samples.sent_weight("stray", pounds.number)
   }
 
   :reading(Reading {
@@ -311,9 +328,10 @@ fn check_run(
   for s in 0..2 {
     own = reports.filter(report => report.shipment == s)
     withdrawn = retractions.filter(gone => gone.shipment == s)
-    (facts, fates) = model_facts(declared[s], own, withdrawn)
-    holds =
-      in_doubt(own, withdrawn).map(report => (Hold.unclear_withdrawal("r{report.id}"), report))
+    (facts, fates, impossible) = model_facts(declared[s], own, withdrawn)
+    holds = in_doubt(own, withdrawn)
+        .map(report => (Hold.unclear_withdrawal("r{report.id}"), report))
+      + impossible.map(report => (Hold.impossible_reading("r{report.id}"), report))
     if not holds.is_empty() {
       expect outcomes[s] is :held(held) and holds.any(((hold, _)) => hold == held.reason)
       remedies += holds.map(((_, report)) => Retraction {

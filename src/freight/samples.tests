@@ -75,6 +75,16 @@ pub fn size(pallet: Name, sides: Dimensions) -> Finding {
   :dimensions(Scan { pallet, inches: sides })
 }
 
+// These take any number, as a device may send.
+pub fn sent_weight(pallet: Name, pounds: Str) -> Finding {
+  json.decode_strict<Finding>("\{\"of\":\"weight\",\"pallet\":\"{pallet}\",\"pounds\":{pounds}}")
+}
+
+pub fn sent_height(pallet: Name, height: Str) -> Finding {
+  sides = "\{\"length\":48,\"width\":40,\"height\":{height}}"
+  json.decode_strict<Finding>("\{\"of\":\"dimensions\",\"pallet\":\"{pallet}\",\"inches\":{sides}}")
+}
+
 pub fn zone(name: Name) -> Finding { :zone(Destination { zone: name }) }
 
 pub fn service(name: Name, provided: Bool) -> Finding {
