@@ -55,7 +55,7 @@ None.
 - Input that's malformed or has an unknown field stops the whole run. So does an empty name in a
   quote or an event, a measurement that isn't a number, and a quote or a tariff that's out of range.
 - Readings that are the same once they're rounded are repeats. An impossible one is listed with its
-  rounded numbers, and one with more than 15 whole digits isn't rounded, as in `1e+30`.
+  rounded numbers, and one with more than 15 whole digits isn't rounded, as in `1e30`.
 - If several impossible readings govern a shipment, or several of its withdrawals are unclear, the
   hold names just one.
 - A number may be in quotation marks, if it has no exponent.

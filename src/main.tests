@@ -359,7 +359,7 @@ test "an impossible reading only holds a shipment whose quote has its pallet" wi
     (Measured.pounds, "-5", "weighs -5 lb"),
     (Measured.pounds, "0.004", "weighs 0 lb"),
     (Measured.pounds, "100000.01", "weighs 100000.01 lb"),
-    (Measured.pounds, "1e30", "weighs 1e+30 lb"),
+    (Measured.pounds, "1e30", "weighs 1e30 lb"),
     (Measured.height, "0", "measures 48 x 40 x 0 in"),
   )
   with_demo(() => {

@@ -268,9 +268,11 @@ spec fn shows(invoice: Invoice, finding: Finding) -> Bool {
 }
 
 fn impossible_among(tariff: Tariff, quote: Quote, governing: Map<Subject, Reading>) -> Reading? {
-  governing.values().first_where(
-    reading => compare(tariff.tolerance, quote.declared, reading.finding) == :impossible
-  )
+  for _, reading in governing {
+    if compare(tariff.tolerance, quote.declared, reading.finding) == :impossible { return reading }
+  }
+
+  none
 }
 
 fn differing(tariff: Tariff, quote: Quote, governing: Map<Subject, Reading>) -> List<Reading> {

@@ -115,7 +115,7 @@ pub fn in_standard_order(take events: List<Event>) -> List<Event> {
   claim result.strictly_sorted((a, b) => a.sort_key() < b.sort_key())
 
   var sorted = events
-  sorted.sort_by(event => event.sort_key())
+  sorted.sort_with(comes_before)
   sorted.dedup()
   sorted
 }
@@ -157,6 +157,14 @@ pub proof fn has_one_standard_order(a: [Event], b: [Event]) {
     in_standard_order(b),
     (x, y) => x.sort_key() < y.sort_key(),
   )
+}
+
+fn comes_before(a: Event, b: Event) -> Bool {
+  claim result == (a.sort_key() < b.sort_key())
+
+  // The shipments settle most comparisons, and a whole key is slow to build.
+  if a.shipment() != b.shipment() { return a.shipment() < b.shipment() }
+  a.sort_key() < b.sort_key()
 }
 
 // These keys hold every field, so that different events never tie.

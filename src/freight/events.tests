@@ -22,7 +22,7 @@ test "each kind of event is read" {
 
 test "an impossible measurement is kept as one, and written back as it was rounded" {
   (sent, rounded) =
-    each(("0", "0.00"), ("-1", "-1.00"), ("100000.005", "100000.01"), ("1e30", "1e+30"))
+    each(("0", "0.00"), ("-1", "-1.00"), ("100000.005", "100000.01"), ("1e30", "1e30"))
   shape = each(
     `{"of":"weight","pallet":"p","pounds":N}`,
     `{"of":"dimensions","pallet":"p","inches":{"length":1.00,"width":N,"height":3.00}}`,

@@ -13,19 +13,24 @@ pub fn Measurement.from_hundredths(count: Int) -> Measurement {
   Measurement { spelling: decimal.text(count, 2) }
 }
 
-// Rounds a number such as 650.125 or 6.5e2 to two places, with a half going away from 0. One that
-// has more than 15 whole digits is kept as it is, since rounding couldn't make it possible.
+// A number with more is kept as it is, since rounding couldn't make it possible.
+const max_whole_digits = 15
+
+// Rounds a number such as 650.125 or 6.5e2 to two places, with a half going away from 0.
 pub fn Measurement.read(number: Str) -> Measurement? {
+  // Most numbers need no rounding.
+  if decimal.read(number, 2) is some(count) and 0 <= count < 10.pow(max_whole_digits + 2) {
+    return Measurement.from_hundredths(count)
+  }
+
   written = try decimal.split(number)
   (digits, power) = written.significant()
   if digits.is_empty() { return Measurement.from_hundredths(0) }
 
   whole_digits = digits.size + power
-  if whole_digits > 15 {
+  if whole_digits > max_whole_digits {
     sign = if written.is_negative { "-" } else { "" }
-    return Measurement {
-      spelling: json.normalize("{sign}{digits}e{power}") catch _ { return none },
-    }
+    return Measurement { spelling: "{sign}{digits}e{power}" }
   }
 
   // No digit after the third place can change the answer.
@@ -52,7 +57,7 @@ pub Measurement is Json {
 
   fn get_from<I: format.Reader of json.In>(edit input: I, _: format.Levels) -> Measurement? {
     source = try input.json(raw => Text(raw))
-    if number_in(source) is some(number) { return Measurement.read(number) }
+    if from_json(source) is some(measurement) { return measurement }
 
     // What isn't a number is refused in the same words as in a quote.
     if source == "null" { return input.read_or_unfit(none, "is null") }
@@ -62,7 +67,8 @@ pub Measurement is Json {
 }
 
 // As in a quote, a number may be in quotation marks if it has no exponent.
-fn number_in(source: Str) -> Text? {
-  quoted = json.unquote(source) else return json.Number.of(source)?.source
-  if quoted.lower_ascii().has('e') { none } else { json.Number.of(quoted)?.source }
+fn from_json(source: Str) -> Measurement? {
+  if not source.starts_with(`"`) { return Measurement.read(source) }
+  number = try json.Number.of(try json.unquote(source))
+  if number.source.lower_ascii().has('e') { none } else { Measurement.read(number.source) }
 }

@@ -17,8 +17,8 @@ test rounded {
   "0e9999"                             => "0.00"
   "1e-99999999999999999999"            => "0.00"
   "999999999999999.995"                => "1000000000000000.00"
-  "1e30"                               => "1e+30"
-  "-10.0E29"                           => "-1e+30"
+  "1e30"                               => "1e30"
+  "-10.0E29"                           => "-1e30"
   `"650.125"`                          => "650.13"
   `"6\u00350"`                         => "650.00"
 }
