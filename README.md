@@ -23,9 +23,9 @@ That prints demo/statement.txt, which ends:
       cites w5, P1 weighs 1320 lb (certified scale-7, 2027-01-05T08:25:00.000Z)
 
 `--json` prints a line of JSON for each shipment instead, and `-` reads the events from standard
-input. The exit code is 1 if a shipment is held because it can't be priced (the others are still
-billed), 2 if an input is refused (nothing is billed), and 3 if the output can't be written. If a
-pipe's reader stops early, the command ends with SIGPIPE, as other filters do.
+input. The exit code is 1 if a shipment is held (the others are still billed), 2 if an input is
+refused (nothing is billed), and 3 if the output can't be written. If a pipe's reader stops early,
+the command ends with SIGPIPE, as other filters do.
 A million events take about 3 seconds and 1 GB.
 
 ## The inputs
@@ -83,7 +83,7 @@ one from a device's own number, use `Measurement.read` and `Finding.from_sent`.
 import json
 import acme/rebill { Event, Quote, Tariffs }
 
-// Fails with a json.Error for bad input, or with a Hold if the shipment can't be priced.
+// Fails with a json.Error for bad input, or with a Hold if the shipment can't be billed.
 pub fn net_cents(tariffs: Str, quote: Str, event_lines: Str) -> Int {
   reported = event_lines.lines().map(line => json.decode_strict<Event>(line))
   rates = json.decode_strict<Tariffs>(tariffs)
@@ -98,15 +98,17 @@ These hold of `rebill`, and of `rebill_all`, which is what the command calls.
 - The same events give the same adjustments and holds, whatever their order and however often
   they're repeated. Other shipments' events change nothing.
 - If no reading that stands is out of tolerance, a quote that matches its tariff is left as it is,
-  unless an unclear withdrawal holds it. A weight or a size is compared with what was declared for
-  that same pallet.
+  unless an unclear withdrawal or a governing impossible reading holds it. A weight or a size is
+  compared with what was declared for that same pallet.
 - On any bill, a reading only counts as withdrawn if a withdrawal of its id names its device, or
   names none and no other device used that id. So one that names a device never takes another's
   reading, and a shipment with an unclear withdrawal is never billed.
 - No reading is cited if it was withdrawn or is within tolerance, or if a better one of the same
-  thing stands: a certified one, then a later one, then one that reports less. So an uncertified
-  reading is never cited over a certified one. "The same thing" is one pallet's weight, one pallet's
-  size, the zone or one service.
+  thing stands: a certified one, then a later one, then an impossible one, then one that reports
+  less. So an uncertified reading is never cited over a certified one. "The same thing" is one
+  pallet's weight, one pallet's size, the zone or one service.
+- An impossible reading is never cited, and a shipment is never billed while one governs a pallet of
+  its quote.
 - A reading that's out of tolerance is only passed over if the best reading of the same thing is
   cited instead, or is within tolerance.
 
@@ -122,7 +124,8 @@ These hold of `rebill`, and of `rebill_all`, which is what the command calls.
 
 **Holds and batches**
 - A shipment is only held for a reason that's true. An unknown zone or service holds it only if that
-  was declared, or is in a reading that no other beats.
+  was declared, or is in a reading that no other beats. An impossible reading holds it only if that
+  stands, no other beats it, and its pallet is in the quote.
 - A batch has exactly one adjustment or hold for each shipment that a quote or an event names, and
   no others. The shipment is held if it has no quote, or if any two of its quotes differ. Otherwise
   it gets just what `rebill` gives for its quote and the whole stream.
@@ -146,11 +149,14 @@ These hold of `rebill`, and of `rebill_all`, which is what the command calls.
   is shown. That the choice doesn't depend on the events' order is proved.
 - Which reason a hold gives, when several are true.
 - The audit: why each other reading wasn't cited, reused ids, and withdrawals of nothing.
+- Rounding a reading's numbers, telling whether they're impossible, and that no number in a reading
+  stops the run.
 - Reading the files and their JSON, with the fields that may be left out, all that the command
   prints, and its exit codes.
 
-A plain model that shares no code with the library checks the totals, the citations and the reasons
-for uncited readings, on generated shipments with fractional weights, densities and percentages.
+A plain model that shares no code with the library checks the totals, the citations, the reasons for
+uncited readings, withdrawals of nothing, and the holds for unclear withdrawals and impossible
+readings, on generated shipments with fractional weights, densities and percentages.
 
 ## What's checked at run time
 Ranges, that classes, brackets and overlength tiers rise, and that a tariff has every rate, are

@@ -142,6 +142,7 @@ pub fn rebill(tariffs: Tariffs, quote: Quote, reported: [Event]) -> Adjustment f
   }
 
   governing = evidence.governing(history, quote.shipment)
+  proof finds_what_is_impossible(tariff, quote, reported, history)
   if impossible_among(tariff, quote, governing) is some(reading) {
     fail :impossible_reading(reading.id)
   }
@@ -173,6 +174,7 @@ spec fn is_sound(tariffs: Tariffs, quote: Quote) -> Bool {
 }
 
 spec fn is_governed_by_impossible(quote: Quote, reported: [Event]) -> Bool {
+  opaque
   any reading: Reading {
     is_unbeaten(reported, quote.shipment, reading)
       and is_impossible_for(quote.declared, reading.finding)
@@ -268,6 +270,15 @@ spec fn shows(invoice: Invoice, finding: Finding) -> Bool {
 }
 
 fn impossible_among(tariff: Tariff, quote: Quote, governing: Map<Subject, Reading>) -> Reading? {
+  claim if result is some(found) {
+    is_impossible_for(quote.declared, found.finding)
+      and any _, reading in governing { reading == found }
+  }
+
+  claim if result is none {
+    every _, reading in governing { not is_impossible_for(quote.declared, reading.finding) }
+  }
+
   for _, reading in governing {
     if compare(tariff.tolerance, quote.declared, reading.finding) == :impossible { return reading }
   }
@@ -287,6 +298,12 @@ fn differing(tariff: Tariff, quote: Quote, governing: Map<Subject, Reading>) -> 
 
   claim if every subject, reading in governing { subject_of(reading) == subject } {
     has_no_rivals(findings_of(result))
+  } by {
+    prove every i in 0..result.size {
+      every j in 0..i { subject_of(result[j]) != subject_of(result[i]) }
+    }
+
+    distinct_subjects_have_no_rivals(result)
   }
 
   governing.values()

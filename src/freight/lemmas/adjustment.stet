@@ -32,3 +32,38 @@ proof fn delivery_was_declared_or_found(quote: Quote, reported: [Event], cited: 
     quote.declared.services.has(name) or is_found_to_use(reported, quote.shipment, name)
   }
 }
+
+proof fn distinct_subjects_have_no_rivals(readings: [Reading]) {
+  require every i in 0..readings.size {
+    every j in 0..i { subject_of(readings[j]) != subject_of(readings[i]) }
+  }
+
+  claim has_no_rivals(findings_of(readings))
+}
+
+proof fn finds_what_is_impossible(
+  tariff: Tariff,
+  quote: Quote,
+  reported: [Event],
+  history: [Event],
+) {
+  require every reading: Reading {
+    stands(history, quote.shipment, reading) == stands(reported, quote.shipment, reading)
+  }
+
+  require evidence.governing(history, quote.shipment) returns _
+
+  spec governing = evidence.governing(history, quote.shipment)
+  spec found = impossible_among(tariff, quote, governing)
+  claim if found is some(reading) { is_unbeaten(reported, quote.shipment, reading) }
+  claim (found is not none) == is_governed_by_impossible(quote, reported)
+
+  prove every _, best in governing { is_unbeaten(reported, quote.shipment, best) }
+  prove every reading: Reading {
+    if is_unbeaten(reported, quote.shipment, reading)
+        and is_impossible_for(quote.declared, reading.finding) {
+      governing.get(subject_of(reading)) is some(best)
+        and is_impossible_for(quote.declared, best.finding)
+    }
+  }
+}
