@@ -24,15 +24,16 @@ def quote(shipment, pallets):
     return {"shipment": shipment, "tariff": "t", "terms": {"fuel_percent": 0}, "declared": declared}
 
 
-def weighing(shipment, event_id, pallet, pounds, certified, hour):
+def weighing(shipment, event_id, pallet, pounds, certified, hour, device="scale"):
     return {
-        "type": "reading", "shipment": shipment, "id": event_id, "device": "scale",
+        "type": "reading", "shipment": shipment, "id": event_id, "device": device,
         "certified": certified, "at": f"2027-01-05T{hour:02}:00:00Z",
         "finding": {"of": "weight", "pallet": pallet, "pounds": pounds},
     }
 
 
-# Each pallet ends up 20 pounds heavier, despite a repeat, a rival and a withdrawn reading.
+# Each pallet ends up 20 pounds heavier, despite a repeat, a rival, a withdrawn reading and an
+# empty scale that's withdrawn by name.
 def events(shipment, pallets):
     for p in range(pallets):
         governing = weighing(shipment, f"a{p}", f"p{p}", 520, True, 1)
@@ -41,10 +42,12 @@ def events(shipment, pallets):
         yield weighing(shipment, f"b{p}", f"p{p}", 700, False, 2)
         yield weighing(shipment, f"c{p}", f"p{p}", 900, True, 3)
         yield {"type": "withdrawal", "shipment": shipment, "id": f"c{p}"}
+        yield weighing(shipment, f"d{p}", f"p{p}", 0.004, True, 4)
+        yield {"type": "withdrawal", "shipment": shipment, "id": f"d{p}", "device": "scale"}
 
 
 # What becomes of those readings, by the first letter of their ids.
-FATES = {"a": "cited", "b": "outranked", "c": "withdrawn"}
+FATES = {"a": "cited", "b": "outranked", "c": "withdrawn", "d": "withdrawn"}
 
 
 def write(name, lines):
@@ -52,9 +55,11 @@ def write(name, lines):
         file.writelines(line + "\n" for line in lines)
 
 
-def run():
+def run(exit_code=0):
     command = [os.environ["PROGRAM"], "--json", "tariffs", "quotes", "events"]
-    return subprocess.run(command, check=True, stdout=subprocess.PIPE, timeout=120).stdout
+    ended = subprocess.run(command, capture_output=True, timeout=120)
+    assert ended.returncode == exit_code, ended.stderr
+    return ended.stdout
 
 
 sizes = {f"s{n}": 2 for n in range(SHIPMENTS)} | {"largest": MAX_PALLETS}
@@ -77,6 +82,23 @@ for adjustment in adjustments:
 random.Random(1).shuffle(stream)
 write("events", stream)
 assert run() == output, "the order of the events changed the output"
+
+# Each pallet of the largest shipment has its own device, and they all use one id. The hold only
+# lifts when the last of them is named.
+withdrawal = {"type": "withdrawal", "shipment": "largest", "id": "1"}
+clash = [weighing("largest", "1", f"p{p}", 1e30, True, 5, f"d{p}") for p in range(MAX_PALLETS)]
+named = [withdrawal | {"device": f"d{p}"} for p in range(MAX_PALLETS)]
+for sent, reason in [
+    (named[:-1], {"impossible_reading": "1"}),
+    (named[:-1] + [withdrawal], {"unclear_withdrawal": "1"}),
+    (named + [withdrawal], None),
+]:
+    write("events", stream + [json.dumps(event) for event in clash + sent])
+    largest, *others = run(exit_code=1 if reason else 0).splitlines()
+    assert others == output.splitlines()[1:], "one shipment's events changed another's bill"
+    outcome = json.loads(largest)
+    assert outcome.get("reason") == reason
+    assert reason or outcome["net"] == 20 * MAX_PALLETS
 
 # A bill that couldn't be written in full mustn't look like a success.
 command = [os.environ["PROGRAM"], "tariffs", "quotes", os.devnull]
