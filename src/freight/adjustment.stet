@@ -299,10 +299,6 @@ fn differing(tariff: Tariff, quote: Quote, governing: Map<Subject, Reading>) -> 
   claim if every subject, reading in governing { subject_of(reading) == subject } {
     has_no_rivals(findings_of(result))
   } by {
-    prove every i in 0..result.size {
-      every j in 0..i { subject_of(result[j]) != subject_of(result[i]) }
-    }
-
     distinct_subjects_have_no_rivals(result)
   }
 
