@@ -19,8 +19,9 @@ None.
 
 ## Other rules
 - Of two readings that are both certified, or both not, the later governs. Times are trusted, so one
-  dated 2099 governs until it's withdrawn. At the same instant, it's the one that reports less, or
-  for zones the first id. That can be the dearer one, even if the other confirms the quote.
+  dated 2099 governs until it's withdrawn. At the same instant, it's an impossible one, then the one
+  that reports less, or for zones the first id. That can be the dearer one, even if the other
+  confirms the quote.
 - An uncertified device may overrule the shipper, where no certified device measured the same thing.
   The citation shows that it wasn't certified.
 - Tolerance is for each pallet, so small differences never add up to a correction, and opposite ones
@@ -37,7 +38,7 @@ None.
   "p1" doesn't outrank an uncertified one of "P1". An unknown service that wasn't provided "agrees
   with the quote", so "residental" leaves the residential fee on the bill.
 - Ids belong to a shipment. If different readings share one, they all count, and the adjustment
-  points that out. A withdrawal takes them all, or all of them from the device that it names.
+  points that out. If one device sent several, a withdrawal takes them all.
 - A withdrawal's `device` may be left out, but a null stops the run, as an empty name does.
 - A withdrawal can't be undone. Send the reading again under a new id.
 - Weights aren't rounded to whole pounds, and densities aren't rounded at all.

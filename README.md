@@ -69,15 +69,15 @@ The other kinds of `finding` are:
 
 A reading's weight and sides are first rounded to two decimal places, half up. If one is then 0 or
 less, or over 100,000 lb or 1,000 inches, the reading is **impossible**. It's ranked like any other,
-but comes first in a tie, and it counts as a use of its id. If it governs a pallet of the quote, that
-shipment alone is held with `{"impossible_reading":"w1"}`. If it's withdrawn, is outranked or names a
-pallet that isn't in the quote, it's listed with that reason, and changes no amount.
+but comes first in a tie, and it counts as a use of its id. If it governs a pallet of the quote,
+that shipment alone is held with `{"impossible_reading":"w1"}`. If it's withdrawn, is outranked or
+names a pallet that isn't in the quote, it's listed with that reason, and changes no amount.
 
 ## The library
-Add it to a project with `stet add DIR acme/rebill`, where DIR is this folder and `acme` is any scope
-you like. rebill.stet lists what it exports. It does no input or output. `rebill` takes one quote,
-and `rebill_all` takes many. Events that are read from JSON are rounded as the command's are. To build
-one from a device's own number, use `Measurement.read` and `Finding.from_sent`.
+Add it to a project with `stet add DIR acme/rebill`, where DIR is this folder and `acme` is any
+scope you like. rebill.stet lists what it exports. It does no input or output. `rebill` takes one
+quote, and `rebill_all` takes many. Events that are read from JSON are rounded as the command's are.
+To build one from a device's own number, use `Measurement.read` and `Finding.from_sent`.
 
 ```stet
 import json
