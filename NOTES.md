@@ -5,7 +5,8 @@ None.
 
 ## Rules that must always hold
 1. If what was measured is within tolerance of what I declared, I pay what I was quoted,
-   though an unclear withdrawal or an impossible reading holds the bill until it's cleared up.
+   though an unclear withdrawal, an impossible reading, a broken ledger or a missing event holds the
+   bill until it's cleared up.
 2. An uncertified device never overrules a certified one.
 3. My shipment never costs more than it would at the next bracket's minimum weight, as the same
    freight in the same classes.
@@ -16,6 +17,9 @@ None.
 7. A shipment gets one adjustment, and the quote plus that adjustment is the new total.
 8. A withdrawal that names a device never takes another device's reading.
 9. An impossible reading is never billed on, and never changes or stops another shipment's bill.
+10. Nothing is billed twice or left out. Once a run's postings are in the ledger, each shipment that
+    wasn't held has postings that add up to its one adjustment, however its events were spread over
+    runs, and the same run again posts nothing.
 
 ## Other rules
 - Of two readings that are both certified, or both not, the later governs. Times are trusted, so one
@@ -64,3 +68,14 @@ None.
   pallet has at most 100,000 lb and 1,000 inches a side, a shipment 10,000 pallets, and a tariff
   1,000 services, prices up to $100,000, brackets up to 1,000,000 lb and densities up to 1,000.
   Percentages are 0 to 100.
+- Ledger lines are compared by what they say, and not by their spacing or the order of their fields.
+  Two postings that list the same readings in different orders differ.
+- Every ledger line has to be well formed, even a `held` line or an archived shipment's posting. A
+  drop is malformed if it's outranked and has no `by`, or has one and isn't outranked.
+- A posting's `number` is written as plain digits, so `1.0` and `"1"` stop the run. To keep the
+  arithmetic exact, so does one beyond 64 bits, or a balance beyond $40 quadrillion either way.
+- A posting's drops are in the order that the last posting cited them. A drop can have any of the
+  audit's reasons: after a change of tolerance, for one, a cited reading may agree with the quote.
+- A sound ledger's amounts are trusted, and aren't priced again from the readings that it cites. So
+  a change of tariff that leaves the quoted total alone, but moves the billed one, is posted.
+- If several events are missing, the hold names just one, whatever the order of the ledger's lines.
