@@ -106,6 +106,7 @@ fn hold_text(hold: Hold) -> Text {
     :impossible_reading(id) => "reading {id} is impossible"
     :conflicting_quotes => "it has quotes that differ"
     :no_quote => "it has no quote"
+    :broken_ledger(number) => "its ledger is broken at posting {number}"
   }
 }
 

@@ -56,6 +56,7 @@ test hold_text {
   :unknown_service("x") => "its tariff has no service named x"
   :conflicting_quotes   => "it has quotes that differ"
   :no_quote             => "it has no quote"
+  :broken_ledger(2)     => "its ledger is broken at posting 2"
 }
 
 test "a name can't start a line of its own" {

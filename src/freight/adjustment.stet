@@ -50,6 +50,7 @@ pub type Hold =
   | impossible_reading(Text)  // The reading with this id governs one of the quote's pallets.
   | conflicting_quotes
   | no_quote
+  | broken_ledger(Int)  // This is the lowest posting number at fault.
 
 pub data Mismatch { quoted: Dollars, by_tariff: Dollars }
 
@@ -233,7 +234,7 @@ spec fn has_cause(tariffs: Tariffs, quote: Quote, reported: [Event], hold: Hold)
         and is_impossible_for(quote.declared, reading.finding)
         and reading.id == id
     }
-    :conflicting_quotes | :no_quote => false
+    :conflicting_quotes | :no_quote | :broken_ledger(_) => false
   }
 }
 
