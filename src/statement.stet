@@ -107,6 +107,7 @@ fn hold_text(hold: Hold) -> Text {
     :conflicting_quotes => "it has quotes that differ"
     :no_quote => "it has no quote"
     :broken_ledger(number) => "its ledger is broken at posting {number}"
+    :missing_event(id) => "its ledger names reading {id}, and the events lack it or its withdrawal"
   }
 }
 

@@ -50,7 +50,8 @@ pub type Hold =
   | impossible_reading(Text)  // The reading with this id governs one of the quote's pallets.
   | conflicting_quotes
   | no_quote
-  | broken_ledger(Int)  // This is the lowest posting number at fault.
+  | broken_ledger(Int)   // This is the lowest posting number at fault.
+  | missing_event(Text)  // A posting names a reading with this id. It or its withdrawal is missing.
 
 pub data Mismatch { quoted: Dollars, by_tariff: Dollars }
 
@@ -234,7 +235,7 @@ spec fn has_cause(tariffs: Tariffs, quote: Quote, reported: [Event], hold: Hold)
         and is_impossible_for(quote.declared, reading.finding)
         and reading.id == id
     }
-    :conflicting_quotes | :no_quote | :broken_ledger(_) => false
+    :conflicting_quotes | :no_quote | :broken_ledger(_) | :missing_event(_) => false
   }
 }
 
