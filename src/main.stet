@@ -1,4 +1,4 @@
-// The command: it reads the three inputs, and prints what the library in freight/ makes of them.
+// The command: it reads the inputs, and prints what the library in freight/ makes of them.
 must only panic explicitly
 
 import cli
@@ -7,21 +7,28 @@ import json { Json }
 import system
 import ./freight/adjustment { Quote }
 import ./freight/batch { Outcome }
+import ./freight/due { Due, whats_due }
 import ./freight/events { Event }
+import ./freight/ledger { LedgerLine }
 import ./freight/tariff { Tariffs }
-import ./statement { statement }
+import ./statement { due_statement, statement, total_line }
 
 // Prints each shipment's net adjustment. Exits with 1 if a shipment is held, and with 2 if an input
 // is refused.
 data Options {
   as_json: Bool,           // print a line of JSON for each shipment
+  ledger: cli.File?,       // print only what's due, given this file of earlier runs' JSON
   tariffs: cli.File,       // a JSON object of rate tables, by name
   quotes: cli.File,        // one quote on each line, in JSON
   events: cli.FileOrDash,  // one event on each line, in JSON, or - for standard input
 }
 
 Options is cli.Cli {
-  as_json as "--json", tariffs as "TARIFFS", quotes as "QUOTES", events as "EVENTS"
+  as_json as "--json",
+  ledger as "--ledger LEDGER",
+  tariffs as "TARIFFS",
+  quotes as "QUOTES",
+  events as "EVENTS"
 }
 
 type BadInput { message: Text }
@@ -51,34 +58,52 @@ fn read_lines<T: Json + Owned>(take input: io.Reader, name: Str) -> List<T> {
   items
 }
 
-fn rebill_files(options: Options) -> List<Outcome> {
+// Each has one entry for every shipment.
+type Results = outcomes(List<Outcome>) | dues(List<Due>)
+
+fn rebill_files(options: Options) -> Results {
   tariffs = decode<Tariffs>(io.read(options.tariffs.path()), "tariffs")
   quotes = read_lines<Quote>(io.reader(options.quotes.path()), "quotes")
   reported = read_lines<Event>(io.reader_or_stdin(options.events.path()), "events")
-  batch.rebill_all(tariffs, quotes, reported)
+  file = options.ledger else return :outcomes(batch.rebill_all(tariffs, quotes, reported))
+  lines = read_lines<LedgerLine>(io.reader(file.path()), "ledger")
+  :dues(whats_due(tariffs, quotes, reported, lines))
 }
 
 fn output_for(outcome: Outcome, options: Options) -> Text {
   if options.as_json { json.encode(outcome) + "\n" } else { statement(outcome) }
 }
 
+fn output_for_due(due: Due, options: Options) -> Text {
+  if not options.as_json { return due_statement(due) }
+  if due.ledger_line() is some(line) { json.encode(line) + "\n" } else { "" }
+}
+
+fn print(results: Results, options: Options) {
+  io.with_stdout(add => match results {
+    :outcomes(outcomes) => for outcome in outcomes { add(output_for(outcome, options)) }
+    :dues(dues) => {
+      for due in dues { add(output_for_due(due, options)) }
+      if not options.as_json { add(total_line(dues)) }
+    }
+  })
+}
+
 fn main() -> u8 {
   options = cli.read<Options>("rebill") catch e { return cli.report(e) }
-  outcomes = rebill_files(options) catch e {
+  results = rebill_files(options) catch e {
     return match e {
       BadInput(bad) => io.report(2, "rebill: {system.unquoted_line(bad.message)}")
       io.Error(reason) => io.report(2, "rebill: {reason}")
     }
   }
 
-  io.with_stdout(add => for outcome in outcomes { add(output_for(outcome, options)) }) catch e {
-    return io.report(3, "rebill: the output is incomplete: {e}")
+  print(results, options) catch e { return io.report(3, "rebill: the output is incomplete: {e}") }
+
+  (held, shipments) = match results {
+    :outcomes(outcomes) => (outcomes.count(outcome => outcome is :held(_)), outcomes.size)
+    :dues(dues) => (dues.count(due => due is :held(_)), dues.size)
   }
 
-  held = outcomes.count(outcome => outcome is :held(_))
-  if held > 0 {
-    io.report(1, "rebill: held {held} of {outcomes.size} shipments")
-  } else {
-    0
-  }
+  if held > 0 { io.report(1, "rebill: held {held} of {shipments} shipments") } else { 0 }
 }

@@ -402,3 +402,129 @@ test "any number is billed as rounded or holds its shipment, and leaves the othe
     }
   })
 }
+
+const nothing_due = "total: 0 to post, charges $0.00, credits $0.00, 0 held\n"
+
+// Returns the statement and then the JSON, which end the same way.
+fn run_with(ledger: Str, events: Str) -> (CommandResult, Text) {
+  write_file("ledger", ledger)
+  run = run_command("--ledger ledger tariffs quotes -", input: events)
+  as_json = run_command("--json --ledger ledger tariffs quotes -", input: events)
+  expect (as_json.exit_code, as_json.stderr) == (run.exit_code, run.stderr)
+  (run, as_json.stdout)
+}
+
+fn expect_nothing_due(ledger: Str, events: Str) {
+  expect run_with(ledger, events) == (CommandResult { stdout: nothing_due }, "")
+}
+
+// Does the clerk's daily routine, and returns the statement.
+fn post(edit ledger: Text, events: Str) -> List<Text> {
+  (run, output) = run_with(ledger, events)
+  expect (run.exit_code, run.stderr) == (0, "")
+  ledger += output
+  expect_nothing_due(ledger, events)
+  run.stdout.lines().map(line => Text(line))
+}
+
+test "the demo is posted once, however its ledger is ordered or archived" with scenarios {
+  with_demo(() => {
+    var ledger = ""
+    shown = demo_statement.lines()
+    expect post(edit ledger, demo_events) == [
+      "S1: posting 1, charge $32.53, from $567.00 to $599.53",
+      shown[3],
+      shown[4],
+      shown[5],
+      shown[6],
+      shown[7],
+      "S3: posting 1, credit $46.80, from $475.00 to $428.20",
+      shown[15],
+      shown[16],
+      shown[17],
+      "total: 2 to post, charges $32.53, credits $46.80, 0 held",
+    ]
+
+    cited = run_command("--json tariffs quotes events").stdout
+      .lines()
+      .map(line => json.parse(line).at("cited").json())
+    expect ledger.lines() == [
+      `{"type":"posting","shipment":"S1","number":1,"amount":32.53,"from":567.00,"to":599.53,`
+        + "\"cites\":{cited[0]},\"drops\":[]}",
+      `{"type":"posting","shipment":"S3","number":1,"amount":-46.80,"from":475.00,"to":428.20,`
+        + "\"cites\":{cited[2]},\"drops\":[]}",
+    ]
+
+    expect_nothing_due((ledger + " \n" + ledger).lines().reversed().join("\r\n"), demo_events)
+    write_file("quotes", demo_quotes.lines()[..2].join("\n"))
+    expect_nothing_due(ledger, demo_events.lines()[..8].join("\n"))
+  })
+}
+
+fn forklift() -> Text { weighing("f", "forklift-2", false, "09:00", "750.00") }
+fn scale() -> Text { weighing("c", "scale-7", true, "08:00", "700.00") }
+fn second_scale() -> Text { weighing("k", "scale-9", true, "10:00", "605.00") }
+
+// The event's reading, as a posting gives it.
+fn cited_form(event: Str) -> Text {
+  event.trim().replace(`"type":"reading",`, "").replace(":00Z", ":00.000Z")
+}
+
+fn after_forklift() -> Text {
+  var ledger = ""
+  expect post(edit ledger, forklift())[0] == "S2: posting 1, charge $61.50, from $246.00 to $307.50"
+  ledger
+}
+
+test "each day posts the difference from the day before, and says why" with scenarios {
+  with_demo(() => {
+    var ledger = after_forklift()
+    expect post(edit ledger, forklift() + scale())[0]
+      == "S2: posting 2, credit $20.50, from $307.50 to $287.00"
+    expect ledger.lines()[1]
+      == `{"type":"posting","shipment":"S2","number":2,"amount":-20.50,"from":307.50,"to":287.00,`
+        + `"cites":[C],"drops":[{"reason":"outranked","reading":F,"by":C}]}`
+          .replace("C", cited_form(scale()))
+          .replace("F", cited_form(forklift()))
+
+    events = forklift() + scale() + second_scale()
+    expect post(edit ledger, events) == [
+      "S2: posting 3, credit $41.00, from $287.00 to $246.00",
+      "  billed: local, 600 lb in the bracket from 500 lb, P1 class 92.5",
+      "          linehaul $196.80 + fuel $49.20",
+      "  drops c, P1 weighs 700 lb (certified scale-7, 2027-01-05T08:00:00.000Z): outranked by "
+        + "k, P1 weighs 605 lb (certified scale-9, 2027-01-05T10:00:00.000Z)",
+      "total: 1 to post, charges $0.00, credits $41.00, 0 held",
+    ]
+    expect_nothing_due("", events)
+  })
+}
+
+test "a reading that changes only the citations waits for the next posting" with scenarios {
+  with_demo(() => {
+    var ledger = after_forklift()
+    events = forklift() + weighing("m", "scale-7", true, "10:00", "750")
+    expect_nothing_due(ledger, events)
+
+    liftgate = weighing("s", "driver-31", false, "16:00", "N")
+      .replace(Measured.pounds.finding, `"service","service":"liftgate","provided":true`)
+    lines = post(edit ledger, events + liftgate)
+    expect lines[0] == "S2: posting 2, charge $48.75, from $307.50 to $356.25"
+    expect lines[3..6] == [
+      "  cites m, P1 weighs 750 lb (certified scale-7, 2027-01-05T10:00:00.000Z)",
+      "  cites s, liftgate provided (uncertified driver-31, 2027-01-05T16:00:00.000Z)",
+      "  drops f, P1 weighs 750 lb (uncertified forklift-2, 2027-01-05T09:00:00.000Z): "
+        + "outranked by m, P1 weighs 750 lb (certified scale-7, 2027-01-05T10:00:00.000Z)",
+    ]
+  })
+}
+
+test "a reading that was rounded, or has microseconds, is found again" with scenarios {
+  with_demo(() => {
+    var ledger = ""
+    expect post(
+      edit ledger,
+      forklift().replace("750.00", "750.125").replace(":00Z", ":00.123456Z"),
+    )[0] == "S2: posting 1, charge $61.55, from $246.00 to $307.55"
+  })
+}

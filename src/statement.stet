@@ -1,10 +1,13 @@
-// Writes an outcome for a person to read.
+// Writes an outcome, or what's due, for a person to read.
+import decimal
 import printf
 import ./freight/adjustment { Adjustment, Hold }
 import ./freight/audit { Reason }
 import ./freight/batch { Outcome }
+import ./freight/due { Due }
 import ./freight/events { Finding, Reading, SentSides }
 import ./freight/invoice { Invoice }
+import ./freight/ledger { Posting }
 import ./freight/units { Dollars }
 
 pub fn statement(outcome: Outcome) -> Text {
@@ -13,17 +16,52 @@ pub fn statement(outcome: Outcome) -> Text {
     :held(held) => ["{held.shipment}: HELD, because {hold_text(held.reason)}"]
   }
 
-  // Names come from the input, and one with a line break could forge a line.
+  joined(lines)
+}
+
+pub fn due_statement(due: Due) -> Text {
+  match due {
+    :post(posting, billed) => joined(posting_lines(posting, billed))
+    :nothing(_) => ""
+    :held(held) => statement(:held(held))
+  }
+}
+
+pub fn total_line(dues: [Due]) -> Text {
+  // In cents. Many of the largest shipments add up to more than Dollars can hold.
+  amounts =
+    dues.filter_map(due => if due is :post(posting, _) { i128(posting.amount.units) } else { none })
+  charges = decimal.text(amounts.sum(cents => max(cents, 0)), 2).with_commas()
+  credits = decimal.text(amounts.sum(cents => max(-cents, 0)), 2).with_commas()
+  held = dues.count(due => due is :held(_))
+  "total: {amounts.size} to post, charges ${charges}, credits ${credits}, {held} held\n"
+}
+
+// Names come from the input, and one with a line break could forge a line.
+fn joined(lines: [Text]) -> Text {
   lines.map(line => printf.replace_control_chars(line) + "\n").join("")
+}
+
+fn posting_lines(posting: Posting, billed: Invoice) -> List<Text> {
+  amount = posting.amount
+  change = if amount > 0 { "charge {money(amount)}" } else { "credit {money(-amount)}" }
+  totals = "from {money(posting.from)} to {money(posting.to)}"
+  var lines: List<Text> = ["{posting.shipment}: posting {posting.number}, {change}, {totals}"]
+  lines += invoice_lines("billed", billed)
+  for reading in posting.cites { lines.push("  cites {reading_text(reading)}") }
+  for drop in posting.drops {
+    winner = drop.governing.map(reading => " by {reading_text(reading)}") else ""
+    lines.push("  drops {reading_text(drop.reading)}: {reason_text(drop.reason)}{winner}")
+  }
+
+  lines
 }
 
 fn adjustment_lines(adjustment: Adjustment) -> List<Text> {
   var lines: List<Text> = ["{adjustment.shipment}: {headline(adjustment)}"]
   if not adjustment.cited.is_empty() {
-    lines.push("  quoted: {load_text(adjustment.quoted)}")
-    lines.push("          {charges_text(adjustment.quoted)}")
-    lines.push("  billed: {load_text(adjustment.billed)}")
-    lines.push("          {charges_text(adjustment.billed)}")
+    lines += invoice_lines("quoted", adjustment.quoted)
+    lines += invoice_lines("billed", adjustment.billed)
   }
 
   for reading in adjustment.cited { lines.push("  cites {reading_text(reading)}") }
@@ -54,6 +92,10 @@ fn headline(adjustment: Adjustment) -> Text {
   } else {
     "corrected, and still {money(adjustment.billed.total)}"
   }
+}
+
+fn invoice_lines(label: Str, invoice: Invoice) -> List<Text> {
+  ["  {label}: {load_text(invoice)}", "          {charges_text(invoice)}"]
 }
 
 fn load_text(invoice: Invoice) -> Text {

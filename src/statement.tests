@@ -62,3 +62,14 @@ test hold_text {
 test "a name can't start a line of its own" {
   expect statement(:held(Held { shipment: "S\nT: credit", reason: :no_quote })).lines().size == 1
 }
+
+test "a run's total may be more than Dollars can hold" {
+  billed = rebill(sample_tariffs(), sample_quote(), []).billed
+  to: Dollars = 2_000_000_000_000_000
+  charge = Posting { shipment: "S", number: 1, amount: to, from: 0, to, cites: [], drops: [] }
+  credit = Posting { ..charge, amount: -to, from: to, to: 0 }
+  dues = List.filled(100, Due.post(charge, billed)) + List.filled(50, Due.post(credit, billed))
+  expect total_line(dues)
+    == "total: 150 to post, charges $200,000,000,000,000,000.00, "
+      + "credits $100,000,000,000,000,000.00, 0 held\n"
+}
