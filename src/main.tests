@@ -528,3 +528,97 @@ test "a reading that was rounded, or has microseconds, is found again" with scen
     )[0] == "S2: posting 1, charge $61.55, from $246.00 to $307.55"
   })
 }
+
+// Returns the statement. The output is appended to the ledger, and changes nothing.
+fn expect_s2_held(ledger: Str, events: Str, reason: Str) -> List<Text> {
+  (run, output) = run_with(ledger, events)
+  expect (run.exit_code, run.stderr) == (1, "rebill: held 1 of 3 shipments\n")
+  held = `{"type":"held","shipment":"S2","reason":` + reason + "}"
+  expect output.lines().filter(line => line.contains("S2")) == [held]
+  expect run_with(ledger + output, events).1 == held + "\n"
+  run.stdout.lines().map(line => Text(line))
+}
+
+test "a run that lacks a posted reading, or its withdrawal, undoes nothing" with scenarios {
+  with_demo(() => {
+    missing = `{"missing_event":"f"}`
+    var ledger = after_forklift()
+    expect expect_s2_held(ledger, "", missing)[0]
+      == "S2: HELD, because its ledger names reading f, and the events lack it or its withdrawal"
+    _ = expect_s2_held(ledger, forklift().replace("750", "760"), missing)
+
+    lines = post(edit ledger, forklift() + withdrawal("f"))
+    expect lines[0] == "S2: posting 2, credit $61.50, from $307.50 to $246.00"
+    expect lines[3]
+      == "  drops f, P1 weighs 750 lb (uncertified forklift-2, 2027-01-05T09:00:00.000Z): withdrawn"
+    expect ledger.ends_with(
+      `"cites":[],"drops":[{"reason":"withdrawn","reading":` + cited_form(forklift()) + "}]}\n"
+    )
+    _ = expect_s2_held(ledger, forklift(), missing)
+  })
+}
+
+test "a hold doesn't reverse a posting, and its line in the ledger is passed over" with scenarios {
+  with_demo(() => {
+    ledger = after_forklift()
+    events = forklift() + weighing("z", "scale-7", true, "14:00", "0")
+    expect expect_s2_held(ledger, events, `{"impossible_reading":"z"}`) == [
+      "S2: HELD, because reading z is impossible",
+      "total: 0 to post, charges $0.00, credits $0.00, 1 held",
+    ]
+    expect_nothing_due(ledger + run_with(ledger, events).1, events + withdrawal("z"))
+  })
+}
+
+type Damage = gap | clash | wrong_amount | repriced
+
+test "a broken ledger holds only its own shipment" with scenarios {
+  with_demo(() => {
+    var ledger = after_forklift()
+    events = forklift() + scale() + second_scale()
+    _ = post(edit ledger, forklift() + scale())
+    _ = post(edit ledger, events)
+    second = ledger.lines()[1] + "\n"
+    (damaged, number) = match each(Damage.all) {
+      :gap => (ledger.replace(second, ""), 2)
+      :clash => (ledger + second.cut_text(`"drops"`).0 + "\"drops\":[]}\n", 2)
+      :wrong_amount => (ledger.replace("61.50", "61.49"), 1)
+      :repriced => {
+        s2 = demo_quotes.lines()[1]
+        cheaper = s2.replace(`_percent":20`, `_percent":25`).replace(`,"total":246`, "")
+        write_file("quotes", demo_quotes.replace(s2, cheaper))
+        (ledger, 1)
+      }
+    }
+
+    lines =
+      expect_s2_held(damaged, events + demo_events.lines()[8], "\{\"broken_ledger\":{number}}")
+    expect lines.filter(line => not line.starts_with(" ")) == [
+      "S2: HELD, because its ledger is broken at posting {number}",
+      "S3: posting 1, credit $46.80, from $475.00 to $428.20",
+      "total: 1 to post, charges $0.00, credits $46.80, 1 held",
+    ]
+  })
+}
+
+test "a ledger that's missing, or has a bad line, stops the run" with scenarios {
+  with_demo(() => {
+    expect run_command("--ledger nowhere tariffs quotes events")
+      == refused(`"nowhere": no such file or folder`)
+
+    good = after_forklift()
+    archived = good.replace("S2", "S0")
+    adjustment = run_command("--json tariffs quotes events").stdout
+    for (line, error) in [
+      (Text(good.first_bytes(60)), "must be JSON, but ends too soon"),
+      (adjustment, "type: must be posting or held"),
+      (good.replace(`"number":1`, `"number":0`), "number: must be at least 1"),
+      (good.replace(`"number":1`, `"number":1.5`), "number: must be a whole number"),
+      (good.replace(`,"drops":[]`, ""), "drops: is needed"),
+      (archived.replace(`"number":1`, `"number":-1`), "number: must be at least 1"),
+      (Text(`{"type":"held","shipment":"S2"}`), "reason: is needed"),
+    ] {
+      expect run_with(good + "\n" + line, demo_events) == (refused("ledger, line 3: {error}"), "")
+    }
+  })
+}
