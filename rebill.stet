@@ -8,9 +8,11 @@ must not panic
 import ./src/freight/adjustment
 import ./src/freight/audit
 import ./src/freight/batch
+import ./src/freight/due
 import ./src/freight/events
 import ./src/freight/evidence
 import ./src/freight/invoice
+import ./src/freight/ledger
 import ./src/freight/linehaul
 import ./src/freight/measurement
 import ./src/freight/tariff
@@ -35,6 +37,19 @@ pub fn rebill_all(tariffs: Tariffs, quotes: [Quote], reported: [Event]) -> List<
   claim result == batch.rebill_all(tariffs, quotes, reported)
 
   batch.rebill_all(tariffs, quotes, reported)
+}
+
+// Returns what's due for each of those shipments, given the ledger's lines so far. Append each
+// one's `ledger_line()` to the ledger.
+pub fn whats_due(
+  tariffs: Tariffs,
+  quotes: [Quote],
+  reported: [Event],
+  lines: [LedgerLine],
+) -> List<Due> {
+  claim result == due.whats_due(tariffs, quotes, reported, lines)
+
+  due.whats_due(tariffs, quotes, reported, lines)
 }
 
 // The rate tables.
@@ -96,6 +111,14 @@ pub type Audit = audit.Audit
 pub type Uncited = audit.Uncited
 pub type Reason = audit.Reason
 pub type DeviceId = evidence.DeviceId
+
+// What's due, and the ledger.
+pub type Due = due.Due
+pub type LedgerLine = ledger.LedgerLine
+pub type Posting = ledger.Posting
+pub type PostingNumber = ledger.PostingNumber
+pub type Balance = ledger.Balance
+pub type Drop = ledger.Drop
 
 // Names and quantities.
 pub type Name = units.Name

@@ -1,7 +1,8 @@
 // Calls the library as another project does, which sees only what rebill.stet exports.
 import json
 import rebill {
-  Destination, Event, Finding, Measurement, Quote, Reading, SentWeighing, Tariffs, Withdrawal,
+  Destination, Event, Finding, LedgerLine, Measurement, Quote, Reading, SentWeighing, Tariffs,
+  Withdrawal,
 }
 
 const demo_tariffs: Str = embed "../demo/tariffs.json"
@@ -65,4 +66,20 @@ test "another project's readings are rounded or held as the command's are" {
   number = each("612.005", "1e30")
   line = json.encode(weighed("600")).replace("600.00", number)
   expect json.decode_strict<Event>(line) == weighed(number)
+}
+
+test "another project can keep a ledger as JSON, and post only what's due" {
+  var saved = List<Text>(), amounts = List<rebill.Dollars>()
+  var reported = List<Event>()
+  for event in [weighed("750"), delivered_to("local"), weighed("700")] {
+    reported.push(event)
+    lines = saved.map(line => json.decode_strict<LedgerLine>(line))
+    for due in rebill.whats_due(tariffs(), quotes(), reported, lines) {
+      if due is :post(posting, _) { amounts.push(posting.amount) }
+      if due.ledger_line() is some(line) { saved.push(json.encode(line)) }
+    }
+  }
+
+  expect amounts == [61.50, -20.50]
+  expect saved[1].starts_with(`{"type":"posting","shipment":"S2","number":2,"amount":-20.50,`)
 }
