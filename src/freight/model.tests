@@ -3,9 +3,12 @@
 // Every quantity is a count of hundredths, so 383_99 is 383.99 pounds.
 import random
 import ./adjustment { Hold, Quote }
+import ./audit { Reason }
 import ./batch { rebill_all }
+import ./due { whats_due }
 import ./events { Event, Reading }
 import ./invoice { Load, Pallet, Terms }
+import ./ledger { Drop, LedgerLine, Posting }
 import ./samples
 import ./tariff { DensityClass, Tariffs }
 import ./units { Dimensions, Dollars, Inches, Name, Percentage, Pounds, PoundsPerCubicFoot }
@@ -181,28 +184,28 @@ fn takes(gone: Retraction, report: Report) -> Bool {
   gone.id == report.id and (gone.device else report.device) == report.device
 }
 
-// The facts to bill on, what became of each report, as in "r1 d0 outranked", and the impossible
-// reports that govern.
+// The facts to bill on, what became of each report, as in "outranked", and the impossible reports
+// that govern.
 fn model_facts(
   declared: Facts,
   reports: [Report],
   retractions: [Retraction],
-) -> (Facts, List<Text>, List<Report>) {
-  var facts = declared, fates = List<Text>(), settled = List<Text>(), impossible = List<Report>()
+) -> (Facts, Map<Report, Text>, List<Report>) {
+  var facts = declared, fates = Map<Report, Text>()
+  var settled = List<Text>(), impossible = List<Report>()
   for report in Set.of(reports).keys().sorted_by(precedence) {
-    name = "r{report.id} {report.device}"
     if retractions.any(gone => takes(gone, report)) {
-      fates.push("{name} withdrawn")
+      fates[report] = "withdrawn"
       continue
     }
 
     if report.seen is :stray(_) | :impossible_stray(_) {
-      fates.push("{name} unknown_pallet")
+      fates[report] = "unknown_pallet"
       continue
     }
 
     if settled.has(subject(report.seen)) {
-      fates.push("{name} outranked")
+      fates[report] = "outranked"
       continue
     }
 
@@ -220,10 +223,44 @@ fn model_facts(
       :stray(_) | :impossible_stray(_) => {}
     }
 
-    fates.push("{name} {if facts == before { "agrees_with_quote" } else { "cited" }}")
+    fates[report] = if facts == before { "agrees_with_quote" } else { "cited" }
   }
 
-  (facts, fates.sorted(), impossible)
+  (facts, fates, impossible)
+}
+
+data Dropped { report: Report, reason: Text, winner: Report? }
+data Posted { cents: Int, cites: List<Report>, drops: List<Dropped> }
+
+// The reports that were posted, and that these events lack or don't withdraw again.
+fn model_missing(posted: [Posted], reports: [Report], retractions: [Retraction]) -> List<Report> {
+  drops = posted.flat_map(posting => posting.drops)
+  named = posted.flat_map(posting => posting.cites)
+    + drops.map(drop => drop.report)
+    + drops.filter_map(drop => drop.winner)
+  withdrawn = drops.filter(drop => drop.reason == "withdrawn").map(drop => drop.report)
+  named.filter(report => not reports.has(report))
+    + withdrawn.filter(report => not retractions.any(gone => takes(gone, report)))
+}
+
+// `net` is the shipment's one adjustment, in cents.
+fn model_posting(posted: [Posted], net: Int, fates: Map<Report, Text>) -> Posted? {
+  cents = net - posted.sum(posting => posting.cents)
+  if cents == 0 { return none }
+
+  cites = fates.keys().filter(report => fates[report] == "cited")
+  before = posted.last()?.cites else []
+  drops = before.filter(report => not cites.has(report)).map(report => {
+    // The fates are in order of precedence.
+    winner = fates.keys().first_where(other => {
+      subject(other.seen) == subject(report.seen) and fates[other] != "withdrawn"
+    })
+
+    reason = fates[report]
+    Dropped { report, reason, winner: if reason == "outranked" { winner } else { none } }
+  })
+
+  Posted { cents, cites, drops }
 }
 
 // The rest turns the model's world into the library's inputs.
@@ -278,7 +315,9 @@ fn quote_for(shipment: Int, deal: Deal, facts: Facts) -> Quote {
   }
 }
 
-fn event_for(report: Report) -> Event {
+fn event_for(report: Report) -> Event { :reading(reading_for(report)) }
+
+fn reading_for(report: Report) -> Reading {
   finding = match report.seen {
     :weight(p, weight) => samples.weight("p{p}", Pounds.units(weight.pounds))
     :shape(p, shape) => samples.size("p{p}", dimensions(shape))
@@ -290,14 +329,14 @@ fn event_for(report: Report) -> Event {
     :impossible_stray(pounds) => samples.sent_weight("stray", pounds.number)
   }
 
-  :reading(Reading {
+  Reading {
     shipment: "s{report.shipment}",
     id: "r{report.id}",
     device: report.device.name,
     certified: report.certified,
     at: Moment.epoch() + 1m * report.minute,
     finding,
-  })
+  }
 }
 
 fn withdrawal_for(gone: Retraction) -> Event {
@@ -350,7 +389,8 @@ fn check_run(
     cited = found.cited.map(reading => "{reading.id} {reading.device} cited")
     uncited =
       found.audit.uncited.map(entry => "{entry.reading.id} {entry.reading.device} {entry.reason}")
-    expect (cited + uncited).sorted() == fates
+    expect (cited + uncited).sorted()
+      == fates.map((report, fate) => "r{report.id} {report.device} {fate}").sorted()
 
     unmatched = withdrawn.filter(gone => not own.any(report => takes(gone, report)))
     pointed_out = found.audit.unmatched_withdrawals.map(id => "{id} any")
@@ -379,5 +419,89 @@ test "shuffled and repeated events are billed or held as the model says" (
     remedies = check_run(deal, declared, reports, sent, seed)
     if remedies.is_empty() { break }
     sent += remedies
+  }
+}
+
+// The library's ledger, and the model's postings for each shipment.
+data Books { lines: List<LedgerLine> = [], posted: [List<Posted>; 2] = [[], []] }
+
+fn drop_for(dropped: Dropped) -> Drop {
+  Drop {
+    reason: Reason.from_name(dropped.reason) else panic("it isn't cited"),
+    reading: reading_for(dropped.report),
+    governing: dropped.winner.map(reading_for),
+  }
+}
+
+// Does a day's run, and appends its output to a ledger that's shuffled and has repeats.
+fn check_day(
+  edit books: Books,
+  deal: Deal,
+  declared: [Facts; 2],
+  reports: [Report],
+  retractions: [Retraction],
+  edit rng: random.Rng,
+) {
+  quotes = [0, 1].map(s => quote_for(s, deal, declared[s]))
+  reported = reports.map(event_for) + retractions.map(withdrawal_for)
+  dues = whats_due(tariffs_for(deal), quotes, reported, books.lines)
+  expect dues.size == 2
+  for s in 0..2 {
+    own = reports.filter(report => report.shipment == s)
+    withdrawn = retractions.filter(gone => gone.shipment == s)
+    (facts, fates, impossible) = model_facts(declared[s], own, withdrawn)
+    holds = in_doubt(own, withdrawn).map(report => Hold.unclear_withdrawal("r{report.id}"))
+      + impossible.map(report => Hold.impossible_reading("r{report.id}"))
+      + model_missing(books.posted[s], own, withdrawn)
+        .map(report => Hold.missing_event("r{report.id}"))
+    if not holds.is_empty() {
+      expect dues[s] is :held(held) and holds.has(held.reason)
+      continue
+    }
+
+    cents = model_cents(deal, facts)
+    expected = model_posting(books.posted[s], cents - model_cents(deal, declared[s]), fates) else {
+      expect dues[s] == :nothing("s{s}")
+      continue
+    }
+
+    books.posted[s].push(expected)
+    :post(found, billed) = dues[s] else panic("shipment {s} got no posting")
+    expect (found.shipment, found.number) == ("s{s}", books.posted[s].size)
+    expect (found.amount.units, found.from.units, found.to.units, billed.total.units)
+      == (expected.cents, cents - expected.cents, cents, cents)
+    expect Set.of(found.cites) == Set.of(expected.cites.map(reading_for))
+    expect Set.of(found.drops) == Set.of(expected.drops.map(drop_for))
+    expect (found.cites.size, found.drops.size) == (expected.cites.size, expected.drops.size)
+  }
+
+  output = dues.filter_map(due => due.ledger_line())
+  books.lines += output + output.filter(_ => rng.below(2) == 0)
+  rng.shuffle(edit books.lines)
+}
+
+data Day { reports: List<Report>, retractions: Retractions } where reports.size <= 8
+type Days = List<Day> where it.size <= 5
+
+test "each day's postings and holds are what the model says, even if a run lacks events" (
+  deal: Deal,
+  declared: [Facts; 2],
+  days: Days,
+  seed: u32,
+) {
+  var books = Books {}, reports = List<Report>(), sent = List<Retraction>(), rng = random.new(seed)
+  for day in days {
+    reports += day.reports
+    sent += day.retractions
+    loop {
+      check_day(edit books, deal, declared, reports, sent, edit rng)
+      remedies = check_run(deal, declared, reports, sent, seed)
+      if remedies.is_empty() { break }
+      sent += remedies
+    }
+
+    some_reports = reports.filter(_ => rng.below(4) > 0)
+    some_sent = sent.filter(_ => rng.below(4) > 0)
+    check_day(edit books, deal, declared, some_reports, some_sent, edit rng)
   }
 }
