@@ -1,5 +1,5 @@
 #!/usr/bin/env python3
-# Runs the built program on large inputs, whose totals are known, in two orders.
+# Runs the built program on large inputs, whose totals are known, in two orders and over days.
 import json
 import os
 import random
@@ -55,8 +55,8 @@ def write(name, lines):
         file.writelines(line + "\n" for line in lines)
 
 
-def run(exit_code=0):
-    command = [os.environ["PROGRAM"], "--json", "tariffs", "quotes", "events"]
+def run(*options, exit_code=0):
+    command = [os.environ["PROGRAM"], "--json", *options, "tariffs", "quotes", "events"]
     ended = subprocess.run(command, capture_output=True, timeout=120)
     assert ended.returncode == exit_code, ended.stderr
     return ended.stdout
@@ -99,6 +99,42 @@ for sent, reason in [
     outcome = json.loads(largest)
     assert outcome.get("reason") == reason
     assert reason or outcome["net"] == 20 * MAX_PALLETS
+
+
+# Does a day's run, and appends its output to the ledger.
+def post(lines, exit_code=0):
+    write("events", lines)
+    printed = run("--ledger", "ledger", exit_code=exit_code)
+    with open("ledger", "ab") as file:
+        file.write(printed)
+    return {line["shipment"]: line for line in map(json.loads, printed.splitlines())}
+
+
+# The uncertified readings arrive a day before the rest, so every pallet is posted twice.
+write("ledger", [])
+early = [line for line in stream if '"certified": false' in line]
+first, second = post(early), post(stream)
+assert first.keys() == second.keys() == sizes.keys()
+for name, size in sizes.items():
+    assert (first[name]["number"], first[name]["amount"]) == (1, 200 * size)
+    assert (second[name]["number"], second[name]["amount"]) == (2, -180 * size)
+    drops = [(d["reading"]["id"], d["reason"], d["by"]["id"]) for d in second[name]["drops"]]
+    assert sorted(drops) == sorted((f"b{p}", "outranked", f"a{p}") for p in range(size))
+
+assert post(stream) == {}, "the same run posted again"
+undone = post(early, exit_code=1)
+assert undone.keys() == sizes.keys() and all(u["reason"]["missing_event"] for u in undone.values())
+
+# One shipment has a long history, which ends where it began.
+count = 100_000
+history = [
+    {"type": "posting", "shipment": "s0", "number": n, "amount": 1 if n % 2 else -1,
+     "from": 1001 - n % 2, "to": 1000 + n % 2, "cites": [], "drops": []}
+    for n in range(count, 0, -1)
+]
+write("ledger", map(json.dumps, history))
+last = post(stream)["s0"]
+assert (last["number"], last["amount"]) == (count + 1, 40)
 
 # A bill that couldn't be written in full mustn't look like a success.
 command = [os.environ["PROGRAM"], "tariffs", "quotes", os.devnull]
