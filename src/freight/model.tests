@@ -504,4 +504,15 @@ test "each day's postings and holds are what the model says, even if a run lacks
     some_sent = sent.filter(_ => rng.below(4) > 0)
     check_day(edit books, deal, declared, some_reports, some_sent, edit rng)
   }
+
+  // A random choice seldom leaves out just one event.
+  for lost in reports {
+    var trial = copy books
+    check_day(edit trial, deal, declared, reports.filter(report => report != lost), sent, edit rng)
+  }
+
+  for lost in sent {
+    var trial = copy books
+    check_day(edit trial, deal, declared, reports, sent.filter(gone => gone != lost), edit rng)
+  }
 }
