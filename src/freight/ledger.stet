@@ -40,10 +40,34 @@ pub Drop is Json {
 
 // Returns one shipment's postings, once each and by number. Each takes up where the last left off.
 pub fn sound_chain(postings: [Posting], quoted: Total) -> List<Posting> fails Hold {
+  claim if fails hold {
+    hold is :broken_ledger(number) and is_first_fault(postings, quoted, number)
+  }
+
+  claim if succeeds {
+    every number: Int { not is_at_fault(postings, quoted, number) }
+  }
+
+  claim if succeeds {
+    is_chain(result, quoted) and has_same_postings(result, postings)
+  }
+
+  claim if succeeds {
+    quoted.units + cents_in(result) == balance(result, quoted).units
+  }
+
   copies_of = postings.group_by(posting => Int(posting.number))
   highest = postings.map(posting => Int(posting.number)).max() else 0
   var chain = List<Posting>()
   for done in 0..highest {
+    invariant chain.size == done and is_chain(chain, quoted)
+    invariant every posting in chain { postings.has(posting) }
+    invariant every posting in postings {
+      posting.number > done or chain[posting.number - 1] == posting
+    }
+
+    invariant quoted.units + cents_in(chain) == balance(chain, quoted).units
+
     number = done + 1
     copies = copies_of.get(number) else fail :broken_ledger(number)
     posting = copies[0]
@@ -62,4 +86,37 @@ pub fn sound_chain(postings: [Posting], quoted: Total) -> List<Posting> fails Ho
 // What has been invoiced so far.
 pub fn balance(chain: [Posting], quoted: Total) -> Balance {
   if chain.last() is some(last) { last.to } else { quoted }
+}
+
+pub spec fn cents_in(postings: [Posting]) -> Int { postings.sum(posting => posting.amount.units) }
+
+// The lists may differ in their order, and in how often they repeat a posting.
+pub spec fn has_same_postings(a: [Posting], b: [Posting]) -> Bool {
+  (every posting in a { b.has(posting) }) and (every posting in b { a.has(posting) })
+}
+
+pub spec fn is_chain(chain: [Posting], quoted: Total) -> Bool {
+  every i in 0..chain.size {
+    chain[i].number == i + 1
+      and chain[i].amount.units == chain[i].to.units - chain[i].from.units
+      and chain[i].from.units == if i == 0 { quoted.units } else { chain[i - 1].to.units }
+  }
+}
+
+pub spec fn is_at_fault(postings: [Posting], quoted: Total, number: Int) -> Bool {
+  is_missing = number >= 1
+    and (every posting in postings { posting.number != number })
+    and (any posting in postings { posting.number > number })
+  is_missing or any posting in postings {
+    posting.number == number
+      and ((any other in postings { other.number == number and other != posting })
+        or posting.amount.units != posting.to.units - posting.from.units
+        or (number == 1 and posting.from != quoted)
+        or any before in postings { before.number == number - 1 and before.to != posting.from })
+  }
+}
+
+pub spec fn is_first_fault(postings: [Posting], quoted: Total, number: Int) -> Bool {
+  is_at_fault(postings, quoted, number)
+    and every lower: Int { lower >= number or not is_at_fault(postings, quoted, lower) }
 }
