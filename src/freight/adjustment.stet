@@ -9,8 +9,8 @@ import ./corrections {
 }
 import ./events { Event, Finding, Reading, agree_about, has_same_events, history_of }
 import ./evidence {
-  Subject, are_rivals, has_no_doubts, is_in_doubt, is_unbeaten, loses_no_reading, stands,
-  subject_of,
+  Subject, are_rivals, has_no_doubts, is_in_doubt, is_unbeaten, is_withdrawn, loses_no_reading,
+  stands, subject_of, was_reported,
 }
 import ./invoice { Invoice, Load, Terms, price, price_classed }
 import ./linehaul { ClassedPallets, is_no_heavier }
@@ -127,6 +127,11 @@ pub fn rebill(tariffs: Tariffs, quote: Quote, reported: [Event]) -> Adjustment f
       and not is_governed_by_impossible(quote, reported)
   }
 
+  // What's due is worked out from the citations and the audit alone.
+  claim if succeeds {
+    accounts_for(result.cited, result.audit, reported, quote.shipment)
+  }
+
   // A shipment is only held for a reason that's true.
   claim if fails hold { has_cause(tariffs, quote, reported, hold) }
 
@@ -157,15 +162,53 @@ pub fn rebill(tariffs: Tariffs, quote: Quote, reported: [Event]) -> Adjustment f
     invoice_shows_load(billed, corrected_load(quote, cited), reading.finding)
   }
 
+  proof audit_is_complete(tariff, quote, reported, history)
   Adjustment {
     shipment: quote.shipment,
     net: billed.total - quoted.total,
     quoted,
     billed,
     cited,
-    audit: audit.audit(history, quote.shipment, governing, reading => {
-      compare(tariff.tolerance, quote.declared, reading.finding)
-    }),
+    audit: audit_of(tariff, quote, history, governing),
+  }
+}
+
+fn audit_of(
+  tariff: Tariff,
+  quote: Quote,
+  history: [Event],
+  governing: Map<Subject, Reading>,
+) -> Audit {
+  audit.audit(history, quote.shipment, governing, reading => {
+    compare(tariff.tolerance, quote.declared, reading.finding)
+  })
+}
+
+// Each reading is either cited or listed, and is listed as withdrawn just if it was. One that's
+// cited or agrees with the quote governs, and there's such a rival for each one that's outranked.
+pub spec fn accounts_for(
+  cited: [Reading],
+  listed: Audit,
+  reported: [Event],
+  shipment: Str,
+) -> Bool {
+  opaque
+  (every reading: Reading {
+    was_reported(reported, shipment, reading)
+      == (cited.has(reading) or any entry in listed.uncited { entry.reading == reading })
+  })
+    and (every reading in cited { is_unbeaten(reported, shipment, reading) })
+    and (every entry in listed.uncited {
+      not cited.has(entry.reading)
+        and (entry.reason == :withdrawn) == is_withdrawn(reported, shipment, entry.reading)
+        and (entry.reason != :agrees_with_quote or is_unbeaten(reported, shipment, entry.reading))
+        and (entry.reason != :outranked or has_winner(cited, listed, entry.reading))
+    })
+}
+
+pub spec fn has_winner(cited: [Reading], listed: Audit, loser: Reading) -> Bool {
+  (any winner in cited { subject_of(winner) == subject_of(loser) }) or any entry in listed.uncited {
+    entry.reason == :agrees_with_quote and subject_of(entry.reading) == subject_of(loser)
   }
 }
 

@@ -2,7 +2,7 @@
 import json { Json }
 import ./corrections { Comparison }
 import ./events { Event, Reading }
-import ./evidence { DeviceId, Subject, device_id, subject_of }
+import ./evidence { DeviceId, Subject, device_id, subject_of, was_reported }
 
 pub type Reason = agrees_with_quote | outranked | withdrawn | unknown_pallet
 
@@ -24,9 +24,38 @@ pub fn audit(
   governing: Map<Subject, Reading>,
   compare: fn(Reading) -> Comparison,
 ) -> Audit {
+  claim every entry in result.uncited {
+    was_reported(history, shipment, entry.reading)
+      and reason_for(history, shipment, governing, entry.reading, compare(entry.reading))
+        == entry.reason
+  }
+
+  claim every reading: Reading {
+    if was_reported(history, shipment, reading)
+        and reason_for(history, shipment, governing, reading, compare(reading)) is not none {
+      any entry in result.uncited { entry.reading == reading }
+    }
+  }
+
   withdrawn = evidence.withdrawn_from(history, shipment)
   var uncited = List<Uncited>(), uses_of_id = Map<Text, Int>(), matched = Set<DeviceId>()
-  for reading in evidence.readings_of(history, shipment) {
+  readings = evidence.readings_of(history, shipment)
+  prove every reading: Reading {
+    was_reported(history, shipment, reading) == readings.has(reading)
+  }
+
+  for done, reading in readings {
+    invariant every entry in uncited {
+      readings.has(entry.reading)
+        and reason_for(history, shipment, governing, entry.reading, compare(entry.reading))
+          == entry.reason
+    }
+
+    invariant every i in 0..done {
+      reason_for(history, shipment, governing, readings[i], compare(readings[i])) is none
+        or any entry in uncited { entry.reading == readings[i] }
+    }
+
     uses_of_id.increment(reading.id)
     if withdrawn.device_ids.has(device_id(reading)) { matched.add(device_id(reading)) }
     governs = governing.get(subject_of(reading)) is some(winner) and winner == reading
@@ -41,6 +70,19 @@ pub fn audit(
     unmatched_withdrawals: withdrawn.ids.keys().filter(id => not uses_of_id.has(id)),
     unmatched_device_withdrawals: withdrawn.device_ids.difference(matched).keys(),
   }
+}
+
+pub spec fn reason_for(
+  history: [Event],
+  shipment: Str,
+  governing: Map<Subject, Reading>,
+  reading: Reading,
+  comparison: Comparison,
+) -> Reason? {
+  if evidence.is_withdrawn(history, shipment, reading) { return :withdrawn }
+  if comparison == :unknown_pallet { return :unknown_pallet }
+  if governing.get(subject_of(reading)) != reading { return :outranked }
+  if comparison == :agrees { :agrees_with_quote } else { none }
 }
 
 table reason_not_cited(is_withdrawn: Bool, governs: Bool, comparison: Comparison) -> Reason? {

@@ -2,7 +2,9 @@
 must not panic
 
 import json { Json }
-import ./adjustment { Adjustment, Hold, Quote, only_its_own_events_matter, rebill }
+import ./adjustment {
+  Adjustment, Hold, Quote, accounts_for, accounts_for_both, only_its_own_events_matter, rebill,
+}
 import ./events { Event, agree_about, has_same_events, in_standard_order }
 import ./tariff { Tariffs }
 
@@ -38,7 +40,17 @@ pub fn rebill_all(tariffs: Tariffs, quotes: [Quote], reported: [Event]) -> List<
     is_right(outcome, tariffs, quotes_for(outcome.shipment(), quotes), reported)
   }
 
+  claim every outcome in result {
+    if outcome is :adjustment(found) { is_whole(found, reported) }
+  }
+
   outcomes_of(tariffs, quotes, in_standard_order(reported))
+}
+
+// All that a posting needs of an adjustment.
+pub spec fn is_whole(found: Adjustment, reported: [Event]) -> Bool {
+  found.quoted.total.units + found.net.units == found.billed.total.units
+    and accounts_for(found.cited, found.audit, reported, found.shipment)
 }
 
 spec fn is_named(shipment: Str, quotes: [Quote], reported: [Event]) -> Bool {
@@ -58,6 +70,7 @@ spec fn is_right(
   reported: [Event],
 ) -> Bool {
   opaque
+  if outcome is :adjustment(whole) and not is_whole(whole, reported) { return false }
   quote = own_quotes.first() else return is_held_for(outcome, :no_quote)
   if any other in own_quotes { other != quote } { return is_held_for(outcome, :conflicting_quotes) }
   (if rebill(tariffs, quote, reported) returns alone {
@@ -141,6 +154,14 @@ fn outcome_of(
 
   adjustment = rebill(tariffs, quotes[0], events_of.get(shipment) else []) catch reason {
     return :held(Held { shipment, reason })
+  }
+
+  prove every stream: List<Event> {
+    if agree_about(events_of.get(shipment) else [], stream, shipment) {
+      is_whole(adjustment, stream)
+    }
+  } by {
+    accounts_for_both(adjustment, events_of.get(shipment) else [], stream)
   }
 
   :adjustment(adjustment)

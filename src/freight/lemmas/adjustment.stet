@@ -67,3 +67,63 @@ proof fn finds_what_is_impossible(
     }
   }
 }
+
+proof fn audit_is_complete(tariff: Tariff, quote: Quote, reported: [Event], history: [Event]) {
+  require agree_about(history, reported, quote.shipment)
+  require evidence.governing(history, quote.shipment) returns _
+
+  spec governing = evidence.governing(history, quote.shipment)
+
+  require impossible_among(tariff, quote, governing) is none
+
+  spec cited = differing(tariff, quote, governing)
+  spec listed = audit_of(tariff, quote, history, governing)
+  claim accounts_for(cited, listed, reported, quote.shipment)
+
+  prove every reading: Reading {
+    was_reported(history, quote.shipment, reading)
+        == was_reported(reported, quote.shipment, reading)
+      and is_withdrawn(history, quote.shipment, reading)
+        == is_withdrawn(reported, quote.shipment, reading)
+  }
+
+  prove every _, best in governing { is_unbeaten(reported, quote.shipment, best) }
+  prove every _, best in governing {
+    compare(tariff.tolerance, quote.declared, best.finding) == :unknown_pallet
+      or cited.has(best)
+      or any entry in listed.uncited {
+        entry.reason == :agrees_with_quote and entry.reading == best
+      }
+  }
+
+  prove every entry in listed.uncited {
+    if entry.reason == :outranked {
+      governing.get(subject_of(entry.reading)) is some(best)
+        and subject_of(best) == subject_of(entry.reading)
+        and compare(tariff.tolerance, quote.declared, best.finding) != :unknown_pallet
+    }
+  }
+
+  prove every entry in listed.uncited { not cited.has(entry.reading) }
+  prove every entry in listed.uncited {
+    entry.reason != :outranked or has_winner(cited, listed, entry.reading)
+  }
+}
+
+pub proof fn accounts_for_both(found: Adjustment, a: [Event], b: [Event]) {
+  spec shipment = found.shipment
+  claim if agree_about(a, b, shipment) and accounts_for(found.cited, found.audit, a, shipment) {
+    accounts_for(found.cited, found.audit, b, shipment)
+  }
+
+  if agree_about(a, b, shipment) {
+    prove every reading: Reading {
+      was_reported(a, shipment, reading) == was_reported(b, shipment, reading)
+        and is_withdrawn(a, shipment, reading) == is_withdrawn(b, shipment, reading)
+    }
+
+    prove every reading: Reading {
+      is_unbeaten(a, shipment, reading) == is_unbeaten(b, shipment, reading)
+    }
+  }
+}
