@@ -73,7 +73,8 @@ None.
 - Every ledger line has to be well formed, even a `held` line or an archived shipment's posting. A
   drop is malformed if it's outranked and has no `by`, or has one and isn't outranked.
 - A posting's `number` is written as plain digits, so `1.0` and `"1"` stop the run. To keep the
-  arithmetic exact, so does one beyond 64 bits, or a balance beyond $40 quadrillion either way.
+  arithmetic exact, so does one beyond 64 bits, a `from` or a `to` beyond $40 quadrillion either
+  way, or an `amount` beyond twice that.
 - A posting's drops are in the order that the last posting cited them. A drop can have any of the
   audit's reasons: after a change of tolerance, for one, a cited reading may agree with the quote.
 - A sound ledger's amounts are trusted, and aren't priced again from the readings that it cites. So

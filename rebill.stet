@@ -118,6 +118,7 @@ pub type LedgerLine = ledger.LedgerLine
 pub type Posting = ledger.Posting
 pub type PostingNumber = ledger.PostingNumber
 pub type Balance = ledger.Balance
+pub type Difference = ledger.Difference
 pub type Drop = ledger.Drop
 
 // Names and quantities.

@@ -1,13 +1,17 @@
 // Works out what's still to be posted, given what a ledger says was billed already.
+part lemmas/due
+
 must not panic
 
 import ./adjustment { Adjustment, Hold, Quote }
 import ./audit { Reason }
-import ./batch { Held, Outcome, rebill_all }
+import ./batch { Held, Outcome, is_whole, rebill_all }
 import ./events { Event, Reading }
-import ./evidence { Subject, subject_of }
+import ./evidence { Subject, is_unbeaten, is_withdrawn, subject_of, was_reported }
 import ./invoice { Invoice }
-import ./ledger { Drop, LedgerLine, Posting, balance, sound_chain }
+import ./ledger {
+  Drop, LedgerLine, Posting, balance, cents_in, is_chain_of, is_first_fault, sound_chain,
+}
 import ./tariff { Tariffs }
 
 pub type Due =
@@ -31,20 +35,37 @@ pub fn whats_due(
   reported: [Event],
   lines: [LedgerLine],
 ) -> List<Due> {
+  spec outcomes = rebill_all(tariffs, quotes, reported)
+  claim result.size == outcomes.size
+  claim every i in 0..result.size {
+    is_due(result[i], outcomes[i], postings_for(outcomes[i].shipment(), lines), reported)
+  }
+
   postings_of = postings_in(lines).group_by(posting => Text(posting.shipment))
-  rebill_all(tariffs, quotes, reported)
-    .map(outcome => due_for(outcome, postings_of.get(outcome.shipment()) else []))
+  prove every outcome in outcomes {
+    identical(postings_of.get(outcome.shipment()) else [], postings_for(outcome.shipment(), lines))
+  }
+
+  stream: ProofOnly<[Event]> = proof_only(reported)
+  rebill_all(tariffs, quotes, reported).map(outcome => {
+    due_for(outcome, postings_of.get(outcome.shipment()) else [], stream)
+  })
 }
 
 fn postings_in(lines: [LedgerLine]) -> List<Posting> {
+  claim every posting: Posting { result.has(posting) == lines.has(:posting(posting)) }
+
   lines.filter_map(line => if line is :posting(posting) { posting } else { none })
 }
 
-fn due_for(outcome: Outcome, postings: [Posting]) -> Due {
+fn due_for(outcome: Outcome, postings: [Posting], reported: ProofOnly<[Event]>) -> Due {
+  proved require if outcome is :adjustment(found) { is_whole(found, reported) }
+  claim is_due(result, outcome, postings, reported)
+
   match outcome {
     :held(held) => :held(held)
     :adjustment(adjustment) => {
-      next = next_posting(adjustment, postings) catch reason {
+      next = next_posting(adjustment, postings, reported) catch reason {
         return :held(Held { shipment: adjustment.shipment, reason })
       }
 
@@ -58,11 +79,28 @@ fn due_for(outcome: Outcome, postings: [Posting]) -> Due {
 }
 
 // `postings` are the shipment's own.
-fn next_posting(adjustment: Adjustment, postings: [Posting]) -> Posting? fails Hold {
+fn next_posting(
+  adjustment: Adjustment,
+  postings: [Posting],
+  reported: ProofOnly<[Event]>,
+) -> Posting? fails Hold {
+  proved require is_whole(adjustment, reported)
+  claim if succeeds { is_next(result, adjustment, postings, reported) }
+  claim if fails hold { has_cause(hold, adjustment, postings, reported) }
+
   chain = sound_chain(postings, adjustment.quoted.total)
-  fates = fates_of(adjustment)
-  for posting in chain {
-    if missing_event(posting, fates) is some(id) { fail :missing_event(id) }
+  fates = fates_of(adjustment, reported)
+  for done, posting in chain {
+    invariant every i in 0..done { has_events_of(chain[i], reported, adjustment.shipment) }
+
+    if missing_event(posting, fates, reported, proof_only(adjustment.shipment)) is some(id) {
+      fail :missing_event(id)
+    }
+  }
+
+  prove every earlier in postings { has_events_of(earlier, reported, adjustment.shipment) }
+  prove if chain.last() is some(last) {
+    every reading in last.cites { fates.has(reading) }
   }
 
   from = balance(chain, adjustment.quoted.total)
@@ -83,9 +121,19 @@ fn next_posting(adjustment: Adjustment, postings: [Posting]) -> Posting? fails H
 // What became of each of a shipment's readings.
 data Fates { cited: Set<Reading>, uncited: Map<Reading, Reason>, governing: Map<Subject, Reading> }
 
-fn fates_of(adjustment: Adjustment) -> Fates {
+fn fates_of(adjustment: Adjustment, reported: ProofOnly<[Event]>) -> Fates {
+  proved require is_whole(adjustment, reported)
+  claim result.match_events(reported, adjustment.shipment)
+  claim result.match_audit(adjustment, reported)
+
   agreeing = adjustment.audit.uncited.filter(entry => entry.reason == :agrees_with_quote)
   governing = adjustment.cited + agreeing.map(entry => entry.reading)
+  prove every entry in agreeing { governing.has(entry.reading) }
+  prove every entry in adjustment.audit.uncited {
+    entry.reason != :outranked
+      or any winner in governing { subject_of(winner) == subject_of(entry.reading) }
+  }
+
   Fates {
     cited: Set.of(adjustment.cited),
     uncited: Map.of(adjustment.audit.uncited, entry => (entry.reading, entry.reason)),
@@ -97,7 +145,16 @@ fn Fates.has(self, reading: Reading) -> Bool { @cited.has(reading) or @uncited.h
 
 // Returns the id of a reading that the posting names, if the events lack it or its withdrawal. The
 // whole reading has to match, since different ones can share an id.
-fn missing_event(posting: Posting, fates: Fates) -> Text? {
+fn missing_event(
+  posting: Posting,
+  fates: Fates,
+  reported: ProofOnly<[Event]>,
+  shipment: ProofOnly<Str>,
+) -> Text? {
+  proved require fates.match_events(reported, shipment)
+  claim if result is some(id) { lacks(reported, shipment, posting, id) }
+  claim if result is none { has_events_of(posting, reported, shipment) }
+
   for reading in posting.cites {
     if not fates.has(reading) { return reading.id }
   }
@@ -115,9 +172,189 @@ fn missing_event(posting: Posting, fates: Fates) -> Text? {
 }
 
 fn drops_from(cited_before: [Reading], fates: Fates) -> List<Drop> {
+  proved require every reading, reason in fates.uncited {
+    reason != :outranked or fates.governing.has(subject_of(reading))
+  }
+
+  claim every reading in cited_before {
+    not fates.uncited.has(reading) or any drop in result { drop.reading == reading }
+  }
+
+  claim every drop in result {
+    cited_before.has(drop.reading)
+      and fates.uncited.get(drop.reading) == drop.reason
+      and (drop.governing is none
+        or drop.governing == fates.governing.get(subject_of(drop.reading)))
+  }
+
   cited_before.filter_map(reading => {
     reason = try fates.uncited.get(reading)
     if reason != :outranked { return Drop { reason, reading } }
     Drop { reason, reading, governing: fates.governing[subject_of(reading)] }
   })
+}
+
+spec fn postings_for(shipment: Str, lines: [LedgerLine]) -> [Posting] {
+  postings_in(lines).filter(posting => posting.shipment == shipment)
+}
+
+// A shipment that's held stays held. Any other is only held for a reason that's true, and only
+// gets a posting, or nothing, if its ledger is sound and the events have all that it names.
+spec fn is_due(due: Due, outcome: Outcome, postings: [Posting], reported: [Event]) -> Bool {
+  opaque
+  match outcome {
+    :held(held) => due is :held(same) and same == held
+    :adjustment(found) => match due {
+      :held(held) =>
+        held.shipment == found.shipment and has_cause(held.reason, found, postings, reported)
+      :nothing(shipment) => shipment == found.shipment and is_next(none, found, postings, reported)
+      :post(posting, billed) =>
+        billed == found.billed and is_next(posting, found, postings, reported)
+    }
+  }
+}
+
+spec fn has_cause(hold: Hold, found: Adjustment, postings: [Posting], reported: [Event]) -> Bool {
+  match hold {
+    :broken_ledger(number) => is_first_fault(postings, found.quoted.total, number)
+    :missing_event(id) => any posting in postings { lacks(reported, found.shipment, posting, id) }
+    else => false
+  }
+}
+
+// The posting names a reading with this id, and the events lack it, or lack the withdrawal that it
+// was dropped for.
+spec fn lacks(reported: [Event], shipment: Str, posting: Posting, id: Str) -> Bool {
+  (any reading in posting.cites {
+    reading.id == id and not was_reported(reported, shipment, reading)
+  })
+    or any drop in posting.drops {
+      (drop.reading.id == id and not was_reported(reported, shipment, drop.reading))
+        or (drop.reading.id == id
+          and drop.reason == :withdrawn
+          and not is_withdrawn(reported, shipment, drop.reading))
+        or (drop.governing is some(reading)
+          and reading.id == id
+          and not was_reported(reported, shipment, reading))
+    }
+}
+
+spec fn has_events_of(posting: Posting, reported: [Event], shipment: Str) -> Bool {
+  opaque
+  every id: Text { not lacks(reported, shipment, posting, id) }
+}
+
+spec fn is_next(next: Posting?, found: Adjustment, postings: [Posting], reported: [Event]) -> Bool {
+  (every earlier in postings { has_events_of(earlier, reported, found.shipment) })
+    and any chain: List<Posting> {
+      is_chain_of(chain, postings, found.quoted.total) and completes(next, chain, found, reported)
+    }
+}
+
+// With `next`, if there is one, the chain comes to the adjustment.
+spec fn completes(
+  next: Posting?,
+  chain: List<Posting>,
+  found: Adjustment,
+  reported: [Event],
+) -> Bool {
+  posting = next else return cents_in(chain) == found.net.units
+  cited_before = if chain.last() is some(last) { last.cites } else { [] }
+  posting.shipment == found.shipment
+    and posting.number == chain.size + 1
+    and posting.amount != 0
+    and cents_in(chain) + posting.amount.units == found.net.units
+    and posting.from == balance(chain, found.quoted.total)
+    and posting.to == found.billed.total
+    and posting.amount.units == posting.to.units - posting.from.units
+    and posting.cites == found.cited
+    and explains(posting.drops, cited_before, found, reported)
+}
+
+// The drops are the readings that were cited before and aren't now, with the audit's reasons.
+spec fn explains(drops: [Drop], before: [Reading], found: Adjustment, reported: [Event]) -> Bool {
+  (every reading in before {
+    found.cited.has(reading) or any drop in drops { drop.reading == reading }
+  })
+    and every drop in drops {
+      before.has(drop.reading)
+        and not found.cited.has(drop.reading)
+        and has_its_reason(drop, found, reported)
+    }
+}
+
+spec fn has_its_reason(drop: Drop, found: Adjustment, reported: [Event]) -> Bool {
+  (any entry in found.audit.uncited {
+    entry.reading == drop.reading and entry.reason == drop.reason
+  })
+    and if drop.governing is some(winner) {
+      subject_of(winner) == subject_of(drop.reading)
+        and is_unbeaten(reported, found.shipment, winner)
+    } else {
+      true
+    }
+}
+
+// `after` has the postings of `before` and of a run on it, in any order and however often.
+pub proof fn nothing_is_billed_twice_or_left_out(
+  tariffs: Tariffs,
+  quotes: [Quote],
+  reported: [Event],
+  before: [LedgerLine],
+  after: [LedgerLine],
+) {
+  spec outcomes = rebill_all(tariffs, quotes, reported)
+  spec dues = whats_due(tariffs, quotes, reported, before)
+  spec again = whats_due(tariffs, quotes, reported, after)
+
+  require every posting: Posting {
+    postings_in(after).has(posting)
+      == (postings_in(before).has(posting) or any due in dues { posts(due, posting) })
+  }
+
+  claim every i in 0..dues.size {
+    if dues[i] is :held(_) {
+      again[i] is :held(_)
+    } else {
+      again[i] is :nothing(_)
+        and outcomes[i] is :adjustment(found)
+        and adds_up(postings_for(found.shipment, after), found)
+    }
+  }
+
+  prove every i in 0..dues.size {
+    if dues[i] is :post(posting, _) { posting.shipment == outcomes[i].shipment() }
+  }
+
+  prove every i in 0..dues.size {
+    is_appended(
+      dues[i],
+      postings_for(outcomes[i].shipment(), before),
+      postings_for(outcomes[i].shipment(), after),
+    )
+  } by {
+    distinct_shipments(outcomes)
+  }
+
+  prove every i in 0..dues.size {
+    settles(dues[i], again[i], outcomes[i], postings_for(outcomes[i].shipment(), after))
+  } by {
+    appending_settles(
+      outcomes[i],
+      reported,
+      dues[i],
+      postings_for(outcomes[i].shipment(), before),
+      again[i],
+      postings_for(outcomes[i].shipment(), after),
+    )
+  }
+}
+
+spec fn posts(due: Due, posting: Posting) -> Bool { due is :post(own, _) and own == posting }
+
+// Counted once each, the postings come to the adjustment.
+spec fn adds_up(postings: [Posting], found: Adjustment) -> Bool {
+  any chain: List<Posting> {
+    is_chain_of(chain, postings, found.quoted.total) and cents_in(chain) == found.net.units
+  }
 }

@@ -17,7 +17,7 @@ pub LedgerLine is Json { tag = :member("type") }
 pub data Posting {
   shipment: Name,
   number: PostingNumber,
-  amount: Dollars,  // The shipper is charged this, or is credited it if it's negative.
+  amount: Difference,  // The shipper is charged this, or is credited it if it's negative.
   from: Balance,
   to: Balance,
   cites: List<Reading>,  // all that the shipment's adjustment cited
@@ -26,9 +26,10 @@ pub data Posting {
 
 pub type PostingNumber = Int where it >= 1
 
-// This is far wider than a Total, so that a wrong balance holds its shipment and doesn't stop the
-// run. The difference between two still fits in Dollars.
+// These are far wider than a Total, so that a wrong number holds its shipment and doesn't stop the
+// run. The limits only keep a subtraction within 64 bits.
 pub type Balance = Dollars where -40_000_000_000_000_000 <= it <= 40_000_000_000_000_000
+pub type Difference = Dollars where -80_000_000_000_000_000 <= it <= 80_000_000_000_000_000
 
 pub data Drop { reason: Reason, reading: Reading, governing: Reading? = none }
   where (reason == :outranked) == (governing is not none), "must have `by` just if it's outranked"
@@ -48,9 +49,7 @@ pub fn sound_chain(postings: [Posting], quoted: Total) -> List<Posting> fails Ho
     every number: Int { not is_at_fault(postings, quoted, number) }
   }
 
-  claim if succeeds {
-    is_chain(result, quoted) and has_same_postings(result, postings)
-  }
+  claim if succeeds { is_chain_of(result, postings, quoted) }
 
   claim if succeeds {
     quoted.units + cents_in(result) == balance(result, quoted).units
@@ -90,12 +89,14 @@ pub fn balance(chain: [Posting], quoted: Total) -> Balance {
 
 pub spec fn cents_in(postings: [Posting]) -> Int { postings.sum(posting => posting.amount.units) }
 
-// The lists may differ in their order, and in how often they repeat a posting.
-pub spec fn has_same_postings(a: [Posting], b: [Posting]) -> Bool {
-  (every posting in a { b.has(posting) }) and (every posting in b { a.has(posting) })
+// The chain has each of the postings once, whatever their order and however often they're repeated.
+pub spec fn is_chain_of(chain: [Posting], postings: [Posting], quoted: Total) -> Bool {
+  is_chain(chain, quoted)
+    and (every posting in chain { postings.has(posting) })
+    and (every posting in postings { chain.has(posting) })
 }
 
-pub spec fn is_chain(chain: [Posting], quoted: Total) -> Bool {
+spec fn is_chain(chain: [Posting], quoted: Total) -> Bool {
   every i in 0..chain.size {
     chain[i].number == i + 1
       and chain[i].amount.units == chain[i].to.units - chain[i].from.units
@@ -119,4 +120,22 @@ pub spec fn is_at_fault(postings: [Posting], quoted: Total, number: Int) -> Bool
 pub spec fn is_first_fault(postings: [Posting], quoted: Total, number: Int) -> Bool {
   is_at_fault(postings, quoted, number)
     and every lower: Int { lower >= number or not is_at_fault(postings, quoted, lower) }
+}
+
+// So a ledger is sound just if its postings make a chain.
+pub proof fn a_chain_has_no_fault(postings: [Posting], quoted: Total, chain: [Posting]) {
+  require is_chain_of(chain, postings, quoted)
+  claim every number: Int { not is_at_fault(postings, quoted, number) }
+
+  prove every posting in postings {
+    1 <= posting.number <= chain.size and chain[posting.number - 1] == posting
+  }
+}
+
+pub proof fn has_one_chain(postings: [Posting], quoted: Total, a: [Posting], b: [Posting]) {
+  require is_chain_of(a, postings, quoted), is_chain_of(b, postings, quoted)
+  claim a == b
+
+  prove every i in 0..a.size { i < b.size and a[i] == b[i] }
+  prove every i in 0..b.size { i < a.size and a[i] == b[i] }
 }

@@ -1,0 +1,111 @@
+part of due
+
+spec fn Fates.match_events(self, reported: [Event], shipment: Str) -> Bool {
+  every reading: Reading {
+    @has(reading) == was_reported(reported, shipment, reading)
+      and (not @has(reading)
+        or (@uncited.get(reading) == :withdrawn) == is_withdrawn(reported, shipment, reading))
+  }
+}
+
+spec fn Fates.match_audit(self, found: Adjustment, reported: [Event]) -> Bool {
+  (every reading: Reading { @cited.has(reading) == found.cited.has(reading) })
+    and (every reading, reason in @uncited {
+      not @cited.has(reading)
+        and (any entry in found.audit.uncited {
+          entry.reading == reading and entry.reason == reason
+        })
+        and (reason != :outranked or @governing.has(subject_of(reading)))
+    })
+    and every subject, winner in @governing {
+      subject_of(winner) == subject and is_unbeaten(reported, found.shipment, winner)
+    }
+}
+
+spec fn is_appended(due: Due, before: [Posting], after: [Posting]) -> Bool {
+  every posting: Posting {
+    after.has(posting) == (before.has(posting) or posts(due, posting))
+  }
+}
+
+spec fn settles(due: Due, again: Due, outcome: Outcome, after: [Posting]) -> Bool {
+  if due is :held(_) { return again is :held(_) }
+  again is :nothing(_) and outcome is :adjustment(found) and adds_up(after, found)
+}
+
+proof fn distinct_shipments(outcomes: [Outcome]) {
+  require every i in 1..outcomes.size { outcomes[i - 1].shipment() < outcomes[i].shipment() }
+  claim every i in 0..outcomes.size {
+    every j in 0..i { outcomes[j].shipment() < outcomes[i].shipment() }
+  }
+
+  if outcomes.size > 0 { distinct_shipments(outcomes[..outcomes.size - 1]) }
+}
+
+proof fn appending_settles(
+  outcome: Outcome,
+  reported: [Event],
+  due: Due,
+  before: [Posting],
+  again: Due,
+  after: [Posting],
+) {
+  require if outcome is :adjustment(found) { is_whole(found, reported) }
+  require is_due(due, outcome, before, reported), is_due(again, outcome, after, reported)
+  require is_appended(due, before, after)
+  claim settles(due, again, outcome, after)
+
+  if outcome is :adjustment(found) {
+    spec quoted = found.quoted.total
+    if due is :held(held) {
+      if held.reason is :missing_event(_) {
+        prove any posting in after { not has_events_of(posting, reported, found.shipment) }
+      } else {
+        prove every chain: List<Posting> { not is_chain_of(chain, after, quoted) } by {
+          if is_chain_of(chain, after, quoted) {
+            ledger.a_chain_has_no_fault(before, quoted, chain)
+          }
+        }
+      }
+    } else {
+      spec next: Posting? = if due is :post(posting, _) { posting } else { none }
+      prove is_next(next, found, before, reported)
+      prove if next is some(posting) { has_events_of(posting, reported, found.shipment) }
+      prove every posting in after { has_events_of(posting, reported, found.shipment) }
+      prove every chain: List<Posting> {
+        if is_chain_of(chain, before, quoted) and completes(next, chain, found, reported) {
+          again is :nothing(_)
+        }
+      } by {
+        spec longer = if next is some(posting) { chain + [posting] } else { chain }
+        prove is_chain_of(longer, after, quoted)
+        prove cents_in(longer) == found.net.units
+        nothing_follows(found, reported, after, longer, again)
+      }
+    }
+  }
+}
+
+proof fn nothing_follows(
+  found: Adjustment,
+  reported: [Event],
+  postings: [Posting],
+  chain: [Posting],
+  due: Due,
+) {
+  spec quoted = found.quoted.total
+
+  require is_chain_of(chain, postings, quoted), cents_in(chain) == found.net.units
+  require every posting in postings { has_events_of(posting, reported, found.shipment) }
+  require is_due(due, :adjustment(found), postings, reported)
+
+  claim due is :nothing(_)
+
+  ledger.a_chain_has_no_fault(postings, quoted, chain)
+  prove due is not :held(_)
+  prove every other: List<Posting> {
+    if is_chain_of(other, postings, quoted) { cents_in(other) == found.net.units }
+  } by {
+    ledger.has_one_chain(postings, quoted, chain, other)
+  }
+}
