@@ -7,7 +7,8 @@ the readings behind it. NOTES.md has the rules.
 
 Of conflicting readings, a certified one governs, then the later, and then the one that reports
 less. It changes the bill only if it's out of tolerance. Nothing is stored between runs: give it
-every event so far, and the new adjustment replaces any earlier one for that shipment.
+every event so far, and the new adjustment replaces any earlier one for that shipment. To invoice as
+readings arrive, give it a ledger of what was already billed, and it posts only what's due.
 
 ## The command
     stet build
@@ -26,7 +27,50 @@ That prints demo/statement.txt, which ends:
 input. The exit code is 1 if a shipment is held (the others are still billed), 2 if an input is
 refused (nothing is billed), and 3 if the output can't be written. If a pipe's reader stops early,
 the command ends with SIGPIPE, as other filters do.
-A million events take about 3 seconds and 1 GB.
+A million events take about 3 seconds and 1 GB, or with a 100 MB ledger 4 seconds and 1.2 GB.
+
+## Invoicing daily
+`--ledger LEDGER` names a file of the postings made so far. The quote counts as invoiced, so a
+shipment's balance is its last posting's `to`, or else its quoted total. If its billed total
+differs, it gets one posting for the difference. Otherwise nothing is printed for it. The command
+writes no file. Make an empty ledger once, with `touch ledger.jsonl`, and then each day:
+
+    tmp/main --ledger ledger.jsonl demo/tariffs.json demo/quotes.jsonl demo/events.jsonl
+    tmp/main --ledger ledger.jsonl --json demo/tariffs.json demo/quotes.jsonl demo/events.jsonl \
+      > today.jsonl
+    [ $? -le 1 ] && cat today.jsonl >> ledger.jsonl
+
+The first command prints the statement. The other two append the postings to the ledger, even if
+some shipments are held, but not if the output is incomplete. Invoice the postings in today.jsonl.
+The events file has to have **every event so far**, and not just today's. The demo's statement ends:
+
+    S3: posting 1, credit $46.80, from $475.00 to $428.20
+      billed: local, 1320 lb in the bracket from 1000 lb, P1 class 70
+              linehaul $274.56 + fuel $68.64 + residential $85.00
+      cites w5, P1 weighs 1320 lb (certified scale-7, 2027-01-05T08:25:00.000Z)
+    total: 2 to post, charges $32.53, credits $46.80, 0 held
+
+The JSON has no total. In a posting, `cites` is all that the adjustment now cites, and `drops` has
+each reading that the last posting cited and this one doesn't, with the audit's reason. Only an
+outranked one has `by`, the reading that now governs.
+
+    {"type":"posting","shipment":"S2","number":2,"amount":-20.50,"from":307.50,"to":287.00,"cites":[READING],"drops":[{"reason":"outranked","reading":READING,"by":READING}]}
+
+The ledger's lines may be in any order, and a repeated posting counts once. Blank lines, `held`
+lines and the postings of a shipment that no quote or event names are passed over. A missing ledger,
+or one with any other kind of line or a malformed one, stops the run with exit code 2.
+
+A held shipment gets no posting, and its earlier ones aren't reversed. A ledger adds two reasons:
+- `{"broken_ledger":2}` gives the lowest number at fault. It's missing though a higher one is there,
+  or two postings that differ have it, or its `amount` isn't `to` less `from`, or its `from` isn't
+  the `to` before it. Posting 1's `from` has to be the quoted total, so a quote that's repriced
+  after a posting is held.
+- `{"missing_event":"f"}` gives a reading's id. The events lack a reading that one of the shipment's
+  postings names, or the withdrawal of one that was dropped as withdrawn.
+
+**A ledger that has lost a shipment's latest postings looks sound, so that money is posted again.**
+So append each run's output before the next run, and keep a copy of the ledger. A missing event
+isn't noticed either, if no posting names it.
 
 ## The inputs
 Units are pounds, inches and dollars. demo/ has a sample of each file.
@@ -79,6 +123,10 @@ scope you like. rebill.stet lists what it exports. It does no input or output. `
 quote, and `rebill_all` takes many. Events that are read from JSON are rounded as the command's are.
 To build one from a device's own number, use `Measurement.read` and `Finding.from_sent`.
 
+`whats_due` takes what `rebill_all` does and a ledger's lines, and gives each shipment a posting, a
+hold or nothing. Append each one's `ledger_line()` to the ledger. A `LedgerLine` is read and written
+as the command's JSON.
+
 ```stet
 import json
 import acme/rebill { Event, Quote, Tariffs }
@@ -92,7 +140,8 @@ pub fn net_cents(tariffs: Str, quote: Str, event_lines: Str) -> Int {
 ```
 
 ## What's proved
-These hold of `rebill`, and of `rebill_all`, which is what the command calls.
+The first three groups hold of `rebill` and `rebill_all`, and the last of `whats_due`. The command
+calls `rebill_all`, or with a ledger `whats_due`.
 
 **Which readings count**
 - The same events give the same adjustments and holds, whatever their order and however often
@@ -131,6 +180,20 @@ These hold of `rebill`, and of `rebill_all`, which is what the command calls.
   it gets just what `rebill` gives for its quote and the whole stream.
 - Neither call panics or overflows on values that their types allow.
 
+**Postings**
+- Once a run's postings are in the ledger, in any order and however often, each shipment that wasn't
+  held has postings that add up to its adjustment, counting each once. The same run again posts
+  nothing, and holds the same shipments. That's so whatever the ledger had before.
+- A shipment that `rebill_all` holds is held for the same reason. Any other is held just if its
+  ledger is broken or an event is missing, as described above. The reason is true, and a broken
+  ledger's number is the lowest at fault.
+- A posting has the next number, goes from the balance to the billed total, is never for $0.00, and
+  cites what the adjustment cites.
+- Its drops are the readings that the last posting cited and it doesn't, with the audit's reasons.
+  One is dropped as withdrawn just if it was. An outranked one's `by` is a reading of the same thing
+  that stands, and that no other beats.
+- The call never panics or overflows.
+
 ## Where the proofs stop
 - They start from the tariffs, quotes and events once those are read, and end at the outcomes that
   the library returns. They take a reading's word for whether its device was certified.
@@ -142,13 +205,16 @@ These hold of `rebill`, and of `rebill_all`, which is what the command calls.
   no device was meant for one that's still on its way.
 - A class comes from the weight and size on the bill, of which one may be measured and the other
   declared.
+- They only know of the postings in the ledger, and not of what was really invoiced.
 - They say nothing about time or memory.
 
 ## What's only tested
 - Which of two readings that tie in every way is cited, and which of two brackets that cost the same
   is shown. That the choice doesn't depend on the events' order is proved.
 - Which reason a hold gives, when several are true.
-- The audit: why each other reading wasn't cited, reused ids, and withdrawals of nothing.
+- The audit's reused ids and withdrawals of nothing, and which reason an uncited reading gets if it
+  wasn't withdrawn.
+- The order of a posting's drops, `ledger_line()`, and that a posting's JSON reads back as it was.
 - Rounding a reading's numbers, telling whether they're impossible, and that no number in a reading
   stops the run.
 - Reading the files and their JSON, with the fields that may be left out, all that the command
@@ -156,8 +222,9 @@ These hold of `rebill`, and of `rebill_all`, which is what the command calls.
 
 A plain model that shares no code with the library checks the totals, the citations, the reasons for
 uncited readings, withdrawals of nothing, and the holds for unclear withdrawals and impossible
-readings, on generated shipments with fractional weights, densities and percentages.
+readings, on generated shipments with fractional weights, densities and percentages. It also checks
+each day's postings, drops and missing events, with the events spread over several runs.
 
 ## What's checked at run time
-Ranges, that classes, brackets and overlength tiers rise, and that a tariff has every rate, are
-checked as the input is read.
+Ranges, that classes, brackets and overlength tiers rise, that a tariff has every rate, and that
+just the outranked drops have `by`, are checked as the input is read.
