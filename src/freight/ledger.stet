@@ -135,7 +135,4 @@ pub proof fn a_chain_has_no_fault(postings: [Posting], quoted: Total, chain: [Po
 pub proof fn has_one_chain(postings: [Posting], quoted: Total, a: [Posting], b: [Posting]) {
   require is_chain_of(a, postings, quoted), is_chain_of(b, postings, quoted)
   claim a == b
-
-  prove every i in 0..a.size { i < b.size and a[i] == b[i] }
-  prove every i in 0..b.size { i < a.size and a[i] == b[i] }
 }

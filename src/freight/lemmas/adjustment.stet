@@ -121,9 +121,5 @@ pub proof fn accounts_for_both(found: Adjustment, a: [Event], b: [Event]) {
       was_reported(a, shipment, reading) == was_reported(b, shipment, reading)
         and is_withdrawn(a, shipment, reading) == is_withdrawn(b, shipment, reading)
     }
-
-    prove every reading: Reading {
-      is_unbeaten(a, shipment, reading) == is_unbeaten(b, shipment, reading)
-    }
   }
 }

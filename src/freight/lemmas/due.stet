@@ -58,9 +58,7 @@ proof fn appending_settles(
   if outcome is :adjustment(found) {
     spec quoted = found.quoted.total
     if due is :held(held) {
-      if held.reason is :missing_event(_) {
-        prove any posting in after { not has_events_of(posting, reported, found.shipment) }
-      } else {
+      if held.reason is :broken_ledger(_) {
         prove every chain: List<Posting> { not is_chain_of(chain, after, quoted) } by {
           if is_chain_of(chain, after, quoted) {
             ledger.a_chain_has_no_fault(before, quoted, chain)
@@ -71,13 +69,14 @@ proof fn appending_settles(
       spec next: Posting? = if due is :post(posting, _) { posting } else { none }
       prove is_next(next, found, before, reported)
       prove if next is some(posting) { has_events_of(posting, reported, found.shipment) }
-      prove every posting in after { has_events_of(posting, reported, found.shipment) }
       prove every chain: List<Posting> {
         if is_chain_of(chain, before, quoted) and completes(next, chain, found, reported) {
           again is :nothing(_)
         }
       } by {
         spec longer = if next is some(posting) { chain + [posting] } else { chain }
+
+        // The new posting extends the chain, which then comes to the adjustment.
         prove is_chain_of(longer, after, quoted)
         prove cents_in(longer) == found.net.units
         nothing_follows(found, reported, after, longer, again)
@@ -102,7 +101,6 @@ proof fn nothing_follows(
   claim due is :nothing(_)
 
   ledger.a_chain_has_no_fault(postings, quoted, chain)
-  prove due is not :held(_)
   prove every other: List<Posting> {
     if is_chain_of(other, postings, quoted) { cents_in(other) == found.net.units }
   } by {
