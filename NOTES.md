@@ -1,7 +1,10 @@
 # Notes
 
 ## Open questions
-None.
+- Should a late certified reading stop an uncertified one that was in time from being billed? Today
+  it doesn't: the ticket says that a late reading can't lower the bill, and that the others are
+  ranked as usual. So rule 2 is taken to be about the readings that count. The closing time sets the
+  certified one aside, as a withdrawal would, and it's listed as late, never as outranked.
 
 ## Rules that must always hold
 1. If what was measured is within tolerance of what I declared, I pay what I was quoted,
@@ -20,14 +23,24 @@ None.
 10. Nothing is billed twice or left out. Once a run's postings are in the ledger, each shipment that
     wasn't held has postings that add up to its one adjustment, however its events were spread over
     runs, and the same run again posts nothing.
+11. I'm never billed on a reading that was taken after my quote closed.
 
 ## Other rules
+- A reading is late if its `at` is after its quote's `closes`, whenever it arrived or the run is.
+  One at that very instant is in time. Anything finer than a microsecond is dropped from both.
+- A late reading isn't ranked or billed on, whichever way it would move the bill, and holds nothing
+  up by being impossible or naming an unknown zone or service. It's listed as late, unless it was
+  withdrawn. It still counts as a use of its id, so it can make a withdrawal unclear.
+- Adding, moving or removing `closes` isn't repricing the quote, and any difference is posted. A
+  cited reading that's now late is dropped as late, with no `by`, and has to stay in the events.
+- Quotes differ if only one has `closes`, or they close at different instants.
+- A `closes` that's null or isn't a time stops the run. A null `total` counts as left out.
 - Of two readings that are both certified, or both not, the later governs. Times are trusted, so one
-  dated 2099 governs until it's withdrawn. At the same instant, it's an impossible one, then the one
-  that reports less, or for zones the first id. That can be the dearer one, even if the other
-  confirms the quote.
-- An uncertified device may overrule the shipper, where no certified device measured the same thing.
-  The citation shows that it wasn't certified.
+  dated 2099 governs until it's withdrawn, unless it's late. At the same instant, it's an impossible
+  one, then the one that reports less, or for zones the first id. That can be the dearer one, even
+  if the other confirms the quote.
+- An uncertified device may overrule the shipper, where no certified device measured the same thing
+  in time. The citation shows that it wasn't certified.
 - Tolerance is for each pallet, so small differences never add up to a correction, and opposite ones
   don't cancel.
 - A difference of exactly the tolerance is within it. Beyond it, the whole measured value is billed.
