@@ -622,3 +622,101 @@ test "a ledger that's missing, or has a bad line, stops the run" with scenarios 
     }
   })
 }
+
+const noon: Str = `"2027-01-05T12:00:00Z"`
+const noon_in_new_york: Str = `"2027-01-05T07:00:00-05:00"`
+
+// `closes` is JSON.
+fn quotes_closing(closes: Str) -> Text {
+  demo_quotes.replace(`"S2",`, `"S2","closes":` + closes + ",")
+}
+
+fn with_s2_closing_at_noon(scene: fn()) {
+  with_demo(() => {
+    write_file("quotes", quotes_closing(noon))
+    scene()
+  })
+}
+
+// S2's statement, without the two invoices.
+fn s2_summary(events: Str) -> List<Text> {
+  lines = s2_lines(events)
+  if lines[0].ends_with(" stands") { lines } else { [lines[0]] + lines[5..] }
+}
+
+fn afternoon_scale() -> Text { weighing("k", "scale-7", true, "13:00", "750.00") }
+
+test "a reading is in time at the instant that its quote closes, and no later" with scenarios {
+  with_demo(() => {
+    write_file("quotes", quotes_closing(each(noon, noon_in_new_york)))
+    in_time = weighing("e", "scale-7", true, "12:00", "700.00")
+    expect s2_summary(in_time) == [
+      "S2: charge $41.00, from $246.00 to $287.00",
+      "  cites e, P1 weighs 700 lb (certified scale-7, 2027-01-05T12:00:00.000Z)",
+    ]
+
+    late = in_time.replace(":00Z", ":00.000001Z")
+    expect s2_summary(late) == [
+      "S2: the quote of $246.00 stands",
+      "  late: e, P1 weighs 700 lb (certified scale-7, 2027-01-05T12:00:00.000001Z)",
+    ]
+    printed = run_command("--json tariffs quotes -", input: late).stdout.lines()[1]
+    expect json.parse(printed).at("audit").at("uncited").json()
+      == `[{"reason":"late","reading":` + cited_form(late) + "}]"
+  })
+}
+
+test "a late reading doesn't outrank one that was in time" with scenarios {
+  with_s2_closing_at_noon(() => {
+    expect s2_summary(scale() + afternoon_scale()) == [
+      "S2: charge $41.00, from $246.00 to $287.00",
+      "  cites c, P1 weighs 700 lb (certified scale-7, 2027-01-05T08:00:00.000Z)",
+      "  late: k, P1 weighs 750 lb (certified scale-7, 2027-01-05T13:00:00.000Z)",
+    ]
+
+    write_file("quotes", demo_quotes)
+    expect s2_summary(scale() + afternoon_scale()) == [
+      "S2: charge $61.50, from $246.00 to $307.50",
+      "  cites k, P1 weighs 750 lb (certified scale-7, 2027-01-05T13:00:00.000Z)",
+      "  outranked: c, P1 weighs 700 lb (certified scale-7, 2027-01-05T08:00:00.000Z)",
+    ]
+  })
+}
+
+test "a late reading neither lowers the bill nor adds a service" with scenarios {
+  with_s2_closing_at_noon(() => {
+    liftgate = weighing("s", "driver-31", false, "16:00", "N")
+      .replace(Measured.pounds.finding, `"service","service":"liftgate","provided":true`)
+    expect s2_summary(weighing("l", "scale-7", true, "13:00", "550") + liftgate) == [
+      "S2: the quote of $246.00 stands",
+      "  late: l, P1 weighs 550 lb (certified scale-7, 2027-01-05T13:00:00.000Z)",
+      "  late: s, liftgate provided (uncertified driver-31, 2027-01-05T16:00:00.000Z)",
+    ]
+  })
+}
+
+test "a late reading that can't be billed on holds nothing up" with scenarios {
+  with_s2_closing_at_noon(() => {
+    empty = weighing("x", "scale-7", true, "14:00", "0")
+    stray = weighing("y", "scale-7", true, "14:00", "700").replace("P1", "P9")
+    mars = weighing("z", "scale-7", true, "14:00", "N")
+      .replace(Measured.pounds.finding, `"zone","zone":"mars"`)
+    expect s2_summary(scale() + empty + stray + mars) == [
+      "S2: charge $41.00, from $246.00 to $287.00",
+      "  cites c, P1 weighs 700 lb (certified scale-7, 2027-01-05T08:00:00.000Z)",
+      "  late: x, P1 weighs 0 lb (certified scale-7, 2027-01-05T14:00:00.000Z)",
+      "  late: y, P9 weighs 700 lb (certified scale-7, 2027-01-05T14:00:00.000Z)",
+      "  late: z, delivered to mars (certified scale-7, 2027-01-05T14:00:00.000Z)",
+    ]
+  })
+}
+
+test "a late reading that's withdrawn is listed as withdrawn" with scenarios {
+  with_s2_closing_at_noon(() => {
+    expect s2_summary(scale() + afternoon_scale() + withdrawal("c") + withdrawal("k")) == [
+      "S2: the quote of $246.00 stands",
+      "  withdrawn: c, P1 weighs 700 lb (certified scale-7, 2027-01-05T08:00:00.000Z)",
+      "  withdrawn: k, P1 weighs 750 lb (certified scale-7, 2027-01-05T13:00:00.000Z)",
+    ]
+  })
+}

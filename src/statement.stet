@@ -134,6 +134,7 @@ table reason_text(reason: Reason) -> Str {
   :outranked         => "outranked"
   :withdrawn         => "withdrawn"
   :unknown_pallet    => "no such pallet in the quote"
+  :late              => "late"
 }
 
 fn hold_text(hold: Hold) -> Text {

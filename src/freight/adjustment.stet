@@ -22,7 +22,8 @@ pub data Quote {
   tariff: Name,
   terms: Terms,
   declared: Load,
-  total: Dollars?,  // If it's given, it has to be what the tariff makes of the rest.
+  total: Dollars?,         // If it's given, it has to be what the tariff makes of the rest.
+  closes: Moment? = none,  // A reading that's taken after this is late, and isn't billed on.
 }
 
 pub Quote is Json
@@ -148,7 +149,7 @@ pub fn rebill(tariffs: Tariffs, quote: Quote, reported: [Event]) -> Adjustment f
     fail :unclear_withdrawal(id)
   }
 
-  governing = evidence.governing(history, quote.shipment)
+  governing = evidence.governing(history, quote.shipment, quote.closes)
   proof finds_what_is_impossible(tariff, quote, reported, history)
   if impossible_among(tariff, quote, governing) is some(reading) {
     fail :impossible_reading(reading.id)
@@ -179,7 +180,7 @@ fn audit_of(
   history: [Event],
   governing: Map<Subject, Reading>,
 ) -> Audit {
-  audit.audit(history, quote.shipment, governing, reading => {
+  audit.audit(history, quote.shipment, quote.closes, governing, reading => {
     compare(tariff.tolerance, quote.declared, reading.finding)
   })
 }

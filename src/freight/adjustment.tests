@@ -213,9 +213,10 @@ test "a quote and a reading both take any name but an empty one" (place: Named, 
   expect (quote is none, finding is none) == (name.is_empty(), name.is_empty())
 }
 
-test "a quote may leave out only its discount, its services and its total" {
+test "a quote may leave out only its discount, its services, its total and when it closes" {
   bare = json.decode<Quote>(quote_json.replace(`"services"`, `"_"`))
   expect (bare.terms.discount_percent, bare.declared.services.size, bare.total) == (0, 0, none)
+  expect bare.closes is none
 
   // `json.decode` skips a field that it doesn't know, so renaming one leaves it out.
   field = each(
@@ -236,4 +237,42 @@ test "a quote may leave out only its discount, its services and its total" {
     cause: :missing,
     ..,
   }
+}
+
+fn closed_at_minute_1(reported: [Event]) -> Adjustment {
+  rebill(sample_tariffs(), Quote { ..sample_quote(), closes: samples.at(1) }, reported)
+}
+
+test "a late reading is listed as late, and changes nothing, whatever it found" {
+  found = each(
+    weight("p", 900),
+    weight("p", 400),
+    weight("q", 288),
+    weight("x", 1),
+    size("p", inches(48, 48, 60)),
+    sent_weight("p", "0"),
+    sent_height("p", "0"),
+    zone("far"),
+    zone("moon"),
+    service("residential", false),
+    service("crane", true),
+  )
+  in_time = uncertified("a", 1, weight("p", 430))
+  adjustment = closed_at_minute_1([in_time, certified("z", 2, found)])
+  expect adjustment.billed == rebilled([in_time]).billed
+  expect adjustment.audit.uncited.map(entry => "{entry.reading.id} {entry.reason}") == ["z late"]
+}
+
+test "a late reading doesn't lift the hold for an impossible one that was in time" {
+  reported = [certified("z", 1, sent_weight("p", "0")), certified("a", 2, weight("p", 400))]
+  expect closed_at_minute_1(reported) fails :impossible_reading("z")
+}
+
+test "a late reading counts as a use of its id" {
+  reported = [certified("a", 1, weight("p", 430)), uncertified("a", 2, weight("p", 900))]
+  expect closed_at_minute_1(reported).audit.reused_ids == ["a"]
+  expect closed_at_minute_1(reported + [withdrawal("a")]) fails :unclear_withdrawal("a")
+
+  found = closed_at_minute_1([reported[1], withdrawal("a"), withdrawal_for("forklift", "a")]).audit
+  expect found.unmatched_withdrawals.is_empty() and found.unmatched_device_withdrawals.is_empty()
 }

@@ -2,9 +2,9 @@
 import json { Json }
 import ./corrections { Comparison }
 import ./events { Event, Reading }
-import ./evidence { DeviceId, Subject, device_id, subject_of, was_reported }
+import ./evidence { DeviceId, Subject, device_id, is_late, subject_of, was_reported }
 
-pub type Reason = agrees_with_quote | outranked | withdrawn | unknown_pallet
+pub type Reason = agrees_with_quote | outranked | withdrawn | unknown_pallet | late
 
 pub data Uncited { reason: Reason, reading: Reading }
 
@@ -21,18 +21,20 @@ pub Audit is Json { omits_defaults = true }
 pub fn audit(
   history: [Event],
   shipment: Str,
+  closes: Moment?,
   governing: Map<Subject, Reading>,
   compare: fn(Reading) -> Comparison,
 ) -> Audit {
   claim every entry in result.uncited {
     was_reported(history, shipment, entry.reading)
-      and reason_for(history, shipment, governing, entry.reading, compare(entry.reading))
+      and reason_for(history, shipment, closes, governing, entry.reading, compare(entry.reading))
         == entry.reason
   }
 
   claim every reading: Reading {
     if was_reported(history, shipment, reading)
-        and reason_for(history, shipment, governing, reading, compare(reading)) is not none {
+        and reason_for(history, shipment, closes, governing, reading, compare(reading))
+          is not none {
       any entry in result.uncited { entry.reading == reading }
     }
   }
@@ -47,19 +49,20 @@ pub fn audit(
   for done, reading in readings {
     invariant every entry in uncited {
       readings.has(entry.reading)
-        and reason_for(history, shipment, governing, entry.reading, compare(entry.reading))
+        and reason_for(history, shipment, closes, governing, entry.reading, compare(entry.reading))
           == entry.reason
     }
 
     invariant every i in 0..done {
-      reason_for(history, shipment, governing, readings[i], compare(readings[i])) is none
+      reason_for(history, shipment, closes, governing, readings[i], compare(readings[i])) is none
         or any entry in uncited { entry.reading == readings[i] }
     }
 
     uses_of_id.increment(reading.id)
     if withdrawn.device_ids.has(device_id(reading)) { matched.add(device_id(reading)) }
     governs = governing.get(subject_of(reading)) is some(winner) and winner == reading
-    if reason_not_cited(withdrawn.takes(reading), governs, compare(reading)) is some(reason) {
+    late = is_late(reading, closes)
+    if reason_not_cited(withdrawn.takes(reading), late, governs, compare(reading)) is some(reason) {
       uncited.push(Uncited { reason, reading })
     }
   }
@@ -75,20 +78,28 @@ pub fn audit(
 pub spec fn reason_for(
   history: [Event],
   shipment: Str,
+  closes: Moment?,
   governing: Map<Subject, Reading>,
   reading: Reading,
   comparison: Comparison,
 ) -> Reason? {
   if evidence.is_withdrawn(history, shipment, reading) { return :withdrawn }
+  if not evidence.is_in_time(reading, closes) { return :late }
   if comparison == :unknown_pallet { return :unknown_pallet }
   if governing.get(subject_of(reading)) != reading { return :outranked }
   if comparison == :agrees { :agrees_with_quote } else { none }
 }
 
-table reason_not_cited(is_withdrawn: Bool, governs: Bool, comparison: Comparison) -> Reason? {
-  true | _     | _                       => :withdrawn
-  _    | _     | :unknown_pallet         => :unknown_pallet
-  _    | false | _                       => :outranked
-  _    | true  | :agrees                 => :agrees_with_quote
-  _    | true  | :differs or :impossible => none  // It's cited, or it holds the shipment.
+table reason_not_cited(
+  is_withdrawn: Bool,
+  late: Bool,
+  governs: Bool,
+  comparison: Comparison,
+) -> Reason? {
+  true | _    | _     | _                       => :withdrawn
+  _    | true | _     | _                       => :late
+  _    | _    | _     | :unknown_pallet         => :unknown_pallet
+  _    | _    | false | _                       => :outranked
+  _    | _    | true  | :agrees                 => :agrees_with_quote
+  _    | _    | true  | :differs or :impossible => none  // It's cited, or it holds the shipment.
 }

@@ -96,6 +96,15 @@ pub spec fn stands(events: [Event], shipment: Str, reading: Reading) -> Bool {
   was_reported(events, shipment, reading) and not is_withdrawn(events, shipment, reading)
 }
 
+pub spec fn is_in_time(reading: Reading, closes: Moment?) -> Bool {
+  if closes is some(deadline) { reading.at <= deadline } else { true }
+}
+
+// Only these readings are ranked.
+pub spec fn counts(events: [Event], shipment: Str, closes: Moment?, reading: Reading) -> Bool {
+  stands(events, shipment, reading) and is_in_time(reading, closes)
+}
+
 // Every reading stands, unless there's a withdrawal that can only have meant its own device.
 pub spec fn loses_no_reading(events: [Event], shipment: Str) -> Bool {
   opaque
@@ -246,20 +255,27 @@ pub fn readings_of(events: [Event], shipment: Str) -> List<Reading> {
   })
 }
 
+// The reading was taken after its quote closed.
+pub fn is_late(reading: Reading, closes: Moment?) -> Bool {
+  closes is some(deadline) and reading.at > deadline
+}
+
 // Returns the reading that governs each subject. If two tie, it's the first in `events`.
-pub fn governing(events: [Event], shipment: Str) -> Map<Subject, Reading> {
+pub fn governing(events: [Event], shipment: Str, closes: Moment?) -> Map<Subject, Reading> {
   claim every subject, reading in result {
-    subject_of(reading) == subject and stands(events, shipment, reading)
+    subject_of(reading) == subject and counts(events, shipment, closes, reading)
   }
 
   claim every reading: Reading {
-    if stands(events, shipment, reading) {
+    if counts(events, shipment, closes, reading) {
       result.get(subject_of(reading)) is some(winner) and not outranks(reading, winner)
     }
   }
 
   withdrawn = withdrawn_from(events, shipment)
-  best_by_subject(readings_of(events, shipment).filter(reading => not withdrawn.takes(reading)))
+  ranked = readings_of(events, shipment)
+    .filter(reading => not withdrawn.takes(reading) and not is_late(reading, closes))
+  best_by_subject(ranked)
 }
 
 fn best_by_subject(readings: [Reading]) -> Map<Subject, Reading> {

@@ -2,8 +2,8 @@ import ./samples {
   certified, cube, inches, service, size, uncertified, weight, withdrawal, withdrawal_for, zone,
 }
 
-fn governing_ids(reported: [Event]) -> Text {
-  governing(reported, "S").map((_, reading) => reading.id).join(" ")
+fn governing_ids(reported: [Event], closes: Moment? = none) -> Text {
+  governing(reported, "S", closes).map((_, reading) => reading.id).join(" ")
 }
 
 test "a certified reading beats an uncertified one, however late that is" {
@@ -54,7 +54,8 @@ test "a withdrawal that names a device takes only that device's readings, whenev
   dock = certified("a", 1, weight("p", 500))
   forklift = uncertified("a", 1, weight("q", 400))
   gone = withdrawal_for("forklift", "a")
-  expect governing([dock, forklift, gone], "S").values().map(reading => reading.device) == ["dock"]
+  expect governing([dock, forklift, gone], "S", none).values().map(reading => reading.device)
+    == ["dock"]
   expect governing_ids([gone, forklift, uncertified("a", 2, zone("far"))]) == ""
   expect governing_ids([gone, uncertified("b", 2, zone("far"))]) == "b"
   expect governing_ids([forklift, withdrawal_for("forklift", "a", shipment: "T")]) == "a"
@@ -66,4 +67,14 @@ test "another shipment's events don't count, even with the same ids" {
     withdrawal("a", shipment: "T"),
     certified("b", 2, weight("p", 400), shipment: "T"),
   ]) == "a"
+}
+
+test "only the readings that were in time are ranked" {
+  reported = [
+    uncertified("a", 1, weight("p", 500)),
+    certified("b", 2, weight("p", 400)),
+    certified("c", 3, weight("p", 450)),
+  ]
+  expect [0, 1, 2, 3].map(minute => governing_ids(reported, samples.at(minute)))
+    == ["", "a", "b", "c"]
 }

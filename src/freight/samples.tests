@@ -107,4 +107,4 @@ pub fn withdrawal_for(device: Name, id: Name, shipment: Name = "S") -> Event {
   :withdrawal(Withdrawal { shipment, id, device })
 }
 
-fn at(minute: Int) -> Moment { Moment.epoch() + 1m * minute }
+pub fn at(minute: Int) -> Moment { Moment.epoch() + 1m * minute }

@@ -5,9 +5,9 @@ proof fn cites_the_best(tariff: Tariff, quote: Quote, reported: [Event], history
     stands(history, quote.shipment, reading) == stands(reported, quote.shipment, reading)
   }
 
-  require evidence.governing(history, quote.shipment) returns _
+  require evidence.governing(history, quote.shipment, quote.closes) returns _
 
-  spec governing = evidence.governing(history, quote.shipment)
+  spec governing = evidence.governing(history, quote.shipment, quote.closes)
   spec cited = differing(tariff, quote, governing)
   claim every reading in cited { stands(reported, quote.shipment, reading) }
   claim every reading in cited { is_unbeaten(reported, quote.shipment, reading) }
@@ -51,9 +51,9 @@ proof fn finds_what_is_impossible(
     stands(history, quote.shipment, reading) == stands(reported, quote.shipment, reading)
   }
 
-  require evidence.governing(history, quote.shipment) returns _
+  require evidence.governing(history, quote.shipment, quote.closes) returns _
 
-  spec governing = evidence.governing(history, quote.shipment)
+  spec governing = evidence.governing(history, quote.shipment, quote.closes)
   spec found = impossible_among(tariff, quote, governing)
   claim if found is some(reading) { is_unbeaten(reported, quote.shipment, reading) }
   claim (found is not none) == is_governed_by_impossible(quote, reported)
@@ -70,9 +70,9 @@ proof fn finds_what_is_impossible(
 
 proof fn audit_is_complete(tariff: Tariff, quote: Quote, reported: [Event], history: [Event]) {
   require agree_about(history, reported, quote.shipment)
-  require evidence.governing(history, quote.shipment) returns _
+  require evidence.governing(history, quote.shipment, quote.closes) returns _
 
-  spec governing = evidence.governing(history, quote.shipment)
+  spec governing = evidence.governing(history, quote.shipment, quote.closes)
 
   require impossible_among(tariff, quote, governing) is none
 
