@@ -720,3 +720,36 @@ test "a late reading that's withdrawn is listed as withdrawn" with scenarios {
     ]
   })
 }
+
+test "a closing time that's null, or isn't a time, stops the run" with scenarios {
+  not_a_time = "must be a date and time, such as 2026-01-02T03:04:05Z"
+  (closes, error) = each(
+    ("null", "is null"),
+    (`"2027-01-05"`, not_a_time),
+    (`"soon"`, not_a_time),
+    (`"2027-01-05T12:00:00"`, not_a_time),
+    ("1799150400000", not_a_time),
+  )
+  with_demo(() => {
+    write_file("quotes", quotes_closing(closes))
+    expect run_command("tariffs quotes events") == refused("quotes, line 2: closes: {error}")
+  })
+}
+
+test "two quotes differ unless they close at the same instant" with scenarios {
+  with_demo(() => {
+    for others in [Text(demo_quotes), quotes_closing(`"2027-01-05T13:00:00Z"`)] {
+      write_file("quotes", quotes_closing(noon) + others)
+      run = run_command("--json tariffs quotes -", input: scale())
+      expect (run.exit_code, run.stderr) == (1, "rebill: held 1 of 3 shipments\n")
+      expect run.stdout.lines()[1]
+        == `{"type":"held","shipment":"S2","reason":"conflicting_quotes"}`
+    }
+
+    write_file("quotes", quotes_closing(noon) + quotes_closing(noon_in_new_york))
+    expect s2_summary(scale()) == [
+      "S2: charge $41.00, from $246.00 to $287.00",
+      "  cites c, P1 weighs 700 lb (certified scale-7, 2027-01-05T08:00:00.000Z)",
+    ]
+  })
+}

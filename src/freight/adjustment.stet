@@ -28,6 +28,31 @@ pub data Quote {
 
 pub Quote is Json
 
+// A quote's JSON. A sender that lost the closing time mustn't be taken to mean that there's none,
+// so only the total may be null.
+data SentQuote {
+  shipment: Name,
+  tariff: Name,
+  terms: Terms,
+  declared: Load,
+  total: Dollars??,
+  closes: Moment?,
+}
+
+pub SentQuote is Json { null_is_none = false }
+
+pub Quote is StandIn {
+  fn from_stand_in(take sent: SentQuote) -> Quote? {
+    SentQuote { shipment, tariff, terms, declared, total, closes } = take sent
+    Quote { shipment, tariff, terms, declared, total: total else none, closes }
+  }
+
+  fn stand_in(self) -> SentQuote {
+    Quote { shipment, tariff, terms, declared, total, closes } = self
+    SentQuote { shipment, tariff, terms, declared, total: total.map(given => some(given)), closes }
+  }
+}
+
 // The difference between two invoices' totals.
 pub type Net = Dollars where -2_000_000_000_000_000 <= it <= 2_000_000_000_000_000
 

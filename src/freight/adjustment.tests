@@ -276,3 +276,16 @@ test "a late reading counts as a use of its id" {
   found = closed_at_minute_1([reported[1], withdrawal("a"), withdrawal_for("forklift", "a")]).audit
   expect found.unmatched_withdrawals.is_empty() and found.unmatched_device_withdrawals.is_empty()
 }
+
+test "a null total counts as left out" {
+  with_null = quote_json.replace(`"tariff"`, `"total":null,"tariff"`)
+  expect json.decode_strict<Quote>(with_null) == json.decode_strict<Quote>(quote_json)
+}
+
+test "any quote reads back as it was written, with no nulls" (total: Dollars?, closes: Moment?) {
+  quote = Quote { ..sample_quote(), total, closes }
+  written = json.encode(quote)
+  expect json.decode_strict<Quote>(written) == quote
+  expect (written.contains("total"), written.contains("closes"))
+    == (total is not none, closes is not none)
+}
