@@ -83,3 +83,13 @@ test "another project can keep a ledger as JSON, and post only what's due" {
   expect amounts == [61.50, -20.50]
   expect saved[1].starts_with(`{"type":"posting","shipment":"S2","number":2,"amount":-20.50,`)
 }
+
+test "another project can close a quote" {
+  reported = [weighed("700")]
+  in_time = Quote { ..quotes()[1], closes: Moment.epoch() }
+  expect rebill.rebill(tariffs(), in_time, reported).net == 41
+
+  closed = rebill.rebill(tariffs(), Quote { ..in_time, closes: Moment.epoch() - 1us }, reported)
+  expect closed.net == 0
+  expect closed.audit.uncited.map(entry => entry.reason) == [rebill.Reason.late]
+}

@@ -753,3 +753,24 @@ test "two quotes differ unless they close at the same instant" with scenarios {
     ]
   })
 }
+
+test "closing a quote credits what was posted on a reading that's now late" with scenarios {
+  with_demo(() => {
+    var ledger = ""
+    expect post(edit ledger, afternoon_scale())[0]
+      == "S2: posting 1, charge $61.50, from $246.00 to $307.50"
+
+    write_file("quotes", quotes_closing(noon))
+    lines = post(edit ledger, afternoon_scale())
+    expect lines[0] == "S2: posting 2, credit $61.50, from $307.50 to $246.00"
+    expect lines[3]
+      == "  drops k, P1 weighs 750 lb (certified scale-7, 2027-01-05T13:00:00.000Z): late"
+    expect ledger.ends_with(
+      `"cites":[],"drops":[{"reason":"late","reading":` + cited_form(afternoon_scale()) + "}]}\n"
+    )
+
+    expect post(edit ledger, afternoon_scale() + scale())[0]
+      == "S2: posting 3, charge $41.00, from $246.00 to $287.00"
+    expect ledger.ends_with(`"cites":[` + cited_form(scale()) + "],\"drops\":[]}\n")
+  })
+}

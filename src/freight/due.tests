@@ -98,3 +98,38 @@ test "a shipment's postings are passed over only if nothing names it" {
   expect run(edit lines, [], quote: sample_quote("T")) == "nothing"
   expect run(edit lines, [heavy()], quote: sample_quote("T")) == "no_quote; nothing"
 }
+
+fn closing(minute: Int) -> Quote { Quote { ..sample_quote(), closes: samples.at(minute) } }
+
+test "adding, moving or removing the closing time posts the difference" {
+  reported = [heavy(), certified("k", 3, weight("p", 450))]
+  var lines = List<LedgerLine>()
+  expect run(edit lines, reported) == "1: 22.00 to 365.00, cites k"
+  expect run(edit lines, reported, quote: closing(3)) == "nothing"
+  expect run(edit lines, reported, quote: closing(2)) == "2: -8.80 to 356.20, cites f, drops k late"
+  expect run(edit lines, reported, quote: closing(0)) == "3: -13.20 to 343.00, drops f late"
+  expect run(edit lines, reported, quote: closing(1)) == "4: 13.20 to 356.20, cites f"
+  expect run(edit lines, reported) == "5: 8.80 to 365.00, cites k, drops f outranked by k"
+}
+
+test "a drop is never outranked by a late reading" {
+  var lines = after_heavy()
+  reported = [heavy(), certified("a", 2, weight("p", 401)), certified("b", 3, weight("p", 450))]
+  expect run(edit lines, reported, quote: closing(2))
+    == "2: -13.20 to 343.00, drops f outranked by a"
+}
+
+test "a reading that was dropped as late has to be there, and may be withdrawn" {
+  var lines = after_heavy()
+  expect run(edit lines, [heavy()], quote: closing(0)) == "2: -13.20 to 343.00, drops f late"
+  expect run(edit lines, [], quote: closing(0)) == `missing_event("f")`
+  expect run(edit lines, [heavy(), withdrawal("f")], quote: closing(0)) == "nothing"
+}
+
+test "a reading that was dropped as withdrawn still needs its withdrawal once it's late" {
+  var lines = after_heavy()
+  reported = [heavy(), withdrawal("f")]
+  expect run(edit lines, reported) == "2: -13.20 to 343.00, drops f withdrawn"
+  expect run(edit lines, reported, quote: closing(0)) == "nothing"
+  expect run(edit lines, [heavy()], quote: closing(0)) == `missing_event("f")`
+}
