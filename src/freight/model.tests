@@ -79,6 +79,10 @@ data Report { shipment: Two, id: Few, device: Device, certified: Bool, minute: T
 data Retraction { shipment: Two, id: Few, device: Device? }
 data Facts { weights: [Weight; 2], shapes: [Shape; 2], is_far: Bool, extras: [Bool; 2] }
 
+// The minute at which each shipment's quote closes. That's before, at or after each report's.
+type Closing = Int where -1 <= it <= 1
+type Closings = [Closing?; 2]
+
 data Deal {
   near_rates: [[RateCents; 3]; 3],  // by bracket and then class. They needn't fall as either rises.
   near_minimum: RateCents,
@@ -188,6 +192,7 @@ fn takes(gone: Retraction, report: Report) -> Bool {
 // that govern.
 fn model_facts(
   declared: Facts,
+  closes: Closing?,
   reports: [Report],
   retractions: [Retraction],
 ) -> (Facts, Map<Report, Text>, List<Report>) {
@@ -196,6 +201,11 @@ fn model_facts(
   for report in Set.of(reports).keys().sorted_by(precedence) {
     if retractions.any(gone => takes(gone, report)) {
       fates[report] = "withdrawn"
+      continue
+    }
+
+    if closes is some(minute) and report.minute > minute {
+      fates[report] = "late"
       continue
     }
 
@@ -253,7 +263,7 @@ fn model_posting(posted: [Posted], net: Int, fates: Map<Report, Text>) -> Posted
   drops = before.filter(report => not cites.has(report)).map(report => {
     // The fates are in order of precedence.
     winner = fates.keys().first_where(other => {
-      subject(other.seen) == subject(report.seen) and fates[other] != "withdrawn"
+      subject(other.seen) == subject(report.seen) and fates[other] is not "withdrawn" | "late"
     })
 
     reason = fates[report]
@@ -290,7 +300,7 @@ fn tariffs_for(deal: Deal) -> Tariffs {
   Map.of_pairs([("t", rates)])
 }
 
-fn quote_for(shipment: Int, deal: Deal, facts: Facts) -> Quote {
+fn quote_for(shipment: Int, deal: Deal, facts: Facts, closes: Closing?) -> Quote {
   pallets = Map.of([0, 1], p => {
     (
       Name("p{p}"),
@@ -312,6 +322,7 @@ fn quote_for(shipment: Int, deal: Deal, facts: Facts) -> Quote {
     },
     declared: Load { zone: zone_name(facts.is_far), pallets, services },
     total: Dollars.units(model_cents(deal, facts)),
+    closes: closes.map(minute => samples.at(minute)),
   }
 }
 
@@ -351,6 +362,7 @@ fn withdrawal_for(gone: Retraction) -> Event {
 fn check_run(
   deal: Deal,
   declared: [Facts; 2],
+  closes: Closings,
   reports: [Report],
   retractions: [Retraction],
   seed: u32,
@@ -360,14 +372,14 @@ fn check_run(
   reported += reported.filter(_ => rng.below(2) == 0)
   rng.shuffle(edit reported)
 
-  outcomes =
-    rebill_all(tariffs_for(deal), [0, 1].map(s => quote_for(s, deal, declared[s])), reported)
+  quotes = [0, 1].map(s => quote_for(s, deal, declared[s], closes[s]))
+  outcomes = rebill_all(tariffs_for(deal), quotes, reported)
   expect outcomes.size == 2
   var remedies = List<Retraction>()
   for s in 0..2 {
     own = reports.filter(report => report.shipment == s)
     withdrawn = retractions.filter(gone => gone.shipment == s)
-    (facts, fates, impossible) = model_facts(declared[s], own, withdrawn)
+    (facts, fates, impossible) = model_facts(declared[s], closes[s], own, withdrawn)
     holds = in_doubt(own, withdrawn)
         .map(report => (Hold.unclear_withdrawal("r{report.id}"), report))
       + impossible.map(report => (Hold.impossible_reading("r{report.id}"), report))
@@ -409,6 +421,7 @@ type Retractions = List<Retraction> where it.size <= 6
 test "shuffled and repeated events are billed or held as the model says" (
   deal: Deal,
   declared: [Facts; 2],
+  closes: Closings,
   reports: List<Report>,
   retractions: Retractions,
   seed: u32,
@@ -416,7 +429,7 @@ test "shuffled and repeated events are billed or held as the model says" (
   // The holds are cleared up in turn, so that every case ends with two bills to compare.
   var sent: List<Retraction> = retractions
   loop {
-    remedies = check_run(deal, declared, reports, sent, seed)
+    remedies = check_run(deal, declared, closes, reports, sent, seed)
     if remedies.is_empty() { break }
     sent += remedies
   }
@@ -438,18 +451,19 @@ fn check_day(
   edit books: Books,
   deal: Deal,
   declared: [Facts; 2],
+  closes: Closings,
   reports: [Report],
   retractions: [Retraction],
   edit rng: random.Rng,
 ) {
-  quotes = [0, 1].map(s => quote_for(s, deal, declared[s]))
+  quotes = [0, 1].map(s => quote_for(s, deal, declared[s], closes[s]))
   reported = reports.map(event_for) + retractions.map(withdrawal_for)
   dues = whats_due(tariffs_for(deal), quotes, reported, books.lines)
   expect dues.size == 2
   for s in 0..2 {
     own = reports.filter(report => report.shipment == s)
     withdrawn = retractions.filter(gone => gone.shipment == s)
-    (facts, fates, impossible) = model_facts(declared[s], own, withdrawn)
+    (facts, fates, impossible) = model_facts(declared[s], closes[s], own, withdrawn)
     holds = in_doubt(own, withdrawn).map(report => Hold.unclear_withdrawal("r{report.id}"))
       + impossible.map(report => Hold.impossible_reading("r{report.id}"))
       + model_missing(books.posted[s], own, withdrawn)
@@ -480,7 +494,10 @@ fn check_day(
   rng.shuffle(edit books.lines)
 }
 
-data Day { reports: List<Report>, retractions: Retractions } where reports.size <= 8
+// On some days, the quotes' closing times are added, moved or removed.
+data Day { reports: List<Report>, retractions: Retractions, closes: Closings? }
+  where reports.size <= 8
+
 type Days = List<Day> where it.size <= 5
 
 test "each day's postings and holds are what the model says, even if a run lacks events" (
@@ -490,29 +507,33 @@ test "each day's postings and holds are what the model says, even if a run lacks
   seed: u32,
 ) {
   var books = Books {}, reports = List<Report>(), sent = List<Retraction>(), rng = random.new(seed)
+  var closes: Closings = [none, none]
   for day in days {
+    closes = day.closes else closes
     reports += day.reports
     sent += day.retractions
     loop {
-      check_day(edit books, deal, declared, reports, sent, edit rng)
-      remedies = check_run(deal, declared, reports, sent, seed)
+      check_day(edit books, deal, declared, closes, reports, sent, edit rng)
+      remedies = check_run(deal, declared, closes, reports, sent, seed)
       if remedies.is_empty() { break }
       sent += remedies
     }
 
     some_reports = reports.filter(_ => rng.below(4) > 0)
     some_sent = sent.filter(_ => rng.below(4) > 0)
-    check_day(edit books, deal, declared, some_reports, some_sent, edit rng)
+    check_day(edit books, deal, declared, closes, some_reports, some_sent, edit rng)
   }
 
   // A random choice seldom leaves out just one event.
   for lost in reports {
     var trial = copy books
-    check_day(edit trial, deal, declared, reports.filter(report => report != lost), sent, edit rng)
+    others = reports.filter(report => report != lost)
+    check_day(edit trial, deal, declared, closes, others, sent, edit rng)
   }
 
   for lost in sent {
     var trial = copy books
-    check_day(edit trial, deal, declared, reports, sent.filter(gone => gone != lost), edit rng)
+    others = sent.filter(gone => gone != lost)
+    check_day(edit trial, deal, declared, closes, reports, others, edit rng)
   }
 }
