@@ -125,6 +125,19 @@ assert post(stream) == {}, "the same run posted again"
 undone = post(early, exit_code=1)
 assert undone.keys() == sizes.keys() and all(u["reason"]["missing_event"] for u in undone.values())
 
+# Every quote closes an hour before its first reading, so all that was posted is credited.
+closing = {"closes": "2027-01-05T00:00:00Z"}
+write("quotes", (json.dumps(quote(name, size) | closing) for name, size in sizes.items()))
+third = post(stream)
+for name, size in sizes.items():
+    assert (third[name]["number"], third[name]["amount"]) == (3, -20 * size)
+    drops = [(d["reading"]["id"], d["reason"], d.get("by")) for d in third[name]["drops"]]
+    assert sorted(drops) == sorted((f"a{p}", "late", None) for p in range(size))
+    assert third[name]["cites"] == []
+
+assert post(stream) == {}, "the same run posted again"
+write("quotes", (json.dumps(quote(name, size)) for name, size in sizes.items()))
+
 # One shipment has a long history, which ends where it began.
 count = 100_000
 history = [
