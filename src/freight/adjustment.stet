@@ -9,8 +9,8 @@ import ./corrections {
 }
 import ./events { Event, Finding, Reading, agree_about, has_same_events, history_of }
 import ./evidence {
-  Subject, are_rivals, has_no_doubts, is_in_doubt, is_unbeaten, is_withdrawn, loses_no_reading,
-  stands, subject_of, was_reported,
+  Subject, are_rivals, counts, has_no_doubts, is_in_doubt, is_in_time, is_unbeaten, is_withdrawn,
+  loses_no_reading, stands, subject_of, was_reported,
 }
 import ./invoice { Invoice, Load, Terms, price, price_classed }
 import ./linehaul { ClassedPallets, is_no_heavier }
@@ -113,8 +113,8 @@ pub fn rebill(tariffs: Tariffs, quote: Quote, reported: [Event]) -> Adjustment f
     result.billed == result.quoted and result.net == 0
   }
 
-  // A sound quote stands, and isn't held, unless some reading is out of tolerance or in doubt,
-  // or an impossible one governs.
+  // A sound quote stands, and isn't held, unless a reading that counts is out of tolerance, any is
+  // in doubt, or an impossible one governs.
   claim if is_sound(tariffs, quote)
       and is_within_tolerance(tariffs[quote.tariff], quote, reported)
       and has_no_doubts(reported, quote.shipment)
@@ -127,21 +127,26 @@ pub fn rebill(tariffs: Tariffs, quote: Quote, reported: [Event]) -> Adjustment f
     result.cited.is_empty()
   }
 
-  // A reading is never cited if it was withdrawn, or is within tolerance.
+  // A reading is never cited if it was withdrawn, is late, or is within tolerance.
   claim if succeeds {
     every reading in result.cited {
-      stands(reported, quote.shipment, reading)
+      counts(reported, quote.shipment, quote.closes, reading)
         and contradicts(tariffs[quote.tariff].tolerance, quote.declared, reading.finding)
     }
   }
 
-  // Nor if a better one stands, such as a certified one when it isn't.
+  // Nor if a better one counts, such as a certified one when it isn't.
   claim if succeeds {
-    every reading in result.cited { is_unbeaten(reported, quote.shipment, reading) }
+    every reading in result.cited { is_unbeaten(reported, quote.shipment, quote.closes, reading) }
   }
 
   claim if succeeds {
     misses_no_difference(tariffs[quote.tariff], quote, reported, result.cited)
+  }
+
+  // Nobody is billed on a reading that was taken after their quote closed.
+  claim if succeeds and quote.closes is some(closes) {
+    every reading in result.cited { reading.at <= closes }
   }
 
   // No bill goes without one device's reading because another's was taken back.
@@ -155,7 +160,7 @@ pub fn rebill(tariffs: Tariffs, quote: Quote, reported: [Event]) -> Adjustment f
 
   // What's due is worked out from the citations and the audit alone.
   claim if succeeds {
-    accounts_for(result.cited, result.audit, reported, quote.shipment)
+    accounts_for(result.cited, result.audit, reported, quote.shipment, quote.closes)
   }
 
   // A shipment is only held for a reason that's true.
@@ -210,24 +215,29 @@ fn audit_of(
   })
 }
 
-// Each reading is either cited or listed, and is listed as withdrawn just if it was. One that's
-// cited or agrees with the quote governs, and there's such a rival for each one that's outranked.
+// Each reading is either cited or listed. It's listed as withdrawn just if it was, and otherwise as
+// late just if it was. One that's cited or agrees with the quote governs, and there's such a rival
+// for each one that's outranked.
 pub spec fn accounts_for(
   cited: [Reading],
   listed: Audit,
   reported: [Event],
   shipment: Str,
+  closes: Moment?,
 ) -> Bool {
   opaque
   (every reading: Reading {
     was_reported(reported, shipment, reading)
       == (cited.has(reading) or any entry in listed.uncited { entry.reading == reading })
   })
-    and (every reading in cited { is_unbeaten(reported, shipment, reading) })
+    and (every reading in cited { is_unbeaten(reported, shipment, closes, reading) })
     and (every entry in listed.uncited {
       not cited.has(entry.reading)
         and (entry.reason == :withdrawn) == is_withdrawn(reported, shipment, entry.reading)
-        and (entry.reason != :agrees_with_quote or is_unbeaten(reported, shipment, entry.reading))
+        and (entry.reason is :withdrawn
+          or (entry.reason != :late) == is_in_time(entry.reading, closes))
+        and (entry.reason != :agrees_with_quote
+          or is_unbeaten(reported, shipment, closes, entry.reading))
         and (entry.reason != :outranked or has_winner(cited, listed, entry.reading))
     })
 }
@@ -247,7 +257,7 @@ spec fn is_sound(tariffs: Tariffs, quote: Quote) -> Bool {
 spec fn is_governed_by_impossible(quote: Quote, reported: [Event]) -> Bool {
   opaque
   any reading: Reading {
-    is_unbeaten(reported, quote.shipment, reading)
+    is_unbeaten(reported, quote.shipment, quote.closes, reading)
       and is_impossible_for(quote.declared, reading.finding)
   }
 }
@@ -255,7 +265,7 @@ spec fn is_governed_by_impossible(quote: Quote, reported: [Event]) -> Bool {
 spec fn is_within_tolerance(tariff: Tariff, quote: Quote, reported: [Event]) -> Bool {
   opaque
   every reading: Reading {
-    not stands(reported, quote.shipment, reading)
+    not counts(reported, quote.shipment, quote.closes, reading)
       or not contradicts(tariff.tolerance, quote.declared, reading.finding)
   }
 }
@@ -270,11 +280,11 @@ spec fn misses_no_difference(
 ) -> Bool {
   opaque
   every reading: Reading {
-    if stands(reported, quote.shipment, reading)
+    if counts(reported, quote.shipment, quote.closes, reading)
         and contradicts(tariff.tolerance, quote.declared, reading.finding) {
       any best: Reading {
         are_rivals(best.finding, reading.finding)
-          and is_unbeaten(reported, quote.shipment, best)
+          and is_unbeaten(reported, quote.shipment, quote.closes, best)
           and (cited.has(best) or not contradicts(tariff.tolerance, quote.declared, best.finding))
       }
     }
@@ -287,10 +297,10 @@ spec fn has_cause(tariffs: Tariffs, quote: Quote, reported: [Event], hold: Hold)
     :unknown_tariff(name) => name == quote.tariff and not tariffs.has(name)
     :unknown_zone(name) => tariffs.get(quote.tariff) is some(tariff)
       and not tariff.zones.has(name)
-      and (name == quote.declared.zone or is_found_in_zone(reported, quote.shipment, name))
+      and (name == quote.declared.zone or is_found_in_zone(reported, quote, name))
     :unknown_service(name) => tariffs.get(quote.tariff) is some(tariff)
       and not tariff.services.has(name)
-      and (quote.declared.services.has(name) or is_found_to_use(reported, quote.shipment, name))
+      and (quote.declared.services.has(name) or is_found_to_use(reported, quote, name))
     :quote_mismatch(totals) => tariffs.get(quote.tariff) is some(tariff)
       and price(tariff, quote.terms, quote.declared) returns invoice
       and totals.by_tariff == invoice.total
@@ -300,7 +310,7 @@ spec fn has_cause(tariffs: Tariffs, quote: Quote, reported: [Event], hold: Hold)
       is_in_doubt(reported, quote.shipment, reading) and reading.id == id
     }
     :impossible_reading(id) => any reading: Reading {
-      is_unbeaten(reported, quote.shipment, reading)
+      is_unbeaten(reported, quote.shipment, quote.closes, reading)
         and is_impossible_for(quote.declared, reading.finding)
         and reading.id == id
     }
@@ -308,15 +318,17 @@ spec fn has_cause(tariffs: Tariffs, quote: Quote, reported: [Event], hold: Hold)
   }
 }
 
-spec fn is_found_in_zone(reported: [Event], shipment: Str, zone: Str) -> Bool {
+spec fn is_found_in_zone(reported: [Event], quote: Quote, zone: Str) -> Bool {
   any reading: Reading {
-    is_unbeaten(reported, shipment, reading) and reading.finding is :zone(d) and d.zone == zone
+    is_unbeaten(reported, quote.shipment, quote.closes, reading)
+      and reading.finding is :zone(d)
+      and d.zone == zone
   }
 }
 
-spec fn is_found_to_use(reported: [Event], shipment: Str, service: Str) -> Bool {
+spec fn is_found_to_use(reported: [Event], quote: Quote, service: Str) -> Bool {
   any reading: Reading {
-    is_unbeaten(reported, shipment, reading)
+    is_unbeaten(reported, quote.shipment, quote.closes, reading)
       and reading.finding is :service(u)
       and u.service == service
       and u.provided

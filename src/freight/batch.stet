@@ -41,16 +41,18 @@ pub fn rebill_all(tariffs: Tariffs, quotes: [Quote], reported: [Event]) -> List<
   }
 
   claim every outcome in result {
-    if outcome is :adjustment(found) { is_whole(found, reported) }
+    if outcome is :adjustment(found) {
+      is_whole(found, reported, closes_for(found.shipment, quotes))
+    }
   }
 
   outcomes_of(tariffs, quotes, in_standard_order(reported))
 }
 
 // All that a posting needs of an adjustment.
-pub spec fn is_whole(found: Adjustment, reported: [Event]) -> Bool {
+pub spec fn is_whole(found: Adjustment, reported: [Event], closes: Moment?) -> Bool {
   found.quoted.total.units + found.net.units == found.billed.total.units
-    and accounts_for(found.cited, found.audit, reported, found.shipment)
+    and accounts_for(found.cited, found.audit, reported, found.shipment, closes)
 }
 
 spec fn is_named(shipment: Str, quotes: [Quote], reported: [Event]) -> Bool {
@@ -62,6 +64,12 @@ spec fn quotes_for(shipment: Str, quotes: [Quote]) -> [Quote] {
   quotes.filter(quote => quote.shipment == shipment)
 }
 
+// A shipment is only billed if its quotes are all the same, so the first will do.
+pub spec fn closes_for(shipment: Str, quotes: [Quote]) -> Moment? {
+  quote = quotes_for(shipment, quotes).first() else return none
+  quote.closes
+}
+
 // A shipment whose quotes are all the same gets just what `rebill` makes of the whole stream.
 spec fn is_right(
   outcome: Outcome,
@@ -70,8 +78,8 @@ spec fn is_right(
   reported: [Event],
 ) -> Bool {
   opaque
-  if outcome is :adjustment(whole) and not is_whole(whole, reported) { return false }
   quote = own_quotes.first() else return is_held_for(outcome, :no_quote)
+  if outcome is :adjustment(whole) and not is_whole(whole, reported, quote.closes) { return false }
   if any other in own_quotes { other != quote } { return is_held_for(outcome, :conflicting_quotes) }
   (if rebill(tariffs, quote, reported) returns alone {
     outcome is :adjustment(found) and found == alone
@@ -106,6 +114,7 @@ fn outcomes_of(tariffs: Tariffs, quotes: [Quote], history: [Event]) -> List<Outc
   var shipments = quotes_of.keys() + events_of.keys()
   shipments.sort()
   shipments.dedup()
+  prove every i in 1..shipments.size { shipments[i - 1] < shipments[i] }
   prove every quote in quotes { shipments.has(quote.shipment) }
   prove every event in history { shipments.has(event.shipment()) }
   prove every shipment, group in quotes_of { group.size > 0 and group[0].shipment == shipment }
@@ -158,10 +167,10 @@ fn outcome_of(
 
   prove every stream: List<Event> {
     if agree_about(events_of.get(shipment) else [], stream, shipment) {
-      is_whole(adjustment, stream)
+      is_whole(adjustment, stream, quotes[0].closes)
     }
   } by {
-    accounts_for_both(adjustment, events_of.get(shipment) else [], stream)
+    accounts_for_both(adjustment, quotes[0].closes, events_of.get(shipment) else [], stream)
   }
 
   :adjustment(adjustment)

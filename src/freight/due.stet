@@ -5,7 +5,7 @@ must not panic
 
 import ./adjustment { Adjustment, Hold, Quote }
 import ./audit { Reason }
-import ./batch { Held, Outcome, is_whole, rebill_all }
+import ./batch { Held, Outcome, closes_for, is_whole, rebill_all }
 import ./events { Event, Reading }
 import ./evidence { Subject, is_unbeaten, is_withdrawn, subject_of, was_reported }
 import ./invoice { Invoice }
@@ -38,7 +38,14 @@ pub fn whats_due(
   spec outcomes = rebill_all(tariffs, quotes, reported)
   claim result.size == outcomes.size
   claim every i in 0..result.size {
-    is_due(result[i], outcomes[i], postings_for(outcomes[i].shipment(), lines), reported)
+    shipment = outcomes[i].shipment()
+    is_due(
+      result[i],
+      outcomes[i],
+      postings_for(shipment, lines),
+      reported,
+      closes_for(shipment, quotes),
+    )
   }
 
   postings_of = postings_in(lines).group_by(posting => Text(posting.shipment))
@@ -48,8 +55,14 @@ pub fn whats_due(
 
   stream: ProofOnly<[Event]> = proof_only(reported)
   rebill_all(tariffs, quotes, reported).map(outcome => {
-    due_for(outcome, postings_of.get(outcome.shipment()) else [], stream)
+    closes = closing_time(outcome.shipment(), quotes)
+    due_for(outcome, postings_of.get(outcome.shipment()) else [], stream, closes)
   })
+}
+
+// `proof_only` can't be used inside a closure.
+fn closing_time(shipment: Str, quotes: [Quote]) -> ProofOnly<Moment?> {
+  proof_only(closes_for(shipment, quotes))
 }
 
 fn postings_in(lines: [LedgerLine]) -> List<Posting> {
@@ -58,14 +71,19 @@ fn postings_in(lines: [LedgerLine]) -> List<Posting> {
   lines.filter_map(line => if line is :posting(posting) { posting } else { none })
 }
 
-fn due_for(outcome: Outcome, postings: [Posting], reported: ProofOnly<[Event]>) -> Due {
-  proved require if outcome is :adjustment(found) { is_whole(found, reported) }
-  claim is_due(result, outcome, postings, reported)
+fn due_for(
+  outcome: Outcome,
+  postings: [Posting],
+  reported: ProofOnly<[Event]>,
+  closes: ProofOnly<Moment?>,
+) -> Due {
+  proved require if outcome is :adjustment(found) { is_whole(found, reported, closes) }
+  claim is_due(result, outcome, postings, reported, closes)
 
   match outcome {
     :held(held) => :held(held)
     :adjustment(adjustment) => {
-      next = next_posting(adjustment, postings, reported) catch reason {
+      next = next_posting(adjustment, postings, reported, closes) catch reason {
         return :held(Held { shipment: adjustment.shipment, reason })
       }
 
@@ -83,13 +101,14 @@ fn next_posting(
   adjustment: Adjustment,
   postings: [Posting],
   reported: ProofOnly<[Event]>,
+  closes: ProofOnly<Moment?>,
 ) -> Posting? fails Hold {
-  proved require is_whole(adjustment, reported)
-  claim if succeeds { is_next(result, adjustment, postings, reported) }
+  proved require is_whole(adjustment, reported, closes)
+  claim if succeeds { is_next(result, adjustment, postings, reported, closes) }
   claim if fails hold { has_cause(hold, adjustment, postings, reported) }
 
   chain = sound_chain(postings, adjustment.quoted.total)
-  fates = fates_of(adjustment, reported)
+  fates = fates_of(adjustment, reported, closes)
   for done, posting in chain {
     invariant every i in 0..done { has_events_of(chain[i], reported, adjustment.shipment) }
 
@@ -121,10 +140,14 @@ fn next_posting(
 // What became of each of a shipment's readings.
 data Fates { cited: Set<Reading>, uncited: Map<Reading, Reason>, governing: Map<Subject, Reading> }
 
-fn fates_of(adjustment: Adjustment, reported: ProofOnly<[Event]>) -> Fates {
-  proved require is_whole(adjustment, reported)
+fn fates_of(
+  adjustment: Adjustment,
+  reported: ProofOnly<[Event]>,
+  closes: ProofOnly<Moment?>,
+) -> Fates {
+  proved require is_whole(adjustment, reported, closes)
   claim result.match_events(reported, adjustment.shipment)
-  claim result.match_audit(adjustment, reported)
+  claim result.match_audit(adjustment, reported, closes)
 
   agreeing = adjustment.audit.uncited.filter(entry => entry.reason == :agrees_with_quote)
   governing = adjustment.cited + agreeing.map(entry => entry.reading)
@@ -200,16 +223,23 @@ spec fn postings_for(shipment: Str, lines: [LedgerLine]) -> [Posting] {
 
 // A shipment that's held stays held. Any other is only held for a reason that's true, and only
 // gets a posting, or nothing, if its ledger is sound and the events have all that it names.
-spec fn is_due(due: Due, outcome: Outcome, postings: [Posting], reported: [Event]) -> Bool {
+spec fn is_due(
+  due: Due,
+  outcome: Outcome,
+  postings: [Posting],
+  reported: [Event],
+  closes: Moment?,
+) -> Bool {
   opaque
   match outcome {
     :held(held) => due is :held(same) and same == held
     :adjustment(found) => match due {
       :held(held) =>
         held.shipment == found.shipment and has_cause(held.reason, found, postings, reported)
-      :nothing(shipment) => shipment == found.shipment and is_next(none, found, postings, reported)
+      :nothing(shipment) =>
+        shipment == found.shipment and is_next(none, found, postings, reported, closes)
       :post(posting, billed) =>
-        billed == found.billed and is_next(posting, found, postings, reported)
+        billed == found.billed and is_next(posting, found, postings, reported, closes)
     }
   }
 }
@@ -244,10 +274,17 @@ spec fn has_events_of(posting: Posting, reported: [Event], shipment: Str) -> Boo
   every id: Text { not lacks(reported, shipment, posting, id) }
 }
 
-spec fn is_next(next: Posting?, found: Adjustment, postings: [Posting], reported: [Event]) -> Bool {
+spec fn is_next(
+  next: Posting?,
+  found: Adjustment,
+  postings: [Posting],
+  reported: [Event],
+  closes: Moment?,
+) -> Bool {
   (every earlier in postings { has_events_of(earlier, reported, found.shipment) })
     and any chain: List<Posting> {
-      is_chain_of(chain, postings, found.quoted.total) and completes(next, chain, found, reported)
+      is_chain_of(chain, postings, found.quoted.total)
+        and completes(next, chain, found, reported, closes)
     }
 }
 
@@ -257,6 +294,7 @@ spec fn completes(
   chain: List<Posting>,
   found: Adjustment,
   reported: [Event],
+  closes: Moment?,
 ) -> Bool {
   posting = next else return cents_in(chain) == found.net.units
   cited_before = if chain.last() is some(last) { last.cites } else { [] }
@@ -268,28 +306,34 @@ spec fn completes(
     and posting.to == found.billed.total
     and posting.amount.units == posting.to.units - posting.from.units
     and posting.cites == found.cited
-    and explains(posting.drops, cited_before, found, reported)
+    and explains(posting.drops, cited_before, found, reported, closes)
 }
 
 // The drops are the readings that were cited before and aren't now, with the audit's reasons.
-spec fn explains(drops: [Drop], before: [Reading], found: Adjustment, reported: [Event]) -> Bool {
+spec fn explains(
+  drops: [Drop],
+  before: [Reading],
+  found: Adjustment,
+  reported: [Event],
+  closes: Moment?,
+) -> Bool {
   (every reading in before {
     found.cited.has(reading) or any drop in drops { drop.reading == reading }
   })
     and every drop in drops {
       before.has(drop.reading)
         and not found.cited.has(drop.reading)
-        and has_its_reason(drop, found, reported)
+        and has_its_reason(drop, found, reported, closes)
     }
 }
 
-spec fn has_its_reason(drop: Drop, found: Adjustment, reported: [Event]) -> Bool {
+spec fn has_its_reason(drop: Drop, found: Adjustment, reported: [Event], closes: Moment?) -> Bool {
   (any entry in found.audit.uncited {
     entry.reading == drop.reading and entry.reason == drop.reason
   })
     and if drop.governing is some(winner) {
       subject_of(winner) == subject_of(drop.reading)
-        and is_unbeaten(reported, found.shipment, winner)
+        and is_unbeaten(reported, found.shipment, closes, winner)
     } else {
       true
     }
@@ -342,6 +386,7 @@ pub proof fn nothing_is_billed_twice_or_left_out(
     appending_settles(
       outcomes[i],
       reported,
+      closes_for(outcomes[i].shipment(), quotes),
       dues[i],
       postings_for(outcomes[i].shipment(), before),
       again[i],

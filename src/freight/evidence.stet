@@ -129,11 +129,11 @@ spec fn has_id_to_itself(events: [Event], reading: Reading) -> Bool {
   }
 }
 
-// The reading stands, and no rival that stands is better, even one that's within tolerance.
-pub spec fn is_unbeaten(events: [Event], shipment: Str, reading: Reading) -> Bool {
+// The reading counts, and no rival that counts is better, even one that's within tolerance.
+pub spec fn is_unbeaten(events: [Event], shipment: Str, closes: Moment?, reading: Reading) -> Bool {
   opaque
-  stands(events, shipment, reading) and every rival: Reading {
-    if stands(events, shipment, rival) and are_rivals(rival.finding, reading.finding) {
+  counts(events, shipment, closes, reading) and every rival: Reading {
+    if counts(events, shipment, closes, rival) and are_rivals(rival.finding, reading.finding) {
       not outranks(rival, reading) and (reading.certified or not rival.certified)
     }
   }

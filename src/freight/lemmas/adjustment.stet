@@ -9,12 +9,12 @@ proof fn cites_the_best(tariff: Tariff, quote: Quote, reported: [Event], history
 
   spec governing = evidence.governing(history, quote.shipment, quote.closes)
   spec cited = differing(tariff, quote, governing)
-  claim every reading in cited { stands(reported, quote.shipment, reading) }
-  claim every reading in cited { is_unbeaten(reported, quote.shipment, reading) }
+  claim every reading in cited { counts(reported, quote.shipment, quote.closes, reading) }
+  claim every reading in cited { is_unbeaten(reported, quote.shipment, quote.closes, reading) }
   claim misses_no_difference(tariff, quote, reported, cited)
   claim if is_within_tolerance(tariff, quote, reported) { cited.is_empty() }
 
-  prove every _, best in governing { is_unbeaten(reported, quote.shipment, best) }
+  prove every _, best in governing { is_unbeaten(reported, quote.shipment, quote.closes, best) }
 }
 
 proof fn invoice_shows_load(invoice: Invoice, load: Load, finding: Finding) {
@@ -24,12 +24,12 @@ proof fn invoice_shows_load(invoice: Invoice, load: Load, finding: Finding) {
 
 proof fn delivery_was_declared_or_found(quote: Quote, reported: [Event], cited: List<Reading>) {
   require cited.all(reading => can_apply(quote.declared, reading.finding))
-  require every reading in cited { is_unbeaten(reported, quote.shipment, reading) }
+  require every reading in cited { is_unbeaten(reported, quote.shipment, quote.closes, reading) }
 
   spec load = corrected_load(quote, cited)
-  claim load.zone == quote.declared.zone or is_found_in_zone(reported, quote.shipment, load.zone)
+  claim load.zone == quote.declared.zone or is_found_in_zone(reported, quote, load.zone)
   claim every name in load.services {
-    quote.declared.services.has(name) or is_found_to_use(reported, quote.shipment, name)
+    quote.declared.services.has(name) or is_found_to_use(reported, quote, name)
   }
 }
 
@@ -55,12 +55,12 @@ proof fn finds_what_is_impossible(
 
   spec governing = evidence.governing(history, quote.shipment, quote.closes)
   spec found = impossible_among(tariff, quote, governing)
-  claim if found is some(reading) { is_unbeaten(reported, quote.shipment, reading) }
+  claim if found is some(reading) { is_unbeaten(reported, quote.shipment, quote.closes, reading) }
   claim (found is not none) == is_governed_by_impossible(quote, reported)
 
-  prove every _, best in governing { is_unbeaten(reported, quote.shipment, best) }
+  prove every _, best in governing { is_unbeaten(reported, quote.shipment, quote.closes, best) }
   prove every reading: Reading {
-    if is_unbeaten(reported, quote.shipment, reading)
+    if is_unbeaten(reported, quote.shipment, quote.closes, reading)
         and is_impossible_for(quote.declared, reading.finding) {
       governing.get(subject_of(reading)) is some(best)
         and is_impossible_for(quote.declared, best.finding)
@@ -78,7 +78,7 @@ proof fn audit_is_complete(tariff: Tariff, quote: Quote, reported: [Event], hist
 
   spec cited = differing(tariff, quote, governing)
   spec listed = audit_of(tariff, quote, history, governing)
-  claim accounts_for(cited, listed, reported, quote.shipment)
+  claim accounts_for(cited, listed, reported, quote.shipment, quote.closes)
 
   prove every reading: Reading {
     was_reported(history, quote.shipment, reading)
@@ -87,7 +87,7 @@ proof fn audit_is_complete(tariff: Tariff, quote: Quote, reported: [Event], hist
         == is_withdrawn(reported, quote.shipment, reading)
   }
 
-  prove every _, best in governing { is_unbeaten(reported, quote.shipment, best) }
+  prove every _, best in governing { is_unbeaten(reported, quote.shipment, quote.closes, best) }
   prove every _, best in governing {
     compare(tariff.tolerance, quote.declared, best.finding) == :unknown_pallet
       or cited.has(best)
@@ -110,10 +110,11 @@ proof fn audit_is_complete(tariff: Tariff, quote: Quote, reported: [Event], hist
   }
 }
 
-pub proof fn accounts_for_both(found: Adjustment, a: [Event], b: [Event]) {
+pub proof fn accounts_for_both(found: Adjustment, closes: Moment?, a: [Event], b: [Event]) {
   spec shipment = found.shipment
-  claim if agree_about(a, b, shipment) and accounts_for(found.cited, found.audit, a, shipment) {
-    accounts_for(found.cited, found.audit, b, shipment)
+  claim if agree_about(a, b, shipment)
+      and accounts_for(found.cited, found.audit, a, shipment, closes) {
+    accounts_for(found.cited, found.audit, b, shipment, closes)
   }
 
   if agree_about(a, b, shipment) {

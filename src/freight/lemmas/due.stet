@@ -8,7 +8,7 @@ spec fn Fates.match_events(self, reported: [Event], shipment: Str) -> Bool {
   }
 }
 
-spec fn Fates.match_audit(self, found: Adjustment, reported: [Event]) -> Bool {
+spec fn Fates.match_audit(self, found: Adjustment, reported: [Event], closes: Moment?) -> Bool {
   (every reading: Reading { @cited.has(reading) == found.cited.has(reading) })
     and (every reading, reason in @uncited {
       not @cited.has(reading)
@@ -18,7 +18,7 @@ spec fn Fates.match_audit(self, found: Adjustment, reported: [Event]) -> Bool {
         and (reason != :outranked or @governing.has(subject_of(reading)))
     })
     and every subject, winner in @governing {
-      subject_of(winner) == subject and is_unbeaten(reported, found.shipment, winner)
+      subject_of(winner) == subject and is_unbeaten(reported, found.shipment, closes, winner)
     }
 }
 
@@ -45,13 +45,15 @@ proof fn distinct_shipments(outcomes: [Outcome]) {
 proof fn appending_settles(
   outcome: Outcome,
   reported: [Event],
+  closes: Moment?,
   due: Due,
   before: [Posting],
   again: Due,
   after: [Posting],
 ) {
-  require if outcome is :adjustment(found) { is_whole(found, reported) }
-  require is_due(due, outcome, before, reported), is_due(again, outcome, after, reported)
+  require if outcome is :adjustment(found) { is_whole(found, reported, closes) }
+  require is_due(due, outcome, before, reported, closes),
+    is_due(again, outcome, after, reported, closes)
   require is_appended(due, before, after)
   claim settles(due, again, outcome, after)
 
@@ -67,10 +69,10 @@ proof fn appending_settles(
       }
     } else {
       spec next: Posting? = if due is :post(posting, _) { posting } else { none }
-      prove is_next(next, found, before, reported)
+      prove is_next(next, found, before, reported, closes)
       prove if next is some(posting) { has_events_of(posting, reported, found.shipment) }
       prove every chain: List<Posting> {
-        if is_chain_of(chain, before, quoted) and completes(next, chain, found, reported) {
+        if is_chain_of(chain, before, quoted) and completes(next, chain, found, reported, closes) {
           again is :nothing(_)
         }
       } by {
@@ -79,7 +81,7 @@ proof fn appending_settles(
         // The new posting extends the chain, which then comes to the adjustment.
         prove is_chain_of(longer, after, quoted)
         prove cents_in(longer) == found.net.units
-        nothing_follows(found, reported, after, longer, again)
+        nothing_follows(found, reported, closes, after, longer, again)
       }
     }
   }
@@ -88,6 +90,7 @@ proof fn appending_settles(
 proof fn nothing_follows(
   found: Adjustment,
   reported: [Event],
+  closes: Moment?,
   postings: [Posting],
   chain: [Posting],
   due: Due,
@@ -96,7 +99,7 @@ proof fn nothing_follows(
 
   require is_chain_of(chain, postings, quoted), cents_in(chain) == found.net.units
   require every posting in postings { has_events_of(posting, reported, found.shipment) }
-  require is_due(due, :adjustment(found), postings, reported)
+  require is_due(due, :adjustment(found), postings, reported, closes)
 
   claim due is :nothing(_)
 
