@@ -431,6 +431,31 @@ pub proof fn never_billed_more_than_if_heavier(
   }
 }
 
+// Late readings may be added or taken away, and the bill neither rises nor falls.
+pub proof fn late_readings_never_move_the_bill(
+  tariffs: Tariffs,
+  quote: Quote,
+  a: [Event],
+  b: [Event],
+) {
+  require every event in a { b.has(event) or is_after_closing(event, quote) }
+  require every event in b { a.has(event) or is_after_closing(event, quote) }
+  claim if rebill(tariffs, quote, a) returns one and rebill(tariffs, quote, b) returns other {
+    one.billed == other.billed and one.cited == other.cited
+  }
+
+  evidence.same_readings_govern(
+    history_of(a, quote.shipment),
+    history_of(b, quote.shipment),
+    quote.shipment,
+    quote.closes,
+  )
+}
+
+spec fn is_after_closing(event: Event, quote: Quote) -> Bool {
+  event is :reading(reading) and quote.closes is some(closes) and reading.at > closes
+}
+
 pub proof fn only_its_own_events_matter(tariffs: Tariffs, quote: Quote, a: [Event], b: [Event]) {
   require agree_about(a, b, quote.shipment)
   claim if rebill(tariffs, quote, a) returns adjustment { rebill(tariffs, quote, b) == adjustment }

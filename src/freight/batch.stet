@@ -5,7 +5,8 @@ import json { Json }
 import ./adjustment {
   Adjustment, Hold, Quote, accounts_for, accounts_for_both, only_its_own_events_matter, rebill,
 }
-import ./events { Event, agree_about, has_same_events, in_standard_order }
+import ./events { Event, Reading, agree_about, has_same_events, in_standard_order }
+import ./evidence
 import ./tariff { Tariffs }
 
 pub type Outcome = adjustment(Adjustment) | held(Held)
@@ -46,7 +47,47 @@ pub fn rebill_all(tariffs: Tariffs, quotes: [Quote], reported: [Event]) -> List<
     }
   }
 
+  claim every outcome in result {
+    if outcome is :adjustment(found) { were_in_time(found.cited, found.shipment, quotes) }
+  } by {
+    a_right_one_was_in_time(outcome, tariffs, quotes, reported)
+  }
+
   outcomes_of(tariffs, quotes, in_standard_order(reported))
+}
+
+// None was taken after any of the shipment's quotes closed.
+pub spec fn were_in_time(readings: [Reading], shipment: Str, quotes: [Quote]) -> Bool {
+  every quote in quotes {
+    if quote.shipment == shipment and quote.closes is some(closes) {
+      every reading in readings { reading.at <= closes }
+    }
+  }
+}
+
+proof fn a_right_one_was_in_time(
+  outcome: Outcome,
+  tariffs: Tariffs,
+  quotes: [Quote],
+  reported: [Event],
+) {
+  spec own = quotes_for(outcome.shipment(), quotes)
+
+  require is_right(outcome, tariffs, own, reported)
+
+  claim if outcome is :adjustment(found) { were_in_time(found.cited, found.shipment, quotes) }
+
+  if outcome is :adjustment(found) {
+    prove own.size > 0
+    prove every quote in own { quote.closes == own[0].closes }
+    prove every quote in quotes { quote.shipment != found.shipment or own.has(quote) }
+    prove is_whole(found, reported, own[0].closes)
+    prove every reading in found.cited {
+      evidence.is_unbeaten(reported, found.shipment, own[0].closes, reading)
+    }
+
+    prove every reading in found.cited { evidence.is_in_time(reading, own[0].closes) }
+  }
 }
 
 // All that a posting needs of an adjustment.

@@ -5,7 +5,7 @@ must not panic
 
 import ./adjustment { Adjustment, Hold, Quote }
 import ./audit { Reason }
-import ./batch { Held, Outcome, closes_for, is_whole, rebill_all }
+import ./batch { Held, Outcome, closes_for, is_whole, rebill_all, were_in_time }
 import ./events { Event, Reading }
 import ./evidence { Subject, is_unbeaten, is_withdrawn, subject_of, was_reported }
 import ./invoice { Invoice }
@@ -46,6 +46,11 @@ pub fn whats_due(
       reported,
       closes_for(shipment, quotes),
     )
+  }
+
+  // No posting bills on a reading that was taken after its quote closed.
+  claim every due in result {
+    if due is :post(posting, _) { were_in_time(posting.cites, posting.shipment, quotes) }
   }
 
   postings_of = postings_in(lines).group_by(posting => Text(posting.shipment))

@@ -123,8 +123,17 @@ pub fn in_standard_order(take events: List<Event>) -> List<Event> {
 // Returns one shipment's events, in the standard order.
 pub fn history_of(events: [Event], shipment: Str) -> List<Event> {
   claim agree_about(result, events, shipment)
+  claim is_in_standard_order(result)
 
   in_standard_order(events.filter(event => event.shipment() == shipment))
+}
+
+pub spec fn is_in_standard_order(events: [Event]) -> Bool {
+  events.strictly_sorted((a, b) => a.sort_key() < b.sort_key())
+}
+
+pub spec fn is_before(a: Reading, b: Reading) -> Bool {
+  Event.reading(a).sort_key() < Event.reading(b).sort_key()
 }
 
 // The lists have the same events for this shipment, whatever they have for others.

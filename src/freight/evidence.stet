@@ -1,5 +1,5 @@
 // Decides which of a shipment's conflicting readings govern it.
-import ./events { Event, Finding, Reading, agree_about }
+import ./events { Event, Finding, Reading, agree_about, is_before, is_in_standard_order }
 
 // Readings conflict if they have the same subject. A pallet's weight and its dimensions are
 // separate subjects, since a scale and a scanner each see only one.
@@ -272,10 +272,56 @@ pub fn governing(events: [Event], shipment: Str, closes: Moment?) -> Map<Subject
     }
   }
 
+  best_by_subject(readings_that_count(events, shipment, closes))
+}
+
+fn readings_that_count(events: [Event], shipment: Str, closes: Moment?) -> List<Reading> {
+  claim every reading: Reading {
+    result.has(reading) == counts(events, shipment, closes, reading)
+  }
+
+  claim if is_in_standard_order(events) { result.strictly_sorted((a, b) => is_before(a, b)) }
+
   withdrawn = withdrawn_from(events, shipment)
-  ranked = readings_of(events, shipment)
+  proof readings_keep_their_order(events, shipment)
+  readings_of(events, shipment)
     .filter(reading => not withdrawn.takes(reading) and not is_late(reading, closes))
-  best_by_subject(ranked)
+}
+
+proof fn readings_keep_their_order(events: [Event], shipment: Str) {
+  claim if is_in_standard_order(events) {
+    readings_of(events, shipment).strictly_sorted((a, b) => is_before(a, b))
+  }
+
+  if events.size > 0 and is_in_standard_order(events) {
+    spec earlier = events[..events.size - 1]
+    readings_keep_their_order(earlier, shipment)
+    prove is_in_standard_order(earlier)
+    if events[events.size - 1] is :reading(last) and last.shipment == shipment {
+      prove readings_of(events, shipment) == readings_of(earlier, shipment) + [last]
+      prove every reading in readings_of(earlier, shipment) {
+        is_before(reading, last) and not is_before(last, reading)
+      }
+    } else {
+      prove readings_of(events, shipment) == readings_of(earlier, shipment)
+    }
+  }
+}
+
+// So a reading that doesn't count can't even settle a tie.
+pub proof fn same_readings_govern(a: [Event], b: [Event], shipment: Str, closes: Moment?) {
+  require is_in_standard_order(a), is_in_standard_order(b)
+  require every reading: Reading {
+    counts(a, shipment, closes, reading) == counts(b, shipment, closes, reading)
+  }
+
+  claim identical(governing(a, shipment, closes), governing(b, shipment, closes))
+
+  same_members_sorted(
+    readings_that_count(a, shipment, closes),
+    readings_that_count(b, shipment, closes),
+    (x, y) => is_before(x, y),
+  )
 }
 
 fn best_by_subject(readings: [Reading]) -> Map<Subject, Reading> {
