@@ -56,6 +56,10 @@ outranked one has `by`, the reading that now governs.
 
     {"type":"posting","shipment":"S2","number":2,"amount":-20.50,"from":307.50,"to":287.00,"cites":[READING],"drops":[{"reason":"outranked","reading":READING,"by":READING}]}
 
+Adding, moving or removing a quote's `closes` doesn't reprice it, and any difference is posted. A
+cited reading that's now late is dropped as `late`. Edit the quote's line, since a second one that
+differs holds the shipment.
+
 The ledger's lines may be in any order, and a repeated posting counts once. Blank lines, `held`
 lines and the postings of a shipment that no quote or event names are passed over. A missing ledger,
 or one with any other kind of line or a malformed one, stops the run with exit code 2.
@@ -85,10 +89,20 @@ Units are pounds, inches and dollars. demo/ has a sample of each file.
 | `services` | Optional. For each service, any of `per_hundredweight`, `minimum` and `maximum`. A flat fee is just a `minimum` |
 | `overlength` | Optional. Rising tiers of `from_inches` and `charge`, paid once for the longest pallet |
 
-**Quotes** are one on each line. `discount_percent`, `services` and `total` may be left out. If
-`total` isn't what the tariff gives, the shipment is held.
+**Quotes** are one on each line. `discount_percent`, `services`, `total` and `closes` may be left
+out. If `total` isn't what the tariff gives, the shipment is held.
 
     {"shipment":"S9","tariff":"ltl-2027","terms":{"discount_percent":20,"fuel_percent":25},"declared":{"zone":"local","pallets":{"P1":{"pounds":600,"inches":{"length":48,"width":40,"height":48}}},"services":["residential"]},"total":331}
+
+`closes` is a time in the same form as a reading's `at`, as in `"closes":"2027-01-05T12:00:00Z"`. A
+reading whose `at` is after it is **late**, and one at that very instant is in time. When it arrived
+doesn't matter. A late reading isn't ranked or billed on, whichever way it would move the bill, so
+even a certified one leaves an uncertified one that was in time to govern. It's listed as `late`,
+unless it was withdrawn. It holds nothing up by being impossible or naming an unknown zone or
+service, but it counts as a use of its id. Withdrawals have no time, so they're never late.
+
+Two quotes for a shipment differ if only one has `closes`, or they close at different instants. A
+`closes` that's null or isn't a time stops the run with exit code 2.
 
 **Events** are one on each line, in any order, and may be repeated.
 
@@ -114,8 +128,8 @@ The other kinds of `finding` are:
 A reading's weight and sides are first rounded to two decimal places, half up. If one is then 0 or
 less, or over 100,000 lb or 1,000 inches, the reading is **impossible**. It's ranked like any other,
 but comes first in a tie, and it counts as a use of its id. If it governs a pallet of the quote,
-that shipment alone is held with `{"impossible_reading":"w1"}`. If it's withdrawn, is outranked or
-names a pallet that isn't in the quote, it's listed with that reason, and changes no amount.
+that shipment alone is held with `{"impossible_reading":"w1"}`. If it's withdrawn, late or outranked,
+or names a pallet that isn't in the quote, it's listed with that reason, and changes no amount.
 
 ## The library
 Add it to a project with `stet add DIR acme/rebill`, where DIR is this folder and `acme` is any
@@ -125,7 +139,7 @@ To build one from a device's own number, use `Measurement.read` and `Finding.fro
 
 `whats_due` takes what `rebill_all` does and a ledger's lines, and gives each shipment a posting, a
 hold or nothing. Append each one's `ledger_line()` to the ledger. A `LedgerLine` is read and written
-as the command's JSON.
+as the command's JSON. A `Quote`'s `closes` is a `Moment?`, which is none unless you give it.
 
 ```stet
 import json
@@ -144,6 +158,12 @@ The first three groups hold of `rebill` and `rebill_all`, and the last of `whats
 calls `rebill_all`, or with a ledger `whats_due`.
 
 **Which readings count**
+
+A reading stands if it wasn't withdrawn and isn't late.
+- No bill cites a reading that was taken after its quote closed. Adding late readings, or taking
+  them away, changes neither a bill nor its citations, though one that shares an id can bring or
+  lift a hold for an unclear withdrawal. A reading is listed as late just if it's late and wasn't
+  withdrawn.
 - The same events give the same adjustments and holds, whatever their order and however often
   they're repeated. Other shipments' events change nothing.
 - If no reading that stands is out of tolerance, a quote that matches its tariff is left as it is,
@@ -154,12 +174,12 @@ calls `rebill_all`, or with a ledger `whats_due`.
   reading, and a shipment with an unclear withdrawal is never billed.
 - No reading is cited if it was withdrawn or is within tolerance, or if a better one of the same
   thing stands: a certified one, then a later one, then an impossible one, then one that reports
-  less. So an uncertified reading is never cited over a certified one. "The same thing" is one
-  pallet's weight, one pallet's size, the zone or one service.
+  less. So an uncertified reading is never cited over a certified one that stands. "The same thing"
+  is one pallet's weight, one pallet's size, the zone or one service.
 - An impossible reading is never cited, and a shipment is never billed while one governs a pallet of
   its quote.
-- A reading that's out of tolerance is only passed over if the best reading of the same thing is
-  cited instead, or is within tolerance.
+- A reading that stands and is out of tolerance is only passed over if the best reading of the same
+  thing is cited instead, or is within tolerance.
 
 **The bill**
 - Every cited reading shows on the bill, and everything else on it was declared. It has each of the
@@ -173,8 +193,8 @@ calls `rebill_all`, or with a ledger `whats_due`.
 
 **Holds and batches**
 - A shipment is only held for a reason that's true. An unknown zone or service holds it only if that
-  was declared, or is in a reading that no other beats. An impossible reading holds it only if that
-  stands, no other beats it, and its pallet is in the quote.
+  was declared, or is in a reading that stands and that no other beats. An impossible reading holds
+  it only if that stands, no other beats it, and its pallet is in the quote.
 - A batch has exactly one adjustment or hold for each shipment that a quote or an event names, and
   no others. The shipment is held if it has no quote, or if any two of its quotes differ. Otherwise
   it gets just what `rebill` gives for its quote and the whole stream.
@@ -188,15 +208,16 @@ calls `rebill_all`, or with a ledger `whats_due`.
   ledger is broken or an event is missing, as described above. The reason is true, and a broken
   ledger's number is the lowest at fault.
 - A posting has the next number, goes from the balance to the billed total, is never for $0.00, and
-  cites what the adjustment cites.
+  cites what the adjustment cites. So it never cites a reading taken after its quote closed.
 - Its drops are the readings that the last posting cited and it doesn't, with the audit's reasons.
-  One is dropped as withdrawn just if it was. An outranked one's `by` is a reading of the same thing
-  that stands, and that no other beats.
+  One is dropped as withdrawn just if it was, and otherwise as late just if it is. An outranked
+  one's `by` is a reading of the same thing that stands, and that no other beats.
 - The call never panics or overflows.
 
 ## Where the proofs stop
 - They start from the tariffs, quotes and events once those are read, and end at the outcomes that
-  the library returns. They take a reading's word for whether its device was certified.
+  the library returns. They take a reading's word for when it was taken, and for whether its
+  device was certified.
 - The heavier shipment keeps its classes, and no pallet of it is over 100,000 lb. One that really
   weighed more in the same space is often in a denser class, and then can cost much less.
   SPEC.md's rule about the next bracket means the same freight in the same classes, as carriers bill
@@ -205,7 +226,9 @@ calls `rebill_all`, or with a ledger `whats_due`.
   no device was meant for one that's still on its way.
 - A class comes from the weight and size on the bill, of which one may be measured and the other
   declared.
-- They only know of the postings in the ledger, and not of what was really invoiced.
+- They only know of the postings in the ledger, and not of what was really invoiced. One that was
+  made before `closes` was added or moved is only put right by the next run that doesn't hold its
+  shipment.
 - They say nothing about time or memory.
 
 ## What's only tested
@@ -213,17 +236,18 @@ calls `rebill_all`, or with a ledger `whats_due`.
   is shown. That the choice doesn't depend on the events' order is proved.
 - Which reason a hold gives, when several are true.
 - The audit's reused ids and withdrawals of nothing, and which reason an uncited reading gets if it
-  wasn't withdrawn.
+  is neither withdrawn nor late.
 - The order of a posting's drops, `ledger_line()`, and that a posting's JSON reads back as it was.
 - Rounding a reading's numbers, telling whether they're impossible, and that no number in a reading
   stops the run.
-- Reading the files and their JSON, with the fields that may be left out, all that the command
-  prints, and its exit codes.
+- Reading the files and their JSON, with `closes` and the other fields that may be left out, all
+  that the command prints, and its exit codes.
 
 A plain model that shares no code with the library checks the totals, the citations, the reasons for
 uncited readings, withdrawals of nothing, and the holds for unclear withdrawals and impossible
 readings, on generated shipments with fractional weights, densities and percentages. It also checks
-each day's postings, drops and missing events, with the events spread over several runs.
+each day's postings, drops and missing events, with the events spread over several runs, and
+closing times that move between them.
 
 ## What's checked at run time
 Ranges, that classes, brackets and overlength tiers rise, that a tariff has every rate, and that
