@@ -6,7 +6,6 @@ import ./adjustment {
   Adjustment, Hold, Quote, accounts_for, accounts_for_both, only_its_own_events_matter, rebill,
 }
 import ./events { Event, Reading, agree_about, has_same_events, in_standard_order }
-import ./evidence
 import ./tariff { Tariffs }
 
 pub type Outcome = adjustment(Adjustment) | held(Held)
@@ -77,17 +76,7 @@ proof fn a_right_one_was_in_time(
 
   claim if outcome is :adjustment(found) { were_in_time(found.cited, found.shipment, quotes) }
 
-  if outcome is :adjustment(found) {
-    prove own.size > 0
-    prove every quote in own { quote.closes == own[0].closes }
-    prove every quote in quotes { quote.shipment != found.shipment or own.has(quote) }
-    prove is_whole(found, reported, own[0].closes)
-    prove every reading in found.cited {
-      evidence.is_unbeaten(reported, found.shipment, own[0].closes, reading)
-    }
-
-    prove every reading in found.cited { evidence.is_in_time(reading, own[0].closes) }
-  }
+  if outcome is :adjustment(found) { prove is_whole(found, reported, own[0].closes) }
 }
 
 // All that a posting needs of an adjustment.

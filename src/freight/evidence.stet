@@ -296,8 +296,8 @@ proof fn readings_keep_their_order(events: [Event], shipment: Str) {
   if events.size > 0 and is_in_standard_order(events) {
     spec earlier = events[..events.size - 1]
     readings_keep_their_order(earlier, shipment)
-    prove is_in_standard_order(earlier)
     if events[events.size - 1] is :reading(last) and last.shipment == shipment {
+      // The last event's reading goes at the end, and all the others come before it.
       prove readings_of(events, shipment) == readings_of(earlier, shipment) + [last]
       prove every reading in readings_of(earlier, shipment) {
         is_before(reading, last) and not is_before(last, reading)

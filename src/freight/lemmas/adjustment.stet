@@ -58,7 +58,6 @@ proof fn finds_what_is_impossible(
   claim if found is some(reading) { is_unbeaten(reported, quote.shipment, quote.closes, reading) }
   claim (found is not none) == is_governed_by_impossible(quote, reported)
 
-  prove every _, best in governing { is_unbeaten(reported, quote.shipment, quote.closes, best) }
   prove every reading: Reading {
     if is_unbeaten(reported, quote.shipment, quote.closes, reading)
         and is_impossible_for(quote.declared, reading.finding) {

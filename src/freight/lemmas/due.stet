@@ -69,7 +69,6 @@ proof fn appending_settles(
       }
     } else {
       spec next: Posting? = if due is :post(posting, _) { posting } else { none }
-      prove is_next(next, found, before, reported, closes)
       prove if next is some(posting) { has_events_of(posting, reported, found.shipment) }
       prove every chain: List<Posting> {
         if is_chain_of(chain, before, quoted) and completes(next, chain, found, reported, closes) {
@@ -78,8 +77,10 @@ proof fn appending_settles(
       } by {
         spec longer = if next is some(posting) { chain + [posting] } else { chain }
 
-        // The new posting extends the chain, which then comes to the adjustment.
+        // The new posting extends the chain.
         prove is_chain_of(longer, after, quoted)
+
+        // That chain comes to the adjustment.
         prove cents_in(longer) == found.net.units
         nothing_follows(found, reported, closes, after, longer, again)
       }
