@@ -128,8 +128,9 @@ The other kinds of `finding` are:
 A reading's weight and sides are first rounded to two decimal places, half up. If one is then 0 or
 less, or over 100,000 lb or 1,000 inches, the reading is **impossible**. It's ranked like any other,
 but comes first in a tie, and it counts as a use of its id. If it governs a pallet of the quote,
-that shipment alone is held with `{"impossible_reading":"w1"}`. If it's withdrawn, late or outranked,
-or names a pallet that isn't in the quote, it's listed with that reason, and changes no amount.
+that shipment alone is held with `{"impossible_reading":"w1"}`. If it's withdrawn, late or
+outranked, or names a pallet that isn't in the quote, it's listed with that reason, and changes no
+amount.
 
 ## The library
 Add it to a project with `stet add DIR acme/rebill`, where DIR is this folder and `acme` is any
@@ -159,26 +160,26 @@ calls `rebill_all`, or with a ledger `whats_due`.
 
 **Which readings count**
 
-A reading stands if it wasn't withdrawn and isn't late.
+A reading counts if it wasn't withdrawn and isn't late.
 - No bill cites a reading that was taken after its quote closed. Adding late readings, or taking
   them away, changes neither a bill nor its citations, though one that shares an id can bring or
   lift a hold for an unclear withdrawal. A reading is listed as late just if it's late and wasn't
   withdrawn.
 - The same events give the same adjustments and holds, whatever their order and however often
   they're repeated. Other shipments' events change nothing.
-- If no reading that stands is out of tolerance, a quote that matches its tariff is left as it is,
+- If no reading that counts is out of tolerance, a quote that matches its tariff is left as it is,
   unless an unclear withdrawal or a governing impossible reading holds it. A weight or a size is
   compared with what was declared for that same pallet.
 - On any bill, a reading only counts as withdrawn if a withdrawal of its id names its device, or
   names none and no other device used that id. So one that names a device never takes another's
   reading, and a shipment with an unclear withdrawal is never billed.
 - No reading is cited if it was withdrawn or is within tolerance, or if a better one of the same
-  thing stands: a certified one, then a later one, then an impossible one, then one that reports
-  less. So an uncertified reading is never cited over a certified one that stands. "The same thing"
+  thing counts: a certified one, then a later one, then an impossible one, then one that reports
+  less. So an uncertified reading is never cited over a certified one that counts. "The same thing"
   is one pallet's weight, one pallet's size, the zone or one service.
 - An impossible reading is never cited, and a shipment is never billed while one governs a pallet of
   its quote.
-- A reading that stands and is out of tolerance is only passed over if the best reading of the same
+- A reading that counts and is out of tolerance is only passed over if the best reading of the same
   thing is cited instead, or is within tolerance.
 
 **The bill**
@@ -193,8 +194,8 @@ A reading stands if it wasn't withdrawn and isn't late.
 
 **Holds and batches**
 - A shipment is only held for a reason that's true. An unknown zone or service holds it only if that
-  was declared, or is in a reading that stands and that no other beats. An impossible reading holds
-  it only if that stands, no other beats it, and its pallet is in the quote.
+  was declared, or is in a reading that counts and that no other beats. An impossible reading holds
+  it only if that counts, no other beats it, and its pallet is in the quote.
 - A batch has exactly one adjustment or hold for each shipment that a quote or an event names, and
   no others. The shipment is held if it has no quote, or if any two of its quotes differ. Otherwise
   it gets just what `rebill` gives for its quote and the whole stream.
@@ -211,7 +212,7 @@ A reading stands if it wasn't withdrawn and isn't late.
   cites what the adjustment cites. So it never cites a reading taken after its quote closed.
 - Its drops are the readings that the last posting cited and it doesn't, with the audit's reasons.
   One is dropped as withdrawn just if it was, and otherwise as late just if it is. An outranked
-  one's `by` is a reading of the same thing that stands, and that no other beats.
+  one's `by` is a reading of the same thing that counts, and that no other beats.
 - The call never panics or overflows.
 
 ## Where the proofs stop
