@@ -155,32 +155,36 @@ pub fn net_cents(tariffs: Str, quote: Str, event_lines: Str) -> Int {
 ```
 
 ## What's proved
-The first three groups hold of `rebill` and `rebill_all`, and the last of `whats_due`. The command
-calls `rebill_all`, or with a ledger `whats_due`.
+The first three groups are about the adjustments and holds that `rebill` and `rebill_all` give. The
+last is about the postings that `whats_due` makes from them. The command calls `rebill_all`, or with
+a ledger `whats_due`.
 
 **Which readings count**
 
-A reading counts if it wasn't withdrawn and isn't late.
-- No bill cites a reading that was taken after its quote closed. Adding late readings, or taking
-  them away, changes neither a bill nor its citations, though one that shares an id can bring or
-  lift a hold for an unclear withdrawal. A reading is listed as late just if it's late and wasn't
-  withdrawn.
-- The same events give the same adjustments and holds, whatever their order and however often
-  they're repeated. Other shipments' events change nothing.
+A reading **counts** if it wasn't withdrawn and isn't late. Two readings are of **the same thing**
+if both give one pallet's weight, one pallet's size, the zone or one service. Of two such readings
+that count, a certified one **beats** an uncertified one. After that the later wins, then an
+impossible one, and then the one that reports less. A zone or a service is out of tolerance if it
+isn't as declared.
+- A cited reading always counts, is out of tolerance, and isn't beaten. So no bill cites a reading
+  that was withdrawn or taken after its quote closed, or an uncertified one over a certified one
+  that counts.
+- A reading that counts and is out of tolerance is only passed over if the best reading of the same
+  thing is cited instead, or is within tolerance.
 - If no reading that counts is out of tolerance, a quote that matches its tariff is left as it is,
   unless an unclear withdrawal or a governing impossible reading holds it. A weight or a size is
   compared with what was declared for that same pallet.
-- On any bill, a reading only counts as withdrawn if a withdrawal of its id names its device, or
-  names none and no other device used that id. So one that names a device never takes another's
-  reading, and a shipment with an unclear withdrawal is never billed.
-- No reading is cited if it was withdrawn or is within tolerance, or if a better one of the same
-  thing counts: a certified one, then a later one, then an impossible one, then one that reports
-  less. So an uncertified reading is never cited over a certified one that counts. "The same thing"
-  is one pallet's weight, one pallet's size, the zone or one service.
 - An impossible reading is never cited, and a shipment is never billed while one governs a pallet of
   its quote.
-- A reading that counts and is out of tolerance is only passed over if the best reading of the same
-  thing is cited instead, or is within tolerance.
+- A withdrawal that names a device never takes another device's reading. One that names none only
+  takes a reading off a bill if no other device used that id. A shipment with an unclear withdrawal
+  is never billed.
+- Two bills whose events differ only in late readings have the same charges and citations. A late
+  reading that shares an id can still make a withdrawal unclear, which holds the shipment.
+- An adjustment's audit lists every reading that it doesn't cite. A withdrawn one is listed as
+  withdrawn, any other late one as late, and no others get those reasons.
+- The same events give the same adjustments and holds, whatever their order and however often
+  they're repeated. Other shipments' events change nothing.
 
 **The bill**
 - Every cited reading shows on the bill, and everything else on it was declared. It has each of the
@@ -199,30 +203,33 @@ A reading counts if it wasn't withdrawn and isn't late.
 - A batch has exactly one adjustment or hold for each shipment that a quote or an event names, and
   no others. The shipment is held if it has no quote, or if any two of its quotes differ. Otherwise
   it gets just what `rebill` gives for its quote and the whole stream.
-- Neither call panics or overflows on values that their types allow.
+- `rebill` and `rebill_all` never panic or overflow on values that their types allow.
 
 **Postings**
-- Once a run's postings are in the ledger, in any order and however often, each shipment that wasn't
-  held has postings that add up to its adjustment, counting each once. The same run again posts
-  nothing, and holds the same shipments. That's so whatever the ledger had before.
-- A shipment that `rebill_all` holds is held for the same reason. Any other is held just if its
-  ledger is broken or an event is missing, as described above. The reason is true, and a broken
-  ledger's number is the lowest at fault.
+- Once a run's postings are in the ledger, each shipment that wasn't held has postings that add up
+  to its adjustment, counting a repeated one once. The same run again posts nothing, and holds the
+  same shipments. That's so whatever the ledger had before, and whatever the order of its lines.
+- A shipment that `rebill_all` holds is held for the same reason. Any other is held if its ledger is
+  broken or the events lack something that a posting names, and never otherwise. The reason is true,
+  and a broken ledger's number is the lowest at fault.
 - A posting has the next number, goes from the balance to the billed total, is never for $0.00, and
   cites what the adjustment cites. So it never cites a reading taken after its quote closed.
-- Its drops are the readings that the last posting cited and it doesn't, with the audit's reasons.
-  One is dropped as withdrawn just if it was, and otherwise as late just if it is. An outranked
-  one's `by` is a reading of the same thing that counts, and that no other beats.
-- The call never panics or overflows.
+- A posting drops the readings that the last one cited and it doesn't, each with the audit's reason.
+  An outranked one's `by` is a reading of the same thing that counts, and that no other beats.
+- `whats_due` never panics or overflows.
 
 ## Where the proofs stop
 - They start from the tariffs, quotes and events once those are read, and end at the outcomes that
   the library returns. They take a reading's word for when it was taken, and for whether its
   device was certified.
-- The heavier shipment keeps its classes, and no pallet of it is over 100,000 lb. One that really
-  weighed more in the same space is often in a denser class, and then can cost much less.
-  SPEC.md's rule about the next bracket means the same freight in the same classes, as carriers bill
-  deficit weight.
+- Names have to match exactly. A certified reading of "p1" doesn't beat an uncertified one of "P1",
+  and a withdrawal for "scale7" leaves scale-7's reading on the bill.
+- Only an adjustment has an audit, so holds and postings don't list such mismatches. To see them,
+  run the command without `--ledger`.
+- The rule about greater weights keeps each pallet in its class, as carriers bill deficit weight,
+  and goes up to 100,000 lb a pallet. That's what SPEC.md's rule about the next bracket means.
+  Freight that really weighed more in the same space is often in a denser class, and then can cost
+  much less.
 - They only know of the readings that have arrived, so they can't tell that a withdrawal which names
   no device was meant for one that's still on its way.
 - A class comes from the weight and size on the bill, of which one may be measured and the other
