@@ -47,3 +47,50 @@ $246.00. Readings are of P1 and certified, unless they say otherwise.
 Two more were seen that the owner has already settled. 799 lb costs $320.00, though a real 1,000 lb
 costs $260.00 in its denser class. And 530 lb with a scan of 47.5 x 40 x 47 in, which is within
 tolerance, costs $275.60, though both readings together would give $217.30.
+
+## 2027-01-07, of b13c9f0
+**No bug found.** The code is as it was for the review above, so this one looked elsewhere:
+- About 4,800 single edits of a tariff, a quote, events and a ledger, with each field dropped,
+  doubled, renamed or given another type. None that should have been refused changed an amount.
+  Fields, pallets and services in another order gave the same totals, and such quotes didn't differ.
+- What README.md says is only tested. 100,000 spellings of a weight or a side were rounded as exact
+  decimals are, and their statement's amounts and total line agreed with the JSON. On 16,000
+  shipments, the audit's reused ids and withdrawals of nothing agreed with a separate model.
+- Numbers with five million digits or huge exponents, leap seconds, half a surrogate pair, and names
+  with line separators or terminal escapes.
+- Odd arguments, folders as inputs, a ledger that ends in zero bytes, pipes that don't block, a full
+  disk, too little memory, and README.md's daily routine done twice, and twice at once.
+- Time on other shapes: 200,000 each of unmatched withdrawals, devices that share an id, unknown
+  pallets or services, and repeats of a quote, and a tariff of 20,000 classes. Each took under a
+  second. The slowest was 20,000 shipments on a tariff of 2,000 brackets, at 6 seconds.
+- From another project, a tariff, a quote and readings built in code, with known answers, through
+  five postings from the earliest time that there is to the latest.
+
+### For the owner to decide
+These go on from the list above, with the same tariffs and S2. None breaks a written rule, but each
+could cost someone money. The command's exit code was 0 wherever it ran.
+
+9. **Before its first posting, a quote can be repriced unnoticed.** S2 is invoiced at $246.00, and c
+   is 700 lb, so $41.00 is due. If someone edits the quote to 700 lb and $287.00, nothing is ever
+   posted. Or if the quote has no `total`, and the local class 92.5 rate from 500 lb goes from 41 to
+   45, then $45.00 is posted "from $270.00 to $315.00". The shipper pays $291.00 in all, which is
+   neither tariff's price. With a `total`, that one is held. Should `--ledger` insist on one?
+10. **The daily routine can lose a day's invoices, or repeat them.** README.md says to invoice
+    what's in today.jsonl. On the demo, that's $32.53 and a credit of $46.80.
+    - Do the routine twice before invoicing, and today.jsonl is empty. The ledger has both postings,
+      so they're never printed again.
+    - If the shell can't overwrite today.jsonl, as under `set -C`, it complains and gives status 1,
+      which the routine takes for a hold. The last run's postings are appended again, which is
+      harmless, and are still in today.jsonl to be invoiced again.
+    - Two runs at once each print both postings. The ledger counts them once, and looks sound.
+11. **Of two `--ledger` options, the first is ignored without a word.** With the demo's postings in
+    2026.jsonl and an empty 2027.jsonl, `--ledger 2026.jsonl --ledger 2027.jsonl` posts both again.
+    Many commands let the last one win, but here it bills twice. Should it stop the run?
+12. **A correction that's sent under its old id is withdrawn too.** c, 700 lb, is posted as $41.00.
+    The scale withdraws c, and sends c again as 650 lb an hour later. All $41.00 is credited, though
+    650 lb costs $20.50 over the quote, and the posting doesn't mention the second reading.
+13. **A reading can't be sent again as uncertified.** scale-7's 900 lb outranks another certified
+    scale's earlier 600 lb, and costs $14.00. If its certificate turns out to have lapsed, and the
+    same line is sent with `"certified":false`, the first copy still governs. It takes a withdrawal.
+14. **A service with no prices is free.** With `"liftgate": {}` in the tariff, a liftgate that was
+    provided is billed at $0.00.
