@@ -774,3 +774,68 @@ test "closing a quote credits what was posted on a reading that's now late" with
     expect ledger.ends_with(`"cites":[` + cited_form(scale()) + "],\"drops\":[]}\n")
   })
 }
+
+fn late_scale(pounds: Str = "605.00") -> Text { weighing("k", "scale-7", true, "13:00", pounds) }
+
+fn liftgate_report(id: Str, device: Str, certified: Bool, time: Str, provided: Bool) -> Text {
+  finding = `"service","service":"liftgate","provided":` + "{provided}"
+  weighing(id, device, certified, time, "N").replace(Measured.pounds.finding, finding)
+}
+
+fn driver_liftgate() -> Text { liftgate_report("s", "driver-31", false, "10:00", true) }
+
+test "a late certified reading outranks an uncertified one, and the quote stands" with scenarios {
+  (f, k) = each(("750", "605"), ("550", "605"), ("0", "605"), ("750", "750"), ("750", "0"))
+  with_s2_closing_at_noon(() => {
+    expect s2_summary(weighing("f", "forklift-2", false, "09:00", f) + late_scale(k)) == [
+      "S2: the quote of $246.00 stands",
+      "  outranked: f, P1 weighs {f} lb (uncertified forklift-2, 2027-01-05T09:00:00.000Z)",
+      "  late: k, P1 weighs {k} lb (certified scale-7, 2027-01-05T13:00:00.000Z)",
+    ]
+  })
+}
+
+test "a late certified reading gives way if it's withdrawn, or one was in time" with scenarios {
+  with_s2_closing_at_noon(() => {
+    expect s2_summary(forklift() + late_scale() + withdrawal("k"))[..2] == [
+      "S2: charge $61.50, from $246.00 to $307.50",
+      "  cites f, P1 weighs 750 lb (uncertified forklift-2, 2027-01-05T09:00:00.000Z)",
+    ]
+    expect s2_summary(forklift() + late_scale() + scale())[..2] == [
+      "S2: charge $41.00, from $246.00 to $287.00",
+      "  cites c, P1 weighs 700 lb (certified scale-7, 2027-01-05T08:00:00.000Z)",
+    ]
+  })
+}
+
+test "a late certified reading only outranks readings of the same thing" with scenarios {
+  with_s2_closing_at_noon(() => {
+    scan = measuring(:height, "60").replace("14:00", "13:00")
+    expect s2_summary(forklift() + scan)[..2] == [
+      "S2: charge $61.50, from $246.00 to $307.50",
+      "  cites f, P1 weighs 750 lb (uncertified forklift-2, 2027-01-05T09:00:00.000Z)",
+    ]
+
+    denial = liftgate_report("t", "dock-1", true, "13:00", false)
+    expect s2_summary(driver_liftgate())[0] == "S2: charge $45.00, from $246.00 to $291.00"
+    expect s2_summary(driver_liftgate() + denial)[0] == "S2: the quote of $246.00 stands"
+  })
+}
+
+test "a posted reading is dropped for the best late certified one, even if it's impossible"
+    with scenarios {
+  pounds = each("610.00", "0.00", "1e30")
+  with_s2_closing_at_noon(() => {
+    var ledger = after_forklift()
+    best = weighing("m", "scale-9", true, "14:00", pounds)
+    expect post(edit ledger, forklift() + late_scale() + best)[0]
+      == "S2: posting 2, credit $61.50, from $307.50 to $246.00"
+    expect ledger.ends_with(
+      `"cites":[],"drops":[{"reason":"outranked","reading":F,"by":M}]}`
+          .replace("F", cited_form(forklift()))
+          .replace("M", cited_form(best))
+        + "\n"
+    )
+    _ = expect_s2_held(ledger, forklift() + late_scale(), `{"missing_event":"m"}`)
+  })
+}
