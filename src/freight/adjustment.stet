@@ -10,7 +10,7 @@ import ./corrections {
 import ./events { Event, Finding, Reading, agree_about, has_same_events, history_of }
 import ./evidence {
   Subject, are_rivals, counts, has_no_doubts, is_in_doubt, is_in_time, is_unbeaten, is_withdrawn,
-  loses_no_reading, stands, subject_of, was_reported,
+  loses_no_reading, stands, subject_of, was_reported, yields_to_certified,
 }
 import ./invoice { Invoice, Load, Terms, price, price_classed }
 import ./linehaul { ClassedPallets, is_no_heavier }
@@ -138,6 +138,11 @@ pub fn rebill(tariffs: Tariffs, quote: Quote, reported: [Event]) -> Adjustment f
   // Nor if a better one counts, such as a certified one when it isn't.
   claim if succeeds {
     every reading in result.cited { is_unbeaten(reported, quote.shipment, quote.closes, reading) }
+  }
+
+  // An uncertified device never overrules a certified one, whenever the quote closed.
+  claim if succeeds {
+    every reading in result.cited { not yields_to_certified(reported, quote.shipment, reading) }
   }
 
   claim if succeeds {

@@ -105,6 +105,13 @@ pub spec fn counts(events: [Event], shipment: Str, closes: Moment?, reading: Rea
   stands(events, shipment, reading) and is_in_time(reading, closes)
 }
 
+// The reading is uncertified, and a certified rival stands, whenever either was taken.
+pub spec fn yields_to_certified(events: [Event], shipment: Str, reading: Reading) -> Bool {
+  not reading.certified and any rival: Reading {
+    stands(events, shipment, rival) and rival.certified and are_rivals(rival.finding, reading.finding)
+  }
+}
+
 // Every reading stands, unless there's a withdrawal that can only have meant its own device.
 pub spec fn loses_no_reading(events: [Event], shipment: Str) -> Bool {
   opaque

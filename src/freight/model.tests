@@ -197,7 +197,7 @@ fn model_facts(
   retractions: [Retraction],
 ) -> (Facts, Map<Report, Text>, List<Report>) {
   var facts = declared, fates = Map<Report, Text>()
-  var settled = List<Text>(), impossible = List<Report>()
+  var settled = List<Text>(), certified_late = List<Text>(), impossible = List<Report>()
   for report in Set.of(reports).keys().sorted_by(precedence) {
     if retractions.any(gone => takes(gone, report)) {
       fates[report] = "withdrawn"
@@ -206,6 +206,7 @@ fn model_facts(
 
     if closes is some(minute) and report.minute > minute {
       fates[report] = "late"
+      if report.certified { certified_late.push(subject(report.seen)) }
       continue
     }
 
@@ -214,7 +215,8 @@ fn model_facts(
       continue
     }
 
-    if settled.has(subject(report.seen)) {
+    if settled.has(subject(report.seen))
+        or (not report.certified and certified_late.has(subject(report.seen))) {
       fates[report] = "outranked"
       continue
     }
@@ -262,10 +264,9 @@ fn model_posting(posted: [Posted], net: Int, fates: Map<Report, Text>) -> Posted
   before = posted.last()?.cites else []
   drops = before.filter(report => not cites.has(report)).map(report => {
     // The fates are in order of precedence.
-    winner = fates.keys().first_where(other => {
-      subject(other.seen) == subject(report.seen) and fates[other] is not "withdrawn" | "late"
-    })
-
+    rivals = fates.keys().filter(other => subject(other.seen) == subject(report.seen))
+    winner = rivals.first_where(other => fates[other] is "cited" | "agrees_with_quote")
+      else rivals.first_where(other => fates[other] == "late")
     reason = fates[report]
     Dropped { report, reason, winner: if reason == "outranked" { winner } else { none } }
   })
