@@ -1,16 +1,13 @@
 # Notes
 
 ## Open questions
-- Should a late certified reading stop an uncertified one that was in time from being billed? Today
-  it doesn't: the ticket says that a late reading can't lower the bill, and that the others are
-  ranked as usual. So rule 2 is taken to be about the readings that count. The closing time sets the
-  certified one aside, as a withdrawal would, and it's listed as late, never as outranked.
+None.
 
 ## Rules that must always hold
 1. If what was measured is within tolerance of what I declared, I pay what I was quoted,
    though an unclear withdrawal, an impossible reading, a broken ledger or a missing event holds the
    bill until it's cleared up.
-2. An uncertified device never overrules a certified one.
+2. An uncertified device never overrules a certified one, whenever my quote closed.
 3. My shipment never costs more than it would at the next bracket's minimum weight, as the same
    freight in the same classes.
 4. The same events give the same totals in cents and the same holds, in any order and however often
@@ -28,9 +25,11 @@
 ## Other rules
 - A reading is late if its `at` is after its quote's `closes`, whenever it arrived or the run is.
   One at that very instant is in time. Anything finer than a microsecond is dropped from both.
-- A late reading isn't ranked or billed on, whichever way it would move the bill, and holds nothing
-  up by being impossible or naming an unknown zone or service. It's listed as late, unless it was
+- A late reading isn't billed on, whichever way it would move the bill, and holds nothing up by
+  being impossible or naming an unknown zone or service. It's listed as late, unless it was
   withdrawn. It still counts as a use of its id, so it can make a withdrawal unclear.
+- An uncertified reading that only late certified ones outrank holds nothing up by being impossible
+  or naming an unknown zone or service. If it was posted, that's undone, even if it was a credit.
 - Adding, moving or removing `closes` isn't repricing the quote, and any difference is posted. A
   cited reading that's now late is dropped as late, with no `by`, and has to stay in the events.
 - Quotes differ if only one has `closes`, or they close at different instants.
@@ -39,8 +38,8 @@
   dated 2099 governs until it's withdrawn, unless it's late. At the same instant, it's an impossible
   one, then the one that reports less, or for zones the first id. That can be the dearer one, even
   if the other confirms the quote.
-- An uncertified device may overrule the shipper, where no certified device measured the same thing
-  in time. The citation shows that it wasn't certified.
+- An uncertified device may overrule the shipper, where every certified reading of the same thing,
+  if any, was withdrawn. The citation shows that it wasn't certified.
 - Tolerance is for each pallet, so small differences never add up to a correction, and opposite ones
   don't cancel.
 - A difference of exactly the tolerance is within it. Beyond it, the whole measured value is billed.

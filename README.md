@@ -52,7 +52,8 @@ The events file has to have **every event so far**, and not just today's. The de
 
 The JSON has no total. In a posting, `cites` is all that the adjustment now cites, and `drops` has
 each reading that the last posting cited and this one doesn't, with the audit's reason. Only an
-outranked one has `by`, the reading that now governs.
+outranked one has `by`. That's the reading that now governs, or if the certified ones are all late,
+the best of them.
 
     {"type":"posting","shipment":"S2","number":2,"amount":-20.50,"from":307.50,"to":287.00,"cites":[READING],"drops":[{"reason":"outranked","reading":READING,"by":READING}]}
 
@@ -96,10 +97,12 @@ out. If `total` isn't what the tariff gives, the shipment is held.
 
 `closes` is a time in the same form as a reading's `at`, as in `"closes":"2027-01-05T12:00:00Z"`. A
 reading whose `at` is after it is **late**, and one at that very instant is in time. When it arrived
-doesn't matter. A late reading isn't ranked or billed on, whichever way it would move the bill, so
-even a certified one leaves an uncertified one that was in time to govern. It's listed as `late`,
-unless it was withdrawn. It holds nothing up by being impossible or naming an unknown zone or
-service, but it counts as a use of its id. Withdrawals have no time, so they're never late.
+doesn't matter. A late reading isn't billed on, whichever way it would move the bill. It's listed as
+`late`, unless it was withdrawn. It holds nothing up by being impossible or naming an unknown zone
+or service, but it counts as a use of its id. Withdrawals have no time, so they're never late.
+
+A certified reading that isn't withdrawn outranks every uncertified one of the same thing, even if
+it's late, or late and impossible. If all such certified readings are late, what was declared stays.
 
 Two quotes for a shipment differ if only one has `closes`, or they close at different instants. A
 `closes` that's null or isn't a time stops the run with exit code 2.
@@ -162,15 +165,17 @@ a ledger `whats_due`.
 **Which readings count**
 
 A reading **counts** if it wasn't withdrawn and isn't late. Two readings are of **the same thing**
-if both give one pallet's weight, one pallet's size, the zone or one service. Of two such readings
-that count, a certified one **beats** an uncertified one. After that the later wins, then an
-impossible one, and then the one that reports less. A zone or a service is out of tolerance if it
-isn't as declared.
+if both give one pallet's weight, one pallet's size, the zone or one service. Of two such readings,
+a certified one that wasn't withdrawn **beats** an uncertified one, even if it's late. Otherwise
+only a reading that counts beats another: the later wins, then an impossible one, and then the one
+that reports less. A zone or a service is out of tolerance if it isn't as declared.
 - A cited reading always counts, is out of tolerance, and isn't beaten. So no bill cites a reading
-  that was withdrawn or taken after its quote closed, or an uncertified one over a certified one
-  that counts.
+  that was withdrawn or taken after its quote closed.
+- No bill cites an uncertified reading if there's a certified one of the same thing that wasn't
+  withdrawn, whenever the quote closed.
 - A reading that counts and is out of tolerance is only passed over if the best reading of the same
-  thing is cited instead, or is within tolerance.
+  thing is cited instead or is within tolerance, or if it's uncertified and a late certified one
+  beats it.
 - If no reading that counts is out of tolerance, a quote that matches its tariff is left as it is,
   unless an unclear withdrawal or a governing impossible reading holds it. A weight or a size is
   compared with what was declared for that same pallet.
@@ -179,8 +184,10 @@ isn't as declared.
 - A withdrawal that names a device never takes another device's reading. One that names none only
   takes a reading off a bill if no other device used that id. A shipment with an unclear withdrawal
   is never billed.
-- Two bills whose events differ only in late readings have the same charges and citations. A late
-  reading that shares an id can still make a withdrawal unclear, which holds the shipment.
+- Take two bills whose events differ only in late readings. If just one cites a reading, that's an
+  uncertified one, which a late certified one beats in the other. If certified readings beat the
+  same uncertified ones in both, they have the same charges and citations. This says nothing of
+  holds: a late reading that shares an id can make a withdrawal unclear.
 - An adjustment's audit lists every reading that it doesn't cite. A withdrawn one is listed as
   withdrawn, any other late one as late, and no others get those reasons.
 - The same events give the same adjustments and holds, whatever their order and however often
@@ -215,7 +222,9 @@ isn't as declared.
 - A posting has the next number, goes from the balance to the billed total, is never for $0.00, and
   cites what the adjustment cites. So it never cites a reading taken after its quote closed.
 - A posting drops the readings that the last one cited and it doesn't, each with the audit's reason.
-  An outranked one's `by` is a reading of the same thing that counts, and that no other beats.
+  An outranked one's `by` is a reading of the same thing that counts, and that no other beats. Or,
+  if the certified ones that weren't withdrawn are all late, it's the one that would be best if they
+  counted.
 - `whats_due` never panics or overflows.
 
 ## Where the proofs stop
@@ -240,8 +249,8 @@ isn't as declared.
 - They say nothing about time or memory.
 
 ## What's only tested
-- Which of two readings that tie in every way is cited, and which of two brackets that cost the same
-  is shown. That the choice doesn't depend on the events' order is proved.
+- Which of two readings that tie in every way is cited or is a drop's `by`, and which of two
+  brackets that cost the same is shown. That a bill doesn't depend on the events' order is proved.
 - Which reason a hold gives, when several are true.
 - The audit's reused ids and withdrawals of nothing, and which reason an uncited reading gets if it
   is neither withdrawn nor late.

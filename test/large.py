@@ -136,6 +136,20 @@ for name, size in sizes.items():
     assert third[name]["cites"] == []
 
 assert post(stream) == {}, "the same run posted again"
+
+# Every quote closes as the uncertified readings are taken, and then late certified ones arrive.
+closing = {"closes": "2027-01-05T02:00:00Z"}
+write("quotes", (json.dumps(quote(name, size) | closing) for name, size in sizes.items()))
+write("ledger", [])
+late = [line for line in stream if "T03:" in line or "T04:" in line]
+assert post(early) == first
+overruled = post(early + late)
+for name, size in sizes.items():
+    assert (overruled[name]["amount"], overruled[name]["cites"]) == (-200 * size, [])
+    drops = [(d["reading"]["id"], d["by"]["id"]) for d in overruled[name]["drops"]]
+    assert sorted(drops) == sorted((f"b{p}", f"d{p}") for p in range(size))
+
+assert post(early + late) == {}, "the same run posted again"
 write("quotes", (json.dumps(quote(name, size)) for name, size in sizes.items()))
 
 # One shipment has a long history, which ends where it began.

@@ -10,7 +10,7 @@ import ./corrections {
 import ./events { Event, Finding, Reading, agree_about, has_same_events, history_of }
 import ./evidence {
   Subject, are_rivals, counts, has_no_doubts, is_in_doubt, is_in_time, is_unbeaten, is_withdrawn,
-  loses_no_reading, stands, subject_of, was_reported, yields_to_certified,
+  loses_no_reading, stands, subject_of, was_reported, yields_to_certified, yields_to_late,
 }
 import ./invoice { Invoice, Load, Terms, price, price_classed }
 import ./linehaul { ClassedPallets, is_no_heavier }
@@ -222,7 +222,7 @@ fn audit_of(
 
 // Each reading is either cited or listed. It's listed as withdrawn just if it was, and otherwise as
 // late just if it was. One that's cited or agrees with the quote governs, and there's such a rival
-// for each one that's outranked.
+// for each one that's outranked, unless it yields to a late one.
 pub spec fn accounts_for(
   cited: [Reading],
   listed: Audit,
@@ -243,7 +243,9 @@ pub spec fn accounts_for(
           or (entry.reason != :late) == is_in_time(entry.reading, closes))
         and (entry.reason != :agrees_with_quote
           or is_unbeaten(reported, shipment, closes, entry.reading))
-        and (entry.reason != :outranked or has_winner(cited, listed, entry.reading))
+        and (entry.reason != :outranked
+          or has_winner(cited, listed, entry.reading)
+          or yields_to_late(reported, shipment, closes, entry.reading))
     })
 }
 
@@ -275,8 +277,8 @@ spec fn is_within_tolerance(tariff: Tariff, quote: Quote, reported: [Event]) -> 
   }
 }
 
-// A difference is only passed over for an unbeaten reading that's cited or within tolerance. So two
-// differences that tie can't excuse each other.
+// A difference is only passed over for an unbeaten reading that's cited or within tolerance, or if
+// it yields to a late one. So two differences that tie can't excuse each other.
 spec fn misses_no_difference(
   tariff: Tariff,
   quote: Quote,
@@ -286,7 +288,8 @@ spec fn misses_no_difference(
   opaque
   every reading: Reading {
     if counts(reported, quote.shipment, quote.closes, reading)
-        and contradicts(tariff.tolerance, quote.declared, reading.finding) {
+        and contradicts(tariff.tolerance, quote.declared, reading.finding)
+        and not yields_to_late(reported, quote.shipment, quote.closes, reading) {
       any best: Reading {
         are_rivals(best.finding, reading.finding)
           and is_unbeaten(reported, quote.shipment, quote.closes, best)
@@ -436,8 +439,9 @@ pub proof fn never_billed_more_than_if_heavier(
   }
 }
 
-// Late readings may be added or taken away, and the bill neither rises nor falls.
-pub proof fn late_readings_never_move_the_bill(
+// Adding or taking away late readings does just one thing to a bill: an uncertified reading isn't
+// cited while a late certified one outranks it.
+pub proof fn late_readings_only_outrank_uncertified_ones(
   tariffs: Tariffs,
   quote: Quote,
   a: [Event],
@@ -446,15 +450,25 @@ pub proof fn late_readings_never_move_the_bill(
   require every event in a { b.has(event) or is_after_closing(event, quote) }
   require every event in b { a.has(event) or is_after_closing(event, quote) }
   claim if rebill(tariffs, quote, a) returns one and rebill(tariffs, quote, b) returns other {
+    every reading in one.cited {
+      other.cited.has(reading) or yields_to_late(b, quote.shipment, quote.closes, reading)
+    }
+  }
+
+  claim if rebill(tariffs, quote, a) returns one
+      and rebill(tariffs, quote, b) returns other
+      and evidence.same_readings_yield(a, b, quote.shipment, quote.closes) {
     one.billed == other.billed and one.cited == other.cited
   }
 
-  evidence.same_readings_govern(
-    history_of(a, quote.shipment),
-    history_of(b, quote.shipment),
-    quote.shipment,
-    quote.closes,
-  )
+  prove every reading: Reading {
+    counts(a, quote.shipment, quote.closes, reading)
+      == counts(b, quote.shipment, quote.closes, reading)
+  }
+
+  if rebill(tariffs, quote, a) returns _ and rebill(tariffs, quote, b) returns _ {
+    same_readings_differ(tariffs[quote.tariff], quote, a, b)
+  }
 }
 
 spec fn is_after_closing(event: Event, quote: Quote) -> Bool {

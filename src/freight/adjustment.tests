@@ -257,8 +257,11 @@ test "a late reading is listed as late, and changes nothing, whatever it found" 
     service("residential", false),
     service("crane", true),
   )
-  in_time = uncertified("a", 1, weight("p", 430))
-  adjustment = closed_at_minute_1([in_time, certified("z", 2, found)])
+  (in_time, late) = each(
+    (certified("a", 1, weight("p", 430)), certified("z", 2, found)),
+    (uncertified("a", 1, weight("p", 430)), uncertified("z", 2, found)),
+  )
+  adjustment = closed_at_minute_1([in_time, late])
   expect adjustment.billed == rebilled([in_time]).billed
   expect adjustment.audit.uncited.map(entry => "{entry.reading.id} {entry.reason}") == ["z late"]
 }
@@ -266,6 +269,19 @@ test "a late reading is listed as late, and changes nothing, whatever it found" 
 test "a late reading doesn't lift the hold for an impossible one that was in time" {
   reported = [certified("z", 1, sent_weight("p", "0")), certified("a", 2, weight("p", 400))]
   expect closed_at_minute_1(reported) fails :impossible_reading("z")
+}
+
+test "an uncertified reading that a late certified one outranks changes and holds nothing" {
+  (found, late) = each(
+    (weight("p", 400), weight("p", 900)),
+    (sent_weight("p", "0"), sent_weight("p", "1e30")),
+    (size("p", inches(48, 48, 60)), sent_height("p", "0")),
+    (zone("moon"), zone("far")),
+    (service("crane", true), service("crane", true)),
+  )
+  adjustment = closed_at_minute_1([uncertified("a", 1, found), certified("z", 2, late)])
+  expect adjustment.billed == adjustment.quoted
+  expect adjustment.audit.uncited.map(entry => entry.reason) == [:outranked, :late]
 }
 
 test "a late reading counts as a use of its id" {

@@ -7,7 +7,10 @@ import ./adjustment { Adjustment, Hold, Quote }
 import ./audit { Reason }
 import ./batch { Held, Outcome, closes_for, is_whole, rebill_all, were_in_time }
 import ./events { Event, Reading }
-import ./evidence { Subject, is_unbeaten, is_withdrawn, subject_of, was_reported }
+import ./evidence {
+  Subject, best_by_subject, is_best_late, is_in_time, is_unbeaten, is_withdrawn, stands, subject_of,
+  was_reported, yields_to_late,
+}
 import ./invoice { Invoice }
 import ./ledger {
   Drop, LedgerLine, Posting, balance, cents_in, is_chain_of, is_first_fault, sound_chain,
@@ -143,7 +146,12 @@ fn next_posting(
 }
 
 // What became of each of a shipment's readings.
-data Fates { cited: Set<Reading>, uncited: Map<Reading, Reason>, governing: Map<Subject, Reading> }
+data Fates {
+  cited: Set<Reading>,
+  uncited: Map<Reading, Reason>,
+  governing: Map<Subject, Reading>,
+  best_late: Map<Subject, Reading>,  // of the certified ones
+}
 
 fn fates_of(
   adjustment: Adjustment,
@@ -159,17 +167,79 @@ fn fates_of(
   prove every entry in agreeing { governing.has(entry.reading) }
   prove every entry in adjustment.audit.uncited {
     entry.reason != :outranked
+      or yields_to_late(reported, adjustment.shipment, closes, entry.reading)
       or any winner in governing { subject_of(winner) == subject_of(entry.reading) }
   }
 
+  prove every winner in governing { is_unbeaten(reported, adjustment.shipment, closes, winner) }
+  best_late = best_late_in(adjustment, reported, closes)
   Fates {
     cited: Set.of(adjustment.cited),
     uncited: Map.of(adjustment.audit.uncited, entry => (entry.reading, entry.reason)),
     governing: Map.of(governing, reading => (subject_of(reading), reading)),
+    best_late,
   }
 }
 
+// Returns the best late certified reading of each subject that has one.
+fn best_late_in(
+  adjustment: Adjustment,
+  reported: ProofOnly<[Event]>,
+  closes: ProofOnly<Moment?>,
+) -> Map<Subject, Reading> {
+  proved require is_whole(adjustment, reported, closes)
+  claim every loser: Reading {
+    if yields_to_late(reported, adjustment.shipment, closes, loser) {
+      result.get(subject_of(loser)) is some(winner)
+        and prevails_over(winner, loser, reported, adjustment.shipment, closes)
+    }
+  }
+
+  late = adjustment.audit.uncited
+    .filter(entry => entry.reason == :late and entry.reading.certified)
+    .map(entry => entry.reading)
+  prove every reading in late {
+    stands(reported, adjustment.shipment, reading) and reading.certified
+  }
+
+  prove every reading: Reading {
+    if stands(reported, adjustment.shipment, reading)
+        and reading.certified
+        and not is_in_time(reading, closes) {
+      late.has(reading)
+    }
+  }
+
+  best = best_by_subject(late)
+  prove every _, winner in best {
+    if evidence.none_certified_in_time(reported, adjustment.shipment, closes, winner) {
+      is_best_late(reported, adjustment.shipment, closes, winner)
+    }
+  }
+
+  prove every loser: Reading {
+    if yields_to_late(reported, adjustment.shipment, closes, loser) {
+      not loser.certified and best.has(subject_of(loser))
+    }
+  }
+
+  prove every loser: Reading {
+    if yields_to_late(reported, adjustment.shipment, closes, loser)
+        and best.get(subject_of(loser)) is some(winner) {
+      subject_of(winner) == subject_of(loser)
+        and evidence.none_certified_in_time(reported, adjustment.shipment, closes, winner)
+    }
+  }
+
+  best
+}
+
 fn Fates.has(self, reading: Reading) -> Bool { @cited.has(reading) or @uncited.has(reading) }
+
+// Returns the reading that an outranked one lost to.
+fn Fates.winner_over(self, loser: Reading) -> Reading? {
+  @governing.get(subject_of(loser)) else @best_late.get(subject_of(loser))
+}
 
 // Returns the id of a reading that the posting names, if the events lack it or its withdrawal. The
 // whole reading has to match, since different ones can share an id.
@@ -201,7 +271,7 @@ fn missing_event(
 
 fn drops_from(cited_before: [Reading], fates: Fates) -> List<Drop> {
   proved require every reading, reason in fates.uncited {
-    reason != :outranked or fates.governing.has(subject_of(reading))
+    reason != :outranked or fates.winner_over(reading) is not none
   }
 
   claim every reading in cited_before {
@@ -211,14 +281,13 @@ fn drops_from(cited_before: [Reading], fates: Fates) -> List<Drop> {
   claim every drop in result {
     cited_before.has(drop.reading)
       and fates.uncited.get(drop.reading) == drop.reason
-      and (drop.governing is none
-        or drop.governing == fates.governing.get(subject_of(drop.reading)))
+      and (drop.governing is none or drop.governing == fates.winner_over(drop.reading))
   }
 
   cited_before.filter_map(reading => {
     reason = try fates.uncited.get(reading)
     if reason != :outranked { return Drop { reason, reading } }
-    Drop { reason, reading, governing: fates.governing[subject_of(reading)] }
+    Drop { reason, reading, governing: fates.winner_over(reading) }
   })
 }
 
@@ -337,11 +406,22 @@ spec fn has_its_reason(drop: Drop, found: Adjustment, reported: [Event], closes:
     entry.reading == drop.reading and entry.reason == drop.reason
   })
     and if drop.governing is some(winner) {
-      subject_of(winner) == subject_of(drop.reading)
-        and is_unbeaten(reported, found.shipment, closes, winner)
+      prevails_over(winner, drop.reading, reported, found.shipment, closes)
     } else {
       true
     }
+}
+
+spec fn prevails_over(
+  winner: Reading,
+  loser: Reading,
+  reported: [Event],
+  shipment: Str,
+  closes: Moment?,
+) -> Bool {
+  subject_of(winner) == subject_of(loser)
+    and (is_unbeaten(reported, shipment, closes, winner)
+      or (not loser.certified and is_best_late(reported, shipment, closes, winner)))
 }
 
 // `after` has the postings of `before` and of a run on it, in any order and however often.

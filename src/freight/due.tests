@@ -102,7 +102,7 @@ test "a shipment's postings are passed over only if nothing names it" {
 fn closing(minute: Int) -> Quote { Quote { ..sample_quote(), closes: samples.at(minute) } }
 
 test "adding, moving or removing the closing time posts the difference" {
-  reported = [heavy(), certified("k", 3, weight("p", 450))]
+  reported = [heavy(), uncertified("k", 3, weight("p", 450))]
   var lines = List<LedgerLine>()
   expect run(edit lines, reported) == "1: 22.00 to 365.00, cites k"
   expect run(edit lines, reported, quote: closing(3)) == "nothing"
@@ -112,7 +112,33 @@ test "adding, moving or removing the closing time posts the difference" {
   expect run(edit lines, reported) == "5: 8.80 to 365.00, cites k, drops f outranked by k"
 }
 
-test "a drop is never outranked by a late reading" {
+test "closing a quote before its certified reading doesn't bring an uncertified one back" {
+  reported = [heavy(), certified("k", 3, weight("p", 450))]
+  var lines = List<LedgerLine>()
+  expect run(edit lines, reported) == "1: 22.00 to 365.00, cites k"
+  expect run(edit lines, reported, quote: closing(2)) == "2: -22.00 to 343.00, drops k late"
+  expect run(edit lines, reported + [withdrawal("k")], quote: closing(2))
+    == "3: 13.20 to 356.20, cites f"
+}
+
+test "if the certified readings are all late, a drop is outranked by the best in the usual order" {
+  var lines = after_heavy()
+  reported = [
+    certified("a", 2, weight("p", 401)),  // earlier
+    certified("b", 3, weight("p", 450)),  // reports more
+    certified("d", 3, weight("p", 420)),  // ties, and has a later id
+    certified("c", 3, weight("p", 420)),
+    certified("w", 4, weight("p", 401)),
+    withdrawal("w"),
+    uncertified("x", 5, weight("p", 401)),
+    certified("y", 5, weight("q", 300)),
+    heavy(),
+  ]
+  expect run(edit lines, reported, quote: closing(1))
+    == "2: -13.20 to 343.00, drops f outranked by c"
+}
+
+test "a drop isn't outranked by a late reading if one that was in time governs" {
   var lines = after_heavy()
   reported = [heavy(), certified("a", 2, weight("p", 401)), certified("b", 3, weight("p", 450))]
   expect run(edit lines, reported, quote: closing(2))

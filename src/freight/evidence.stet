@@ -1,5 +1,7 @@
 // Decides which of a shipment's conflicting readings govern it.
-import ./events { Event, Finding, Reading, agree_about, is_before, is_in_standard_order }
+import ./events {
+  Event, Finding, Reading, agree_about, history_of, is_before, is_in_standard_order,
+}
 
 // Readings conflict if they have the same subject. A pallet's weight and its dimensions are
 // separate subjects, since a scale and a scanner each see only one.
@@ -100,15 +102,18 @@ pub spec fn is_in_time(reading: Reading, closes: Moment?) -> Bool {
   if closes is some(deadline) { reading.at <= deadline } else { true }
 }
 
-// Only these readings are ranked.
+// Only these readings can govern.
 pub spec fn counts(events: [Event], shipment: Str, closes: Moment?, reading: Reading) -> Bool {
   stands(events, shipment, reading) and is_in_time(reading, closes)
 }
 
 // The reading is uncertified, and a certified rival stands, whenever either was taken.
 pub spec fn yields_to_certified(events: [Event], shipment: Str, reading: Reading) -> Bool {
+  opaque
   not reading.certified and any rival: Reading {
-    stands(events, shipment, rival) and rival.certified and are_rivals(rival.finding, reading.finding)
+    stands(events, shipment, rival)
+      and rival.certified
+      and are_rivals(rival.finding, reading.finding)
   }
 }
 
@@ -136,13 +141,78 @@ spec fn has_id_to_itself(events: [Event], reading: Reading) -> Bool {
   }
 }
 
-// The reading counts, and no rival that counts is better, even one that's within tolerance.
+// The reading counts, and no rival that counts is better, even one that's within tolerance. If it's
+// uncertified, even a late certified rival is better.
 pub spec fn is_unbeaten(events: [Event], shipment: Str, closes: Moment?, reading: Reading) -> Bool {
   opaque
-  counts(events, shipment, closes, reading) and every rival: Reading {
-    if counts(events, shipment, closes, rival) and are_rivals(rival.finding, reading.finding) {
-      not outranks(rival, reading) and (reading.certified or not rival.certified)
+  counts(events, shipment, closes, reading)
+    and not yields_to_certified(events, shipment, reading)
+    and every rival: Reading {
+      if counts(events, shipment, closes, rival) and are_rivals(rival.finding, reading.finding) {
+        not outranks(rival, reading)
+      }
     }
+}
+
+// No certified reading of the same thing counts.
+pub spec fn none_certified_in_time(
+  events: [Event],
+  shipment: Str,
+  closes: Moment?,
+  reading: Reading,
+) -> Bool {
+  every rival: Reading {
+    if counts(events, shipment, closes, rival) and are_rivals(rival.finding, reading.finding) {
+      not rival.certified
+    }
+  }
+}
+
+// The reading is uncertified, and has certified rivals that stand, but they're all late.
+pub spec fn yields_to_late(
+  events: [Event],
+  shipment: Str,
+  closes: Moment?,
+  reading: Reading,
+) -> Bool {
+  opaque
+  yields_to_certified(events, shipment, reading)
+    and none_certified_in_time(events, shipment, closes, reading)
+}
+
+// The certified readings of this thing that stand are all late, and this is the best of them.
+pub spec fn is_best_late(
+  events: [Event],
+  shipment: Str,
+  closes: Moment?,
+  reading: Reading,
+) -> Bool {
+  opaque
+  stands(events, shipment, reading)
+    and reading.certified
+    and none_certified_in_time(events, shipment, closes, reading)
+    and every rival: Reading {
+      if stands(events, shipment, rival) and are_rivals(rival.finding, reading.finding) {
+        not outranks(rival, reading)
+      }
+    }
+}
+
+// Sorting the events, and leaving out other shipments', changes none of this.
+pub proof fn history_ranks_alike(events: [Event], shipment: Str, closes: Moment?) {
+  spec history = history_of(events, shipment)
+  claim every reading: Reading {
+    stands(history, shipment, reading) == stands(events, shipment, reading)
+  }
+
+  claim every reading: Reading {
+    yields_to_certified(history, shipment, reading)
+      == yields_to_certified(events, shipment, reading)
+  }
+
+  claim every reading: Reading {
+    yields_to_late(history, shipment, closes, reading)
+      == yields_to_late(events, shipment, closes, reading)
   }
 }
 
@@ -267,19 +337,102 @@ pub fn is_late(reading: Reading, closes: Moment?) -> Bool {
   closes is some(deadline) and reading.at > deadline
 }
 
-// Returns the reading that governs each subject. If two tie, it's the first in `events`.
+// Returns the reading that governs each subject. If two tie, it's the first in `events`. Nothing
+// governs a subject whose certified readings are all late, so what was declared stays.
 pub fn governing(events: [Event], shipment: Str, closes: Moment?) -> Map<Subject, Reading> {
   claim every subject, reading in result {
-    subject_of(reading) == subject and counts(events, shipment, closes, reading)
+    subject_of(reading) == subject
+      and counts(events, shipment, closes, reading)
+      and not yields_to_certified(events, shipment, reading)
   }
 
   claim every reading: Reading {
     if counts(events, shipment, closes, reading) {
-      result.get(subject_of(reading)) is some(winner) and not outranks(reading, winner)
+      if result.get(subject_of(reading)) is some(winner) {
+        not outranks(reading, winner)
+      } else {
+        yields_to_late(events, shipment, closes, reading)
+      }
     }
   }
 
-  best_by_subject(readings_that_count(events, shipment, closes))
+  claim identical(
+    result.entry_list(),
+    best_by_subject(readings_that_count(events, shipment, closes))
+      .entry_list()
+      .filter(entry => not yields_to_certified(events, shipment, entry.value)),
+  )
+
+  var best = best_by_subject(readings_that_count(events, shipment, closes))
+  certified = certified_late(events, shipment, closes)
+  prove every _, reading in best {
+    reading.certified or none_certified_in_time(events, shipment, closes, reading)
+  }
+
+  prove every subject, reading in best {
+    reading.certified or certified.has(subject) == yields_to_certified(events, shipment, reading)
+  }
+
+  prove every reading: Reading {
+    if counts(events, shipment, closes, reading) {
+      best.get(subject_of(reading)) is some(winner)
+        and (winner.certified
+          or not certified.has(subject_of(reading))
+          or yields_to_late(events, shipment, closes, reading))
+    }
+  }
+
+  proof filter_same(
+    best.entry_list(),
+    entry => entry.value.certified or not certified.has(entry.key),
+    entry => not yields_to_certified(events, shipment, entry.value),
+  )
+  best.retain((subject, reading) => reading.certified or not certified.has(subject))
+  best
+}
+
+// Returns the subjects that have a late certified reading which isn't withdrawn.
+fn certified_late(events: [Event], shipment: Str, closes: Moment?) -> Set<Subject> {
+  claim every subject in result {
+    any reading: Reading {
+      stands(events, shipment, reading) and reading.certified and subject_of(reading) == subject
+    }
+  }
+
+  claim every reading: Reading {
+    if stands(events, shipment, reading) and reading.certified and not is_in_time(reading, closes) {
+      result.has(subject_of(reading))
+    }
+  }
+
+  withdrawn = withdrawn_from(events, shipment)
+  var subjects = Set<Subject>()
+  for done, event in events {
+    invariant every subject in subjects {
+      any reading: Reading {
+        stands(events, shipment, reading) and reading.certified and subject_of(reading) == subject
+      }
+    }
+
+    invariant every i in 0..done {
+      if events[i] is :reading(reading)
+          and stands(events, shipment, reading)
+          and reading.certified
+          and not is_in_time(reading, closes) {
+        subjects.has(subject_of(reading))
+      }
+    }
+
+    :reading(reading) = event else continue
+    if reading.shipment == shipment
+        and reading.certified
+        and is_late(reading, closes)
+        and not withdrawn.takes(reading) {
+      subjects.add(subject_of(reading))
+    }
+  }
+
+  subjects
 }
 
 fn readings_that_count(events: [Event], shipment: Str, closes: Moment?) -> List<Reading> {
@@ -315,23 +468,56 @@ proof fn readings_keep_their_order(events: [Event], shipment: Str) {
   }
 }
 
-// So a reading that doesn't count can't even settle a tie.
+// Of the readings that count, the same ones yield to a certified one.
+pub spec fn same_readings_yield(a: [Event], b: [Event], shipment: Str, closes: Moment?) -> Bool {
+  every reading: Reading {
+    if counts(a, shipment, closes, reading) {
+      yields_to_certified(a, shipment, reading) == yields_to_certified(b, shipment, reading)
+    }
+  }
+}
+
+// So a reading that doesn't count can't even settle a tie. It can only make another yield.
 pub proof fn same_readings_govern(a: [Event], b: [Event], shipment: Str, closes: Moment?) {
   require is_in_standard_order(a), is_in_standard_order(b)
   require every reading: Reading {
     counts(a, shipment, closes, reading) == counts(b, shipment, closes, reading)
   }
 
-  claim identical(governing(a, shipment, closes), governing(b, shipment, closes))
+  claim every reading in governing(a, shipment, closes).values() {
+    governing(b, shipment, closes).values().has(reading)
+      or yields_to_late(b, shipment, closes, reading)
+  }
+
+  claim if same_readings_yield(a, b, shipment, closes) {
+    identical(governing(a, shipment, closes).values(), governing(b, shipment, closes).values())
+  }
 
   same_members_sorted(
     readings_that_count(a, shipment, closes),
     readings_that_count(b, shipment, closes),
     (x, y) => is_before(x, y),
   )
+
+  if governing(a, shipment, closes) returns _ and governing(b, shipment, closes) returns _ {
+    spec best = best_by_subject(readings_that_count(a, shipment, closes)).entry_list()
+    prove every entry in best { counts(a, shipment, closes, entry.value) }
+    prove every entry in best {
+      entry.value.certified or none_certified_in_time(b, shipment, closes, entry.value)
+    }
+
+    if same_readings_yield(a, b, shipment, closes) {
+      filter_same(
+        best,
+        entry => not yields_to_certified(a, shipment, entry.value),
+        entry => not yields_to_certified(b, shipment, entry.value),
+      )
+    }
+  }
 }
 
-fn best_by_subject(readings: [Reading]) -> Map<Subject, Reading> {
+// If two tie, the first is the best.
+pub fn best_by_subject(readings: [Reading]) -> Map<Subject, Reading> {
   claim every subject, reading in result {
     subject_of(reading) == subject and readings.has(reading)
   }

@@ -69,12 +69,13 @@ test "another shipment's events don't count, even with the same ids" {
   ]) == "a"
 }
 
-test "only the readings that were in time are ranked" {
+test "a late reading never governs, but a certified one keeps an uncertified one from doing so" {
   reported = [
     uncertified("a", 1, weight("p", 500)),
     certified("b", 2, weight("p", 400)),
     certified("c", 3, weight("p", 450)),
   ]
   expect [0, 1, 2, 3].map(minute => governing_ids(reported, samples.at(minute)))
-    == ["", "a", "b", "c"]
+    == ["", "", "b", "c"]
+  expect governing_ids(reported + [withdrawal("b"), withdrawal("c")], samples.at(1)) == "a"
 }

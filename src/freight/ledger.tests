@@ -1,5 +1,5 @@
 import ./events { Finding, Scan, ServiceUse, Weighing }
-import ./samples { certified, weight, zone }
+import ./samples { certified, sent_height, sent_weight, weight, zone }
 
 fn posting(number: PostingNumber, from: Balance, to: Balance) -> Posting {
   Posting { shipment: "S", number, amount: to - from, from, to, cites: [], drops: [] }
@@ -59,7 +59,7 @@ test "the lowest number at fault is given" {
 }
 
 // A Measurement's private field would be generated as text that no caller can put there, so the
-// findings are built from their parts. No posting names an impossible one.
+// findings are built from their parts. An impossible one may be a drop's `by`.
 test "any posting reads back as it was written, or the next run would miss its readings" (
   name: Name,
   at: Moment,
@@ -68,8 +68,18 @@ test "any posting reads back as it was written, or the next run would miss its r
   use: ServiceUse,
   from: Balance,
   to: Balance,
+  digits: Int,
+  power: i8,
 ) {
-  findings: List<Finding> = [:weight(weighing), :dimensions(scan), :service(use), zone(name)]
+  number = "{digits}e{power}"
+  findings: List<Finding> = [
+    :weight(weighing),
+    :dimensions(scan),
+    :service(use),
+    zone(name),
+    sent_weight("p", number),
+    sent_height("p", number),
+  ]
   cites = findings.map(finding => Reading { ..reading(name), device: name, at, finding })
   drops = cites.map(cited => Drop { reason: :outranked, reading: cited, governing: cited })
   line = LedgerLine.posting(Posting { ..posting(1, from, to), shipment: name, cites, drops })

@@ -17,6 +17,44 @@ proof fn cites_the_best(tariff: Tariff, quote: Quote, reported: [Event], history
   prove every _, best in governing { is_unbeaten(reported, quote.shipment, quote.closes, best) }
 }
 
+proof fn same_readings_differ(tariff: Tariff, quote: Quote, a: [Event], b: [Event]) {
+  spec shipment = quote.shipment
+  spec closes = quote.closes
+
+  require every reading: Reading {
+    counts(a, shipment, closes, reading) == counts(b, shipment, closes, reading)
+  }
+
+  require evidence.governing(history_of(a, shipment), shipment, closes) returns _
+  require evidence.governing(history_of(b, shipment), shipment, closes) returns _
+
+  spec history_a = history_of(a, shipment)
+  spec history_b = history_of(b, shipment)
+  spec governing_a = evidence.governing(history_a, shipment, closes)
+  spec governing_b = evidence.governing(history_b, shipment, closes)
+  spec one = differing(tariff, quote, governing_a)
+  spec other = differing(tariff, quote, governing_b)
+  claim every reading in one {
+    other.has(reading) or yields_to_late(b, shipment, closes, reading)
+  }
+
+  claim if evidence.same_readings_yield(a, b, shipment, closes) { identical(one, other) }
+
+  evidence.history_ranks_alike(a, shipment, closes)
+  evidence.history_ranks_alike(b, shipment, closes)
+  evidence.same_readings_govern(history_a, history_b, shipment, closes)
+  prove every reading in governing_a.values() {
+    governing_b.values().has(reading) or yields_to_late(history_b, shipment, closes, reading)
+  }
+
+  prove every reading in one { governing_a.values().has(reading) }
+  prove every reading in one { other.has(reading) or not governing_b.values().has(reading) }
+  if evidence.same_readings_yield(a, b, shipment, closes) {
+    prove evidence.same_readings_yield(history_a, history_b, shipment, closes)
+    prove identical(governing_a.values(), governing_b.values())
+  }
+}
+
 proof fn invoice_shows_load(invoice: Invoice, load: Load, finding: Finding) {
   require invoice.describes(load), reflects(load, finding)
   claim shows(invoice, finding)
@@ -96,7 +134,8 @@ proof fn audit_is_complete(tariff: Tariff, quote: Quote, reported: [Event], hist
   }
 
   prove every entry in listed.uncited {
-    if entry.reason == :outranked {
+    if entry.reason == :outranked
+        and not yields_to_late(reported, quote.shipment, quote.closes, entry.reading) {
       governing.get(subject_of(entry.reading)) is some(best)
         and subject_of(best) == subject_of(entry.reading)
         and compare(tariff.tolerance, quote.declared, best.finding) != :unknown_pallet
@@ -105,7 +144,9 @@ proof fn audit_is_complete(tariff: Tariff, quote: Quote, reported: [Event], hist
 
   prove every entry in listed.uncited { not cited.has(entry.reading) }
   prove every entry in listed.uncited {
-    entry.reason != :outranked or has_winner(cited, listed, entry.reading)
+    entry.reason != :outranked
+      or has_winner(cited, listed, entry.reading)
+      or yields_to_late(reported, quote.shipment, quote.closes, entry.reading)
   }
 }
 

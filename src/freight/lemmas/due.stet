@@ -15,11 +15,10 @@ spec fn Fates.match_audit(self, found: Adjustment, reported: [Event], closes: Mo
         and (any entry in found.audit.uncited {
           entry.reading == reading and entry.reason == reason
         })
-        and (reason != :outranked or @governing.has(subject_of(reading)))
+        and (reason != :outranked
+          or (@winner_over(reading) is some(winner)
+            and prevails_over(winner, reading, reported, found.shipment, closes)))
     })
-    and every subject, winner in @governing {
-      subject_of(winner) == subject and is_unbeaten(reported, found.shipment, closes, winner)
-    }
 }
 
 spec fn is_appended(due: Due, before: [Posting], after: [Posting]) -> Bool {
