@@ -21,6 +21,8 @@ None.
     wasn't held has postings that add up to its one adjustment, however its events were spread over
     runs, and the same run again posts nothing.
 11. I'm never billed on a reading that was taken after my quote closed.
+12. If I follow the daily routine, one run at a time, each posting is there to be invoiced exactly
+    once.
 
 ## Other rules
 - A reading is late if its `at` is after its quote's `closes`, whenever it arrived or the run is.

@@ -35,13 +35,32 @@ shipment's balance is its last posting's `to`, or else its quoted total. If its 
 differs, it gets one posting for the difference. Otherwise nothing is printed for it. The command
 writes no file. Make an empty ledger once, with `touch ledger.jsonl`, and then each day:
 
-    tmp/main --ledger ledger.jsonl demo/tariffs.json demo/quotes.jsonl demo/events.jsonl
-    tmp/main --ledger ledger.jsonl --json demo/tariffs.json demo/quotes.jsonl demo/events.jsonl \
-      > today.jsonl
-    [ $? -le 1 ] && cat today.jsonl >> ledger.jsonl
+    mkdir -p postings
+    if find postings -name pending | grep .; then
+      echo "Finish that run first." >&2
+    else
+      tmp/main --ledger ledger.jsonl demo/tariffs.json demo/quotes.jsonl demo/events.jsonl
+      run=$(mktemp -d "postings/$(date +%Y-%m-%d-%H%M%S).XXXXXX") && {
+        tmp/main --ledger ledger.jsonl --json demo/tariffs.json demo/quotes.jsonl \
+          demo/events.jsonl > "$run/partial"
+        [ $? -le 1 ]
+      } && mv "$run/partial" "$run/pending" &&
+        cat "$run/pending" >> ledger.jsonl &&
+        mv "$run/pending" "$run/invoice.jsonl"
+    fi
 
-The first command prints the statement. The other two append the postings to the ledger, even if
-some shipments are held, but not if the output is incomplete. Invoice the postings in today.jsonl.
+That prints the statement, and writes the postings to a new folder. It appends them to the ledger
+even if some shipments are held, but not if the run is refused or its output is incomplete.
+Invoice the postings in `postings/*/invoice.jsonl`, and rename each file `invoiced.jsonl` when it's
+done. Never invoice from a file of another name:
+- `partial` is from a run that failed, and may be deleted. The next run posts what's due.
+- `pending` is whole, but may not all be in the ledger, so the routine posts nothing while it's
+  there. Delete the ledger's last line if it's cut off, append `pending` to the ledger, and then
+  rename it `invoice.jsonl`.
+
+**Do one run at a time.** Two at once both print the same postings, so invoice a shipment's posting
+number only once.
+
 The events file has to have **every event so far**, and not just today's. The demo's statement ends:
 
     S3: posting 1, credit $46.80, from $475.00 to $428.20
@@ -259,6 +278,8 @@ that reports less. A zone or a service is out of tolerance if it isn't as declar
   stops the run.
 - Reading the files and their JSON, with `closes` and the other fields that may be left out, all
   that the command prints, and its exit codes.
+- The daily routine, which a script takes from this file and runs in sh and bash, with each step
+  failing in turn. A power cut isn't tested.
 
 A plain model that shares no code with the library checks the totals, the citations, the reasons for
 uncited readings, withdrawals of nothing, and the holds for unclear withdrawals and impossible

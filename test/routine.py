@@ -7,6 +7,7 @@ import re
 import shutil
 import subprocess
 import tempfile
+from concurrent.futures import ThreadPoolExecutor
 from pathlib import Path
 
 PROJECT = Path(__file__).resolve().parent.parent
@@ -63,6 +64,14 @@ class Office:
         subprocess.run(command, cwd=self.folder, env=env, capture_output=True, timeout=60)
         return len(steps.read_text())
 
+    # Does what README.md says to, after a run that stopped while it was appending.
+    def finish_pending(self):
+        for pending in list(self.folder.glob("postings/*/pending")):
+            text = self.ledger.read_text()
+            self.ledger.write_text(text[: text.rfind("\n") + 1] + pending.read_text())
+            pending.rename(pending.with_name("invoice.jsonl"))
+            self.do_routine()
+
     def weigh(self, shipment, pounds):
         minute = len(self.events.read_text().splitlines())
         event = {
@@ -98,6 +107,15 @@ def check_twice_in_a_row(shell):
     assert office.to_invoice() == office.posted(), (shell, amounts(office.to_invoice()))
 
 
+# They may each print a posting, but it's the same one, and none is lost.
+def check_two_at_once(shell):
+    office = Office(shell)
+    with ThreadPoolExecutor() as clerks:
+        list(clerks.map(Office.do_routine, [office, office]))
+    assert amounts(sorted(set(office.posted()))) == [("S1", 32.53), ("S3", -46.80)], shell
+    assert office.to_invoice() == office.posted(), (shell, amounts(office.to_invoice()))
+
+
 # Each step goes wrong in each way, on some day. A weight of 0 holds its shipment.
 def check_bad_days(shell, rng):
     office = Office(shell)
@@ -111,6 +129,7 @@ def check_bad_days(shell, rng):
         office.do_routine(step, fault)
         office.weigh("S2", rng.randrange(300, 1600))
         office.do_routine()
+        office.finish_pending()
 
         assert set(before) <= set(office.to_invoice()), (day, "a posting was overwritten")
         assert office.to_invoice() == sorted(set(office.posted())), (day, "not there just once")
@@ -126,5 +145,6 @@ def check_bad_days(shell, rng):
 
 with tempfile.TemporaryDirectory() as SCRATCH:
     for seed, shell in enumerate(SHELLS):
-        check_bad_days(shell, random.Random(seed))
         check_twice_in_a_row(shell)
+        check_two_at_once(shell)
+        check_bad_days(shell, random.Random(seed))
