@@ -839,3 +839,27 @@ test "a posted reading is dropped for the best late certified one, even if it's 
     _ = expect_s2_held(ledger, forklift() + late_scale(), `{"missing_event":"m"}`)
   })
 }
+
+test "a second ledger stops the run, even if it's the same file" with scenarios {
+  options = each(
+    "--ledger 2026.jsonl --ledger 2027.jsonl",
+    "--ledger 2027.jsonl --ledger 2026.jsonl",
+    "--ledger 2026.jsonl --ledger 2026.jsonl",
+    "--ledger=2026.jsonl --ledger 2027.jsonl",
+    "--ledger 2026.jsonl --json --ledger=2027.jsonl",
+  )
+  with_demo(() => {
+    write_file("2026.jsonl", run_with("", demo_events).1)
+    write_file("2027.jsonl", "")
+    run = run_command("{options} tariffs quotes events")
+    expect (run.exit_code, run.stdout) == (2, "")
+    expect run.stderr.contains("--ledger was given twice")
+  })
+}
+
+test "--json may be given twice" with scenarios {
+  with_demo(() => {
+    expect run_command("--json --json tariffs quotes events")
+      == run_command("--json tariffs quotes events")
+  })
+}
