@@ -82,7 +82,8 @@ differs holds the shipment.
 
 The ledger's lines may be in any order, and a repeated posting counts once. Blank lines, `held`
 lines and the postings of a shipment that no quote or event names are passed over. A missing ledger,
-or one with any other kind of line or a malformed one, stops the run with exit code 2.
+or one with any other kind of line or a malformed one, stops the run with exit code 2. So does a
+second `--ledger`, even for the same file.
 
 A held shipment gets no posting, and its earlier ones aren't reversed. A ledger adds two reasons:
 - `{"broken_ledger":2}` gives the lowest number at fault. It's missing though a higher one is there,

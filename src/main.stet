@@ -90,7 +90,7 @@ fn print(results: Results, options: Options) {
 }
 
 fn main() -> u8 {
-  options = cli.read<Options>("rebill") catch e { return cli.report(e) }
+  options = cli.read<Options>("rebill", reject_repeats: true) catch e { return cli.report(e) }
   results = rebill_files(options) catch e {
     return match e {
       BadInput(bad) => io.report(2, "rebill: {system.unquoted_line(bad.message)}")
