@@ -863,3 +863,41 @@ test "--json may be given twice" with scenarios {
       == run_command("--json tariffs quotes events")
   })
 }
+
+test "a warning comes last under its posting, and is printed for as long as it's true"
+    with scenarios {
+  with_demo(() => {
+    events = scale() + withdrawal_for("scale7", "c")
+    warning = "  c was withdrawn for scale7, which hasn't reported it"
+    (first, ledger) = run_with("", events)
+    lines = first.stdout.lines()
+    expect lines[0] == "S2: posting 1, charge $41.00, from $246.00 to $287.00"
+    expect lines[4..] == [warning, "total: 1 to post, charges $41.00, credits $0.00, 0 held"]
+    expect ledger == run_with("", scale()).1
+
+    expect run_with(ledger, events)
+      == (CommandResult { stdout: "S2: nothing to post\n{warning}\n" + nothing_due }, "")
+    expect_nothing_due(ledger, scale())
+  })
+}
+
+test "with a ledger, a stray pallet and a reused id are shown, and a good reading isn't"
+    with scenarios {
+  with_demo(() => {
+    stray = weighing("x", "scale-7", true, "08:00", "900").replace("P1", "p1")
+    expect run_with("", stray).0.stdout.lines() == [
+      "S2: nothing to post",
+      "  no such pallet in the quote: x, p1 weighs 900 lb (certified scale-7, 2027-01-05T08:00:00.000Z)",
+      nothing_due.trim(),
+    ]
+    expect_nothing_due("", late_scale())
+
+    events = scale() + withdrawal("c") + weighing("c", "scale-7", true, "09:00", "650")
+    printed = run_with(run_with("", scale()).1, events).0.stdout
+    expect printed.starts_with("S2: posting 2, credit $41.00, from $287.00 to $246.00\n")
+    expect printed.lines()[4..] == [
+      "  different readings have the id c",
+      "total: 1 to post, charges $0.00, credits $41.00, 0 held",
+    ]
+  })
+}
