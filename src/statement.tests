@@ -1,9 +1,12 @@
-import ./freight/adjustment { Mismatch, rebill }
+import ./freight/adjustment { Mismatch, Quote, rebill }
 import ./freight/batch { Held }
+import ./freight/due { whats_due }
 import ./freight/events { Event }
 import ./freight/samples {
-  certified, inches, sample_quote, sample_tariffs, service, size, weight, withdrawal, zone,
+  at, certified, inches, sample_quote, sample_tariffs, service, size, uncertified, weight,
+  withdrawal, withdrawal_for, zone,
 }
+import ./freight/units { Name, PalletWeight }
 
 fn lines_for(reported: [Event]) -> List<Text> {
   statement(:adjustment(rebill(sample_tariffs(), sample_quote(), reported)))
@@ -72,4 +75,66 @@ test "a run's total may be more than Dollars can hold" {
   expect total_line(dues)
     == "total: 150 to post, charges $200,000,000,000,000,000.00, "
       + "credits $100,000,000,000,000,000.00, 0 held\n"
+}
+
+type Few = Int where 0 <= it <= 3
+
+type Sent =
+  | weighing(id: Few, is_certified: Bool, minute: Few, pallet: Few, pounds: Few)
+  | withdrawal(id: Few)
+  | withdrawal_for(id: Few, device: Few)
+
+const pallets: List<Name> = ["p", "q", "P", "x\ny"]
+const weights: List<PalletWeight> = [300, 400, 430, 450]
+const devices: List<Name> = ["dock", "Dock", "forklift", "crane"]
+
+fn event_for(sent: Sent) -> Event {
+  match sent {
+    :weighing(id, is_certified, minute, pallet, pounds) => {
+      found = weight(pallets[pallet], weights[pounds])
+      if is_certified {
+        certified("c{id}", minute, found)
+      } else {
+        uncertified("u{id}", minute, found)
+      }
+    }
+    :withdrawal(id) => withdrawal("c{id}")
+    :withdrawal_for(id, device) => withdrawal_for(devices[device], "c{id}")
+  }
+}
+
+// Whatever else the plain statement says about a shipment is a warning.
+const routine_lines: List<Text> = [
+  "S: ",
+  "  quoted: ",
+  "  billed: ",
+  "          linehaul ",
+  "  cites ",
+  "  agrees with the quote: ",
+  "  outranked: ",
+  "  withdrawn: ",
+  "  late: ",
+]
+
+test "what's due ends with the plain statement's warnings, before and after it's posted" (
+  sent: List<Sent>,
+  closes: Few,
+) {
+  quote = Quote { ..sample_quote(), closes: at(closes) }
+  reported = sent.map(event_for)
+  plain = statement(:adjustment(rebill(sample_tariffs(), quote, reported)))
+  warnings = plain.lines().filter(line => not routine_lines.any(start => line.starts_with(start)))
+  unposted: List<Str> = if warnings.is_empty() { [] } else { ["S: nothing to post"] + warnings }
+
+  first = whats_due(sample_tariffs(), [quote], reported, [])[0]
+  printed = due_statement(first)
+  line = first.ledger_line() else {
+    expect printed.lines() == unposted
+    return
+  }
+
+  :posting(posting) = line else panic("nothing here holds a shipment")
+  expect printed.lines()[3 + posting.cites.size..] == warnings
+  expect due_statement(whats_due(sample_tariffs(), [quote], reported, [line])[0]).lines()
+    == unposted
 }
