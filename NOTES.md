@@ -93,4 +93,6 @@ None.
   audit's reasons: after a change of tolerance, for one, a cited reading may agree with the quote.
 - A sound ledger's amounts are trusted, and aren't priced again from the readings that it cites. So
   a change of tariff that leaves the quoted total alone, but moves the billed one, is posted.
+- A reading of a pallet that isn't in the quote is no warning once it's withdrawn, or if it's late,
+  since the plain statement then lists it for that reason.
 - If several events are missing, the hold names just one, whatever the order of the ledger's lines.

@@ -32,7 +32,7 @@ A million events take about 3 seconds and 1 GB, or with a 100 MB ledger 4 second
 ## Invoicing daily
 `--ledger LEDGER` names a file of the postings made so far. The quote counts as invoiced, so a
 shipment's balance is its last posting's `to`, or else its quoted total. If its billed total
-differs, it gets one posting for the difference. Otherwise nothing is printed for it. The command
+differs, it gets one posting for the difference. Otherwise nothing is posted for it. The command
 writes no file. Make an empty ledger once, with `touch ledger.jsonl`, and then each day:
 
     mkdir -p postings
@@ -69,7 +69,12 @@ The events file has to have **every event so far**, and not just today's. The de
       cites w5, P1 weighs 1320 lb (certified scale-7, 2027-01-05T08:25:00.000Z)
     total: 2 to post, charges $32.53, credits $46.80, 0 held
 
-The JSON has no total. In a posting, `cites` is all that the adjustment now cites, and `drops` has
+The statement also has the audit's **warnings**, in the plain one's words: a reading of a pallet
+that isn't in the quote, an id that different readings have, and a withdrawal of nothing. They come
+last under the shipment's posting, or under `S2: nothing to post`, on every run while they're true.
+A held shipment has none.
+
+The JSON has no total and no warnings. In a posting, `cites` is all that the adjustment now cites, and `drops` has
 each reading that the last posting cited and this one doesn't, with the audit's reason. Only an
 outranked one has `by`. That's the reading that now governs, or if the certified ones are all late,
 the best of them.
@@ -162,8 +167,9 @@ quote, and `rebill_all` takes many. Events that are read from JSON are rounded a
 To build one from a device's own number, use `Measurement.read` and `Finding.from_sent`.
 
 `whats_due` takes what `rebill_all` does and a ledger's lines, and gives each shipment a posting, a
-hold or nothing. Append each one's `ledger_line()` to the ledger. A `LedgerLine` is read and written
-as the command's JSON. A `Quote`'s `closes` is a `Moment?`, which is none unless you give it.
+hold or nothing. All but a hold have `warnings`, an `Audit` with just those in it. Append each one's
+`ledger_line()` to the ledger. A `LedgerLine` is read and written as the command's JSON.
+A `Quote`'s `closes` is a `Moment?`, which is none unless you give it.
 
 ```stet
 import json
@@ -253,8 +259,8 @@ that reports less. A zone or a service is out of tolerance if it isn't as declar
   device was certified.
 - Names have to match exactly. A certified reading of "p1" doesn't beat an uncertified one of "P1",
   and a withdrawal for "scale7" leaves scale-7's reading on the bill.
-- Only an adjustment has an audit, so holds and postings don't list such mismatches. To see them,
-  run the command without `--ledger`.
+- A held shipment has no audit, so such mismatches aren't listed for it. Nor are they in a ledger's
+  JSON. A misspelled service that wasn't provided gets no warning.
 - The rule about greater weights keeps each pallet in its class, as carriers bill deficit weight,
   and goes up to 100,000 lb a pallet. That's what SPEC.md's rule about the next bracket means.
   Freight that really weighed more in the same space is often in a denser class, and then can cost
@@ -273,7 +279,7 @@ that reports less. A zone or a service is out of tolerance if it isn't as declar
   brackets that cost the same is shown. That a bill doesn't depend on the events' order is proved.
 - Which reason a hold gives, when several are true.
 - The audit's reused ids and withdrawals of nothing, and which reason an uncited reading gets if it
-  is neither withdrawn nor late.
+  is neither withdrawn nor late. So are the warnings that come with what's due.
 - The order of a posting's drops, `ledger_line()`, and that a posting's JSON reads back as it was.
 - Rounding a reading's numbers, telling whether they're impossible, and that no number in a reading
   stops the run.

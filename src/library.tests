@@ -75,13 +75,30 @@ test "another project can keep a ledger as JSON, and post only what's due" {
     reported.push(event)
     lines = saved.map(line => json.decode_strict<LedgerLine>(line))
     for due in rebill.whats_due(tariffs(), quotes(), reported, lines) {
-      if due is :post(posting, _) { amounts.push(posting.amount) }
+      if due is :post(posting, _, _) { amounts.push(posting.amount) }
       if due.ledger_line() is some(line) { saved.push(json.encode(line)) }
     }
   }
 
   expect amounts == [61.50, -20.50]
   expect saved[1].starts_with(`{"type":"posting","shipment":"S2","number":2,"amount":-20.50,`)
+}
+
+test "another project gets the audit's warnings with what's due" {
+  slip = Event.withdrawal(Withdrawal { shipment: "S2", id: "z", device: "scale7" })
+  reported = [weighed("700"), weighed("750"), slip]
+  warnings = rebill.Audit {
+    uncited: [],
+    reused_ids: ["z"],
+    unmatched_withdrawals: [],
+    unmatched_device_withdrawals: [rebill.DeviceId { id: "z", device: "scale7" }],
+  }
+
+  :post(posting, _, given) =
+    rebill.whats_due(tariffs(), quotes(), reported, [])[1] else panic("700 lb is out of tolerance")
+  expect given == warnings
+  expect rebill.whats_due(tariffs(), quotes(), reported, [:posting(posting)])[1]
+    == :nothing("S2", warnings)
 }
 
 test "another project can close a quote" {

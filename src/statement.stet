@@ -2,7 +2,7 @@
 import decimal
 import printf
 import ./freight/adjustment { Adjustment, Hold }
-import ./freight/audit { Reason }
+import ./freight/audit { Audit, Reason }
 import ./freight/batch { Outcome }
 import ./freight/due { Due }
 import ./freight/events { Finding, Reading, SentSides }
@@ -21,16 +21,24 @@ pub fn statement(outcome: Outcome) -> Text {
 
 pub fn due_statement(due: Due) -> Text {
   match due {
-    :post(posting, billed) => joined(posting_lines(posting, billed))
-    :nothing(_) => ""
+    :post(posting, billed, warnings) =>
+      joined(posting_lines(posting, billed) + audit_lines(warnings))
+    :nothing(shipment, warnings) => {
+      lines = audit_lines(warnings)
+      if lines.is_empty() { "" } else { joined(["{shipment}: nothing to post"] + lines) }
+    }
     :held(held) => statement(:held(held))
   }
 }
 
 pub fn total_line(dues: [Due]) -> Text {
   // In cents. Many of the largest shipments add up to more than Dollars can hold.
-  amounts =
-    dues.filter_map(due => if due is :post(posting, _) { i128(posting.amount.units) } else { none })
+  amounts = dues.filter_map(due => if due is :post(posting, _, _) {
+    i128(posting.amount.units)
+  } else {
+    none
+  })
+
   charges = decimal.text(amounts.sum(cents => max(cents, 0)), 2).with_commas()
   credits = decimal.text(amounts.sum(cents => max(-cents, 0)), 2).with_commas()
   held = dues.count(due => due is :held(_))
@@ -65,16 +73,21 @@ fn adjustment_lines(adjustment: Adjustment) -> List<Text> {
   }
 
   for reading in adjustment.cited { lines.push("  cites {reading_text(reading)}") }
-  for entry in adjustment.audit.uncited {
+  lines + audit_lines(adjustment.audit)
+}
+
+fn audit_lines(audit: Audit) -> List<Text> {
+  var lines = List<Text>()
+  for entry in audit.uncited {
     lines.push("  {reason_text(entry.reason)}: {reading_text(entry.reading)}")
   }
 
-  for id in adjustment.audit.reused_ids { lines.push("  different readings have the id {id}") }
-  for id in adjustment.audit.unmatched_withdrawals {
+  for id in audit.reused_ids { lines.push("  different readings have the id {id}") }
+  for id in audit.unmatched_withdrawals {
     lines.push("  {id} was withdrawn, but hasn't been reported")
   }
 
-  for named in adjustment.audit.unmatched_device_withdrawals {
+  for named in audit.unmatched_device_withdrawals {
     lines.push("  {named.id} was withdrawn for {named.device}, which hasn't reported it")
   }
 

@@ -67,11 +67,12 @@ test "a name can't start a line of its own" {
 }
 
 test "a run's total may be more than Dollars can hold" {
-  billed = rebill(sample_tariffs(), sample_quote(), []).billed
+  Adjustment { billed, audit, .. } = rebill(sample_tariffs(), sample_quote(), [])
   to: Dollars = 2_000_000_000_000_000
   charge = Posting { shipment: "S", number: 1, amount: to, from: 0, to, cites: [], drops: [] }
   credit = Posting { ..charge, amount: -to, from: to, to: 0 }
-  dues = List.filled(100, Due.post(charge, billed)) + List.filled(50, Due.post(credit, billed))
+  dues = List.filled(100, Due.post(charge, billed, audit))
+    + List.filled(50, Due.post(credit, billed, audit))
   expect total_line(dues)
     == "total: 150 to post, charges $200,000,000,000,000,000.00, "
       + "credits $100,000,000,000,000,000.00, 0 held\n"

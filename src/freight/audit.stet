@@ -17,6 +17,11 @@ pub data Audit {
 
 pub Audit is Json { omits_defaults = true }
 
+// Returns the part that points to a likely mistake in the events.
+pub fn Audit.warnings(self) -> Audit {
+  Audit { ..self, uncited: @uncited.filter(entry => entry.reason == :unknown_pallet) }
+}
+
 // `history` has no repeats, and `compare` sets a reading beside the quote.
 pub fn audit(
   history: [Event],

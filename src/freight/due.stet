@@ -4,7 +4,7 @@ part lemmas/due
 must not panic
 
 import ./adjustment { Adjustment, Hold, Quote }
-import ./audit { Reason }
+import ./audit { Audit, Reason }
 import ./batch { Held, Outcome, closes_for, is_whole, rebill_all, were_in_time }
 import ./events { Event, Reading }
 import ./evidence {
@@ -17,16 +17,18 @@ import ./ledger {
 }
 import ./tariff { Tariffs }
 
+// `warnings` is the shipment's audit, but of the uncited readings it has only those of a pallet
+// that isn't in the quote.
 pub type Due =
-  | post(posting: Posting, billed: Invoice)
-  | nothing(shipment: Text)  // Its balance is its billed total.
+  | post(posting: Posting, billed: Invoice, warnings: Audit)
+  | nothing(shipment: Text, warnings: Audit)  // Its balance is its billed total.
   | held(Held)
 
 // What to append to the ledger.
 pub fn Due.ledger_line(self) -> LedgerLine? {
   match self {
-    :post(posting, _) => :posting(posting)
-    :nothing(_) => none
+    :post(posting, _, _) => :posting(posting)
+    :nothing(_, _) => none
     :held(held) => :held(held)
   }
 }
@@ -53,7 +55,7 @@ pub fn whats_due(
 
   // No posting bills on a reading that was taken after its quote closed.
   claim every due in result {
-    if due is :post(posting, _) { were_in_time(posting.cites, posting.shipment, quotes) }
+    if due is :post(posting, _, _) { were_in_time(posting.cites, posting.shipment, quotes) }
   }
 
   postings_of = postings_in(lines).group_by(posting => Text(posting.shipment))
@@ -95,10 +97,11 @@ fn due_for(
         return :held(Held { shipment: adjustment.shipment, reason })
       }
 
+      warnings = adjustment.audit.warnings()
       if next is some(posting) {
-        :post(posting, adjustment.billed)
+        :post(posting, adjustment.billed, warnings)
       } else {
-        :nothing(adjustment.shipment)
+        :nothing(adjustment.shipment, warnings)
       }
     }
   }
@@ -310,10 +313,12 @@ spec fn is_due(
     :adjustment(found) => match due {
       :held(held) =>
         held.shipment == found.shipment and has_cause(held.reason, found, postings, reported)
-      :nothing(shipment) =>
-        shipment == found.shipment and is_next(none, found, postings, reported, closes)
-      :post(posting, billed) =>
-        billed == found.billed and is_next(posting, found, postings, reported, closes)
+      :nothing(shipment, warnings) => shipment == found.shipment
+        and warnings == found.audit.warnings()
+        and is_next(none, found, postings, reported, closes)
+      :post(posting, billed, warnings) => billed == found.billed
+        and warnings == found.audit.warnings()
+        and is_next(posting, found, postings, reported, closes)
     }
   }
 }
@@ -445,14 +450,14 @@ pub proof fn nothing_is_billed_twice_or_left_out(
     if dues[i] is :held(_) {
       again[i] is :held(_)
     } else {
-      again[i] is :nothing(_)
+      again[i] is :nothing(_, _)
         and outcomes[i] is :adjustment(found)
         and adds_up(postings_for(found.shipment, after), found)
     }
   }
 
   prove every i in 0..dues.size {
-    if dues[i] is :post(posting, _) { posting.shipment == outcomes[i].shipment() }
+    if dues[i] is :post(posting, _, _) { posting.shipment == outcomes[i].shipment() }
   }
 
   prove every i in 0..dues.size {
@@ -480,7 +485,7 @@ pub proof fn nothing_is_billed_twice_or_left_out(
   }
 }
 
-spec fn posts(due: Due, posting: Posting) -> Bool { due is :post(own, _) and own == posting }
+spec fn posts(due: Due, posting: Posting) -> Bool { due is :post(own, _, _) and own == posting }
 
 // Counted once each, the postings come to the adjustment.
 spec fn adds_up(postings: [Posting], found: Adjustment) -> Bool {

@@ -17,7 +17,7 @@ fn run(
 
 fn summary(due: Due) -> Text {
   match due {
-    :post(posting, _) => {
+    :post(posting, _, _) => {
       cites = posting.cites.map(reading => ", cites {reading.id}").join("")
       drops = posting.drops.map(drop => {
         ", drops {drop.reading.id} {drop.reason}{drop.governing.map(r => " by {r.id}") else ""}"
@@ -25,7 +25,7 @@ fn summary(due: Due) -> Text {
 
       "{posting.number}: {posting.amount} to {posting.to}{cites}{drops.join("")}"
     }
-    :nothing(_) => "nothing"
+    :nothing(_, _) => "nothing"
     :held(held) => "{held.reason}"
   }
 }

@@ -476,12 +476,12 @@ fn check_day(
 
     cents = model_cents(deal, facts)
     expected = model_posting(books.posted[s], cents - model_cents(deal, declared[s]), fates) else {
-      expect dues[s] == :nothing("s{s}")
+      expect dues[s] is :nothing(shipment, _) and shipment == "s{s}"
       continue
     }
 
     books.posted[s].push(expected)
-    :post(found, billed) = dues[s] else panic("shipment {s} got no posting")
+    :post(found, billed, _) = dues[s] else panic("shipment {s} got no posting")
     expect (found.shipment, found.number) == ("s{s}", books.posted[s].size)
     expect (found.amount.units, found.from.units, found.to.units, billed.total.units)
       == (expected.cents, cents - expected.cents, cents, cents)

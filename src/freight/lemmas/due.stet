@@ -29,7 +29,7 @@ spec fn is_appended(due: Due, before: [Posting], after: [Posting]) -> Bool {
 
 spec fn settles(due: Due, again: Due, outcome: Outcome, after: [Posting]) -> Bool {
   if due is :held(_) { return again is :held(_) }
-  again is :nothing(_) and outcome is :adjustment(found) and adds_up(after, found)
+  again is :nothing(_, _) and outcome is :adjustment(found) and adds_up(after, found)
 }
 
 proof fn distinct_shipments(outcomes: [Outcome]) {
@@ -67,11 +67,11 @@ proof fn appending_settles(
         }
       }
     } else {
-      spec next: Posting? = if due is :post(posting, _) { posting } else { none }
+      spec next: Posting? = if due is :post(posting, _, _) { posting } else { none }
       prove if next is some(posting) { has_events_of(posting, reported, found.shipment) }
       prove every chain: List<Posting> {
         if is_chain_of(chain, before, quoted) and completes(next, chain, found, reported, closes) {
-          again is :nothing(_)
+          again is :nothing(_, _)
         }
       } by {
         spec longer = if next is some(posting) { chain + [posting] } else { chain }
@@ -101,7 +101,7 @@ proof fn nothing_follows(
   require every posting in postings { has_events_of(posting, reported, found.shipment) }
   require is_due(due, :adjustment(found), postings, reported, closes)
 
-  claim due is :nothing(_)
+  claim due is :nothing(_, _)
 
   ledger.a_chain_has_no_fault(postings, quoted, chain)
   prove every other: List<Posting> {
