@@ -901,3 +901,29 @@ test "with a ledger, a stray pallet and a reused id are shown, and a good readin
     ]
   })
 }
+
+const demo_liftgate: Str = `{"per_hundredweight": 6.50, "minimum": 45, "maximum": 225}`
+
+test "a tariff with two classes of one name, or a service with no price, is refused"
+    with scenarios {
+  no_price = "services.liftgate: needs a per_hundredweight or a minimum"
+  (from, to, error) = each(
+    (`"name": "70"`, `"name": "125"`, "classes: must have different names"),
+    (demo_liftgate, "\{}", no_price),
+    (demo_liftgate, `{"maximum":225}`, no_price),
+  )
+  with_demo(() => {
+    write_file("tariffs", demo_tariffs.replace(from, to))
+    expect run_command("tariffs quotes events") == refused("tariffs: ltl-2027.{error}")
+  })
+}
+
+test "a service is free if its tariff says so" with scenarios {
+  with_demo(() => {
+    free = each(`{"minimum":0}`, `{"per_hundredweight":0}`, `{"minimum":0,"maximum":null}`)
+    write_file("tariffs", demo_tariffs.replace(demo_liftgate, free))
+    lines = s2_lines(driver_liftgate())
+    expect lines[0] == "S2: corrected, and still $246.00"
+    expect lines[4] == "          linehaul $196.80 + fuel $49.20 + liftgate $0.00"
+  })
+}
