@@ -85,3 +85,51 @@ test "a charge that's left out is nothing" {
   expect without("services").services.is_empty()
   expect without("overlength").overlength.is_empty()
 }
+
+type ClassName = a | b | c | d
+type ClassNames = List<ClassName> where 1 <= it.size <= 5
+
+test "classes are accepted just if a name, and so a rate, belongs to one of them" (
+  names: ClassNames,
+) {
+  classes = List.filled_by(names.size, i => "\{\"name\":\"{names[i]}\",\"from_density\":{i}}")
+  written = `{"tolerance":{"pounds":0,"percent":0,"inches":0},"zones":{},"classes":[`
+    + classes.join(",")
+    + "]}"
+  expect (json.try_decode<Tariff>(written) is not none)
+    == names.all(name => names.count(other => other == name) == 1)
+}
+
+// How one of a service's prices is written.
+type Written = left_out | null | zero | five
+
+test "a service is accepted just if it gives a price, and is then read as it was written" {
+  (rate, minimum, maximum) = (each(Written.all), each(Written.all), each(Written.all))
+  fields = [("per_hundredweight", rate), ("minimum", minimum), ("maximum", maximum)].filter_map(
+    ((name, written)) => match written {
+      :left_out => none
+      :null => "\"{name}\":null"
+      :zero => "\"{name}\":0"
+      :five => "\"{name}\":5"
+    }
+  )
+
+  found = json.try_decode<Tariff>(tariff_json.replace(`"minimum": 35`, fields.join(",")))
+  is_sound = [rate, minimum].any(written => written != :left_out)
+    and not [rate, minimum].has(:null)
+    and (minimum, maximum) != (:five, :zero)
+  expect (found is not none) == is_sound
+  if found is some(tariff) {
+    expect tariff.services["residential"] == Service {
+      per_hundredweight: if rate == :five { 5 } else { 0 },
+      minimum: if minimum == :five { 5 } else { 0 },
+      maximum: match maximum {
+        :five => 5
+        :zero => 0
+        else => none
+      },
+    }
+
+    expect json.decode_strict<Tariff>(json.encode(tariff)) == tariff
+  }
+}
