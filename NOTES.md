@@ -73,6 +73,8 @@ None.
 - A shipment is held if its quote's total isn't what its rate table gives, even by a cent.
 - Input that's malformed or has an unknown field stops the whole run. So does an empty name in a
   quote or an event, a measurement that isn't a number, and a quote or a tariff that's out of range.
+- Only a service's JSON has to give a price. In a `Service` that's built in code, one that's left
+  out is 0.
 - Readings that are the same once they're rounded are repeats. An impossible one is listed with its
   rounded numbers, and one with more than 15 whole digits isn't rounded, as in `1e30`.
 - If several impossible readings govern a shipment, or several of its withdrawals are unclear, the

@@ -110,9 +110,9 @@ Units are pounds, inches and dollars. demo/ has a sample of each file.
 | Field | Meaning |
 |-|-|
 | `tolerance` | A pallet may be off by `pounds` or `percent`, whichever is more, and by `inches` a side |
-| `classes` | Each class's `name` and `from_density` in pounds a cubic foot, rising from 0 |
+| `classes` | Each class's `name` and `from_density` in pounds a cubic foot, rising from 0. No two may share a name |
 | `zones` | For each zone, an optional `minimum_charge`, and `brackets` that rise from 0 `from_pounds`, with `rates` for 100 lb of each class |
-| `services` | Optional. For each service, any of `per_hundredweight`, `minimum` and `maximum`. A flat fee is just a `minimum` |
+| `services` | Optional. For each service, `per_hundredweight`, `minimum` or both, and an optional `maximum`. A flat fee is just a `minimum`, and a free service is `{"minimum":0}` |
 | `overlength` | Optional. Rising tiers of `from_inches` and `charge`, paid once for the longest pallet |
 
 **Quotes** are one on each line. `discount_percent`, `services`, `total` and `closes` may be left
@@ -295,5 +295,6 @@ each day's postings, drops and missing events, with the events spread over sever
 closing times that move between them.
 
 ## What's checked at run time
-Ranges, that classes, brackets and overlength tiers rise, that a tariff has every rate, and that
-just the outranked drops have `by`, are checked as the input is read.
+Ranges, that classes, brackets and overlength tiers rise, that a tariff has every rate, that its
+classes have different names and its services have prices, and that just the outranked drops have
+`by`, are checked as the input is read.

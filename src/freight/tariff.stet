@@ -23,11 +23,13 @@ pub data DensityClass { name: Name, from_density: Density }
 
 pub type Density = PoundsPerCubicFoot where 0 <= it <= 1000
 
+// Rates go by name, so two classes with one name would be billed alike.
 pub type Classes = List<DensityClass>
   where it.size > 0
       and it[0].from_density == 0
       and every i in 1..it.size { it[i - 1].from_density < it[i].from_density },
-    "must start at density 0, and rise"
+    "must start at density 0, and rise",
+    Set.of(it.map(class => class.name)).size == it.size, "must have different names"
 
 // The prices of carrying freight to one destination zone.
 pub data Zone { minimum_charge: Price = 0, brackets: Brackets }
@@ -46,6 +48,30 @@ pub type Brackets = List<Bracket>
 // A delivery service, such as a liftgate. A flat fee has only a `minimum`.
 pub data Service { per_hundredweight: Price = 0, minimum: Price = 0, maximum: Price? }
   where minimum <= (maximum else minimum), "the minimum is above the maximum"
+
+// A service's JSON. One whose prices were lost mustn't be taken to be free. Only the maximum may be
+// null.
+data SentService { per_hundredweight: Price?, minimum: Price?, maximum: Price?? }
+  where per_hundredweight is not none or minimum is not none,
+    "needs a per_hundredweight or a minimum"
+
+pub SentService is Json { null_is_none = false }
+
+pub Service is StandIn {
+  rejection = "the minimum is above the maximum"
+
+  fn from_stand_in(take sent: SentService) -> Service? {
+    minimum = sent.minimum else 0
+    maximum = sent.maximum else none
+    if minimum > (maximum else minimum) { return none }
+    Service { per_hundredweight: sent.per_hundredweight else 0, minimum, maximum }
+  }
+
+  fn stand_in(self) -> SentService {
+    Service { per_hundredweight, minimum, maximum } = self
+    SentService { per_hundredweight, minimum, maximum: maximum.map(given => some(given)) }
+  }
+}
 
 pub const max_services = 1000
 

@@ -80,7 +80,8 @@ test "a field that sets a price is never guessed" {
 test "a charge that's left out is nothing" {
   expect without("minimum_charge").zones["near"].minimum_charge == 0
   expect without("per_hundredweight").services["liftgate"].per_hundredweight == 0
-  expect without("minimum").services["liftgate"].minimum == 0
+  no_minimum = json.decode_strict<Tariff>(tariff_json.replace(`"minimum": 20, `, ""))
+  expect no_minimum.services["liftgate"].minimum == 0
   expect without("maximum").services["liftgate"].maximum is none
   expect without("services").services.is_empty()
   expect without("overlength").overlength.is_empty()
