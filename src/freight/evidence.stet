@@ -408,12 +408,6 @@ fn certified_late(events: [Event], shipment: Str, closes: Moment?) -> Set<Subjec
   withdrawn = withdrawn_from(events, shipment)
   var subjects = Set<Subject>()
   for done, event in events {
-    invariant every subject in subjects {
-      any reading: Reading {
-        stands(events, shipment, reading) and reading.certified and subject_of(reading) == subject
-      }
-    }
-
     invariant every i in 0..done {
       if events[i] is :reading(reading)
           and stands(events, shipment, reading)

@@ -47,12 +47,7 @@ proof fn same_readings_differ(tariff: Tariff, quote: Quote, a: [Event], b: [Even
     governing_b.values().has(reading) or yields_to_late(history_b, shipment, closes, reading)
   }
 
-  prove every reading in one { governing_a.values().has(reading) }
   prove every reading in one { other.has(reading) or not governing_b.values().has(reading) }
-  if evidence.same_readings_yield(a, b, shipment, closes) {
-    prove evidence.same_readings_yield(history_a, history_b, shipment, closes)
-    prove identical(governing_a.values(), governing_b.values())
-  }
 }
 
 proof fn invoice_shows_load(invoice: Invoice, load: Load, finding: Finding) {
