@@ -74,10 +74,10 @@ that isn't in the quote, an id that different readings have, and a withdrawal of
 last under the shipment's posting, or under `S2: nothing to post`, on every run while they're true.
 A held shipment has none.
 
-The JSON has no total and no warnings. In a posting, `cites` is all that the adjustment now cites, and `drops` has
-each reading that the last posting cited and this one doesn't, with the audit's reason. Only an
-outranked one has `by`. That's the reading that now governs, or if the certified ones are all late,
-the best of them.
+The JSON has no total and no warnings. In a posting, `cites` is all that the adjustment now cites,
+and `drops` has each reading that the last posting cited and this one doesn't, with the audit's
+reason. Only an outranked one has `by`. That's the reading that now governs, or if the certified
+ones are all late, the best of them.
 
     {"type":"posting","shipment":"S2","number":2,"amount":-20.50,"from":307.50,"to":287.00,"cites":[READING],"drops":[{"reason":"outranked","reading":READING,"by":READING}]}
 
@@ -192,9 +192,9 @@ a ledger `whats_due`.
 
 A reading **counts** if it wasn't withdrawn and isn't late. Two readings are of **the same thing**
 if both give one pallet's weight, one pallet's size, the zone or one service. Of two such readings,
-a certified one that wasn't withdrawn **beats** an uncertified one, even if it's late. Otherwise
-only a reading that counts beats another: the later wins, then an impossible one, and then the one
-that reports less. A zone or a service is out of tolerance if it isn't as declared.
+a certified one that wasn't withdrawn **beats** an uncertified one, even if it's late. If both
+count, and both are certified or neither is, the later wins, then an impossible one, and then the
+one that reports less. A zone or a service is out of tolerance if it isn't as declared.
 - A cited reading always counts, is out of tolerance, and isn't beaten. So no bill cites a reading
   that was withdrawn or taken after its quote closed.
 - No bill cites an uncertified reading if there's a certified one of the same thing that wasn't
@@ -278,8 +278,8 @@ that reports less. A zone or a service is out of tolerance if it isn't as declar
 - Which of two readings that tie in every way is cited or is a drop's `by`, and which of two
   brackets that cost the same is shown. That a bill doesn't depend on the events' order is proved.
 - Which reason a hold gives, when several are true.
-- The audit's reused ids and withdrawals of nothing, and which reason an uncited reading gets if it
-  is neither withdrawn nor late. So are the warnings that come with what's due.
+- The audit's reused ids and withdrawals of nothing, which reason an uncited reading gets if it is
+  neither withdrawn nor late, and the warnings that come with what's due.
 - The order of a posting's drops, `ledger_line()`, and that a posting's JSON reads back as it was.
 - Rounding a reading's numbers, telling whether they're impossible, and that no number in a reading
   stops the run.

@@ -666,7 +666,7 @@ test "a reading is in time at the instant that its quote closes, and no later" w
   })
 }
 
-test "a late reading doesn't outrank one that was in time" with scenarios {
+test "a late reading doesn't outrank a certified one that was in time" with scenarios {
   with_s2_closing_at_noon(() => {
     expect s2_summary(scale() + afternoon_scale()) == [
       "S2: charge $41.00, from $246.00 to $287.00",

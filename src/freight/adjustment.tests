@@ -243,7 +243,7 @@ fn closed_at_minute_1(reported: [Event]) -> Adjustment {
   rebill(sample_tariffs(), Quote { ..sample_quote(), closes: samples.at(1) }, reported)
 }
 
-test "a late reading is listed as late, and changes nothing, whatever it found" {
+test "a late reading that outranks nothing is listed, and changes nothing, whatever it found" {
   found = each(
     weight("p", 900),
     weight("p", 400),
@@ -266,7 +266,7 @@ test "a late reading is listed as late, and changes nothing, whatever it found" 
   expect adjustment.audit.uncited.map(entry => "{entry.reading.id} {entry.reason}") == ["z late"]
 }
 
-test "a late reading doesn't lift the hold for an impossible one that was in time" {
+test "a late reading doesn't lift the hold for an impossible certified one that was in time" {
   reported = [certified("z", 1, sent_weight("p", "0")), certified("a", 2, weight("p", 400))]
   expect closed_at_minute_1(reported) fails :impossible_reading("z")
 }
