@@ -1,6 +1,10 @@
 // These tests run the real main on a simulated machine.
 import decimal
 import server/scenarios { CommandResult, run_command, write_file }
+import ./command/event_lines {
+  certified, cited_form, driver_liftgate, forklift, reading, scale, service, size, uncertified,
+  weight, withdrawal, withdrawal_for, zone,
+}
 
 const demo_tariffs: Str = embed "../demo/tariffs.json"
 const demo_quotes: Str = embed "../demo/quotes.jsonl"
@@ -186,21 +190,6 @@ test "wherever a typo is, its error names that line and no other" (
   })
 }
 
-fn weighing(id: Str, device: Str, certified: Bool, time: Str, pounds: Str) -> Text {
-  `{"type":"reading","shipment":"S2",`
-    + "\"id\":\"{id}\",\"device\":\"{device}\",\"certified\":{certified},"
-    + "\"at\":\"2027-01-05T{time}:00Z\","
-    + `"finding":{"of":"weight","pallet":"P1","pounds":`
-    + pounds
-    + "}}\n"
-}
-
-fn withdrawal(id: Str) -> Text { `{"type":"withdrawal","shipment":"S2","id":"` + id + "\"}\n" }
-
-fn withdrawal_for(device: Str, id: Str) -> Text {
-  withdrawal(id).replace("}", ",\"device\":\"{device}\"}")
-}
-
 // What's printed about S2, when these events hold nothing up.
 fn s2_lines(events: Str) -> List<Text> {
   run = run_command("tariffs quotes -", input: events)
@@ -213,9 +202,9 @@ fn s2_lines(events: Str) -> List<Text> {
 
 // The scale confirms S2's quote. The forklift numbers its own readings, so both have a reading 1.
 fn clashing_ids() -> Text {
-  weighing("1", "scale-7", true, "08:00", "605")
-    + weighing("1", "forklift-2", false, "09:00", "1900")
-    + weighing("2", "forklift-2", false, "09:05", "750")
+  certified("1", "08:00", weight("605"))
+    + uncertified("1", "09:00", weight("1900"))
+    + uncertified("2", "09:05", weight("750"))
 }
 
 test "a withdrawal that names the forklift leaves the scale's reading" with scenarios {
@@ -284,14 +273,14 @@ test "that hold lifts once each device has a withdrawal that names it" with scen
     expect run_command("tariffs quotes -", input: events)
       == run_command("tariffs quotes -", input: clashing_ids() + withdrawal("1"))
 
-    resent = withdrawal_for("scale-7", "1") + weighing("3", "scale-7", true, "08:00", "605")
+    resent = withdrawal_for("scale-7", "1") + certified("3", "08:00", weight("605"))
     expect s2_lines(events + resent)[0] == "S2: the quote of $246.00 stands"
   })
 }
 
 test "an empty scale holds only its own shipment, until it's withdrawn" with scenarios {
   with_demo(() => {
-    events = demo_events + weighing("z", "scale-7", true, "14:00", "0")
+    events = demo_events + certified("z", "14:00", weight("0"))
     run = run_command("tariffs quotes -", input: events)
     expect (run.exit_code, run.stderr) == (1, "rebill: held 1 of 3 shipments\n")
     expect run.stdout.lines().filter(line => not line.starts_with(" ")) == [
@@ -309,9 +298,9 @@ test "an empty scale holds only its own shipment, until it's withdrawn" with sce
 
 test "a weight is rounded to two places, half up" with scenarios {
   with_demo(() => {
-    expect s2_lines(weighing("z", "scale-7", true, "14:00", "612.004"))[0]
+    expect s2_lines(certified("z", "14:00", weight("612.004")))[0]
       == "S2: the quote of $246.00 stands"
-    lines = s2_lines(weighing("z", "scale-7", true, "14:00", "612.005"))
+    lines = s2_lines(certified("z", "14:00", weight("612.005")))
     expect lines[0] == "S2: charge $4.93, from $246.00 to $250.93"
     expect lines[3..5] == [
       "  billed: local, 612.01 lb in the bracket from 500 lb, P1 class 92.5",
@@ -321,16 +310,22 @@ test "a weight is rounded to two places, half up" with scenarios {
 }
 
 // Each number that a device measures, with its limit in hundredths.
-table Measured | limit: Int | finding: Str {
-  pounds       | 100_000_00 | `"weight","pallet":"P1","pounds":N`
-  length       | 1000_00    | `"dimensions","pallet":"P1","inches":{"length":N,"width":40,"height":48}`
-  width        | 1000_00    | `"dimensions","pallet":"P1","inches":{"length":48,"width":N,"height":48}`
-  height       | 1000_00    | `"dimensions","pallet":"P1","inches":{"length":48,"width":40,"height":N}`
+table Measured | limit: Int {
+  pounds       | 100_000_00
+  length       | 1000_00
+  width        | 1000_00
+  height       | 1000_00
 }
 
-fn measuring(measured: Measured, number: Str) -> Text {
-  weighing("z", "scale-7", true, "14:00", "N")
-    .replace(Measured.pounds.finding, measured.finding.replace("N", number))
+fn measuring(measured: Measured, number: Str, pallet: Str = "P1") -> Text {
+  finding = match measured {
+    :pounds => weight(number, pallet)
+    :length => size(number, "40", "48", pallet)
+    :width => size("48", number, "48", pallet)
+    :height => size("48", "40", number, pallet)
+  }
+
+  certified("z", "14:00", finding)
 }
 
 fn run_measuring(measured: Measured, number: Str) -> CommandResult {
@@ -339,16 +334,16 @@ fn run_measuring(measured: Measured, number: Str) -> CommandResult {
 
 test "an impossible reading is ranked by certification and then time" with scenarios {
   with_demo(() => {
-    for (certified, time, standing) in [
+    for (is_certified, time, standing) in [
       (true, "08:19", "certified"),
       (false, "14:00", "uncertified"),
     ] {
-      expect s2_lines(demo_events + weighing("z", "scale-7", certified, time, "0"))
+      expect s2_lines(demo_events + reading("z", "scale-7", is_certified, time, weight("0")))
         == s2_lines(demo_events)
           + ["  outranked: z, P1 weighs 0 lb ({standing} scale-7, 2027-01-05T{time}:00.000Z)"]
     }
 
-    tied = demo_events + weighing("z", "scale-7", true, "08:20", "0")
+    tied = demo_events + certified("z", "08:20", weight("0"))
     expect run_command("tariffs quotes -", input: tied).stdout
       .contains("S2: HELD, because reading z is impossible\n")
   })
@@ -363,11 +358,10 @@ test "an impossible reading only holds a shipment whose quote has its pallet" wi
     (Measured.height, "0", "measures 48 x 40 x 0 in"),
   )
   with_demo(() => {
-    event = measuring(measured, number)
-    run = run_command("tariffs quotes -", input: event)
+    run = run_command("tariffs quotes -", input: measuring(measured, number))
     expect (run.exit_code, run.stdout.lines()[1])
       == (1, "S2: HELD, because reading z is impossible")
-    expect s2_lines(event.replace("P1", "P9")) == [
+    expect s2_lines(measuring(measured, number, pallet: "P9")) == [
       "S2: the quote of $246.00 stands",
       "  no such pallet in the quote: z, P9 {shown} (certified scale-7, 2027-01-05T14:00:00.000Z)",
     ]
@@ -461,15 +455,6 @@ test "the demo is posted once, however its ledger is ordered or archived" with s
   })
 }
 
-fn forklift() -> Text { weighing("f", "forklift-2", false, "09:00", "750.00") }
-fn scale() -> Text { weighing("c", "scale-7", true, "08:00", "700.00") }
-fn second_scale() -> Text { weighing("k", "scale-9", true, "10:00", "605.00") }
-
-// The event's reading, as a posting gives it.
-fn cited_form(event: Str) -> Text {
-  event.trim().replace(`"type":"reading",`, "").replace(":00Z", ":00.000Z")
-}
-
 fn after_forklift() -> Text {
   var ledger = ""
   expect post(edit ledger, forklift())[0] == "S2: posting 1, charge $61.50, from $246.00 to $307.50"
@@ -487,7 +472,7 @@ test "each day posts the difference from the day before, and says why" with scen
           .replace("C", cited_form(scale()))
           .replace("F", cited_form(forklift()))
 
-    events = forklift() + scale() + second_scale()
+    events = forklift() + scale() + certified("k", "10:00", weight("605.00"), device: "scale-9")
     expect post(edit ledger, events) == [
       "S2: posting 3, credit $41.00, from $287.00 to $246.00",
       "  billed: local, 600 lb in the bracket from 500 lb, P1 class 92.5",
@@ -503,12 +488,10 @@ test "each day posts the difference from the day before, and says why" with scen
 test "a reading that changes only the citations waits for the next posting" with scenarios {
   with_demo(() => {
     var ledger = after_forklift()
-    events = forklift() + weighing("m", "scale-7", true, "10:00", "750")
+    events = forklift() + certified("m", "10:00", weight("750"))
     expect_nothing_due(ledger, events)
 
-    liftgate = weighing("s", "driver-31", false, "16:00", "N")
-      .replace(Measured.pounds.finding, `"service","service":"liftgate","provided":true`)
-    lines = post(edit ledger, events + liftgate)
+    lines = post(edit ledger, events + driver_liftgate("16:00"))
     expect lines[0] == "S2: posting 2, charge $48.75, from $307.50 to $356.25"
     expect lines[3..6] == [
       "  cites m, P1 weighs 750 lb (certified scale-7, 2027-01-05T10:00:00.000Z)",
@@ -561,7 +544,7 @@ test "a run that lacks a posted reading, or its withdrawal, undoes nothing" with
 test "a hold doesn't reverse a posting, and its line in the ledger is passed over" with scenarios {
   with_demo(() => {
     ledger = after_forklift()
-    events = forklift() + weighing("z", "scale-7", true, "14:00", "0")
+    events = forklift() + certified("z", "14:00", weight("0"))
     expect expect_s2_held(ledger, events, `{"impossible_reading":"z"}`) == [
       "S2: HELD, because reading z is impossible",
       "total: 0 to post, charges $0.00, credits $0.00, 1 held",
@@ -575,7 +558,7 @@ type Damage = gap | clash | wrong_amount | repriced
 test "a broken ledger holds only its own shipment" with scenarios {
   with_demo(() => {
     var ledger = after_forklift()
-    events = forklift() + scale() + second_scale()
+    events = forklift() + scale() + certified("k", "10:00", weight("605.00"), device: "scale-9")
     _ = post(edit ledger, forklift() + scale())
     _ = post(edit ledger, events)
     second = ledger.lines()[1] + "\n"
@@ -644,12 +627,10 @@ fn s2_summary(events: Str) -> List<Text> {
   if lines[0].ends_with(" stands") { lines } else { [lines[0]] + lines[5..] }
 }
 
-fn afternoon_scale() -> Text { weighing("k", "scale-7", true, "13:00", "750.00") }
-
 test "a reading is in time at the instant that its quote closes, and no later" with scenarios {
   with_demo(() => {
     write_file("quotes", quotes_closing(each(noon, noon_in_new_york)))
-    in_time = weighing("e", "scale-7", true, "12:00", "700.00")
+    in_time = certified("e", "12:00", weight("700.00"))
     expect s2_summary(in_time) == [
       "S2: charge $41.00, from $246.00 to $287.00",
       "  cites e, P1 weighs 700 lb (certified scale-7, 2027-01-05T12:00:00.000Z)",
@@ -668,14 +649,15 @@ test "a reading is in time at the instant that its quote closes, and no later" w
 
 test "a late reading doesn't outrank a certified one that was in time" with scenarios {
   with_s2_closing_at_noon(() => {
-    expect s2_summary(scale() + afternoon_scale()) == [
+    afternoon = certified("k", "13:00", weight("750.00"))
+    expect s2_summary(scale() + afternoon) == [
       "S2: charge $41.00, from $246.00 to $287.00",
       "  cites c, P1 weighs 700 lb (certified scale-7, 2027-01-05T08:00:00.000Z)",
       "  late: k, P1 weighs 750 lb (certified scale-7, 2027-01-05T13:00:00.000Z)",
     ]
 
     write_file("quotes", demo_quotes)
-    expect s2_summary(scale() + afternoon_scale()) == [
+    expect s2_summary(scale() + afternoon) == [
       "S2: charge $61.50, from $246.00 to $307.50",
       "  cites k, P1 weighs 750 lb (certified scale-7, 2027-01-05T13:00:00.000Z)",
       "  outranked: c, P1 weighs 700 lb (certified scale-7, 2027-01-05T08:00:00.000Z)",
@@ -685,9 +667,7 @@ test "a late reading doesn't outrank a certified one that was in time" with scen
 
 test "a late reading neither lowers the bill nor adds a service" with scenarios {
   with_s2_closing_at_noon(() => {
-    liftgate = weighing("s", "driver-31", false, "16:00", "N")
-      .replace(Measured.pounds.finding, `"service","service":"liftgate","provided":true`)
-    expect s2_summary(weighing("l", "scale-7", true, "13:00", "550") + liftgate) == [
+    expect s2_summary(certified("l", "13:00", weight("550")) + driver_liftgate("16:00")) == [
       "S2: the quote of $246.00 stands",
       "  late: l, P1 weighs 550 lb (certified scale-7, 2027-01-05T13:00:00.000Z)",
       "  late: s, liftgate provided (uncertified driver-31, 2027-01-05T16:00:00.000Z)",
@@ -697,10 +677,9 @@ test "a late reading neither lowers the bill nor adds a service" with scenarios 
 
 test "a late reading that can't be billed on holds nothing up" with scenarios {
   with_s2_closing_at_noon(() => {
-    empty = weighing("x", "scale-7", true, "14:00", "0")
-    stray = weighing("y", "scale-7", true, "14:00", "700").replace("P1", "P9")
-    mars = weighing("z", "scale-7", true, "14:00", "N")
-      .replace(Measured.pounds.finding, `"zone","zone":"mars"`)
+    empty = certified("x", "14:00", weight("0"))
+    stray = certified("y", "14:00", weight("700", pallet: "P9"))
+    mars = certified("z", "14:00", zone("mars"))
     expect s2_summary(scale() + empty + stray + mars) == [
       "S2: charge $41.00, from $246.00 to $287.00",
       "  cites c, P1 weighs 700 lb (certified scale-7, 2027-01-05T08:00:00.000Z)",
@@ -713,7 +692,8 @@ test "a late reading that can't be billed on holds nothing up" with scenarios {
 
 test "a late reading that's withdrawn is listed as withdrawn" with scenarios {
   with_s2_closing_at_noon(() => {
-    expect s2_summary(scale() + afternoon_scale() + withdrawal("c") + withdrawal("k")) == [
+    afternoon = certified("k", "13:00", weight("750.00"))
+    expect s2_summary(scale() + afternoon + withdrawal("c") + withdrawal("k")) == [
       "S2: the quote of $246.00 stands",
       "  withdrawn: c, P1 weighs 700 lb (certified scale-7, 2027-01-05T08:00:00.000Z)",
       "  withdrawn: k, P1 weighs 750 lb (certified scale-7, 2027-01-05T13:00:00.000Z)",
@@ -756,52 +736,46 @@ test "two quotes differ unless they close at the same instant" with scenarios {
 
 test "closing a quote credits what was posted on a reading that's now late" with scenarios {
   with_demo(() => {
+    afternoon = certified("k", "13:00", weight("750.00"))
     var ledger = ""
-    expect post(edit ledger, afternoon_scale())[0]
+    expect post(edit ledger, afternoon)[0]
       == "S2: posting 1, charge $61.50, from $246.00 to $307.50"
 
     write_file("quotes", quotes_closing(noon))
-    lines = post(edit ledger, afternoon_scale())
+    lines = post(edit ledger, afternoon)
     expect lines[0] == "S2: posting 2, credit $61.50, from $307.50 to $246.00"
     expect lines[3]
       == "  drops k, P1 weighs 750 lb (certified scale-7, 2027-01-05T13:00:00.000Z): late"
     expect ledger.ends_with(
-      `"cites":[],"drops":[{"reason":"late","reading":` + cited_form(afternoon_scale()) + "}]}\n"
+      `"cites":[],"drops":[{"reason":"late","reading":` + cited_form(afternoon) + "}]}\n"
     )
 
-    expect post(edit ledger, afternoon_scale() + scale())[0]
+    expect post(edit ledger, afternoon + scale())[0]
       == "S2: posting 3, charge $41.00, from $246.00 to $287.00"
     expect ledger.ends_with(`"cites":[` + cited_form(scale()) + "],\"drops\":[]}\n")
   })
 }
 
-fn late_scale(pounds: Str = "605.00") -> Text { weighing("k", "scale-7", true, "13:00", pounds) }
-
-fn liftgate_report(id: Str, device: Str, certified: Bool, time: Str, provided: Bool) -> Text {
-  finding = `"service","service":"liftgate","provided":` + "{provided}"
-  weighing(id, device, certified, time, "N").replace(Measured.pounds.finding, finding)
-}
-
-fn driver_liftgate() -> Text { liftgate_report("s", "driver-31", false, "10:00", true) }
-
 test "a late certified reading outranks an uncertified one, and the quote stands" with scenarios {
   (f, k) = each(("750", "605"), ("550", "605"), ("0", "605"), ("750", "750"), ("750", "0"))
   with_s2_closing_at_noon(() => {
-    expect s2_summary(weighing("f", "forklift-2", false, "09:00", f) + late_scale(k)) == [
-      "S2: the quote of $246.00 stands",
-      "  outranked: f, P1 weighs {f} lb (uncertified forklift-2, 2027-01-05T09:00:00.000Z)",
-      "  late: k, P1 weighs {k} lb (certified scale-7, 2027-01-05T13:00:00.000Z)",
-    ]
+    expect s2_summary(uncertified("f", "09:00", weight(f)) + certified("k", "13:00", weight(k)))
+      == [
+        "S2: the quote of $246.00 stands",
+        "  outranked: f, P1 weighs {f} lb (uncertified forklift-2, 2027-01-05T09:00:00.000Z)",
+        "  late: k, P1 weighs {k} lb (certified scale-7, 2027-01-05T13:00:00.000Z)",
+      ]
   })
 }
 
 test "a late certified reading gives way if it's withdrawn, or one was in time" with scenarios {
   with_s2_closing_at_noon(() => {
-    expect s2_summary(forklift() + late_scale() + withdrawal("k"))[..2] == [
+    late = certified("k", "13:00", weight("605.00"))
+    expect s2_summary(forklift() + late + withdrawal("k"))[..2] == [
       "S2: charge $61.50, from $246.00 to $307.50",
       "  cites f, P1 weighs 750 lb (uncertified forklift-2, 2027-01-05T09:00:00.000Z)",
     ]
-    expect s2_summary(forklift() + late_scale() + scale())[..2] == [
+    expect s2_summary(forklift() + late + scale())[..2] == [
       "S2: charge $41.00, from $246.00 to $287.00",
       "  cites c, P1 weighs 700 lb (certified scale-7, 2027-01-05T08:00:00.000Z)",
     ]
@@ -810,15 +784,15 @@ test "a late certified reading gives way if it's withdrawn, or one was in time" 
 
 test "a late certified reading only outranks readings of the same thing" with scenarios {
   with_s2_closing_at_noon(() => {
-    scan = measuring(:height, "60").replace("14:00", "13:00")
+    scan = certified("z", "13:00", size("48", "40", "60"))
     expect s2_summary(forklift() + scan)[..2] == [
       "S2: charge $61.50, from $246.00 to $307.50",
       "  cites f, P1 weighs 750 lb (uncertified forklift-2, 2027-01-05T09:00:00.000Z)",
     ]
 
-    denial = liftgate_report("t", "dock-1", true, "13:00", false)
-    expect s2_summary(driver_liftgate())[0] == "S2: charge $45.00, from $246.00 to $291.00"
-    expect s2_summary(driver_liftgate() + denial)[0] == "S2: the quote of $246.00 stands"
+    denial = certified("t", "13:00", service("liftgate", false), device: "dock-1")
+    expect s2_summary(driver_liftgate("10:00"))[0] == "S2: charge $45.00, from $246.00 to $291.00"
+    expect s2_summary(driver_liftgate("10:00") + denial)[0] == "S2: the quote of $246.00 stands"
   })
 }
 
@@ -826,9 +800,10 @@ test "a posted reading is dropped for the best late certified one, even if it's 
     with scenarios {
   pounds = each("610.00", "0.00", "1e30")
   with_s2_closing_at_noon(() => {
+    late = certified("k", "13:00", weight("605.00"))
     var ledger = after_forklift()
-    best = weighing("m", "scale-9", true, "14:00", pounds)
-    expect post(edit ledger, forklift() + late_scale() + best)[0]
+    best = certified("m", "14:00", weight(pounds), device: "scale-9")
+    expect post(edit ledger, forklift() + late + best)[0]
       == "S2: posting 2, credit $61.50, from $307.50 to $246.00"
     expect ledger.ends_with(
       `"cites":[],"drops":[{"reason":"outranked","reading":F,"by":M}]}`
@@ -836,7 +811,7 @@ test "a posted reading is dropped for the best late certified one, even if it's 
           .replace("M", cited_form(best))
         + "\n"
     )
-    _ = expect_s2_held(ledger, forklift() + late_scale(), `{"missing_event":"m"}`)
+    _ = expect_s2_held(ledger, forklift() + late, `{"missing_event":"m"}`)
   })
 }
 
@@ -884,15 +859,15 @@ test "a warning comes last under its posting, and is printed for as long as it's
 test "with a ledger, a stray pallet and a reused id are shown, and a good reading isn't"
     with scenarios {
   with_demo(() => {
-    stray = weighing("x", "scale-7", true, "08:00", "900").replace("P1", "p1")
+    stray = certified("x", "08:00", weight("900", pallet: "p1"))
     expect run_with("", stray).0.stdout.lines() == [
       "S2: nothing to post",
       "  no such pallet in the quote: x, p1 weighs 900 lb (certified scale-7, 2027-01-05T08:00:00.000Z)",
       nothing_due.trim(),
     ]
-    expect_nothing_due("", late_scale())
+    expect_nothing_due("", certified("k", "13:00", weight("605.00")))
 
-    events = scale() + withdrawal("c") + weighing("c", "scale-7", true, "09:00", "650")
+    events = scale() + withdrawal("c") + certified("c", "09:00", weight("650"))
     printed = run_with(run_with("", scale()).1, events).0.stdout
     expect printed.starts_with("S2: posting 2, credit $41.00, from $287.00 to $246.00\n")
     expect printed.lines()[4..] == [
@@ -922,7 +897,7 @@ test "a service is free if its tariff says so" with scenarios {
   with_demo(() => {
     free = each(`{"minimum":0}`, `{"per_hundredweight":0}`, `{"minimum":0,"maximum":null}`)
     write_file("tariffs", demo_tariffs.replace(demo_liftgate, free))
-    lines = s2_lines(driver_liftgate())
+    lines = s2_lines(driver_liftgate("10:00"))
     expect lines[0] == "S2: corrected, and still $246.00"
     expect lines[4] == "          linehaul $196.80 + fuel $49.20 + liftgate $0.00"
   })
