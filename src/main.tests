@@ -5,11 +5,24 @@ import ./command/event_lines {
   certified, cited_form, driver_liftgate, forklift, reading, scale, service, size, uncertified,
   weight, withdrawal, withdrawal_for, zone,
 }
+import ./command/statement_parts {
+  billed_invoice, headlines, lines_about, lines_of, without_invoice,
+}
 
 const demo_tariffs: Str = embed "../demo/tariffs.json"
 const demo_quotes: Str = embed "../demo/quotes.jsonl"
 const demo_events: Str = embed "../demo/events.jsonl"
 const demo_statement: Str = embed "../demo/statement.txt"
+
+// The lines of one of the demo's files that are about this shipment.
+fn only(shipment: Str, file: Str) -> Text {
+  file.lines().filter(line => line.contains("\"{shipment}\"")).join("\n")
+}
+
+// The lines that are about any other.
+fn all_but(shipment: Str, file: Str) -> Text {
+  file.lines().filter(line => not line.contains("\"{shipment}\"")).join("\n")
+}
 
 fn with_demo(scene: fn()) {
   files = [
@@ -46,7 +59,7 @@ test "terms that aren't whole are billed to the cent, and --json shows all of it
     write_file("tariffs", demo_tariffs.replace(`"from_density": 10}`, `"from_density": 10.5}`))
     write_file(
       "quotes",
-      demo_quotes.lines()[1]
+      only("S2", demo_quotes)
         .replace(`20,"fuel_percent":25`, `62.5,"fuel_percent":28.35`)
         .replace("local", "regional")
         .replace("246", "181.94"),
@@ -80,7 +93,7 @@ test "terms that aren't whole are billed to the cent, and --json shows all of it
 
 test "a quote that differs, between two that agree, holds its shipment" with scenarios {
   with_demo(() => {
-    other = demo_quotes.lines()[0].replace("regional", "local")
+    other = only("S1", demo_quotes).replace("regional", "local")
     write_file("quotes", demo_quotes + other + "\n" + demo_quotes)
     run = run_command("tariffs quotes events")
     expect (run.exit_code, run.stderr) == (1, "rebill: held 1 of 3 shipments\n")
@@ -194,10 +207,7 @@ test "wherever a typo is, its error names that line and no other" (
 fn s2_lines(events: Str) -> List<Text> {
   run = run_command("tariffs quotes -", input: events)
   expect (run.exit_code, run.stderr) == (0, "")
-  lines = run.stdout.lines().map(line => Text(line))
-  from = lines.find_where(line => line.starts_with("S2: ")) else panic("S2 has a quote")
-  to = lines.find_where(line => line.starts_with("S3: ")) else panic("S3 has a quote")
-  copy lines[from..to]
+  lines_about("S2", lines_of(run.stdout))
 }
 
 // The scale confirms S2's quote. The forklift numbers its own readings, so both have a reading 1.
@@ -283,7 +293,7 @@ test "an empty scale holds only its own shipment, until it's withdrawn" with sce
     events = demo_events + certified("z", "14:00", weight("0"))
     run = run_command("tariffs quotes -", input: events)
     expect (run.exit_code, run.stderr) == (1, "rebill: held 1 of 3 shipments\n")
-    expect run.stdout.lines().filter(line => not line.starts_with(" ")) == [
+    expect headlines(lines_of(run.stdout)) == [
       "S1: charge $32.53, from $567.00 to $599.53",
       "S2: HELD, because reading z is impossible",
       "S3: credit $46.80, from $475.00 to $428.20",
@@ -302,7 +312,7 @@ test "a weight is rounded to two places, half up" with scenarios {
       == "S2: the quote of $246.00 stands"
     lines = s2_lines(certified("z", "14:00", weight("612.005")))
     expect lines[0] == "S2: charge $4.93, from $246.00 to $250.93"
-    expect lines[3..5] == [
+    expect billed_invoice(lines) == [
       "  billed: local, 612.01 lb in the bracket from 500 lb, P1 class 92.5",
       "          linehaul $200.74 + fuel $50.19",
     ]
@@ -418,24 +428,23 @@ fn post(edit ledger: Text, events: Str) -> List<Text> {
   expect (run.exit_code, run.stderr) == (0, "")
   ledger += output
   expect_nothing_due(ledger, events)
-  run.stdout.lines().map(line => Text(line))
+  lines_of(run.stdout)
 }
 
 test "the demo is posted once, however its ledger is ordered or archived" with scenarios {
   with_demo(() => {
     var ledger = ""
-    shown = demo_statement.lines()
     expect post(edit ledger, demo_events) == [
       "S1: posting 1, charge $32.53, from $567.00 to $599.53",
-      shown[3],
-      shown[4],
-      shown[5],
-      shown[6],
-      shown[7],
+      "  billed: regional, 885 lb billed as 1000 lb, P1 class 92.5, P2 class 125",
+      "          linehaul $433.60 + fuel $108.40 + liftgate $57.53",
+      "  cites d1, P2 measures 40 x 48 x 42 in (certified scanner-1, 2027-01-05T08:12:00.000Z)",
+      "  cites s1, liftgate provided (uncertified driver-31, 2027-01-05T16:45:00.000Z)",
+      "  cites w1, P1 weighs 585 lb (certified scale-7, 2027-01-05T08:10:00.000Z)",
       "S3: posting 1, credit $46.80, from $475.00 to $428.20",
-      shown[15],
-      shown[16],
-      shown[17],
+      "  billed: local, 1320 lb in the bracket from 1000 lb, P1 class 70",
+      "          linehaul $274.56 + fuel $68.64 + residential $85.00",
+      "  cites w5, P1 weighs 1320 lb (certified scale-7, 2027-01-05T08:25:00.000Z)",
       "total: 2 to post, charges $32.53, credits $46.80, 0 held",
     ]
 
@@ -450,8 +459,8 @@ test "the demo is posted once, however its ledger is ordered or archived" with s
     ]
 
     expect_nothing_due((ledger + " \n" + ledger).lines().reversed().join("\r\n"), demo_events)
-    write_file("quotes", demo_quotes.lines()[..2].join("\n"))
-    expect_nothing_due(ledger, demo_events.lines()[..8].join("\n"))
+    write_file("quotes", all_but("S3", demo_quotes))
+    expect_nothing_due(ledger, all_but("S3", demo_events))
   })
 }
 
@@ -491,13 +500,13 @@ test "a reading that changes only the citations waits for the next posting" with
     events = forklift() + certified("m", "10:00", weight("750"))
     expect_nothing_due(ledger, events)
 
-    lines = post(edit ledger, events + driver_liftgate("16:00"))
-    expect lines[0] == "S2: posting 2, charge $48.75, from $307.50 to $356.25"
-    expect lines[3..6] == [
+    expect without_invoice("billed", post(edit ledger, events + driver_liftgate("16:00"))) == [
+      "S2: posting 2, charge $48.75, from $307.50 to $356.25",
       "  cites m, P1 weighs 750 lb (certified scale-7, 2027-01-05T10:00:00.000Z)",
       "  cites s, liftgate provided (uncertified driver-31, 2027-01-05T16:00:00.000Z)",
       "  drops f, P1 weighs 750 lb (uncertified forklift-2, 2027-01-05T09:00:00.000Z): "
         + "outranked by m, P1 weighs 750 lb (certified scale-7, 2027-01-05T10:00:00.000Z)",
+      "total: 1 to post, charges $48.75, credits $0.00, 0 held",
     ]
   })
 }
@@ -519,7 +528,7 @@ fn expect_s2_held(ledger: Str, events: Str, reason: Str) -> List<Text> {
   held = `{"type":"held","shipment":"S2","reason":` + reason + "}"
   expect output.lines().filter(line => line.contains("S2")) == [held]
   expect run_with(ledger + output, events).1 == held + "\n"
-  run.stdout.lines().map(line => Text(line))
+  lines_of(run.stdout)
 }
 
 test "a run that lacks a posted reading, or its withdrawal, undoes nothing" with scenarios {
@@ -530,10 +539,11 @@ test "a run that lacks a posted reading, or its withdrawal, undoes nothing" with
       == "S2: HELD, because its ledger names reading f, and the events lack it or its withdrawal"
     _ = expect_s2_held(ledger, forklift().replace("750", "760"), missing)
 
-    lines = post(edit ledger, forklift() + withdrawal("f"))
-    expect lines[0] == "S2: posting 2, credit $61.50, from $307.50 to $246.00"
-    expect lines[3]
-      == "  drops f, P1 weighs 750 lb (uncertified forklift-2, 2027-01-05T09:00:00.000Z): withdrawn"
+    expect without_invoice("billed", post(edit ledger, forklift() + withdrawal("f"))) == [
+      "S2: posting 2, credit $61.50, from $307.50 to $246.00",
+      "  drops f, P1 weighs 750 lb (uncertified forklift-2, 2027-01-05T09:00:00.000Z): withdrawn",
+      "total: 1 to post, charges $0.00, credits $61.50, 0 held",
+    ]
     expect ledger.ends_with(
       `"cites":[],"drops":[{"reason":"withdrawn","reading":` + cited_form(forklift()) + "}]}\n"
     )
@@ -567,7 +577,7 @@ test "a broken ledger holds only its own shipment" with scenarios {
       :clash => (ledger + second.cut_text(`"drops"`).0 + "\"drops\":[]}\n", 2)
       :wrong_amount => (ledger.replace("61.50", "61.49"), 1)
       :repriced => {
-        s2 = demo_quotes.lines()[1]
+        s2 = only("S2", demo_quotes)
         cheaper = s2.replace(`_percent":20`, `_percent":25`).replace(`,"total":246`, "")
         write_file("quotes", demo_quotes.replace(s2, cheaper))
         (ledger, 1)
@@ -575,8 +585,8 @@ test "a broken ledger holds only its own shipment" with scenarios {
     }
 
     lines =
-      expect_s2_held(damaged, events + demo_events.lines()[8], "\{\"broken_ledger\":{number}}")
-    expect lines.filter(line => not line.starts_with(" ")) == [
+      expect_s2_held(damaged, events + only("S3", demo_events), "\{\"broken_ledger\":{number}}")
+    expect headlines(lines) == [
       "S2: HELD, because its ledger is broken at posting {number}",
       "S3: posting 1, credit $46.80, from $475.00 to $428.20",
       "total: 1 to post, charges $0.00, credits $46.80, 1 held",
@@ -624,7 +634,8 @@ fn with_s2_closing_at_noon(scene: fn()) {
 // S2's statement, without the two invoices.
 fn s2_summary(events: Str) -> List<Text> {
   lines = s2_lines(events)
-  if lines[0].ends_with(" stands") { lines } else { [lines[0]] + lines[5..] }
+  if lines[0].ends_with(" stands") { return lines }
+  without_invoice("billed", without_invoice("quoted", lines))
 }
 
 test "a reading is in time at the instant that its quote closes, and no later" with scenarios {
@@ -742,10 +753,11 @@ test "closing a quote credits what was posted on a reading that's now late" with
       == "S2: posting 1, charge $61.50, from $246.00 to $307.50"
 
     write_file("quotes", quotes_closing(noon))
-    lines = post(edit ledger, afternoon)
-    expect lines[0] == "S2: posting 2, credit $61.50, from $307.50 to $246.00"
-    expect lines[3]
-      == "  drops k, P1 weighs 750 lb (certified scale-7, 2027-01-05T13:00:00.000Z): late"
+    expect without_invoice("billed", post(edit ledger, afternoon)) == [
+      "S2: posting 2, credit $61.50, from $307.50 to $246.00",
+      "  drops k, P1 weighs 750 lb (certified scale-7, 2027-01-05T13:00:00.000Z): late",
+      "total: 1 to post, charges $0.00, credits $61.50, 0 held",
+    ]
     expect ledger.ends_with(
       `"cites":[],"drops":[{"reason":"late","reading":` + cited_form(afternoon) + "}]}\n"
     )
@@ -771,13 +783,16 @@ test "a late certified reading outranks an uncertified one, and the quote stands
 test "a late certified reading gives way if it's withdrawn, or one was in time" with scenarios {
   with_s2_closing_at_noon(() => {
     late = certified("k", "13:00", weight("605.00"))
-    expect s2_summary(forklift() + late + withdrawal("k"))[..2] == [
+    expect s2_summary(forklift() + late + withdrawal("k")) == [
       "S2: charge $61.50, from $246.00 to $307.50",
       "  cites f, P1 weighs 750 lb (uncertified forklift-2, 2027-01-05T09:00:00.000Z)",
+      "  withdrawn: k, P1 weighs 605 lb (certified scale-7, 2027-01-05T13:00:00.000Z)",
     ]
-    expect s2_summary(forklift() + late + scale())[..2] == [
+    expect s2_summary(forklift() + late + scale()) == [
       "S2: charge $41.00, from $246.00 to $287.00",
       "  cites c, P1 weighs 700 lb (certified scale-7, 2027-01-05T08:00:00.000Z)",
+      "  outranked: f, P1 weighs 750 lb (uncertified forklift-2, 2027-01-05T09:00:00.000Z)",
+      "  late: k, P1 weighs 605 lb (certified scale-7, 2027-01-05T13:00:00.000Z)",
     ]
   })
 }
@@ -785,9 +800,10 @@ test "a late certified reading gives way if it's withdrawn, or one was in time" 
 test "a late certified reading only outranks readings of the same thing" with scenarios {
   with_s2_closing_at_noon(() => {
     scan = certified("z", "13:00", size("48", "40", "60"))
-    expect s2_summary(forklift() + scan)[..2] == [
+    expect s2_summary(forklift() + scan) == [
       "S2: charge $61.50, from $246.00 to $307.50",
       "  cites f, P1 weighs 750 lb (uncertified forklift-2, 2027-01-05T09:00:00.000Z)",
+      "  late: z, P1 measures 48 x 40 x 60 in (certified scale-7, 2027-01-05T13:00:00.000Z)",
     ]
 
     denial = certified("t", "13:00", service("liftgate", false), device: "dock-1")
@@ -845,9 +861,12 @@ test "a warning comes last under its posting, and is printed for as long as it's
     events = scale() + withdrawal_for("scale7", "c")
     warning = "  c was withdrawn for scale7, which hasn't reported it"
     (first, ledger) = run_with("", events)
-    lines = first.stdout.lines()
-    expect lines[0] == "S2: posting 1, charge $41.00, from $246.00 to $287.00"
-    expect lines[4..] == [warning, "total: 1 to post, charges $41.00, credits $0.00, 0 held"]
+    expect without_invoice("billed", lines_of(first.stdout)) == [
+      "S2: posting 1, charge $41.00, from $246.00 to $287.00",
+      "  cites c, P1 weighs 700 lb (certified scale-7, 2027-01-05T08:00:00.000Z)",
+      warning,
+      "total: 1 to post, charges $41.00, credits $0.00, 0 held",
+    ]
     expect ledger == run_with("", scale()).1
 
     expect run_with(ledger, events)
@@ -869,8 +888,9 @@ test "with a ledger, a stray pallet and a reused id are shown, and a good readin
 
     events = scale() + withdrawal("c") + certified("c", "09:00", weight("650"))
     printed = run_with(run_with("", scale()).1, events).0.stdout
-    expect printed.starts_with("S2: posting 2, credit $41.00, from $287.00 to $246.00\n")
-    expect printed.lines()[4..] == [
+    expect without_invoice("billed", lines_of(printed)) == [
+      "S2: posting 2, credit $41.00, from $287.00 to $246.00",
+      "  drops c, P1 weighs 700 lb (certified scale-7, 2027-01-05T08:00:00.000Z): withdrawn",
       "  different readings have the id c",
       "total: 1 to post, charges $0.00, credits $41.00, 0 held",
     ]
@@ -899,6 +919,9 @@ test "a service is free if its tariff says so" with scenarios {
     write_file("tariffs", demo_tariffs.replace(demo_liftgate, free))
     lines = s2_lines(driver_liftgate("10:00"))
     expect lines[0] == "S2: corrected, and still $246.00"
-    expect lines[4] == "          linehaul $196.80 + fuel $49.20 + liftgate $0.00"
+    expect billed_invoice(lines) == [
+      "  billed: local, 600 lb in the bracket from 500 lb, P1 class 92.5",
+      "          linehaul $196.80 + fuel $49.20 + liftgate $0.00",
+    ]
   })
 }
