@@ -1,9 +1,10 @@
 // The command's main job and its options. Its other tests are in command/, by topic.
 import server/scenarios { CommandResult, run_command, write_file }
 import ./command/demo {
-  demo_events, demo_liftgate, demo_quotes, demo_statement, demo_tariffs, only, s2_lines, with_demo,
+  demo_events, demo_liftgate, demo_quotes, demo_statement, demo_tariffs, only, s2_lines, s2_summary,
+  with_demo,
 }
-import ./command/event_lines { driver_liftgate }
+import ./command/event_lines { certified, driver_liftgate, zone }
 import ./command/statement_parts { billed_invoice }
 
 test "the demo prints its statement" with scenarios {
@@ -57,6 +58,22 @@ test "terms that aren't whole are billed to the cent, and --json shows all of it
       + `],`
       + `"audit":{"uncited":[],"reused_ids":[],"unmatched_withdrawals":[]}}`
     expect run_command("--json tariffs quotes events") == CommandResult { stdout: expected + "\n" }
+  })
+}
+
+test "of two zones at one instant, the one whose id is first in byte order governs" with scenarios {
+  with_demo(() => {
+    expect s2_summary(
+      certified("10", "08:00", zone("regional")) + certified("9", "08:00", zone("local"))
+    )
+      == [
+        "S2: charge $132.00, from $246.00 to $378.00",
+        "  cites 10, delivered to regional (certified scale-7, 2027-01-05T08:00:00.000Z)",
+        "  outranked: 9, delivered to local (certified scale-7, 2027-01-05T08:00:00.000Z)",
+      ]
+
+    events = certified("a", "08:00", zone("local")) + certified("b", "08:00", zone("regional"))
+    expect s2_summary(events)[0] == "S2: the quote of $246.00 stands"
   })
 }
 

@@ -11,6 +11,7 @@ import ./event_lines {
   withdrawal, zone,
 }
 import ./statement_parts { without_invoice }
+import ./statement_parts { without_invoice }
 
 test "a reading is in time at the instant that its quote closes, and no later" with scenarios {
   with_demo(() => {
@@ -29,6 +30,13 @@ test "a reading is in time at the instant that its quote closes, and no later" w
     printed = run_command("--json tariffs quotes -", input: late).stdout.lines()[1]
     expect json.parse(printed).at("audit").at("uncited").json()
       == `[{"reason":"late","reading":` + cited_form(late) + "}]"
+  })
+}
+
+test "less than a microsecond after closing is in time" with scenarios {
+  with_s2_closing_at_noon(() => {
+    event = certified("c", "12:00", weight("700")).replace(":00Z", ":00.0000009Z")
+    expect s2_summary(event)[0] == "S2: charge $41.00, from $246.00 to $287.00"
   })
 }
 
@@ -187,5 +195,21 @@ test "a posted reading is dropped for the best late certified one, even if it's 
         + "\n"
     )
     _ = expect_s2_held(ledger, forklift() + late, `{"missing_event":"m"}`)
+  })
+}
+
+test "a credit is charged back when a late certified reading outranks its own" with scenarios {
+  with_s2_closing_at_noon(() => {
+    var ledger = ""
+    light = uncertified("f", "09:00", weight("550"))
+    expect post(edit ledger, light)[0] == "S2: posting 1, credit $20.50, from $246.00 to $225.50"
+
+    late = certified("k", "13:00", weight("605"))
+    expect without_invoice("billed", post(edit ledger, light + late)) == [
+      "S2: posting 2, charge $20.50, from $225.50 to $246.00",
+      "  drops f, P1 weighs 550 lb (uncertified forklift-2, 2027-01-05T09:00:00.000Z): "
+        + "outranked by k, P1 weighs 605 lb (certified scale-7, 2027-01-05T13:00:00.000Z)",
+      "total: 1 to post, charges $20.50, credits $0.00, 0 held",
+    ]
   })
 }

@@ -2,8 +2,10 @@
 import json
 import server/scenarios { run_command, write_file }
 import ./daily_runs { after_forklift, expect_nothing_due, expect_s2_held, post, run_with }
-import ./demo { all_but, demo_events, demo_quotes, only, with_demo }
-import ./event_lines { certified, cited_form, driver_liftgate, forklift, scale, weight, withdrawal }
+import ./demo { all_but, demo_events, demo_quotes, only, refused, with_demo }
+import ./event_lines {
+  certified, cited_form, driver_liftgate, forklift, scale, uncertified, weight, withdrawal, zone,
+}
 import ./statement_parts { headlines, without_invoice }
 
 test "the demo is posted once, however its ledger is ordered or archived" with scenarios {
@@ -150,5 +152,51 @@ test "a broken ledger holds only its own shipment" with scenarios {
       "S3: posting 1, credit $46.80, from $475.00 to $428.20",
       "total: 1 to post, charges $0.00, credits $46.80, 1 held",
     ]
+  })
+}
+
+test "when several holds are true, they're given in a fixed order" with scenarios {
+  with_demo(() => {
+    first = run_with("", scale()).1
+    renumbered = first.replace(`"number":1`, `"number":2`)
+    unclear = certified("u", "07:00", weight("600"))
+      + uncertified("u", "09:00", weight("600"))
+      + withdrawal("u")
+    empty = certified("z", "08:00", weight("0"))
+    mars = certified("m", "08:00", zone("mars"))
+
+    write_file("quotes", demo_quotes.replace(`"total":246`, `"total":245`))
+    mismatch = `{"quote_mismatch":{"quoted":245.00,"by_tariff":246.00}}`
+    _ = expect_s2_held(renumbered, unclear + empty + mars, mismatch)
+
+    write_file("quotes", demo_quotes)
+    _ = expect_s2_held(renumbered, unclear + empty + mars, `{"unclear_withdrawal":"u"}`)
+    _ = expect_s2_held(renumbered, empty + mars, `{"impossible_reading":"z"}`)
+    _ = expect_s2_held(renumbered, mars, `{"unknown_zone":"mars"}`)
+    _ = expect_s2_held(renumbered, "", `{"broken_ledger":1}`)
+    _ = expect_s2_held(first, "", `{"missing_event":"c"}`)
+  })
+}
+
+test "ledger lines are compared by what they say, and that includes a list's order" with scenarios {
+  with_demo(() => {
+    var ledger = ""
+    liftgate = driver_liftgate("10:00")
+    events = scale() + liftgate
+    expect post(edit ledger, events)[0] == "S2: posting 1, charge $86.50, from $246.00 to $332.50"
+
+    cites = "{cited_form(scale())},{cited_form(liftgate)}"
+    backwards = "\{ \"drops\": [], \"cites\": [{cites}], "
+      + `"to": 332.50, "from": 246.00, "amount": 86.50, "number": 1, "shipment": "S2", `
+      + "\"type\": \"posting\" }\n"
+    expect_nothing_due(ledger + backwards, events)
+
+    reordered = ledger.replace(cites, "{cited_form(liftgate)},{cited_form(scale())}")
+    _ = expect_s2_held(ledger + reordered, events, `{"broken_ledger":1}`)
+
+    for (number, error) in [("1.0", "a whole number, without a point"), (`"1"`, "a whole number")] {
+      expect run_with(ledger.replace(`"number":1`, "\"number\":{number}"), events)
+        == (refused("ledger, line 1: number: must be {error}"), "")
+    }
   })
 }

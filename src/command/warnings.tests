@@ -1,7 +1,7 @@
 // The warnings in a statement of what's due.
 import server/scenarios { CommandResult }
 import ./daily_runs { expect_nothing_due, nothing_due, run_with }
-import ./demo { with_demo }
+import ./demo { with_demo, with_s2_closing_at_noon }
 import ./event_lines { certified, scale, weight, withdrawal, withdrawal_for }
 import ./statement_parts { lines_of, without_invoice }
 
@@ -44,5 +44,24 @@ test "with a ledger, a stray pallet and a reused id are shown, and a good readin
       "  different readings have the id c",
       "total: 1 to post, charges $0.00, credits $41.00, 0 held",
     ]
+  })
+}
+
+test "a stray pallet is no warning if it's late or withdrawn, or if S2 is held" with scenarios {
+  with_s2_closing_at_noon(() => {
+    stray = certified("x", "08:00", weight("900", pallet: "p1"))
+    expect_nothing_due("", certified("x", "13:00", weight("900", pallet: "p1")))
+    expect_nothing_due("", stray + withdrawal("x"))
+    expect run_with("", stray + certified("z", "08:00", weight("0"))).0.stdout.lines() == [
+      "S2: HELD, because reading z is impossible",
+      "total: 0 to post, charges $0.00, credits $0.00, 1 held",
+    ]
+  })
+}
+
+test "a withdrawal of nothing is a warning" with scenarios {
+  with_s2_closing_at_noon(() => {
+    expect run_with("", withdrawal("y")).0.stdout.lines()
+      == ["S2: nothing to post", "  y was withdrawn, but hasn't been reported", nothing_due.trim()]
   })
 }

@@ -1,7 +1,7 @@
-// Withdrawals, when two devices have used one id.
+// Withdrawals, when different readings have one id.
 import server/scenarios { run_command, write_file }
-import ./demo { s2_lines, with_demo }
-import ./event_lines { certified, uncertified, weight, withdrawal, withdrawal_for }
+import ./demo { s2_lines, s2_summary, with_demo }
+import ./event_lines { certified, scale, uncertified, weight, withdrawal, withdrawal_for }
 
 // The scale confirms S2's quote. The forklift numbers its own readings, so both have a reading 1.
 fn clashing_ids() -> Text {
@@ -68,5 +68,27 @@ test "that hold lifts once each device has a withdrawal that names it" with scen
 
     resent = withdrawal_for("scale-7", "1") + certified("3", "08:00", weight("605"))
     expect s2_lines(events + resent)[0] == "S2: the quote of $246.00 stands"
+  })
+}
+
+test "a reading that's sent again as uncertified still governs, until withdrawn" with scenarios {
+  with_demo(() => {
+    events = scale()
+      + uncertified("c", "08:00", weight("700.00"), device: "scale-7")
+      + certified("b", "07:00", weight("600"), device: "scale-9")
+    expect s2_summary(events) == [
+      "S2: charge $41.00, from $246.00 to $287.00",
+      "  cites c, P1 weighs 700 lb (certified scale-7, 2027-01-05T08:00:00.000Z)",
+      "  outranked: b, P1 weighs 600 lb (certified scale-9, 2027-01-05T07:00:00.000Z)",
+      "  outranked: c, P1 weighs 700 lb (uncertified scale-7, 2027-01-05T08:00:00.000Z)",
+      "  different readings have the id c",
+    ]
+    expect s2_summary(events + withdrawal_for("scale-7", "c")) == [
+      "S2: the quote of $246.00 stands",
+      "  agrees with the quote: b, P1 weighs 600 lb (certified scale-9, 2027-01-05T07:00:00.000Z)",
+      "  withdrawn: c, P1 weighs 700 lb (uncertified scale-7, 2027-01-05T08:00:00.000Z)",
+      "  withdrawn: c, P1 weighs 700 lb (certified scale-7, 2027-01-05T08:00:00.000Z)",
+      "  different readings have the id c",
+    ]
   })
 }
