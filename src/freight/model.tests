@@ -359,31 +359,55 @@ fn withdrawal_for(gone: Retraction) -> Event {
   }
 }
 
-// Returns the withdrawals that a clerk would send to clear up the holds.
-fn check_run(
+// All that a run is given, in the model's terms.
+data World {
   deal: Deal,
   declared: [Facts; 2],
-  closes: Closings,
-  reports: [Report],
-  retractions: [Retraction],
-  seed: u32,
-) -> List<Retraction> {
+  closes: Closings = [none, none],
+  reports: List<Report> = [],
+  retractions: List<Retraction> = [],
+}
+
+fn World.quotes(self) -> List<Quote> {
+  [0, 1].map(s => quote_for(s, @deal, @declared[s], @closes[s]))
+}
+
+fn World.events(self) -> List<Event> { @reports.map(event_for) + @retractions.map(withdrawal_for) }
+
+// One shipment's events, and what the model makes of them.
+data Verdict {
+  reports: List<Report>,
+  retractions: List<Retraction>,
+  holds: List<(Hold, Report)>,  // every reason that's true, and the report to withdraw for it
+  fates: Map<Report, Text>,
+  billed_cents: Int,
+  net_cents: Int,
+}
+
+fn World.verdict(self, s: Two) -> Verdict {
+  reports = @reports.filter(report => report.shipment == s)
+  retractions = @retractions.filter(gone => gone.shipment == s)
+  (facts, fates, impossible) = model_facts(@declared[s], @closes[s], reports, retractions)
+  holds = in_doubt(reports, retractions)
+      .map(report => (Hold.unclear_withdrawal("r{report.id}"), report))
+    + impossible.map(report => (Hold.impossible_reading("r{report.id}"), report))
+  billed_cents = model_cents(@deal, facts)
+  net_cents = billed_cents - model_cents(@deal, @declared[s])
+  Verdict { reports, retractions, holds, fates, billed_cents, net_cents }
+}
+
+// Returns the withdrawals that a clerk would send to clear up the holds.
+fn check_run(world: World, seed: u32) -> List<Retraction> {
   var rng = random.new(seed)
-  var reported = reports.map(event_for) + retractions.map(withdrawal_for)
+  var reported = world.events()
   reported += reported.filter(_ => rng.below(2) == 0)
   rng.shuffle(edit reported)
 
-  quotes = [0, 1].map(s => quote_for(s, deal, declared[s], closes[s]))
-  outcomes = rebill_all(tariffs_for(deal), quotes, reported)
+  outcomes = rebill_all(tariffs_for(world.deal), world.quotes(), reported)
   expect outcomes.size == 2
   var remedies = List<Retraction>()
   for s in 0..2 {
-    own = reports.filter(report => report.shipment == s)
-    withdrawn = retractions.filter(gone => gone.shipment == s)
-    (facts, fates, impossible) = model_facts(declared[s], closes[s], own, withdrawn)
-    holds = in_doubt(own, withdrawn)
-        .map(report => (Hold.unclear_withdrawal("r{report.id}"), report))
-      + impossible.map(report => (Hold.impossible_reading("r{report.id}"), report))
+    Verdict { reports, retractions, holds, fates, billed_cents, net_cents } = world.verdict(s)
     if not holds.is_empty() {
       expect outcomes[s] is :held(held) and holds.any(((hold, _)) => hold == held.reason)
       remedies += holds.map(((_, report)) => Retraction {
@@ -396,8 +420,8 @@ fn check_run(
     }
 
     :adjustment(found) = outcomes[s] else panic("shipment {s} was held")
-    expect found.billed.total.units == model_cents(deal, facts)
-    expect found.net.units == model_cents(deal, facts) - model_cents(deal, declared[s])
+    expect found.billed.total.units == billed_cents
+    expect found.net.units == net_cents
 
     cited = found.cited.map(reading => "{reading.id} {reading.device} cited")
     uncited =
@@ -405,7 +429,7 @@ fn check_run(
     expect (cited + uncited).sorted()
       == fates.map((report, fate) => "r{report.id} {report.device} {fate}").sorted()
 
-    unmatched = withdrawn.filter(gone => not own.any(report => takes(gone, report)))
+    unmatched = retractions.filter(gone => not reports.any(report => takes(gone, report)))
     pointed_out = found.audit.unmatched_withdrawals.map(id => "{id} any")
       + found.audit.unmatched_device_withdrawals.map(named => "{named.id} {named.device}")
     expect pointed_out.sorted()
@@ -428,11 +452,11 @@ test "shuffled and repeated events are billed or held as the model says" (
   seed: u32,
 ) {
   // The holds are cleared up in turn, so that every case ends with two bills to compare.
-  var sent: List<Retraction> = retractions
+  var world = World { deal, declared, closes, reports, retractions }
   loop {
-    remedies = check_run(deal, declared, closes, reports, sent, seed)
+    remedies = check_run(world, seed)
     if remedies.is_empty() { break }
-    sent += remedies
+    world.retractions += remedies
   }
 }
 
@@ -448,34 +472,21 @@ fn drop_for(dropped: Dropped) -> Drop {
 }
 
 // Does a day's run, and appends its output to a ledger that's shuffled and has repeats.
-fn check_day(
-  edit books: Books,
-  deal: Deal,
-  declared: [Facts; 2],
-  closes: Closings,
-  reports: [Report],
-  retractions: [Retraction],
-  edit rng: random.Rng,
-) {
-  quotes = [0, 1].map(s => quote_for(s, deal, declared[s], closes[s]))
-  reported = reports.map(event_for) + retractions.map(withdrawal_for)
-  dues = whats_due(tariffs_for(deal), quotes, reported, books.lines)
+fn check_day(edit books: Books, world: World, edit rng: random.Rng) {
+  dues = whats_due(tariffs_for(world.deal), world.quotes(), world.events(), books.lines)
   expect dues.size == 2
   for s in 0..2 {
-    own = reports.filter(report => report.shipment == s)
-    withdrawn = retractions.filter(gone => gone.shipment == s)
-    (facts, fates, impossible) = model_facts(declared[s], closes[s], own, withdrawn)
-    holds = in_doubt(own, withdrawn).map(report => Hold.unclear_withdrawal("r{report.id}"))
-      + impossible.map(report => Hold.impossible_reading("r{report.id}"))
-      + model_missing(books.posted[s], own, withdrawn)
+    verdict = world.verdict(s)
+    holds = verdict.holds.map(((hold, _)) => hold)
+      + model_missing(books.posted[s], verdict.reports, verdict.retractions)
         .map(report => Hold.missing_event("r{report.id}"))
     if not holds.is_empty() {
       expect dues[s] is :held(held) and holds.has(held.reason)
       continue
     }
 
-    cents = model_cents(deal, facts)
-    expected = model_posting(books.posted[s], cents - model_cents(deal, declared[s]), fates) else {
+    cents = verdict.billed_cents
+    expected = model_posting(books.posted[s], verdict.net_cents, verdict.fates) else {
       expect dues[s] is :nothing(shipment, _) and shipment == "s{s}"
       continue
     }
@@ -507,34 +518,33 @@ test "each day's postings and holds are what the model says, even if a run lacks
   days: Days,
   seed: u32,
 ) {
-  var books = Books {}, reports = List<Report>(), sent = List<Retraction>(), rng = random.new(seed)
-  var closes: Closings = [none, none]
+  var books = Books {}, world = World { deal, declared }, rng = random.new(seed)
   for day in days {
-    closes = day.closes else closes
-    reports += day.reports
-    sent += day.retractions
+    world.closes = day.closes else world.closes
+    world.reports += day.reports
+    world.retractions += day.retractions
     loop {
-      check_day(edit books, deal, declared, closes, reports, sent, edit rng)
-      remedies = check_run(deal, declared, closes, reports, sent, seed)
+      check_day(edit books, world, edit rng)
+      remedies = check_run(world, seed)
       if remedies.is_empty() { break }
-      sent += remedies
+      world.retractions += remedies
     }
 
-    some_reports = reports.filter(_ => rng.below(4) > 0)
-    some_sent = sent.filter(_ => rng.below(4) > 0)
-    check_day(edit books, deal, declared, closes, some_reports, some_sent, edit rng)
+    reports = world.reports.filter(_ => rng.below(4) > 0)
+    retractions = world.retractions.filter(_ => rng.below(4) > 0)
+    check_day(edit books, World { ..world, reports, retractions }, edit rng)
   }
 
   // A random choice seldom leaves out just one event.
-  for lost in reports {
+  for lost in world.reports {
     var trial = copy books
-    others = reports.filter(report => report != lost)
-    check_day(edit trial, deal, declared, closes, others, sent, edit rng)
+    reports = world.reports.filter(report => report != lost)
+    check_day(edit trial, World { ..world, reports }, edit rng)
   }
 
-  for lost in sent {
+  for lost in world.retractions {
     var trial = copy books
-    others = sent.filter(gone => gone != lost)
-    check_day(edit trial, deal, declared, closes, reports, others, edit rng)
+    retractions = world.retractions.filter(gone => gone != lost)
+    check_day(edit trial, World { ..world, retractions }, edit rng)
   }
 }
