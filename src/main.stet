@@ -58,52 +58,65 @@ fn read_lines<T: Json + Owned>(take input: io.Reader, name: Str) -> List<T> {
   items
 }
 
-// Each has one entry for every shipment.
-type Results = outcomes(List<Outcome>) | dues(List<Due>)
+// The library gives one of these for each shipment: an Outcome, or with a ledger a Due.
+trait Answer {
+  is_held(self) -> Bool
+  json_line(self) -> Text
+  statement(self) -> Text
+}
 
-fn rebill_files(options: Options) -> Results {
+Outcome is Answer {
+  fn is_held(self) -> Bool { self is :held(_) }
+  fn json_line(self) -> Text { json.encode(self) + "\n" }
+  fn statement(self) -> Text { statement(self) }
+}
+
+Due is Answer {
+  fn is_held(self) -> Bool { self is :held(_) }
+  fn json_line(self) -> Text { @ledger_line().map(line => json.encode(line) + "\n") else "" }
+  fn statement(self) -> Text { due_statement(self) }
+}
+
+// Returns the exit code. A statement ends with `footer`, which is told how many shipments are held.
+fn print<T: Answer>(answers: [T], as_json: Bool, footer: fn(Int) -> Text) -> u8 {
+  held = answers.count(answer => answer.is_held())
+  io.with_stdout(add => {
+    for answer in answers {
+      add(if as_json { answer.json_line() } else { answer.statement() })
+    }
+
+    if not as_json { add(footer(held)) }
+  }) catch e {
+    return io.report(3, "rebill: the output is incomplete: {e}")
+  }
+
+  if held > 0 {
+    io.report(1, "rebill: held {held} of {answers.size} shipments")
+  } else {
+    0
+  }
+}
+
+// Returns the exit code, or fails if an input is refused.
+fn rebill_files(options: Options) -> u8 {
   tariffs = decode<Tariffs>(io.read(options.tariffs.path()), "tariffs")
   quotes = read_lines<Quote>(io.reader(options.quotes.path()), "quotes")
   reported = read_lines<Event>(io.reader_or_stdin(options.events.path()), "events")
-  file = options.ledger else return :outcomes(batch.rebill_all(tariffs, quotes, reported))
-  lines = read_lines<LedgerLine>(io.reader(file.path()), "ledger")
-  :dues(whats_due(tariffs, quotes, reported, lines))
-}
-
-fn output_for(outcome: Outcome, options: Options) -> Text {
-  if options.as_json { json.encode(outcome) + "\n" } else { statement(outcome) }
-}
-
-fn output_for_due(due: Due, options: Options) -> Text {
-  if not options.as_json { return due_statement(due) }
-  if due.ledger_line() is some(line) { json.encode(line) + "\n" } else { "" }
-}
-
-fn print(results: Results, options: Options) {
-  io.with_stdout(add => match results {
-    :outcomes(outcomes) => for outcome in outcomes { add(output_for(outcome, options)) }
-    :dues(dues) => {
-      for due in dues { add(output_for_due(due, options)) }
-      if not options.as_json { add(total_line(dues)) }
-    }
-  })
+  if options.ledger is some(file) {
+    lines = read_lines<LedgerLine>(io.reader(file.path()), "ledger")
+    dues = whats_due(tariffs, quotes, reported, lines)
+    print(dues, options.as_json, held => total_line(dues, held))
+  } else {
+    print(batch.rebill_all(tariffs, quotes, reported), options.as_json, _ => "")
+  }
 }
 
 fn main() -> u8 {
   options = cli.read<Options>("rebill", reject_repeats: true) catch e { return cli.report(e) }
-  results = rebill_files(options) catch e {
-    return match e {
+  rebill_files(options) catch e {
+    match e {
       BadInput(bad) => io.report(2, "rebill: {system.unquoted_line(bad.message)}")
       io.Error(reason) => io.report(2, "rebill: {reason}")
     }
   }
-
-  print(results, options) catch e { return io.report(3, "rebill: the output is incomplete: {e}") }
-
-  (held, shipments) = match results {
-    :outcomes(outcomes) => (outcomes.count(outcome => outcome is :held(_)), outcomes.size)
-    :dues(dues) => (dues.count(due => due is :held(_)), dues.size)
-  }
-
-  if held > 0 { io.report(1, "rebill: held {held} of {shipments} shipments") } else { 0 }
 }

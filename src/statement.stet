@@ -7,7 +7,7 @@ import ./freight/batch { Outcome }
 import ./freight/due { Due }
 import ./freight/events { Finding, Reading, SentSides }
 import ./freight/invoice { Invoice }
-import ./freight/ledger { Posting }
+import ./freight/ledger { Difference, Posting }
 import ./freight/units { Dollars }
 
 pub fn statement(outcome: Outcome) -> Text {
@@ -31,7 +31,7 @@ pub fn due_statement(due: Due) -> Text {
   }
 }
 
-pub fn total_line(dues: [Due]) -> Text {
+pub fn total_line(dues: [Due], held: Int) -> Text {
   // In cents. Many of the largest shipments add up to more than Dollars can hold.
   amounts = dues.filter_map(due => if due is :post(posting, _, _) {
     i128(posting.amount.units)
@@ -41,7 +41,6 @@ pub fn total_line(dues: [Due]) -> Text {
 
   charges = decimal.text(amounts.sum(cents => max(cents, 0)), 2).with_commas()
   credits = decimal.text(amounts.sum(cents => max(-cents, 0)), 2).with_commas()
-  held = dues.count(due => due is :held(_))
   "total: {amounts.size} to post, charges ${charges}, credits ${credits}, {held} held\n"
 }
 
@@ -51,10 +50,8 @@ fn joined(lines: [Text]) -> Text {
 }
 
 fn posting_lines(posting: Posting, billed: Invoice) -> List<Text> {
-  amount = posting.amount
-  change = if amount > 0 { "charge {money(amount)}" } else { "credit {money(-amount)}" }
-  totals = "from {money(posting.from)} to {money(posting.to)}"
-  var lines: List<Text> = ["{posting.shipment}: posting {posting.number}, {change}, {totals}"]
+  change = change_text(posting.amount, posting.from, posting.to)
+  var lines: List<Text> = ["{posting.shipment}: posting {posting.number}, {change}"]
   lines += invoice_lines("billed", billed)
   for reading in posting.cites { lines.push("  cites {reading_text(reading)}") }
   for drop in posting.drops {
@@ -95,16 +92,18 @@ fn audit_lines(audit: Audit) -> List<Text> {
 }
 
 fn headline(adjustment: Adjustment) -> Text {
-  totals = "from {money(adjustment.quoted.total)} to {money(adjustment.billed.total)}"
   if adjustment.cited.is_empty() {
     "the quote of {money(adjustment.quoted.total)} stands"
-  } else if adjustment.net > 0 {
-    "charge {money(adjustment.net)}, {totals}"
-  } else if adjustment.net < 0 {
-    "credit {money(-adjustment.net)}, {totals}"
-  } else {
+  } else if adjustment.net == 0 {
     "corrected, and still {money(adjustment.billed.total)}"
+  } else {
+    change_text(adjustment.net, adjustment.quoted.total, adjustment.billed.total)
   }
+}
+
+fn change_text(amount: Difference, from: Dollars, to: Dollars) -> Text {
+  kind = if amount > 0 { "charge" } else { "credit" }
+  "{kind} {money(amount.abs())}, from {money(from)} to {money(to)}"
 }
 
 fn invoice_lines(label: Str, invoice: Invoice) -> List<Text> {

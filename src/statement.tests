@@ -73,7 +73,7 @@ test "a run's total may be more than Dollars can hold" {
   credit = Posting { ..charge, amount: -to, from: to, to: 0 }
   dues = List.filled(100, Due.post(charge, billed, audit))
     + List.filled(50, Due.post(credit, billed, audit))
-  expect total_line(dues)
+  expect total_line(dues, 0)
     == "total: 150 to post, charges $200,000,000,000,000,000.00, "
       + "credits $100,000,000,000,000,000.00, 0 held\n"
 }
