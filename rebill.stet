@@ -15,6 +15,7 @@ import ./src/freight/invoice
 import ./src/freight/ledger
 import ./src/freight/linehaul
 import ./src/freight/measurement
+import ./src/freight/quote
 import ./src/freight/tariff
 import ./src/freight/tolerance
 import ./src/freight/units
@@ -69,7 +70,7 @@ pub type OverlengthTier = tariff.OverlengthTier
 pub type Tolerance = tolerance.Tolerance
 
 // A quote.
-pub type Quote = adjustment.Quote
+pub type Quote = quote.Quote
 pub type Terms = invoice.Terms
 pub type Load = invoice.Load
 pub type Pallets = invoice.Pallets

@@ -5,11 +5,11 @@ import cli
 import io
 import json { Json }
 import system
-import ./freight/adjustment { Quote }
 import ./freight/batch { Outcome }
 import ./freight/due { Due, whats_due }
 import ./freight/events { Event }
 import ./freight/ledger { LedgerLine }
+import ./freight/quote { Quote }
 import ./freight/tariff { Tariffs }
 import ./statement { due_statement, statement, total_line }
 

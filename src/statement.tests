@@ -1,7 +1,8 @@
-import ./freight/adjustment { Mismatch, Quote, rebill }
+import ./freight/adjustment { Mismatch, rebill }
 import ./freight/batch { Held }
 import ./freight/due { whats_due }
 import ./freight/events { Event }
+import ./freight/quote { Quote }
 import ./freight/samples {
   at, certified, inches, sample_quote, sample_tariffs, service, size, uncertified, weight,
   withdrawal, withdrawal_for, zone,

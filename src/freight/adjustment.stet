@@ -1,7 +1,6 @@
 // Rebills one shipment.
 part lemmas/adjustment
 
-import json { Json }
 import ./audit { Audit }
 import ./corrections {
   can_apply, compare, contradicts, corrected, has_no_rivals, is_explained, is_impossible_for,
@@ -14,44 +13,9 @@ import ./evidence {
 }
 import ./invoice { Invoice, Load, Terms, price, price_classed }
 import ./linehaul { ClassedPallets, is_no_heavier }
+import ./quote { Quote }
 import ./tariff { Tariff, Tariffs }
 import ./units { Dollars, Name }
-
-pub data Quote {
-  shipment: Name,
-  tariff: Name,
-  terms: Terms,
-  declared: Load,
-  total: Dollars?,         // If it's given, it has to be what the tariff makes of the rest.
-  closes: Moment? = none,  // A reading that's taken after this is late, and isn't billed on.
-}
-
-pub Quote is Json
-
-// A quote's JSON. A sender that lost the closing time mustn't be taken to mean that there's none,
-// so only the total may be null.
-data SentQuote {
-  shipment: Name,
-  tariff: Name,
-  terms: Terms,
-  declared: Load,
-  total: Dollars??,
-  closes: Moment?,
-}
-
-pub SentQuote is Json { null_is_none = false }
-
-pub Quote is StandIn {
-  fn from_stand_in(take sent: SentQuote) -> Quote? {
-    SentQuote { shipment, tariff, terms, declared, total, closes } = take sent
-    Quote { shipment, tariff, terms, declared, total: total else none, closes }
-  }
-
-  fn stand_in(self) -> SentQuote {
-    Quote { shipment, tariff, terms, declared, total, closes } = self
-    SentQuote { shipment, tariff, terms, declared, total: total.map(given => some(given)), closes }
-  }
-}
 
 // The difference between two invoices' totals.
 pub type Net = Dollars where -2_000_000_000_000_000 <= it <= 2_000_000_000_000_000

@@ -3,9 +3,10 @@ must not panic
 
 import json { Json }
 import ./adjustment {
-  Adjustment, Hold, Quote, accounts_for, accounts_for_both, only_its_own_events_matter, rebill,
+  Adjustment, Hold, accounts_for, accounts_for_both, only_its_own_events_matter, rebill,
 }
 import ./events { Event, Reading, agree_about, has_same_events, in_standard_order }
+import ./quote { Quote }
 import ./tariff { Tariffs }
 
 pub type Outcome = adjustment(Adjustment) | held(Held)

@@ -3,7 +3,7 @@ part lemmas/due
 
 must not panic
 
-import ./adjustment { Adjustment, Hold, Quote }
+import ./adjustment { Adjustment, Hold }
 import ./audit { Audit, Reason }
 import ./batch { Held, Outcome, closes_for, is_whole, rebill_all, were_in_time }
 import ./events { Event, Reading }
@@ -15,6 +15,7 @@ import ./invoice { Invoice }
 import ./ledger {
   Drop, LedgerLine, Posting, balance, cents_in, is_chain_of, is_first_fault, sound_chain,
 }
+import ./quote { Quote }
 import ./tariff { Tariffs }
 
 // `warnings` is the shipment's audit, but of the uncited readings it has only those of a pallet

@@ -2,13 +2,14 @@
 // of its code. The world is small, so that readings often conflict, tie and share an id.
 // Every quantity is a count of hundredths, so 383_99 is 383.99 pounds.
 import random
-import ./adjustment { Hold, Quote }
+import ./adjustment { Hold }
 import ./audit { Reason }
 import ./batch { rebill_all }
 import ./due { whats_due }
 import ./events { Event, Reading }
 import ./invoice { Load, Pallet, Terms }
 import ./ledger { Drop, LedgerLine, Posting }
+import ./quote { Quote }
 import ./samples
 import ./tariff { DensityClass, Tariffs }
 import ./units { Dimensions, Dollars, Inches, Name, Percentage, Pounds, PoundsPerCubicFoot }

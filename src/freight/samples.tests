@@ -1,9 +1,9 @@
 // A small rate table, with round numbers that are easy to check by hand, and short ways to write
 // events.
 import json
-import ./adjustment { Quote }
 import ./events { Destination, Event, Finding, Reading, Scan, ServiceUse, Weighing, Withdrawal }
 import ./invoice { Load, Pallet, Terms }
+import ./quote { Quote }
 import ./tariff { Tariff, Tariffs }
 import ./units { Dimensions, Name, PalletWeight, Side }
 

@@ -1,5 +1,6 @@
 // A rate table. Its types refuse one that couldn't price every pallet.
 import json { Json }
+import ./nullable { Nullable }
 import ./tolerance { Tolerance }
 import ./units { Dimensions, Name, PalletWeight, Pounds, PoundsPerCubicFoot, Price, Side }
 
@@ -51,7 +52,7 @@ pub data Service { per_hundredweight: Price = 0, minimum: Price = 0, maximum: Pr
 
 // A service's JSON. One whose prices were lost mustn't be taken to be free. Only the maximum may be
 // null.
-data SentService { per_hundredweight: Price?, minimum: Price?, maximum: Price?? }
+data SentService { per_hundredweight: Price?, minimum: Price?, maximum: Nullable<Price> }
   where per_hundredweight is not none or minimum is not none,
     "needs a per_hundredweight or a minimum"
 
@@ -62,14 +63,14 @@ pub Service is StandIn {
 
   fn from_stand_in(take sent: SentService) -> Service? {
     minimum = sent.minimum else 0
-    maximum = sent.maximum else none
+    maximum = nullable.value_of(sent.maximum)
     if minimum > (maximum else minimum) { return none }
     Service { per_hundredweight: sent.per_hundredweight else 0, minimum, maximum }
   }
 
   fn stand_in(self) -> SentService {
     Service { per_hundredweight, minimum, maximum } = self
-    SentService { per_hundredweight, minimum, maximum: maximum.map(given => some(given)) }
+    SentService { per_hundredweight, minimum, maximum: nullable.field_for(maximum) }
   }
 }
 
