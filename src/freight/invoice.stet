@@ -183,17 +183,19 @@ spec fn service_cents(service: Service, pounds: Pounds) -> Int {
   by_weight
 }
 
-// Half a cent rounds up.
-fn to_cents(amount: Amount) -> Charge {
-  Dollars.units((amount + linehaul.units_per_cent / 2) / linehaul.units_per_cent)
+// `count` is in parts of a cent. Half a cent rounds up.
+inline fn nearest_cent(count: Int, parts_per_cent: Int) -> Charge {
+  Dollars.units((count + parts_per_cent / 2) / parts_per_cent)
 }
+
+fn to_cents(amount: Amount) -> Charge { nearest_cent(amount, linehaul.units_per_cent) }
 
 const whole = 10_000  // 100%, in hundredths of a percent
 
 fn share(charge: Charge, basis_points: Int) -> Charge {
   require 0 <= basis_points <= whole
 
-  to_cents(charge.units * basis_points)
+  nearest_cent(charge.units * basis_points, whole)
 }
 
 fn discounted(amount: Amount, discount: Percent, minimum: Charge) -> Charge {

@@ -48,7 +48,11 @@ pub type Brackets = List<Bracket>
 
 // A delivery service, such as a liftgate. A flat fee has only a `minimum`.
 pub data Service { per_hundredweight: Price = 0, minimum: Price = 0, maximum: Price? }
-  where minimum <= (maximum else minimum), "the minimum is above the maximum"
+  where limits_are_in_order(minimum, maximum)
+
+fn limits_are_in_order(minimum: Price, maximum: Price?) -> Bool {
+  minimum <= (maximum else minimum)
+}
 
 // A service's JSON. One whose prices were lost mustn't be taken to be free. Only the maximum may be
 // null.
@@ -64,7 +68,9 @@ pub Service is StandIn {
   fn from_stand_in(take sent: SentService) -> Service? {
     minimum = sent.minimum else 0
     maximum = nullable.value_of(sent.maximum)
-    if minimum > (maximum else minimum) { return none }
+
+    // Building a Service that breaks its `where` would panic, so bad input is refused first.
+    if not limits_are_in_order(minimum, maximum) { return none }
     Service { per_hundredweight: sent.per_hundredweight else 0, minimum, maximum }
   }
 
