@@ -1,7 +1,7 @@
 // What depots and drivers report about a shipment.
 import json { Json }
 import ./measurement { Measurement }
-import ./units { Dimensions, Name, PalletWeight }
+import ./units { Dimensions, Inches, Name, PalletWeight, Pounds }
 
 pub type Event = reading(Reading) | withdrawal(Withdrawal)
 
@@ -176,29 +176,73 @@ fn comes_before(a: Event, b: Event) -> Bool {
   a.sort_key() < b.sort_key()
 }
 
-// These keys hold every field, so that different events never tie.
-fn Event.sort_key(
-  self,
-) -> (Str, Str, Str, Bool, Moment, (Int, Str, (Int, Int, Int), (Str, Str, Str))) {
+// The standard order compares these fields from first to last. They hold all that an event has, so
+// that different events never tie. A field that an event doesn't have keeps its default.
+data EventKey is Ordered {
+  shipment: Str,
+  id: Str,
+  device: Str,
+  certified: Bool = false,
+  at: Moment = Moment.epoch(),
+  finding: FindingKey = FindingKey {},
+}
+
+data FindingKey is Ordered {
+  kind: Int = 0,   // A withdrawal has no finding, and comes first.
+  name: Str = "",  // of the pallet, zone or service
+  pounds: Pounds = 0,
+  length: Inches = 0,
+  width: Inches = 0,
+  height: Inches = 0,
+  provided: Bool = false,
+  // Impossible numbers may not fit in 64 bits, so they go by their spelling.
+  sent_pounds: Str = "",
+  sent_length: Str = "",
+  sent_width: Str = "",
+  sent_height: Str = "",
+}
+
+fn Event.sort_key(self) -> EventKey {
   match self {
-    :reading(r) => (r.shipment, r.id, r.device, r.certified, r.at, r.finding.sort_key())
-    :withdrawal(w) =>
-      (w.shipment, w.id, w.device else "", false, Moment.epoch(), (0, "", (0, 0, 0), ("", "", "")))
+    :reading(Reading { shipment, id, device, certified, at, finding }) => EventKey {
+      shipment,
+      id,
+      device,
+      certified,
+      at,
+      finding: finding.sort_key(),
+    }
+    :withdrawal(Withdrawal { shipment, id, device }) => EventKey {
+      shipment,
+      id,
+      device: device else "",
+    }
   }
 }
 
-fn Finding.sort_key(self) -> (Int, Str, (Int, Int, Int), (Str, Str, Str)) {
+fn Finding.sort_key(self) -> FindingKey {
   match self {
-    :weight(weighing) => (1, weighing.pallet, (weighing.pounds.units, 0, 0), ("", "", ""))
-    :dimensions(Scan { pallet, inches }) =>
-      (2, pallet, (inches.length.units, inches.width.units, inches.height.units), ("", "", ""))
-    :zone(destination) => (3, destination.zone, (0, 0, 0), ("", "", ""))
-    :service(use) => (4, use.service, (if use.provided { 1 } else { 0 }, 0, 0), ("", "", ""))
-    :impossible_weight(weighing) =>
-      (5, weighing.pallet, (0, 0, 0), (weighing.pounds.spelling, "", ""))
-    :impossible_dimensions(scan) => {
-      SentSides { length, width, height } = scan.inches
-      (6, scan.pallet, (0, 0, 0), (length.spelling, width.spelling, height.spelling))
+    :weight(Weighing { pallet, pounds }) => FindingKey { kind: 1, name: pallet, pounds }
+    :dimensions(Scan { pallet, inches: Dimensions { length, width, height } }) => FindingKey {
+      kind: 2,
+      name: pallet,
+      length,
+      width,
+      height,
+    }
+    :zone(Destination { zone }) => FindingKey { kind: 3, name: zone }
+    :service(ServiceUse { service, provided }) => FindingKey { kind: 4, name: service, provided }
+    :impossible_weight(weighing) => FindingKey {
+      kind: 5,
+      name: weighing.pallet,
+      sent_pounds: weighing.pounds.spelling,
+    }
+    :impossible_dimensions(scan) => FindingKey {
+      kind: 6,
+      name: scan.pallet,
+      sent_length: scan.inches.length.spelling,
+      sent_width: scan.inches.width.spelling,
+      sent_height: scan.inches.height.spelling,
     }
   }
 }
