@@ -10,7 +10,6 @@ import ./src/freight/audit
 import ./src/freight/batch
 import ./src/freight/due
 import ./src/freight/events
-import ./src/freight/evidence
 import ./src/freight/invoice
 import ./src/freight/ledger
 import ./src/freight/linehaul
@@ -19,6 +18,7 @@ import ./src/freight/quote
 import ./src/freight/tariff
 import ./src/freight/tolerance
 import ./src/freight/units
+import ./src/freight/withdrawals
 
 // Works out the shipment's net adjustment from everything that has been reported so far. Other
 // shipments' events are ignored.
@@ -111,7 +111,7 @@ pub type ClassedPallet = linehaul.ClassedPallet
 pub type Audit = audit.Audit
 pub type Uncited = audit.Uncited
 pub type Reason = audit.Reason
-pub type DeviceId = evidence.DeviceId
+pub type DeviceId = withdrawals.DeviceId
 
 // What's due, and the ledger.
 pub type Due = due.Due

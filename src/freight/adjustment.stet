@@ -6,16 +6,19 @@ import ./corrections {
   can_apply, compare, contradicts, corrected, has_no_rivals, is_explained, is_impossible_for,
   reflects,
 }
-import ./events { Event, Finding, Reading, agree_about, has_same_events, history_of }
-import ./evidence {
-  Subject, are_rivals, counts, has_no_doubts, is_in_doubt, is_in_time, is_unbeaten, is_withdrawn,
-  loses_no_reading, stands, subject_of, was_reported, yields_to_certified, yields_to_late,
-}
+import ./events { Event, Finding, Reading, agree_about, has_same_events, history_of, was_reported }
 import ./invoice { Invoice, Load, Terms, price, price_classed }
 import ./linehaul { ClassedPallets, is_no_heavier }
 import ./quote { Quote }
+import ./ranking {
+  Subject, are_rivals, counts, is_in_time, is_unbeaten, subject_of, yields_to_certified,
+  yields_to_late,
+}
 import ./tariff { Tariff, Tariffs }
 import ./units { Dollars, Name }
+import ./withdrawals {
+  has_no_doubts, is_in_doubt, is_withdrawn, loses_no_reading, stands, unclear_withdrawal,
+}
 
 // The difference between two invoices' totals.
 pub type Net = Dollars where -2_000_000_000_000_000 <= it <= 2_000_000_000_000_000
@@ -142,13 +145,13 @@ pub fn rebill(tariffs: Tariffs, quote: Quote, reported: [Event]) -> Adjustment f
     fail :quote_mismatch(Mismatch { quoted: total, by_tariff: quoted.total })
   }
 
-  proof evidence.has_same_doubts(history, reported, quote.shipment)
-  proof evidence.only_doubt_loses_a_reading(reported, quote.shipment)
-  if evidence.unclear_withdrawal(history, quote.shipment) is some(id) {
+  proof withdrawals.has_same_doubts(history, reported, quote.shipment)
+  proof withdrawals.only_doubt_loses_a_reading(reported, quote.shipment)
+  if withdrawals.unclear_withdrawal(history, quote.shipment) is some(id) {
     fail :unclear_withdrawal(id)
   }
 
-  governing = evidence.governing(history, quote.shipment, quote.closes)
+  governing = ranking.governing(history, quote.shipment, quote.closes)
   proof finds_what_is_impossible(tariff, quote, reported, history)
   if impossible_among(tariff, quote, governing) is some(reading) {
     fail :impossible_reading(reading.id)
@@ -421,7 +424,7 @@ pub proof fn late_readings_only_outrank_uncertified_ones(
 
   claim if rebill(tariffs, quote, a) returns one
       and rebill(tariffs, quote, b) returns other
-      and evidence.same_readings_yield(a, b, quote.shipment, quote.closes) {
+      and ranking.same_readings_yield(a, b, quote.shipment, quote.closes) {
     one.billed == other.billed and one.cited == other.cited
   }
 

@@ -1,8 +1,9 @@
 // Accounts for the events that an adjustment doesn't cite, so that none is dropped in silence.
 import json { Json }
-import ./corrections { Comparison }
-import ./events { Event, Reading }
-import ./evidence { DeviceId, Subject, device_id, is_late, subject_of, was_reported }
+import ./corrections { Comparison, compare }
+import ./events { Event, Reading, readings_of, was_reported }
+import ./ranking { Subject, is_late, subject_of }
+import ./withdrawals { DeviceId, device_id }
 
 pub type Reason = agrees_with_quote | outranked | withdrawn | unknown_pallet | late
 
@@ -44,9 +45,9 @@ pub fn audit(
     }
   }
 
-  withdrawn = evidence.withdrawn_from(history, shipment)
+  withdrawn = withdrawals.withdrawn_from(history, shipment)
   var uncited = List<Uncited>(), uses_of_id = Map<Text, Int>(), matched = Set<DeviceId>()
-  readings = evidence.readings_of(history, shipment)
+  readings = readings_of(history, shipment)
   prove every reading: Reading {
     was_reported(history, shipment, reading) == readings.has(reading)
   }
@@ -88,8 +89,8 @@ pub spec fn reason_for(
   reading: Reading,
   comparison: Comparison,
 ) -> Reason? {
-  if evidence.is_withdrawn(history, shipment, reading) { return :withdrawn }
-  if not evidence.is_in_time(reading, closes) { return :late }
+  if withdrawals.is_withdrawn(history, shipment, reading) { return :withdrawn }
+  if not ranking.is_in_time(reading, closes) { return :late }
   if comparison == :unknown_pallet { return :unknown_pallet }
   if governing.get(subject_of(reading)) != reading { return :outranked }
   if comparison == :agrees { :agrees_with_quote } else { none }

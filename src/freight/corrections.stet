@@ -1,7 +1,7 @@
 // Compares findings with what the shipper declared, and applies those that differ.
 import ./events { Finding }
-import ./evidence { are_rivals, scanned_pallet, weighed_pallet }
 import ./invoice { Load }
+import ./ranking { are_rivals, scanned_pallet, weighed_pallet }
 import ./tolerance { Tolerance }
 
 pub type Comparison = agrees | differs | impossible | unknown_pallet

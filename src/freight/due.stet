@@ -6,17 +6,17 @@ must not panic
 import ./adjustment { Adjustment, Hold }
 import ./audit { Audit, Reason }
 import ./batch { Held, Outcome, closes_for, is_whole, rebill_all, were_in_time }
-import ./events { Event, Reading }
-import ./evidence {
-  Subject, best_by_subject, is_best_late, is_in_time, is_unbeaten, is_withdrawn, stands, subject_of,
-  was_reported, yields_to_late,
-}
+import ./events { Event, Reading, was_reported }
 import ./invoice { Invoice }
 import ./ledger {
   Drop, LedgerLine, Posting, balance, cents_in, is_chain_of, is_first_fault, sound_chain,
 }
 import ./quote { Quote }
+import ./ranking {
+  Subject, best_by_subject, is_best_late, is_in_time, is_unbeaten, subject_of, yields_to_late,
+}
 import ./tariff { Tariffs }
+import ./withdrawals { is_withdrawn, stands }
 
 // `warnings` is the shipment's audit, but of the uncited readings it has only those of a pallet
 // that isn't in the quote.
@@ -216,7 +216,7 @@ fn best_late_in(
 
   best = best_by_subject(late)
   prove every _, winner in best {
-    if evidence.none_certified_in_time(reported, adjustment.shipment, closes, winner) {
+    if ranking.none_certified_in_time(reported, adjustment.shipment, closes, winner) {
       is_best_late(reported, adjustment.shipment, closes, winner)
     }
   }
@@ -231,7 +231,7 @@ fn best_late_in(
     if yields_to_late(reported, adjustment.shipment, closes, loser)
         and best.get(subject_of(loser)) is some(winner) {
       subject_of(winner) == subject_of(loser)
-        and evidence.none_certified_in_time(reported, adjustment.shipment, closes, winner)
+        and ranking.none_certified_in_time(reported, adjustment.shipment, closes, winner)
     }
   }
 

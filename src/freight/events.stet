@@ -128,6 +128,18 @@ pub fn history_of(events: [Event], shipment: Str) -> List<Event> {
   in_standard_order(events.filter(event => event.shipment() == shipment))
 }
 
+pub fn readings_of(events: [Event], shipment: Str) -> List<Reading> {
+  events.filter_map(event => if event is :reading(reading) and reading.shipment == shipment {
+    reading
+  } else {
+    none
+  })
+}
+
+pub spec fn was_reported(events: [Event], shipment: Str, reading: Reading) -> Bool {
+  reading.shipment == shipment and any event in events { event is :reading(r) and r == reading }
+}
+
 pub spec fn is_in_standard_order(events: [Event]) -> Bool {
   events.strictly_sorted((a, b) => a.sort_key() < b.sort_key())
 }

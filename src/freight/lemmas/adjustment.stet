@@ -5,9 +5,9 @@ proof fn cites_the_best(tariff: Tariff, quote: Quote, reported: [Event], history
     stands(history, quote.shipment, reading) == stands(reported, quote.shipment, reading)
   }
 
-  require evidence.governing(history, quote.shipment, quote.closes) returns _
+  require ranking.governing(history, quote.shipment, quote.closes) returns _
 
-  spec governing = evidence.governing(history, quote.shipment, quote.closes)
+  spec governing = ranking.governing(history, quote.shipment, quote.closes)
   spec cited = differing(tariff, quote, governing)
   claim every reading in cited { counts(reported, quote.shipment, quote.closes, reading) }
   claim every reading in cited { is_unbeaten(reported, quote.shipment, quote.closes, reading) }
@@ -25,24 +25,24 @@ proof fn same_readings_differ(tariff: Tariff, quote: Quote, a: [Event], b: [Even
     counts(a, shipment, closes, reading) == counts(b, shipment, closes, reading)
   }
 
-  require evidence.governing(history_of(a, shipment), shipment, closes) returns _
-  require evidence.governing(history_of(b, shipment), shipment, closes) returns _
+  require ranking.governing(history_of(a, shipment), shipment, closes) returns _
+  require ranking.governing(history_of(b, shipment), shipment, closes) returns _
 
   spec history_a = history_of(a, shipment)
   spec history_b = history_of(b, shipment)
-  spec governing_a = evidence.governing(history_a, shipment, closes)
-  spec governing_b = evidence.governing(history_b, shipment, closes)
+  spec governing_a = ranking.governing(history_a, shipment, closes)
+  spec governing_b = ranking.governing(history_b, shipment, closes)
   spec one = differing(tariff, quote, governing_a)
   spec other = differing(tariff, quote, governing_b)
   claim every reading in one {
     other.has(reading) or yields_to_late(b, shipment, closes, reading)
   }
 
-  claim if evidence.same_readings_yield(a, b, shipment, closes) { identical(one, other) }
+  claim if ranking.same_readings_yield(a, b, shipment, closes) { identical(one, other) }
 
-  evidence.history_ranks_alike(a, shipment, closes)
-  evidence.history_ranks_alike(b, shipment, closes)
-  evidence.same_readings_govern(history_a, history_b, shipment, closes)
+  ranking.history_ranks_alike(a, shipment, closes)
+  ranking.history_ranks_alike(b, shipment, closes)
+  ranking.same_readings_govern(history_a, history_b, shipment, closes)
   prove every reading in governing_a.values() {
     governing_b.values().has(reading) or yields_to_late(history_b, shipment, closes, reading)
   }
@@ -84,9 +84,9 @@ proof fn finds_what_is_impossible(
     stands(history, quote.shipment, reading) == stands(reported, quote.shipment, reading)
   }
 
-  require evidence.governing(history, quote.shipment, quote.closes) returns _
+  require ranking.governing(history, quote.shipment, quote.closes) returns _
 
-  spec governing = evidence.governing(history, quote.shipment, quote.closes)
+  spec governing = ranking.governing(history, quote.shipment, quote.closes)
   spec found = impossible_among(tariff, quote, governing)
   claim if found is some(reading) { is_unbeaten(reported, quote.shipment, quote.closes, reading) }
   claim (found is not none) == is_governed_by_impossible(quote, reported)
@@ -102,9 +102,9 @@ proof fn finds_what_is_impossible(
 
 proof fn audit_is_complete(tariff: Tariff, quote: Quote, reported: [Event], history: [Event]) {
   require agree_about(history, reported, quote.shipment)
-  require evidence.governing(history, quote.shipment, quote.closes) returns _
+  require ranking.governing(history, quote.shipment, quote.closes) returns _
 
-  spec governing = evidence.governing(history, quote.shipment, quote.closes)
+  spec governing = ranking.governing(history, quote.shipment, quote.closes)
 
   require impossible_among(tariff, quote, governing) is none
 
