@@ -136,7 +136,7 @@ pub fn rebill(tariffs: Tariffs, quote: Quote, reported: [Event]) -> Adjustment f
   }
 
   // A shipment is only held for a reason that's true.
-  claim if fails hold { has_cause(tariffs, quote, reported, hold) }
+  claim if fails hold { is_true_shipment_hold(tariffs, quote, reported, hold) }
 
   history = history_of(reported, quote.shipment)
   tariff = tariffs.get(quote.tariff) else fail :unknown_tariff(quote.tariff)
@@ -267,7 +267,12 @@ spec fn misses_no_difference(
 }
 
 // A zone or a service only holds a shipment up if it was declared, or is in an unbeaten reading.
-spec fn has_cause(tariffs: Tariffs, quote: Quote, reported: [Event], hold: Hold) -> Bool {
+spec fn is_true_shipment_hold(
+  tariffs: Tariffs,
+  quote: Quote,
+  reported: [Event],
+  hold: Hold,
+) -> Bool {
   match hold {
     :unknown_tariff(name) => name == quote.tariff and not tariffs.has(name)
     :unknown_zone(name) => tariffs.get(quote.tariff) is some(tariff)

@@ -1,4 +1,6 @@
 // Rebills many shipments from one stream of events.
+part specs/batch, lemmas/batch
+
 must not panic
 
 import json { Json }
@@ -38,106 +40,41 @@ pub fn rebill_all(tariffs: Tariffs, quotes: [Quote], reported: [Event]) -> List<
 
   // So all that's claimed of `rebill` holds of each adjustment and hold in a batch.
   claim every outcome in result {
-    is_right(outcome, tariffs, quotes_for(outcome.shipment(), quotes), reported)
+    matches_rebill(outcome, tariffs, quotes_for(outcome.shipment(), quotes), reported)
   }
 
   claim every outcome in result {
     if outcome is :adjustment(found) {
-      is_whole(found, reported, closes_for(found.shipment, quotes))
+      is_accounted_for(found, reported, closes_for(found.shipment, quotes))
     }
   }
 
   claim every outcome in result {
     if outcome is :adjustment(found) { were_in_time(found.cited, found.shipment, quotes) }
   } by {
-    a_right_one_was_in_time(outcome, tariffs, quotes, reported)
+    cites_nothing_late(outcome, tariffs, quotes, reported)
   }
 
-  outcomes_of(tariffs, quotes, in_standard_order(reported))
+  batch = by_shipment(quotes, in_standard_order(reported))
+  batch.shipments.map(shipment => batch.outcome(tariffs, shipment))
 }
 
-// None was taken after any of the shipment's quotes closed.
-pub spec fn were_in_time(readings: [Reading], shipment: Str, quotes: [Quote]) -> Bool {
-  every quote in quotes {
-    if quote.shipment == shipment and quote.closes is some(closes) {
-      every reading in readings { reading.at <= closes }
-    }
-  }
+// A run's quotes and events, grouped by shipment.
+pub data Batch {
+  shipments: List<Text>,  // each one that a quote or an event names, in order
+  quotes_of: Map<Text, List<Quote>>,
+  events_of: Map<Text, List<Event>>,
 }
 
-proof fn a_right_one_was_in_time(
-  outcome: Outcome,
-  tariffs: Tariffs,
-  quotes: [Quote],
-  reported: [Event],
-) {
-  spec own = quotes_for(outcome.shipment(), quotes)
-
-  require is_right(outcome, tariffs, own, reported)
-
-  claim if outcome is :adjustment(found) { were_in_time(found.cited, found.shipment, quotes) }
-
-  if outcome is :adjustment(found) { prove is_whole(found, reported, own[0].closes) }
-}
-
-// All that a posting needs of an adjustment.
-pub spec fn is_whole(found: Adjustment, reported: [Event], closes: Moment?) -> Bool {
-  found.quoted.total.units + found.net.units == found.billed.total.units
-    and accounts_for(found.cited, found.audit, reported, found.shipment, closes)
-}
-
-spec fn is_named(shipment: Str, quotes: [Quote], reported: [Event]) -> Bool {
-  (any quote in quotes { quote.shipment == shipment })
-    or (any event in reported { event.shipment() == shipment })
-}
-
-spec fn quotes_for(shipment: Str, quotes: [Quote]) -> [Quote] {
-  quotes.filter(quote => quote.shipment == shipment)
-}
-
-// A shipment is only billed if its quotes are all the same, so the first will do.
-pub spec fn closes_for(shipment: Str, quotes: [Quote]) -> Moment? {
-  quote = quotes_for(shipment, quotes).first() else return none
-  quote.closes
-}
-
-// A shipment whose quotes are all the same gets just what `rebill` makes of the whole stream.
-spec fn is_right(
-  outcome: Outcome,
-  tariffs: Tariffs,
-  own_quotes: [Quote],
-  reported: [Event],
-) -> Bool {
-  opaque
-  quote = own_quotes.first() else return is_held_for(outcome, :no_quote)
-  if outcome is :adjustment(whole) and not is_whole(whole, reported, quote.closes) { return false }
-  if any other in own_quotes { other != quote } { return is_held_for(outcome, :conflicting_quotes) }
-  (if rebill(tariffs, quote, reported) returns alone {
-    outcome is :adjustment(found) and found == alone
-  }) and (if rebill(tariffs, quote, reported) fails reason { is_held_for(outcome, reason) })
-}
-
-spec fn is_held_for(outcome: Outcome, reason: Hold) -> Bool {
-  outcome is :held(held) and held.reason == reason
-}
-
-fn outcomes_of(tariffs: Tariffs, quotes: [Quote], history: [Event]) -> List<Outcome> {
-  claim every i in 1..result.size { result[i - 1].shipment() < result[i].shipment() }
-  claim every quote in quotes {
-    any outcome in result { outcome.shipment() == quote.shipment }
-  }
-
-  claim every event in history {
-    any outcome in result { outcome.shipment() == event.shipment() }
-  }
-
-  claim every outcome in result { is_named(outcome.shipment(), quotes, history) }
-  claim every stream: List<Event> {
-    if has_same_events(history, stream) {
-      every outcome in result {
-        is_right(outcome, tariffs, quotes_for(outcome.shipment(), quotes), stream)
-      }
-    }
+// Each shipment's events keep the order that they have in `history`.
+pub fn by_shipment(quotes: [Quote], history: [Event]) -> Batch {
+  claim every i in 1..result.shipments.size { result.shipments[i - 1] < result.shipments[i] }
+  claim every quote in quotes { result.shipments.has(quote.shipment) }
+  claim every event in history { result.shipments.has(event.shipment()) }
+  claim every shipment in result.shipments { is_named(shipment, quotes, history) }
+  claim every shipment in result.shipments {
+    identical(result.quotes(shipment), quotes_for(shipment, quotes))
+      and agree_about(result.history(shipment), history, shipment)
   }
 
   quotes_of = quotes.group_by(quote => Text(quote.shipment))
@@ -145,76 +82,54 @@ fn outcomes_of(tariffs: Tariffs, quotes: [Quote], history: [Event]) -> List<Outc
   var shipments = quotes_of.keys() + events_of.keys()
   shipments.sort()
   shipments.dedup()
-  prove every i in 1..shipments.size { shipments[i - 1] < shipments[i] }
-  prove every quote in quotes { shipments.has(quote.shipment) }
-  prove every event in history { shipments.has(event.shipment()) }
   prove every shipment, group in quotes_of { group.size > 0 and group[0].shipment == shipment }
   prove every shipment, _ in quotes_of { is_named(shipment, quotes, history) }
   prove every shipment, _ in events_of { is_named(shipment, quotes, history) }
-  prove every shipment in shipments { is_named(shipment, quotes, history) }
-  prove every shipment in shipments {
-    identical(quotes_of.get(shipment) else [], quotes_for(shipment, quotes))
-  }
-
-  prove every shipment in shipments {
-    agree_about(events_of.get(shipment) else [], history, shipment)
-  }
-
-  outcomes = shipments.map(shipment => outcome_of(tariffs, shipment, quotes_of, events_of))
-  prove outcomes.size == shipments.size
-  prove every i in 0..shipments.size { outcomes[i].shipment() == shipments[i] }
-  outcomes
+  Batch { shipments, quotes_of, events_of }
 }
 
-fn outcome_of(
-  tariffs: Tariffs,
-  shipment: Str,
-  quotes_of: Map<Text, List<Quote>>,
-  events_of: Map<Text, List<Event>>,
-) -> Outcome {
-  proved require if quotes_of.get(shipment) is some(group) {
-    group.size > 0 and group[0].shipment == shipment
+pub fn Batch.quotes(self, shipment: Str) -> [Quote] { @quotes_of.get(shipment) else [] }
+
+pub fn Batch.history(self, shipment: Str) -> [Event] { @events_of.get(shipment) else [] }
+
+// A shipment is only billed if its quotes are all the same, so the first will do.
+pub fn Batch.closes(self, shipment: Str) -> Moment? {
+  quote = try @quotes(shipment).first()
+  quote.closes
+}
+
+pub fn Batch.outcome(self, tariffs: Tariffs, shipment: Str) -> Outcome {
+  proved require every quote in @quotes(shipment) { quote.shipment == shipment }
+  claim result.shipment() == shipment
+  claim if result is :adjustment(found) {
+    is_accounted_for(found, @history(shipment), @closes(shipment))
   }
 
-  claim result.shipment() == shipment
+  // It's just what the whole stream would give, though only the shipment's own events are used.
   claim every stream: List<Event> {
-    if agree_about(events_of.get(shipment) else [], stream, shipment) {
-      is_right(result, tariffs, quotes_of.get(shipment) else [], stream)
+    if agree_about(@history(shipment), stream, shipment) {
+      matches_rebill(result, tariffs, @quotes(shipment), stream)
+        and if result is :adjustment(found) { is_accounted_for(found, stream, @closes(shipment)) }
     }
   } by {
-    if quotes_of.get(shipment) is some(own) {
-      only_its_own_events_matter(tariffs, own[0], stream, events_of.get(shipment) else [])
+    if @quotes(shipment).first() is some(quote) {
+      only_its_own_events_matter(tariffs, quote, stream, @history(shipment))
+    }
+
+    if result is :adjustment(found) {
+      accounts_for_both(found, @closes(shipment), @history(shipment), stream)
     }
   }
 
-  quotes = quotes_of.get(shipment) else return :held(Held { shipment, reason: :no_quote })
-  if quotes.any(quote => quote != quotes[0]) {
+  quotes = @quotes(shipment)
+  quote = quotes.first() else return :held(Held { shipment, reason: :no_quote })
+  if quotes.any(other => other != quote) {
     return :held(Held { shipment, reason: :conflicting_quotes })
   }
 
-  adjustment = rebill(tariffs, quotes[0], events_of.get(shipment) else []) catch reason {
+  adjustment = rebill(tariffs, quote, @history(shipment)) catch reason {
     return :held(Held { shipment, reason })
   }
 
-  prove every stream: List<Event> {
-    if agree_about(events_of.get(shipment) else [], stream, shipment) {
-      is_whole(adjustment, stream, quotes[0].closes)
-    }
-  } by {
-    accounts_for_both(adjustment, quotes[0].closes, events_of.get(shipment) else [], stream)
-  }
-
   :adjustment(adjustment)
-}
-
-pub proof fn order_and_repeats_never_matter(
-  tariffs: Tariffs,
-  quotes: [Quote],
-  a: [Event],
-  b: [Event],
-) {
-  require has_same_events(a, b)
-  claim rebill_all(tariffs, quotes, a) == rebill_all(tariffs, quotes, b)
-
-  events.has_one_standard_order(a, b)
 }

@@ -5,18 +5,21 @@ must not panic
 
 import ./adjustment { Adjustment, Hold }
 import ./audit { Audit, Reason }
-import ./batch { Held, Outcome, closes_for, is_whole, rebill_all, were_in_time }
-import ./events { Event, Reading, was_reported }
+import ./batch {
+  Held, Outcome, by_shipment, closes_for, is_accounted_for, rebill_all, were_in_time,
+}
+import ./events { Event, Reading, in_standard_order }
 import ./invoice { Invoice }
 import ./ledger {
   Drop, LedgerLine, Posting, balance, cents_in, is_chain_of, is_first_fault, sound_chain,
 }
+import ./missing { has_events_of, lacks, missing_event }
 import ./quote { Quote }
 import ./ranking {
   Subject, best_by_subject, is_best_late, is_in_time, is_unbeaten, subject_of, yields_to_late,
 }
 import ./tariff { Tariffs }
-import ./withdrawals { is_withdrawn, stands }
+import ./withdrawals { stands }
 
 // `warnings` is the shipment's audit, but of the uncited readings it has only those of a pallet
 // that isn't in the quote.
@@ -64,16 +67,12 @@ pub fn whats_due(
     identical(postings_of.get(outcome.shipment()) else [], postings_for(outcome.shipment(), lines))
   }
 
-  stream: ProofOnly<[Event]> = proof_only(reported)
-  rebill_all(tariffs, quotes, reported).map(outcome => {
-    closes = closing_time(outcome.shipment(), quotes)
-    due_for(outcome, postings_of.get(outcome.shipment()) else [], stream, closes)
+  batch = by_shipment(quotes, in_standard_order(reported))
+  batch.shipments.map(shipment => {
+    outcome = batch.outcome(tariffs, shipment)
+    postings = postings_of.get(shipment) else []
+    due_for(outcome, postings, batch.history(shipment), batch.closes(shipment))
   })
-}
-
-// `proof_only` can't be used inside a closure.
-fn closing_time(shipment: Str, quotes: [Quote]) -> ProofOnly<Moment?> {
-  proof_only(closes_for(shipment, quotes))
 }
 
 fn postings_in(lines: [LedgerLine]) -> List<Posting> {
@@ -82,13 +81,8 @@ fn postings_in(lines: [LedgerLine]) -> List<Posting> {
   lines.filter_map(line => if line is :posting(posting) { posting } else { none })
 }
 
-fn due_for(
-  outcome: Outcome,
-  postings: [Posting],
-  reported: ProofOnly<[Event]>,
-  closes: ProofOnly<Moment?>,
-) -> Due {
-  proved require if outcome is :adjustment(found) { is_whole(found, reported, closes) }
+fn due_for(outcome: Outcome, postings: [Posting], reported: [Event], closes: Moment?) -> Due {
+  proved require if outcome is :adjustment(found) { is_accounted_for(found, reported, closes) }
   claim is_due(result, outcome, postings, reported, closes)
 
   match outcome {
@@ -112,28 +106,17 @@ fn due_for(
 fn next_posting(
   adjustment: Adjustment,
   postings: [Posting],
-  reported: ProofOnly<[Event]>,
-  closes: ProofOnly<Moment?>,
+  reported: [Event],
+  closes: Moment?,
 ) -> Posting? fails Hold {
-  proved require is_whole(adjustment, reported, closes)
+  proved require is_accounted_for(adjustment, reported, closes)
   claim if succeeds { is_next(result, adjustment, postings, reported, closes) }
-  claim if fails hold { has_cause(hold, adjustment, postings, reported) }
+  claim if fails hold { is_true_ledger_hold(hold, adjustment, postings, reported) }
 
   chain = sound_chain(postings, adjustment.quoted.total)
-  fates = fates_of(adjustment, reported, closes)
-  for done, posting in chain {
-    invariant every i in 0..done { has_events_of(chain[i], reported, adjustment.shipment) }
-
-    if missing_event(posting, fates, reported, proof_only(adjustment.shipment)) is some(id) {
-      fail :missing_event(id)
-    }
-  }
+  if missing_event(chain, reported, adjustment.shipment) is some(id) { fail :missing_event(id) }
 
   prove every earlier in postings { has_events_of(earlier, reported, adjustment.shipment) }
-  prove if chain.last() is some(last) {
-    every reading in last.cites { fates.has(reading) }
-  }
-
   from = balance(chain, adjustment.quoted.total)
   to = adjustment.billed.total
   if from == to { return none }
@@ -145,25 +128,23 @@ fn next_posting(
     from,
     to,
     cites: adjustment.cited,
-    drops: if chain.last() is some(last) { drops_from(last.cites, fates) } else { [] },
+    drops: if chain.last() is some(last) {
+      drops_from(last.cites, fates_of(adjustment, reported, closes))
+    } else {
+      []
+    },
   }
 }
 
 // What became of each of a shipment's readings.
 data Fates {
-  cited: Set<Reading>,
   uncited: Map<Reading, Reason>,
   governing: Map<Subject, Reading>,
   best_late: Map<Subject, Reading>,  // of the certified ones
 }
 
-fn fates_of(
-  adjustment: Adjustment,
-  reported: ProofOnly<[Event]>,
-  closes: ProofOnly<Moment?>,
-) -> Fates {
-  proved require is_whole(adjustment, reported, closes)
-  claim result.match_events(reported, adjustment.shipment)
+fn fates_of(adjustment: Adjustment, reported: [Event], closes: Moment?) -> Fates {
+  proved require is_accounted_for(adjustment, reported, closes)
   claim result.match_audit(adjustment, reported, closes)
 
   agreeing = adjustment.audit.uncited.filter(entry => entry.reason == :agrees_with_quote)
@@ -178,7 +159,6 @@ fn fates_of(
   prove every winner in governing { is_unbeaten(reported, adjustment.shipment, closes, winner) }
   best_late = best_late_in(adjustment, reported, closes)
   Fates {
-    cited: Set.of(adjustment.cited),
     uncited: Map.of(adjustment.audit.uncited, entry => (entry.reading, entry.reason)),
     governing: Map.of(governing, reading => (subject_of(reading), reading)),
     best_late,
@@ -188,10 +168,10 @@ fn fates_of(
 // Returns the best late certified reading of each subject that has one.
 fn best_late_in(
   adjustment: Adjustment,
-  reported: ProofOnly<[Event]>,
-  closes: ProofOnly<Moment?>,
+  reported: [Event],
+  closes: Moment?,
 ) -> Map<Subject, Reading> {
-  proved require is_whole(adjustment, reported, closes)
+  proved require is_accounted_for(adjustment, reported, closes)
   claim every loser: Reading {
     if yields_to_late(reported, adjustment.shipment, closes, loser) {
       result.get(subject_of(loser)) is some(winner)
@@ -238,39 +218,9 @@ fn best_late_in(
   best
 }
 
-fn Fates.has(self, reading: Reading) -> Bool { @cited.has(reading) or @uncited.has(reading) }
-
 // Returns the reading that an outranked one lost to.
 fn Fates.winner_over(self, loser: Reading) -> Reading? {
   @governing.get(subject_of(loser)) else @best_late.get(subject_of(loser))
-}
-
-// Returns the id of a reading that the posting names, if the events lack it or its withdrawal. The
-// whole reading has to match, since different ones can share an id.
-fn missing_event(
-  posting: Posting,
-  fates: Fates,
-  reported: ProofOnly<[Event]>,
-  shipment: ProofOnly<Str>,
-) -> Text? {
-  proved require fates.match_events(reported, shipment)
-  claim if result is some(id) { lacks(reported, shipment, posting, id) }
-  claim if result is none { has_events_of(posting, reported, shipment) }
-
-  for reading in posting.cites {
-    if not fates.has(reading) { return reading.id }
-  }
-
-  for drop in posting.drops {
-    if not fates.has(drop.reading)
-        or (drop.reason == :withdrawn and fates.uncited.get(drop.reading) != :withdrawn) {
-      return drop.reading.id
-    }
-
-    if drop.governing is some(reading) and not fates.has(reading) { return reading.id }
-  }
-
-  none
 }
 
 fn drops_from(cited_before: [Reading], fates: Fates) -> List<Drop> {
@@ -312,8 +262,8 @@ spec fn is_due(
   match outcome {
     :held(held) => due is :held(same) and same == held
     :adjustment(found) => match due {
-      :held(held) =>
-        held.shipment == found.shipment and has_cause(held.reason, found, postings, reported)
+      :held(held) => held.shipment == found.shipment
+        and is_true_ledger_hold(held.reason, found, postings, reported)
       :nothing(shipment, warnings) => shipment == found.shipment
         and warnings == found.audit.warnings()
         and is_next(none, found, postings, reported, closes)
@@ -324,34 +274,17 @@ spec fn is_due(
   }
 }
 
-spec fn has_cause(hold: Hold, found: Adjustment, postings: [Posting], reported: [Event]) -> Bool {
+spec fn is_true_ledger_hold(
+  hold: Hold,
+  found: Adjustment,
+  postings: [Posting],
+  reported: [Event],
+) -> Bool {
   match hold {
     :broken_ledger(number) => is_first_fault(postings, found.quoted.total, number)
     :missing_event(id) => any posting in postings { lacks(reported, found.shipment, posting, id) }
     else => false
   }
-}
-
-// The posting names a reading with this id, and the events lack it, or lack the withdrawal that it
-// was dropped for.
-spec fn lacks(reported: [Event], shipment: Str, posting: Posting, id: Str) -> Bool {
-  (any reading in posting.cites {
-    reading.id == id and not was_reported(reported, shipment, reading)
-  })
-    or any drop in posting.drops {
-      (drop.reading.id == id and not was_reported(reported, shipment, drop.reading))
-        or (drop.reading.id == id
-          and drop.reason == :withdrawn
-          and not is_withdrawn(reported, shipment, drop.reading))
-        or (drop.governing is some(reading)
-          and reading.id == id
-          and not was_reported(reported, shipment, reading))
-    }
-}
-
-spec fn has_events_of(posting: Posting, reported: [Event], shipment: Str) -> Bool {
-  opaque
-  every id: Text { not lacks(reported, shipment, posting, id) }
 }
 
 spec fn is_next(

@@ -1,24 +1,13 @@
 part of due
 
-spec fn Fates.match_events(self, reported: [Event], shipment: Str) -> Bool {
-  every reading: Reading {
-    @has(reading) == was_reported(reported, shipment, reading)
-      and (not @has(reading)
-        or (@uncited.get(reading) == :withdrawn) == is_withdrawn(reported, shipment, reading))
-  }
-}
-
 spec fn Fates.match_audit(self, found: Adjustment, reported: [Event], closes: Moment?) -> Bool {
-  (every reading: Reading { @cited.has(reading) == found.cited.has(reading) })
-    and (every reading, reason in @uncited {
-      not @cited.has(reading)
-        and (any entry in found.audit.uncited {
-          entry.reading == reading and entry.reason == reason
-        })
-        and (reason != :outranked
-          or (@winner_over(reading) is some(winner)
-            and prevails_over(winner, reading, reported, found.shipment, closes)))
-    })
+  (every reading, reason in @uncited {
+    not found.cited.has(reading)
+      and (any entry in found.audit.uncited { entry.reading == reading and entry.reason == reason })
+      and (reason != :outranked
+        or (@winner_over(reading) is some(winner)
+          and prevails_over(winner, reading, reported, found.shipment, closes)))
+  })
 }
 
 spec fn is_appended(due: Due, before: [Posting], after: [Posting]) -> Bool {
@@ -50,7 +39,7 @@ proof fn appending_settles(
   again: Due,
   after: [Posting],
 ) {
-  require if outcome is :adjustment(found) { is_whole(found, reported, closes) }
+  require if outcome is :adjustment(found) { is_accounted_for(found, reported, closes) }
   require is_due(due, outcome, before, reported, closes),
     is_due(again, outcome, after, reported, closes)
   require is_appended(due, before, after)
