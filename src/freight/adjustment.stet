@@ -9,10 +9,10 @@ import ./corrections {
 import ./events { Event, Finding, Reading, agree_about, has_same_events, history_of, was_reported }
 import ./invoice { Invoice, Load, Terms, price, price_classed }
 import ./linehaul { ClassedPallets, is_no_heavier }
+import ./missing { missing_event }
 import ./quote { Quote }
 import ./ranking {
-  Subject, are_rivals, counts, is_in_time, is_unbeaten, subject_of, yields_to_certified,
-  yields_to_late,
+  Subject, are_rivals, counts, is_best, is_in_time, may_govern, subject_of, yields_to_certified,
 }
 import ./tariff { Tariff, Tariffs }
 import ./units { Dollars, Name }
@@ -104,7 +104,7 @@ pub fn rebill(tariffs: Tariffs, quote: Quote, reported: [Event]) -> Adjustment f
 
   // Nor if a better one counts, such as a certified one when it isn't.
   claim if succeeds {
-    every reading in result.cited { is_unbeaten(reported, quote.shipment, quote.closes, reading) }
+    every reading in result.cited { may_govern(reported, quote.shipment, quote.closes, reading) }
   }
 
   // An uncertified device never overrules a certified one, whenever the quote closed.
@@ -188,8 +188,8 @@ fn audit_of(
 }
 
 // Each reading is either cited or listed. It's listed as withdrawn just if it was, and otherwise as
-// late just if it was. One that's cited or agrees with the quote governs, and there's such a rival
-// for each one that's outranked, unless it yields to a late one.
+// late just if it was. One that's cited or agrees with the quote may govern, and one that's
+// outranked lost to the best.
 pub spec fn accounts_for(
   cited: [Reading],
   listed: Audit,
@@ -202,23 +202,34 @@ pub spec fn accounts_for(
     was_reported(reported, shipment, reading)
       == (cited.has(reading) or any entry in listed.uncited { entry.reading == reading })
   })
-    and (every reading in cited { is_unbeaten(reported, shipment, closes, reading) })
+    and (every reading in cited { may_govern(reported, shipment, closes, reading) })
     and (every entry in listed.uncited {
       not cited.has(entry.reading)
         and (entry.reason == :withdrawn) == is_withdrawn(reported, shipment, entry.reading)
         and (entry.reason is :withdrawn
           or (entry.reason != :late) == is_in_time(entry.reading, closes))
         and (entry.reason != :agrees_with_quote
-          or is_unbeaten(reported, shipment, closes, entry.reading))
+          or may_govern(reported, shipment, closes, entry.reading))
         and (entry.reason != :outranked
-          or has_winner(cited, listed, entry.reading)
-          or yields_to_late(reported, shipment, closes, entry.reading))
+          or is_rightly_outranked(entry.reading, cited, listed, reported, shipment, closes))
     })
 }
 
-pub spec fn has_winner(cited: [Reading], listed: Audit, loser: Reading) -> Bool {
-  (any winner in cited { subject_of(winner) == subject_of(loser) }) or any entry in listed.uncited {
-    entry.reason == :agrees_with_quote and subject_of(entry.reading) == subject_of(loser)
+// The best reading of the same thing is cited, is listed as agreeing with the quote, or is late.
+spec fn is_rightly_outranked(
+  loser: Reading,
+  cited: [Reading],
+  listed: Audit,
+  reported: [Event],
+  shipment: Str,
+  closes: Moment?,
+) -> Bool {
+  any best: Reading {
+    subject_of(best) == subject_of(loser)
+      and is_best(reported, shipment, closes, best)
+      and (cited.has(best) or not is_in_time(best, closes) or any entry in listed.uncited {
+        entry.reason == :agrees_with_quote and entry.reading == best
+      })
   }
 }
 
@@ -231,7 +242,7 @@ spec fn is_sound(tariffs: Tariffs, quote: Quote) -> Bool {
 spec fn is_governed_by_impossible(quote: Quote, reported: [Event]) -> Bool {
   opaque
   any reading: Reading {
-    is_unbeaten(reported, quote.shipment, quote.closes, reading)
+    may_govern(reported, quote.shipment, quote.closes, reading)
       and is_impossible_for(quote.declared, reading.finding)
   }
 }
@@ -244,8 +255,8 @@ spec fn is_within_tolerance(tariff: Tariff, quote: Quote, reported: [Event]) -> 
   }
 }
 
-// A difference is only passed over for an unbeaten reading that's cited or within tolerance, or if
-// it yields to a late one. So two differences that tie can't excuse each other.
+// A difference is only passed over if the best reading of the same thing is cited, late or within
+// tolerance. So two differences that tie can't excuse each other.
 spec fn misses_no_difference(
   tariff: Tariff,
   quote: Quote,
@@ -255,18 +266,20 @@ spec fn misses_no_difference(
   opaque
   every reading: Reading {
     if counts(reported, quote.shipment, quote.closes, reading)
-        and contradicts(tariff.tolerance, quote.declared, reading.finding)
-        and not yields_to_late(reported, quote.shipment, quote.closes, reading) {
+        and contradicts(tariff.tolerance, quote.declared, reading.finding) {
       any best: Reading {
         are_rivals(best.finding, reading.finding)
-          and is_unbeaten(reported, quote.shipment, quote.closes, best)
-          and (cited.has(best) or not contradicts(tariff.tolerance, quote.declared, best.finding))
+          and is_best(reported, quote.shipment, quote.closes, best)
+          and (cited.has(best)
+            or not is_in_time(best, quote.closes)
+            or not contradicts(tariff.tolerance, quote.declared, best.finding))
       }
     }
   }
 }
 
-// A zone or a service only holds a shipment up if it was declared, or is in an unbeaten reading.
+// A zone or a service only holds a shipment up if it was declared, or is in a reading that may
+// govern.
 spec fn is_true_shipment_hold(
   tariffs: Tariffs,
   quote: Quote,
@@ -290,7 +303,7 @@ spec fn is_true_shipment_hold(
       is_in_doubt(reported, quote.shipment, reading) and reading.id == id
     }
     :impossible_reading(id) => any reading: Reading {
-      is_unbeaten(reported, quote.shipment, quote.closes, reading)
+      may_govern(reported, quote.shipment, quote.closes, reading)
         and is_impossible_for(quote.declared, reading.finding)
         and reading.id == id
     }
@@ -300,7 +313,7 @@ spec fn is_true_shipment_hold(
 
 spec fn is_found_in_zone(reported: [Event], quote: Quote, zone: Str) -> Bool {
   any reading: Reading {
-    is_unbeaten(reported, quote.shipment, quote.closes, reading)
+    may_govern(reported, quote.shipment, quote.closes, reading)
       and reading.finding is :zone(d)
       and d.zone == zone
   }
@@ -308,7 +321,7 @@ spec fn is_found_in_zone(reported: [Event], quote: Quote, zone: Str) -> Bool {
 
 spec fn is_found_to_use(reported: [Event], quote: Quote, service: Str) -> Bool {
   any reading: Reading {
-    is_unbeaten(reported, quote.shipment, quote.closes, reading)
+    may_govern(reported, quote.shipment, quote.closes, reading)
       and reading.finding is :service(u)
       and u.service == service
       and u.provided
@@ -423,7 +436,9 @@ pub proof fn late_readings_only_outrank_uncertified_ones(
   require every event in b { a.has(event) or is_after_closing(event, quote) }
   claim if rebill(tariffs, quote, a) returns one and rebill(tariffs, quote, b) returns other {
     every reading in one.cited {
-      other.cited.has(reading) or yields_to_late(b, quote.shipment, quote.closes, reading)
+      other.cited.has(reading)
+        or (yields_to_certified(b, quote.shipment, reading)
+          and not yields_to_certified(a, quote.shipment, reading))
     }
   }
 

@@ -8,18 +8,15 @@ import ./audit { Audit, Reason }
 import ./batch {
   Held, Outcome, by_shipment, closes_for, is_accounted_for, rebill_all, were_in_time,
 }
-import ./events { Event, Reading, in_standard_order }
+import ./events { Event, Reading, in_standard_order, was_reported }
 import ./invoice { Invoice }
 import ./ledger {
   Drop, LedgerLine, Posting, balance, cents_in, is_chain_of, is_first_fault, sound_chain,
 }
 import ./missing { has_events_of, lacks, missing_event }
 import ./quote { Quote }
-import ./ranking {
-  Subject, best_by_subject, is_best_late, is_in_time, is_unbeaten, subject_of, yields_to_late,
-}
+import ./ranking { is_best, subject_of }
 import ./tariff { Tariffs }
-import ./withdrawals { stands }
 
 // `warnings` is the shipment's audit, but of the uncited readings it has only those of a pallet
 // that isn't in the quote.
@@ -81,14 +78,16 @@ fn postings_in(lines: [LedgerLine]) -> List<Posting> {
   lines.filter_map(line => if line is :posting(posting) { posting } else { none })
 }
 
-fn due_for(outcome: Outcome, postings: [Posting], reported: [Event], closes: Moment?) -> Due {
-  proved require if outcome is :adjustment(found) { is_accounted_for(found, reported, closes) }
-  claim is_due(result, outcome, postings, reported, closes)
+// `postings` and `history` are the shipment's own. The history is in the standard order, as it is
+// in `rebill`, so a tie has the same winner here as there.
+fn due_for(outcome: Outcome, postings: [Posting], history: [Event], closes: Moment?) -> Due {
+  proved require if outcome is :adjustment(found) { is_accounted_for(found, history, closes) }
+  claim is_due(result, outcome, postings, history, closes)
 
   match outcome {
     :held(held) => :held(held)
     :adjustment(adjustment) => {
-      next = next_posting(adjustment, postings, reported, closes) catch reason {
+      next = next_posting(adjustment, postings, history, closes) catch reason {
         return :held(Held { shipment: adjustment.shipment, reason })
       }
 
@@ -102,21 +101,20 @@ fn due_for(outcome: Outcome, postings: [Posting], reported: [Event], closes: Mom
   }
 }
 
-// `postings` are the shipment's own.
 fn next_posting(
   adjustment: Adjustment,
   postings: [Posting],
-  reported: [Event],
+  history: [Event],
   closes: Moment?,
 ) -> Posting? fails Hold {
-  proved require is_accounted_for(adjustment, reported, closes)
-  claim if succeeds { is_next(result, adjustment, postings, reported, closes) }
-  claim if fails hold { is_true_ledger_hold(hold, adjustment, postings, reported) }
+  proved require is_accounted_for(adjustment, history, closes)
+  claim if succeeds { is_next(result, adjustment, postings, history, closes) }
+  claim if fails hold { is_true_ledger_hold(hold, adjustment, postings, history) }
 
   chain = sound_chain(postings, adjustment.quoted.total)
-  if missing_event(chain, reported, adjustment.shipment) is some(id) { fail :missing_event(id) }
+  if missing_event(chain, history, adjustment.shipment) is some(id) { fail :missing_event(id) }
 
-  prove every earlier in postings { has_events_of(earlier, reported, adjustment.shipment) }
+  prove every earlier in postings { has_events_of(earlier, history, adjustment.shipment) }
   from = balance(chain, adjustment.quoted.total)
   to = adjustment.billed.total
   if from == to { return none }
@@ -129,119 +127,34 @@ fn next_posting(
     to,
     cites: adjustment.cited,
     drops: if chain.last() is some(last) {
-      drops_from(last.cites, fates_of(adjustment, reported, closes))
+      drops_from(last.cites, adjustment, history, closes)
     } else {
       []
     },
   }
 }
 
-// What became of each of a shipment's readings.
-data Fates {
-  uncited: Map<Reading, Reason>,
-  governing: Map<Subject, Reading>,
-  best_late: Map<Subject, Reading>,  // of the certified ones
-}
-
-fn fates_of(adjustment: Adjustment, reported: [Event], closes: Moment?) -> Fates {
-  proved require is_accounted_for(adjustment, reported, closes)
-  claim result.match_audit(adjustment, reported, closes)
-
-  agreeing = adjustment.audit.uncited.filter(entry => entry.reason == :agrees_with_quote)
-  governing = adjustment.cited + agreeing.map(entry => entry.reading)
-  prove every entry in agreeing { governing.has(entry.reading) }
-  prove every entry in adjustment.audit.uncited {
-    entry.reason != :outranked
-      or yields_to_late(reported, adjustment.shipment, closes, entry.reading)
-      or any winner in governing { subject_of(winner) == subject_of(entry.reading) }
-  }
-
-  prove every winner in governing { is_unbeaten(reported, adjustment.shipment, closes, winner) }
-  best_late = best_late_in(adjustment, reported, closes)
-  Fates {
-    uncited: Map.of(adjustment.audit.uncited, entry => (entry.reading, entry.reason)),
-    governing: Map.of(governing, reading => (subject_of(reading), reading)),
-    best_late,
-  }
-}
-
-// Returns the best late certified reading of each subject that has one.
-fn best_late_in(
+// Returns the readings that were cited before and aren't now, each with the audit's reason.
+fn drops_from(
+  cited_before: [Reading],
   adjustment: Adjustment,
-  reported: [Event],
+  history: [Event],
   closes: Moment?,
-) -> Map<Subject, Reading> {
-  proved require is_accounted_for(adjustment, reported, closes)
-  claim every loser: Reading {
-    if yields_to_late(reported, adjustment.shipment, closes, loser) {
-      result.get(subject_of(loser)) is some(winner)
-        and prevails_over(winner, loser, reported, adjustment.shipment, closes)
-    }
+) -> List<Drop> {
+  proved require is_accounted_for(adjustment, history, closes)
+  proved require every reading in cited_before {
+    was_reported(history, adjustment.shipment, reading)
   }
 
-  late = adjustment.audit.uncited
-    .filter(entry => entry.reason == :late and entry.reading.certified)
-    .map(entry => entry.reading)
-  prove every reading in late {
-    stands(reported, adjustment.shipment, reading) and reading.certified
-  }
+  claim explains(result, cited_before, adjustment, history, closes)
 
-  prove every reading: Reading {
-    if stands(reported, adjustment.shipment, reading)
-        and reading.certified
-        and not is_in_time(reading, closes) {
-      late.has(reading)
-    }
-  }
-
-  best = best_by_subject(late)
-  prove every _, winner in best {
-    if ranking.none_certified_in_time(reported, adjustment.shipment, closes, winner) {
-      is_best_late(reported, adjustment.shipment, closes, winner)
-    }
-  }
-
-  prove every loser: Reading {
-    if yields_to_late(reported, adjustment.shipment, closes, loser) {
-      not loser.certified and best.has(subject_of(loser))
-    }
-  }
-
-  prove every loser: Reading {
-    if yields_to_late(reported, adjustment.shipment, closes, loser)
-        and best.get(subject_of(loser)) is some(winner) {
-      subject_of(winner) == subject_of(loser)
-        and ranking.none_certified_in_time(reported, adjustment.shipment, closes, winner)
-    }
-  }
-
-  best
-}
-
-// Returns the reading that an outranked one lost to.
-fn Fates.winner_over(self, loser: Reading) -> Reading? {
-  @governing.get(subject_of(loser)) else @best_late.get(subject_of(loser))
-}
-
-fn drops_from(cited_before: [Reading], fates: Fates) -> List<Drop> {
-  proved require every reading, reason in fates.uncited {
-    reason != :outranked or fates.winner_over(reading) is not none
-  }
-
-  claim every reading in cited_before {
-    not fates.uncited.has(reading) or any drop in result { drop.reading == reading }
-  }
-
-  claim every drop in result {
-    cited_before.has(drop.reading)
-      and fates.uncited.get(drop.reading) == drop.reason
-      and (drop.governing is none or drop.governing == fates.winner_over(drop.reading))
-  }
-
+  reasons: Map<read Reading, Reason> =
+    Map.of(adjustment.audit.uncited, entry => (entry.reading, entry.reason))
+  winners = ranking.winners(history, adjustment.shipment, closes)
   cited_before.filter_map(reading => {
-    reason = try fates.uncited.get(reading)
+    reason = try reasons.get(reading)
     if reason != :outranked { return Drop { reason, reading } }
-    Drop { reason, reading, governing: fates.winner_over(reading) }
+    Drop { reason, reading, governing: winners.get(subject_of(reading)) }
   })
 }
 
@@ -345,22 +258,11 @@ spec fn has_its_reason(drop: Drop, found: Adjustment, reported: [Event], closes:
     entry.reading == drop.reading and entry.reason == drop.reason
   })
     and if drop.governing is some(winner) {
-      prevails_over(winner, drop.reading, reported, found.shipment, closes)
+      subject_of(winner) == subject_of(drop.reading)
+        and is_best(reported, found.shipment, closes, winner)
     } else {
       true
     }
-}
-
-spec fn prevails_over(
-  winner: Reading,
-  loser: Reading,
-  reported: [Event],
-  shipment: Str,
-  closes: Moment?,
-) -> Bool {
-  subject_of(winner) == subject_of(loser)
-    and (is_unbeaten(reported, shipment, closes, winner)
-      or (not loser.certified and is_best_late(reported, shipment, closes, winner)))
 }
 
 // `after` has the postings of `before` and of a run on it, in any order and however often.

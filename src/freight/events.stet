@@ -128,7 +128,8 @@ pub fn history_of(events: [Event], shipment: Str) -> List<Event> {
   in_standard_order(events.filter(event => event.shipment() == shipment))
 }
 
-pub fn readings_of(events: [Event], shipment: Str) -> List<Reading> {
+// The readings are borrowed, since copying them would take much of a run's time.
+pub fn readings_of(events: [Event], shipment: Str) -> List<read Reading> {
   events.filter_map(event => if event is :reading(reading) and reading.shipment == shipment {
     reading
   } else {

@@ -31,6 +31,9 @@ pub type PostingNumber = Int where it >= 1
 pub type Balance = Dollars where -40_000_000_000_000_000 <= it <= 40_000_000_000_000_000
 pub type Difference = Dollars where -80_000_000_000_000_000 <= it <= 80_000_000_000_000_000
 
+// Despite its name, `governing` is the winner of an outranked reading's subject, and needn't
+// govern. It may be a late certified reading, which outranks an uncertified one but is never billed
+// on.
 pub data Drop { reason: Reason, reading: Reading, governing: Reading? = none }
   where (reason == :outranked) == (governing is not none), "must have `by` just if it's outranked"
 

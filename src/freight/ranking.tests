@@ -79,3 +79,22 @@ test "a late reading never governs, but a certified one keeps an uncertified one
     == ["", "", "b", "c"]
   expect governing_ids(reported + [withdrawal("b"), withdrawal("c")], samples.at(1)) == "a"
 }
+
+test "a late reading wins only over an uncertified one or another late one" {
+  (first, second, winner) = each(
+    (certified("a", 1, zone("far")), certified("b", 2, zone("far")), "a"),
+    (uncertified("a", 1, zone("far")), uncertified("b", 2, zone("far")), "a"),
+    (uncertified("a", 1, zone("far")), certified("b", 2, zone("far")), "b"),
+    (certified("a", 2, zone("far")), certified("b", 3, zone("far")), "b"),
+  )
+  expect winners(each([first, second], [second, first]), "S", samples.at(1))[:zone].id == winner
+}
+
+test "a late reading doesn't change the order of those that govern" {
+  reported = [
+    certified("a", 2, weight("p", 500)),
+    certified("b", 1, weight("q", 500)),
+    certified("c", 1, weight("p", 500)),
+  ]
+  expect governing_ids(reported, samples.at(1)) == "b c"
+}

@@ -40,6 +40,14 @@ pub fn withdrawn_from(events: [Event], shipment: Str) -> Withdrawn {
   Withdrawn { ids, device_ids }
 }
 
+// Returns the shipment's readings that aren't withdrawn, in the order that they have in `events`.
+pub fn standing_readings(events: [Event], shipment: Str) -> List<read Reading> {
+  claim every reading: Reading { result.has(reading) == stands(events, shipment, reading) }
+
+  withdrawn = withdrawn_from(events, shipment)
+  readings_of(events, shipment).filter(reading => not withdrawn.takes(reading))
+}
+
 // Returns an id that several devices used and a withdrawal gave without a device, unless each of
 // those devices has a withdrawal of it that names it.
 pub fn unclear_withdrawal(events: [Event], shipment: Str) -> Text? {
@@ -57,7 +65,7 @@ pub fn unclear_withdrawal(events: [Event], shipment: Str) -> Text? {
   })?.id
 }
 
-fn ids_of_several_devices(readings: [Reading]) -> Set<Text> {
+fn ids_of_several_devices(readings: [read Reading]) -> Set<Text> {
   claim every reading in readings {
     result.has(reading.id)
       == any other in readings { other.id == reading.id and other.device != reading.device }

@@ -10,11 +10,11 @@ proof fn cites_the_best(tariff: Tariff, quote: Quote, reported: [Event], history
   spec governing = ranking.governing(history, quote.shipment, quote.closes)
   spec cited = differing(tariff, quote, governing)
   claim every reading in cited { counts(reported, quote.shipment, quote.closes, reading) }
-  claim every reading in cited { is_unbeaten(reported, quote.shipment, quote.closes, reading) }
+  claim every reading in cited { may_govern(reported, quote.shipment, quote.closes, reading) }
   claim misses_no_difference(tariff, quote, reported, cited)
   claim if is_within_tolerance(tariff, quote, reported) { cited.is_empty() }
 
-  prove every _, best in governing { is_unbeaten(reported, quote.shipment, quote.closes, best) }
+  prove every _, best in governing { may_govern(reported, quote.shipment, quote.closes, best) }
 }
 
 proof fn same_readings_differ(tariff: Tariff, quote: Quote, a: [Event], b: [Event]) {
@@ -35,7 +35,7 @@ proof fn same_readings_differ(tariff: Tariff, quote: Quote, a: [Event], b: [Even
   spec one = differing(tariff, quote, governing_a)
   spec other = differing(tariff, quote, governing_b)
   claim every reading in one {
-    other.has(reading) or yields_to_late(b, shipment, closes, reading)
+    other.has(reading) or yields_to_certified(b, shipment, reading)
   }
 
   claim if ranking.same_readings_yield(a, b, shipment, closes) { identical(one, other) }
@@ -44,7 +44,7 @@ proof fn same_readings_differ(tariff: Tariff, quote: Quote, a: [Event], b: [Even
   ranking.history_ranks_alike(b, shipment, closes)
   ranking.same_readings_govern(history_a, history_b, shipment, closes)
   prove every reading in governing_a.values() {
-    governing_b.values().has(reading) or yields_to_late(history_b, shipment, closes, reading)
+    governing_b.values().has(reading) or yields_to_certified(history_b, shipment, reading)
   }
 
   prove every reading in one { other.has(reading) or not governing_b.values().has(reading) }
@@ -57,7 +57,7 @@ proof fn invoice_shows_load(invoice: Invoice, load: Load, finding: Finding) {
 
 proof fn delivery_was_declared_or_found(quote: Quote, reported: [Event], cited: List<Reading>) {
   require cited.all(reading => can_apply(quote.declared, reading.finding))
-  require every reading in cited { is_unbeaten(reported, quote.shipment, quote.closes, reading) }
+  require every reading in cited { may_govern(reported, quote.shipment, quote.closes, reading) }
 
   spec load = corrected_load(quote, cited)
   claim load.zone == quote.declared.zone or is_found_in_zone(reported, quote, load.zone)
@@ -88,11 +88,11 @@ proof fn finds_what_is_impossible(
 
   spec governing = ranking.governing(history, quote.shipment, quote.closes)
   spec found = impossible_among(tariff, quote, governing)
-  claim if found is some(reading) { is_unbeaten(reported, quote.shipment, quote.closes, reading) }
+  claim if found is some(reading) { may_govern(reported, quote.shipment, quote.closes, reading) }
   claim (found is not none) == is_governed_by_impossible(quote, reported)
 
   prove every reading: Reading {
-    if is_unbeaten(reported, quote.shipment, quote.closes, reading)
+    if may_govern(reported, quote.shipment, quote.closes, reading)
         and is_impossible_for(quote.declared, reading.finding) {
       governing.get(subject_of(reading)) is some(best)
         and is_impossible_for(quote.declared, best.finding)
@@ -119,7 +119,7 @@ proof fn audit_is_complete(tariff: Tariff, quote: Quote, reported: [Event], hist
         == is_withdrawn(reported, quote.shipment, reading)
   }
 
-  prove every _, best in governing { is_unbeaten(reported, quote.shipment, quote.closes, best) }
+  prove every _, best in governing { may_govern(reported, quote.shipment, quote.closes, best) }
   prove every _, best in governing {
     compare(tariff.tolerance, quote.declared, best.finding) == :unknown_pallet
       or cited.has(best)
@@ -129,8 +129,7 @@ proof fn audit_is_complete(tariff: Tariff, quote: Quote, reported: [Event], hist
   }
 
   prove every entry in listed.uncited {
-    if entry.reason == :outranked
-        and not yields_to_late(reported, quote.shipment, quote.closes, entry.reading) {
+    if entry.reason == :outranked and governing.has(subject_of(entry.reading)) {
       governing.get(subject_of(entry.reading)) is some(best)
         and subject_of(best) == subject_of(entry.reading)
         and compare(tariff.tolerance, quote.declared, best.finding) != :unknown_pallet
@@ -140,8 +139,7 @@ proof fn audit_is_complete(tariff: Tariff, quote: Quote, reported: [Event], hist
   prove every entry in listed.uncited { not cited.has(entry.reading) }
   prove every entry in listed.uncited {
     entry.reason != :outranked
-      or has_winner(cited, listed, entry.reading)
-      or yields_to_late(reported, quote.shipment, quote.closes, entry.reading)
+      or is_rightly_outranked(entry.reading, cited, listed, reported, quote.shipment, quote.closes)
   }
 }
 

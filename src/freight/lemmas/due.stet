@@ -1,15 +1,5 @@
 part of due
 
-spec fn Fates.match_audit(self, found: Adjustment, reported: [Event], closes: Moment?) -> Bool {
-  (every reading, reason in @uncited {
-    not found.cited.has(reading)
-      and (any entry in found.audit.uncited { entry.reading == reading and entry.reason == reason })
-      and (reason != :outranked
-        or (@winner_over(reading) is some(winner)
-          and prevails_over(winner, reading, reported, found.shipment, closes)))
-  })
-}
-
 spec fn is_appended(due: Due, before: [Posting], after: [Posting]) -> Bool {
   every posting: Posting {
     after.has(posting) == (before.has(posting) or posts(due, posting))

@@ -18,8 +18,7 @@ pub proof fn history_ranks_alike(events: [Event], shipment: Str, closes: Moment?
   }
 
   claim every reading: Reading {
-    yields_to_late(history, shipment, closes, reading)
-      == yields_to_late(events, shipment, closes, reading)
+    is_best(history, shipment, closes, reading) == is_best(events, shipment, closes, reading)
   }
 }
 
@@ -52,32 +51,13 @@ pub proof fn same_readings_govern(a: [Event], b: [Event], shipment: Str, closes:
 
   claim every reading in governing(a, shipment, closes).values() {
     governing(b, shipment, closes).values().has(reading)
-      or yields_to_late(b, shipment, closes, reading)
+      or yields_to_certified(b, shipment, reading)
   }
 
   claim if same_readings_yield(a, b, shipment, closes) {
     identical(governing(a, shipment, closes).values(), governing(b, shipment, closes).values())
   }
 
-  same_members_sorted(
-    readings_that_count(a, shipment, closes),
-    readings_that_count(b, shipment, closes),
-    (x, y) => is_before(x, y),
-  )
-
-  if governing(a, shipment, closes) returns _ and governing(b, shipment, closes) returns _ {
-    spec best = best_by_subject(readings_that_count(a, shipment, closes)).entry_list()
-    prove every entry in best { counts(a, shipment, closes, entry.value) }
-    prove every entry in best {
-      entry.value.certified or none_certified_in_time(b, shipment, closes, entry.value)
-    }
-
-    if same_readings_yield(a, b, shipment, closes) {
-      filter_same(
-        best,
-        entry => not yields_to_certified(a, shipment, entry.value),
-        entry => not yields_to_certified(b, shipment, entry.value),
-      )
-    }
-  }
+  readings_keep_their_order(a, shipment)
+  readings_keep_their_order(b, shipment)
 }
