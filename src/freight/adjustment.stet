@@ -1,5 +1,5 @@
 // Rebills one shipment.
-part lemmas/adjustment
+part specs/adjustment, lemmas/adjustment
 
 import ./audit { Audit }
 import ./corrections {
@@ -187,164 +187,6 @@ fn audit_of(
   })
 }
 
-// Each reading is either cited or listed. It's listed as withdrawn just if it was, and otherwise as
-// late just if it was. One that's cited or agrees with the quote may govern, and one that's
-// outranked lost to the best.
-pub spec fn accounts_for(
-  cited: [Reading],
-  listed: Audit,
-  reported: [Event],
-  shipment: Str,
-  closes: Moment?,
-) -> Bool {
-  opaque
-  (every reading: Reading {
-    was_reported(reported, shipment, reading)
-      == (cited.has(reading) or any entry in listed.uncited { entry.reading == reading })
-  })
-    and (every reading in cited { may_govern(reported, shipment, closes, reading) })
-    and (every entry in listed.uncited {
-      not cited.has(entry.reading)
-        and (entry.reason == :withdrawn) == is_withdrawn(reported, shipment, entry.reading)
-        and (entry.reason is :withdrawn
-          or (entry.reason != :late) == is_in_time(entry.reading, closes))
-        and (entry.reason != :agrees_with_quote
-          or may_govern(reported, shipment, closes, entry.reading))
-        and (entry.reason != :outranked
-          or is_rightly_outranked(entry.reading, cited, listed, reported, shipment, closes))
-    })
-}
-
-// The best reading of the same thing is cited, is listed as agreeing with the quote, or is late.
-spec fn is_rightly_outranked(
-  loser: Reading,
-  cited: [Reading],
-  listed: Audit,
-  reported: [Event],
-  shipment: Str,
-  closes: Moment?,
-) -> Bool {
-  any best: Reading {
-    subject_of(best) == subject_of(loser)
-      and is_best(reported, shipment, closes, best)
-      and (cited.has(best) or not is_in_time(best, closes) or any entry in listed.uncited {
-        entry.reason == :agrees_with_quote and entry.reading == best
-      })
-  }
-}
-
-spec fn is_sound(tariffs: Tariffs, quote: Quote) -> Bool {
-  tariffs.get(quote.tariff) is some(tariff)
-    and price(tariff, quote.terms, quote.declared) returns quoted
-    and quoted.total == (quote.total else quoted.total)
-}
-
-spec fn is_governed_by_impossible(quote: Quote, reported: [Event]) -> Bool {
-  opaque
-  any reading: Reading {
-    may_govern(reported, quote.shipment, quote.closes, reading)
-      and is_impossible_for(quote.declared, reading.finding)
-  }
-}
-
-spec fn is_within_tolerance(tariff: Tariff, quote: Quote, reported: [Event]) -> Bool {
-  opaque
-  every reading: Reading {
-    not counts(reported, quote.shipment, quote.closes, reading)
-      or not contradicts(tariff.tolerance, quote.declared, reading.finding)
-  }
-}
-
-// A difference is only passed over if the best reading of the same thing is cited, late or within
-// tolerance. So two differences that tie can't excuse each other.
-spec fn misses_no_difference(
-  tariff: Tariff,
-  quote: Quote,
-  reported: [Event],
-  cited: [Reading],
-) -> Bool {
-  opaque
-  every reading: Reading {
-    if counts(reported, quote.shipment, quote.closes, reading)
-        and contradicts(tariff.tolerance, quote.declared, reading.finding) {
-      any best: Reading {
-        are_rivals(best.finding, reading.finding)
-          and is_best(reported, quote.shipment, quote.closes, best)
-          and (cited.has(best)
-            or not is_in_time(best, quote.closes)
-            or not contradicts(tariff.tolerance, quote.declared, best.finding))
-      }
-    }
-  }
-}
-
-// A zone or a service only holds a shipment up if it was declared, or is in a reading that may
-// govern.
-spec fn is_true_shipment_hold(
-  tariffs: Tariffs,
-  quote: Quote,
-  reported: [Event],
-  hold: Hold,
-) -> Bool {
-  match hold {
-    :unknown_tariff(name) => name == quote.tariff and not tariffs.has(name)
-    :unknown_zone(name) => tariffs.get(quote.tariff) is some(tariff)
-      and not tariff.zones.has(name)
-      and (name == quote.declared.zone or is_found_in_zone(reported, quote, name))
-    :unknown_service(name) => tariffs.get(quote.tariff) is some(tariff)
-      and not tariff.services.has(name)
-      and (quote.declared.services.has(name) or is_found_to_use(reported, quote, name))
-    :quote_mismatch(totals) => tariffs.get(quote.tariff) is some(tariff)
-      and price(tariff, quote.terms, quote.declared) returns invoice
-      and totals.by_tariff == invoice.total
-      and quote.total == totals.quoted
-      and totals.quoted != totals.by_tariff
-    :unclear_withdrawal(id) => any reading: Reading {
-      is_in_doubt(reported, quote.shipment, reading) and reading.id == id
-    }
-    :impossible_reading(id) => any reading: Reading {
-      may_govern(reported, quote.shipment, quote.closes, reading)
-        and is_impossible_for(quote.declared, reading.finding)
-        and reading.id == id
-    }
-    :conflicting_quotes | :no_quote | :broken_ledger(_) | :missing_event(_) => false
-  }
-}
-
-spec fn is_found_in_zone(reported: [Event], quote: Quote, zone: Str) -> Bool {
-  any reading: Reading {
-    may_govern(reported, quote.shipment, quote.closes, reading)
-      and reading.finding is :zone(d)
-      and d.zone == zone
-  }
-}
-
-spec fn is_found_to_use(reported: [Event], quote: Quote, service: Str) -> Bool {
-  any reading: Reading {
-    may_govern(reported, quote.shipment, quote.closes, reading)
-      and reading.finding is :service(u)
-      and u.service == service
-      and u.provided
-  }
-}
-
-spec fn findings_of(readings: [Reading]) -> [Finding] { readings.map(reading => reading.finding) }
-
-spec fn shows(invoice: Invoice, finding: Finding) -> Bool {
-  opaque
-  match finding {
-    :weight(w) => any pallet in invoice.pallets {
-      pallet.id == w.pallet and pallet.pounds == w.pounds
-    }
-    :dimensions(s) => any pallet in invoice.pallets {
-      pallet.id == s.pallet and pallet.inches == s.inches
-    }
-    :zone(d) => invoice.zone == d.zone
-    :service(u) => u.provided == any line in invoice.services { line.service == u.service }
-    :impossible_weight(_) | :impossible_dimensions(_) => false
-  }
-}
-
 fn impossible_among(tariff: Tariff, quote: Quote, governing: Map<Subject, Reading>) -> Reading? {
   claim if result is some(found) {
     is_impossible_for(quote.declared, found.finding)
@@ -399,85 +241,4 @@ fn price_or_hold(tariff: Tariff, terms: Terms, load: Load) -> Invoice fails Hold
       :service(name) => Hold.unknown_service(name)
     }
   }
-}
-
-// `heavy` is the billed pallets, in their billed classes, at any greater weights. One such choice
-// is the next bracket's minimum, however the missing pounds are spread.
-pub proof fn never_billed_more_than_if_heavier(
-  tariffs: Tariffs,
-  quote: Quote,
-  reported: [Event],
-  heavy: ClassedPallets,
-) {
-  claim if rebill(tariffs, quote, reported) returns adjustment
-      and is_no_heavier(adjustment.billed.pallets, heavy) {
-    load = corrected_load(quote, adjustment.cited)
-    tariff = tariffs[quote.tariff]
-    if price_classed(tariff, quote.terms, load.zone, load.services, heavy) returns heavier {
-      adjustment.billed.total <= heavier.total
-    }
-  }
-
-  if rebill(tariffs, quote, reported) returns adjustment {
-    load = corrected_load(quote, adjustment.cited)
-    invoice.priced_no_dearer_than(tariffs[quote.tariff], quote.terms, load, heavy)
-  }
-}
-
-// Adding or taking away late readings does just one thing to a bill: an uncertified reading isn't
-// cited while a late certified one outranks it.
-pub proof fn late_readings_only_outrank_uncertified_ones(
-  tariffs: Tariffs,
-  quote: Quote,
-  a: [Event],
-  b: [Event],
-) {
-  require every event in a { b.has(event) or is_after_closing(event, quote) }
-  require every event in b { a.has(event) or is_after_closing(event, quote) }
-  claim if rebill(tariffs, quote, a) returns one and rebill(tariffs, quote, b) returns other {
-    every reading in one.cited {
-      other.cited.has(reading)
-        or (yields_to_certified(b, quote.shipment, reading)
-          and not yields_to_certified(a, quote.shipment, reading))
-    }
-  }
-
-  claim if rebill(tariffs, quote, a) returns one
-      and rebill(tariffs, quote, b) returns other
-      and ranking.same_readings_yield(a, b, quote.shipment, quote.closes) {
-    one.billed == other.billed and one.cited == other.cited
-  }
-
-  prove every reading: Reading {
-    counts(a, quote.shipment, quote.closes, reading)
-      == counts(b, quote.shipment, quote.closes, reading)
-  }
-
-  if rebill(tariffs, quote, a) returns _ and rebill(tariffs, quote, b) returns _ {
-    same_readings_differ(tariffs[quote.tariff], quote, a, b)
-  }
-}
-
-spec fn is_after_closing(event: Event, quote: Quote) -> Bool {
-  event is :reading(reading) and quote.closes is some(closes) and reading.at > closes
-}
-
-pub proof fn only_its_own_events_matter(tariffs: Tariffs, quote: Quote, a: [Event], b: [Event]) {
-  require agree_about(a, b, quote.shipment)
-  claim if rebill(tariffs, quote, a) returns adjustment { rebill(tariffs, quote, b) == adjustment }
-  claim if rebill(tariffs, quote, a) fails hold { rebill(tariffs, quote, b) fails hold }
-
-  events.has_one_history(a, b, quote.shipment)
-}
-
-pub proof fn order_and_repeats_never_matter(
-  tariffs: Tariffs,
-  quote: Quote,
-  a: [Event],
-  b: [Event],
-) {
-  require has_same_events(a, b)
-  claim if rebill(tariffs, quote, a) returns adjustment { rebill(tariffs, quote, b) == adjustment }
-
-  only_its_own_events_matter(tariffs, quote, a, b)
 }

@@ -1,5 +1,61 @@
 part of due
 
+// `after` has the postings of `before` and of a run on it, in any order and however often.
+pub proof fn nothing_is_billed_twice_or_left_out(
+  tariffs: Tariffs,
+  quotes: [Quote],
+  reported: [Event],
+  before: [LedgerLine],
+  after: [LedgerLine],
+) {
+  spec outcomes = rebill_all(tariffs, quotes, reported)
+  spec dues = whats_due(tariffs, quotes, reported, before)
+  spec again = whats_due(tariffs, quotes, reported, after)
+
+  require every posting: Posting {
+    postings_in(after).has(posting)
+      == (postings_in(before).has(posting) or any due in dues { posts(due, posting) })
+  }
+
+  claim every i in 0..dues.size {
+    if dues[i] is :held(_) {
+      again[i] is :held(_)
+    } else {
+      again[i] is :nothing(_, _)
+        and outcomes[i] is :adjustment(found)
+        and adds_up(postings_for(found.shipment, after), found)
+    }
+  }
+
+  prove every i in 0..dues.size {
+    if dues[i] is :post(posting, _, _) { posting.shipment == outcomes[i].shipment() }
+  }
+
+  prove every i in 0..dues.size {
+    is_appended(
+      dues[i],
+      postings_for(outcomes[i].shipment(), before),
+      postings_for(outcomes[i].shipment(), after),
+    )
+  } by {
+    distinct_shipments(outcomes)
+  }
+
+  prove every i in 0..dues.size {
+    settles(dues[i], again[i], outcomes[i], postings_for(outcomes[i].shipment(), after))
+  } by {
+    appending_settles(
+      outcomes[i],
+      reported,
+      closes_for(outcomes[i].shipment(), quotes),
+      dues[i],
+      postings_for(outcomes[i].shipment(), before),
+      again[i],
+      postings_for(outcomes[i].shipment(), after),
+    )
+  }
+}
+
 spec fn is_appended(due: Due, before: [Posting], after: [Posting]) -> Bool {
   every posting: Posting {
     after.has(posting) == (before.has(posting) or posts(due, posting))
