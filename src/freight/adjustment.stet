@@ -6,9 +6,8 @@ import ./corrections {
   can_apply, compare, contradicts, corrected, has_no_rivals, is_explained, is_impossible_for,
   reflects,
 }
-import ./events { Event, Finding, Reading, agree_about, has_same_events, history_of, was_reported }
-import ./invoice { Invoice, Load, Terms, price, price_classed }
-import ./linehaul { ClassedPallets, is_no_heavier }
+import ./events { Event, Finding, Reading, agree_about, history_of, was_reported }
+import ./invoice { Invoice, Load, Terms, price }
 import ./missing { missing_event }
 import ./quote { Quote }
 import ./ranking {
@@ -16,9 +15,7 @@ import ./ranking {
 }
 import ./tariff { Tariff, Tariffs }
 import ./units { Dollars, Name }
-import ./withdrawals {
-  has_no_doubts, is_in_doubt, is_withdrawn, loses_no_reading, stands, unclear_withdrawal,
-}
+import ./withdrawals { has_no_doubts, is_in_doubt, is_withdrawn, stands, unclear_withdrawal }
 
 // The difference between two invoices' totals.
 pub type Net = Dollars where -2_000_000_000_000_000 <= it <= 2_000_000_000_000_000
@@ -49,93 +46,31 @@ pub type Hold =
 pub data Mismatch { quoted: Dollars, by_tariff: Dollars }
 
 // Works out the shipment's net adjustment from everything that has been reported so far. Other
-// shipments' events are ignored.
+// shipments' events are ignored. rules.stet proves the shipper's rules from these claims.
 pub fn rebill(tariffs: Tariffs, quote: Quote, reported: [Event]) -> Adjustment fails Hold {
+  // The net is the difference between two prices: of what was declared, and of that as corrected by
+  // the cited readings alone.
   claim if succeeds {
     result.shipment == quote.shipment
       and result.quoted == price(tariffs[quote.tariff], quote.terms, quote.declared)
+      and result.billed
+        == price(tariffs[quote.tariff], quote.terms, corrected_load(quote, result.cited))
       and result.quoted.total == (quote.total else result.quoted.total)
       and result.quoted.total + result.net == result.billed.total
   }
 
-  // The bill is the price of what was declared, as corrected by the cited readings alone.
   claim if succeeds {
-    result.billed == price(tariffs[quote.tariff], quote.terms, corrected_load(quote, result.cited))
+    cites_what_governs(tariffs[quote.tariff], quote, reported, result.cited)
   }
 
-  // Each cited reading shows on the bill, and no two are about the same thing.
-  claim if succeeds {
-    every reading in result.cited { shows(result.billed, reading.finding) }
-  }
-
-  claim if succeeds { has_no_rivals(findings_of(result.cited)) }
-
-  // Whatever else is on the bill was declared.
-  claim if succeeds {
-    load = corrected_load(quote, result.cited)
-    result.billed.describes(load) and is_explained(quote.declared, load, findings_of(result.cited))
-  }
-
-  claim if succeeds and result.cited.is_empty() {
-    result.billed == result.quoted and result.net == 0
-  }
-
-  // A sound quote stands, and isn't held, unless a reading that counts is out of tolerance, any is
-  // in doubt, or an impossible one governs.
-  claim if is_sound(tariffs, quote)
-      and is_within_tolerance(tariffs[quote.tariff], quote, reported)
-      and has_no_doubts(reported, quote.shipment)
-      and not is_governed_by_impossible(quote, reported) {
-    succeeds and result.cited.is_empty()
-  }
-
-  // Those last two can hold such a quote, but never change it.
-  claim if succeeds and is_within_tolerance(tariffs[quote.tariff], quote, reported) {
-    result.cited.is_empty()
-  }
-
-  // A reading is never cited if it was withdrawn, is late, or is within tolerance.
-  claim if succeeds {
-    every reading in result.cited {
-      counts(reported, quote.shipment, quote.closes, reading)
-        and contradicts(tariffs[quote.tariff].tolerance, quote.declared, reading.finding)
-    }
-  }
-
-  // Nor if a better one counts, such as a certified one when it isn't.
-  claim if succeeds {
-    every reading in result.cited { may_govern(reported, quote.shipment, quote.closes, reading) }
-  }
-
-  // An uncertified device never overrules a certified one, whenever the quote closed.
-  claim if succeeds {
-    every reading in result.cited { not yields_to_certified(reported, quote.shipment, reading) }
-  }
-
-  claim if succeeds {
-    misses_no_difference(tariffs[quote.tariff], quote, reported, result.cited)
-  }
-
-  // Nobody is billed on a reading that was taken after their quote closed.
-  claim if succeeds and quote.closes is some(closes) {
-    every reading in result.cited { reading.at <= closes }
-  }
-
-  // No bill goes without one device's reading because another's was taken back.
-  claim if succeeds { loses_no_reading(reported, quote.shipment) }
-
-  // An impossible reading is never billed on, and nothing is billed in its place while it governs.
-  claim if succeeds {
-    (every reading in result.cited { not reading.finding.is_impossible() })
-      and not is_governed_by_impossible(quote, reported)
-  }
-
-  // What's due is worked out from the citations and the audit alone.
   claim if succeeds {
     accounts_for(result.cited, result.audit, reported, quote.shipment, quote.closes)
   }
 
-  // A shipment is only held for a reason that's true.
+  // Nothing is billed while a withdrawal is unclear or an impossible reading governs, and a
+  // shipment is only held for a reason that's true.
+  claim if succeeds { has_no_doubts(reported, quote.shipment) }
+  claim if succeeds { not is_governed_by_impossible(quote, reported) }
   claim if fails hold { is_true_shipment_hold(tariffs, quote, reported, hold) }
 
   history = history_of(reported, quote.shipment)
@@ -146,7 +81,6 @@ pub fn rebill(tariffs: Tariffs, quote: Quote, reported: [Event]) -> Adjustment f
   }
 
   proof withdrawals.has_same_doubts(history, reported, quote.shipment)
-  proof withdrawals.only_doubt_loses_a_reading(reported, quote.shipment)
   if withdrawals.unclear_withdrawal(history, quote.shipment) is some(id) {
     fail :unclear_withdrawal(id)
   }
@@ -161,10 +95,6 @@ pub fn rebill(tariffs: Tariffs, quote: Quote, reported: [Event]) -> Adjustment f
   proof cites_the_best(tariff, quote, reported, history)
   proof delivery_was_declared_or_found(quote, reported, cited)
   billed = price_or_hold(tariff, quote.terms, corrected_load(quote, cited))
-  prove every reading in cited { shows(billed, reading.finding) } by {
-    invoice_shows_load(billed, corrected_load(quote, cited), reading.finding)
-  }
-
   proof audit_is_complete(tariff, quote, reported, history)
   Adjustment {
     shipment: quote.shipment,
@@ -224,7 +154,7 @@ fn differing(tariff: Tariff, quote: Quote, governing: Map<Subject, Reading>) -> 
     .filter(reading => compare(tariff.tolerance, quote.declared, reading.finding) == :differs)
 }
 
-fn corrected_load(quote: Quote, cited: [Reading]) -> Load {
+pub fn corrected_load(quote: Quote, cited: [Reading]) -> Load {
   proved require cited.all(reading => can_apply(quote.declared, reading.finding))
   claim is_explained(quote.declared, result, findings_of(cited))
   claim if has_no_rivals(findings_of(cited)) {

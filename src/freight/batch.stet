@@ -7,7 +7,7 @@ import json { Json }
 import ./adjustment {
   Adjustment, Hold, accounts_for, accounts_for_both, only_its_own_events_matter, rebill,
 }
-import ./events { Event, Reading, agree_about, has_same_events, in_standard_order }
+import ./events { Event, Reading, agree_about, in_standard_order }
 import ./quote { Quote }
 import ./tariff { Tariffs }
 
@@ -47,12 +47,6 @@ pub fn rebill_all(tariffs: Tariffs, quotes: [Quote], reported: [Event]) -> List<
     if outcome is :adjustment(found) {
       is_accounted_for(found, reported, closes_for(found.shipment, quotes))
     }
-  }
-
-  claim every outcome in result {
-    if outcome is :adjustment(found) { were_in_time(found.cited, found.shipment, quotes) }
-  } by {
-    cites_nothing_late(outcome, tariffs, quotes, reported)
   }
 
   batch = by_shipment(quotes, in_standard_order(reported))

@@ -5,9 +5,7 @@ must not panic
 
 import ./adjustment { Adjustment, Hold }
 import ./audit { Audit, Reason }
-import ./batch {
-  Held, Outcome, by_shipment, closes_for, is_accounted_for, rebill_all, were_in_time,
-}
+import ./batch { Held, Outcome, by_shipment, closes_for, is_accounted_for, rebill_all }
 import ./events { Event, Reading, in_standard_order, was_reported }
 import ./invoice { Invoice }
 import ./ledger {
@@ -52,11 +50,6 @@ pub fn whats_due(
       reported,
       closes_for(shipment, quotes),
     )
-  }
-
-  // No posting bills on a reading that was taken after its quote closed.
-  claim every due in result {
-    if due is :post(posting, _, _) { were_in_time(posting.cites, posting.shipment, quotes) }
   }
 
   postings_of = postings_in(lines).group_by(posting => Text(posting.shipment))

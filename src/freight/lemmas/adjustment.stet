@@ -1,80 +1,11 @@
 part of adjustment
 
-// `heavy` is the billed pallets, in their billed classes, at any greater weights. One such choice
-// is the next bracket's minimum, however the missing pounds are spread.
-pub proof fn never_billed_more_than_if_heavier(
-  tariffs: Tariffs,
-  quote: Quote,
-  reported: [Event],
-  heavy: ClassedPallets,
-) {
-  claim if rebill(tariffs, quote, reported) returns adjustment
-      and is_no_heavier(adjustment.billed.pallets, heavy) {
-    load = corrected_load(quote, adjustment.cited)
-    tariff = tariffs[quote.tariff]
-    if price_classed(tariff, quote.terms, load.zone, load.services, heavy) returns heavier {
-      adjustment.billed.total <= heavier.total
-    }
-  }
-
-  if rebill(tariffs, quote, reported) returns adjustment {
-    load = corrected_load(quote, adjustment.cited)
-    invoice.priced_no_dearer_than(tariffs[quote.tariff], quote.terms, load, heavy)
-  }
-}
-
-// Adding or taking away late readings does just one thing to a bill: an uncertified reading isn't
-// cited while a late certified one outranks it.
-pub proof fn late_readings_only_outrank_uncertified_ones(
-  tariffs: Tariffs,
-  quote: Quote,
-  a: [Event],
-  b: [Event],
-) {
-  require every event in a { b.has(event) or is_after_closing(event, quote) }
-  require every event in b { a.has(event) or is_after_closing(event, quote) }
-  claim if rebill(tariffs, quote, a) returns one and rebill(tariffs, quote, b) returns other {
-    every reading in one.cited {
-      other.cited.has(reading)
-        or (yields_to_certified(b, quote.shipment, reading)
-          and not yields_to_certified(a, quote.shipment, reading))
-    }
-  }
-
-  claim if rebill(tariffs, quote, a) returns one
-      and rebill(tariffs, quote, b) returns other
-      and ranking.same_readings_yield(a, b, quote.shipment, quote.closes) {
-    one.billed == other.billed and one.cited == other.cited
-  }
-
-  prove every reading: Reading {
-    counts(a, quote.shipment, quote.closes, reading)
-      == counts(b, quote.shipment, quote.closes, reading)
-  }
-
-  if rebill(tariffs, quote, a) returns _ and rebill(tariffs, quote, b) returns _ {
-    same_readings_differ(tariffs[quote.tariff], quote, a, b)
-  }
-}
-
 pub proof fn only_its_own_events_matter(tariffs: Tariffs, quote: Quote, a: [Event], b: [Event]) {
   require agree_about(a, b, quote.shipment)
   claim if rebill(tariffs, quote, a) returns adjustment { rebill(tariffs, quote, b) == adjustment }
   claim if rebill(tariffs, quote, a) fails hold { rebill(tariffs, quote, b) fails hold }
 
   events.has_one_history(a, b, quote.shipment)
-}
-
-pub proof fn order_and_repeats_never_matter(
-  tariffs: Tariffs,
-  quote: Quote,
-  a: [Event],
-  b: [Event],
-) {
-  require has_same_events(a, b)
-  claim if rebill(tariffs, quote, a) returns adjustment { rebill(tariffs, quote, b) == adjustment }
-
-  only_its_own_events_matter(tariffs, quote, a, b)
 }
 
 proof fn cites_the_best(tariff: Tariff, quote: Quote, reported: [Event], history: [Event]) {
@@ -89,12 +20,11 @@ proof fn cites_the_best(tariff: Tariff, quote: Quote, reported: [Event], history
   claim every reading in cited { counts(reported, quote.shipment, quote.closes, reading) }
   claim every reading in cited { may_govern(reported, quote.shipment, quote.closes, reading) }
   claim misses_no_difference(tariff, quote, reported, cited)
-  claim if is_within_tolerance(tariff, quote, reported) { cited.is_empty() }
 
   prove every _, best in governing { may_govern(reported, quote.shipment, quote.closes, best) }
 }
 
-proof fn same_readings_differ(tariff: Tariff, quote: Quote, a: [Event], b: [Event]) {
+pub proof fn same_readings_differ(tariff: Tariff, quote: Quote, a: [Event], b: [Event]) {
   spec shipment = quote.shipment
   spec closes = quote.closes
 
@@ -125,11 +55,6 @@ proof fn same_readings_differ(tariff: Tariff, quote: Quote, a: [Event], b: [Even
   }
 
   prove every reading in one { other.has(reading) or not governing_b.values().has(reading) }
-}
-
-proof fn invoice_shows_load(invoice: Invoice, load: Load, finding: Finding) {
-  require invoice.describes(load), reflects(load, finding)
-  claim shows(invoice, finding)
 }
 
 proof fn delivery_was_declared_or_found(quote: Quote, reported: [Event], cited: List<Reading>) {

@@ -1,7 +1,7 @@
 part of batch
 
 // A shipment that's billed has quotes that all close when its first does.
-proof fn cites_nothing_late(
+pub proof fn cites_nothing_late(
   outcome: Outcome,
   tariffs: Tariffs,
   quotes: [Quote],
@@ -13,16 +13,4 @@ proof fn cites_nothing_late(
   }
 
   claim if outcome is :adjustment(found) { were_in_time(found.cited, found.shipment, quotes) }
-}
-
-pub proof fn order_and_repeats_never_matter(
-  tariffs: Tariffs,
-  quotes: [Quote],
-  a: [Event],
-  b: [Event],
-) {
-  require has_same_events(a, b)
-  claim rebill_all(tariffs, quotes, a) == rebill_all(tariffs, quotes, b)
-
-  events.has_one_standard_order(a, b)
 }

@@ -1,7 +1,6 @@
 part of due
 
-// `after` has the postings of `before` and of a run on it, in any order and however often.
-pub proof fn nothing_is_billed_twice_or_left_out(
+pub proof fn every_shipment_settles(
   tariffs: Tariffs,
   quotes: [Quote],
   reported: [Event],
@@ -12,19 +11,10 @@ pub proof fn nothing_is_billed_twice_or_left_out(
   spec dues = whats_due(tariffs, quotes, reported, before)
   spec again = whats_due(tariffs, quotes, reported, after)
 
-  require every posting: Posting {
-    postings_in(after).has(posting)
-      == (postings_in(before).has(posting) or any due in dues { posts(due, posting) })
-  }
+  require has_appended(after, before, dues)
 
   claim every i in 0..dues.size {
-    if dues[i] is :held(_) {
-      again[i] is :held(_)
-    } else {
-      again[i] is :nothing(_, _)
-        and outcomes[i] is :adjustment(found)
-        and adds_up(postings_for(found.shipment, after), found)
-    }
+    settles(dues[i], again[i], outcomes[i], postings_for(outcomes[i].shipment(), after))
   }
 
   prove every i in 0..dues.size {

@@ -46,6 +46,22 @@ spec fn is_rightly_outranked(
   }
 }
 
+// Each cited reading may govern and is out of tolerance, no two are about the same thing, and none
+// is left out.
+spec fn cites_what_governs(
+  tariff: Tariff,
+  quote: Quote,
+  reported: [Event],
+  cited: [Reading],
+) -> Bool {
+  (every reading in cited {
+    may_govern(reported, quote.shipment, quote.closes, reading)
+      and contradicts(tariff.tolerance, quote.declared, reading.finding)
+  })
+    and has_no_rivals(findings_of(cited))
+    and misses_no_difference(tariff, quote, reported, cited)
+}
+
 // A difference is only passed over if the best reading of the same thing is cited, late or within
 // tolerance. So two differences that tie can't excuse each other.
 spec fn misses_no_difference(
@@ -69,7 +85,7 @@ spec fn misses_no_difference(
   }
 }
 
-spec fn is_governed_by_impossible(quote: Quote, reported: [Event]) -> Bool {
+pub spec fn is_governed_by_impossible(quote: Quote, reported: [Event]) -> Bool {
   opaque
   any reading: Reading {
     may_govern(reported, quote.shipment, quote.closes, reading)
@@ -127,37 +143,6 @@ spec fn is_found_to_use(reported: [Event], quote: Quote, service: Str) -> Bool {
   }
 }
 
-spec fn is_sound(tariffs: Tariffs, quote: Quote) -> Bool {
-  tariffs.get(quote.tariff) is some(tariff)
-    and price(tariff, quote.terms, quote.declared) returns quoted
-    and quoted.total == (quote.total else quoted.total)
-}
-
-spec fn is_within_tolerance(tariff: Tariff, quote: Quote, reported: [Event]) -> Bool {
-  opaque
-  every reading: Reading {
-    not counts(reported, quote.shipment, quote.closes, reading)
-      or not contradicts(tariff.tolerance, quote.declared, reading.finding)
-  }
-}
-
-spec fn findings_of(readings: [Reading]) -> [Finding] { readings.map(reading => reading.finding) }
-
-spec fn shows(invoice: Invoice, finding: Finding) -> Bool {
-  opaque
-  match finding {
-    :weight(w) => any pallet in invoice.pallets {
-      pallet.id == w.pallet and pallet.pounds == w.pounds
-    }
-    :dimensions(s) => any pallet in invoice.pallets {
-      pallet.id == s.pallet and pallet.inches == s.inches
-    }
-    :zone(d) => invoice.zone == d.zone
-    :service(u) => u.provided == any line in invoice.services { line.service == u.service }
-    :impossible_weight(_) | :impossible_dimensions(_) => false
-  }
-}
-
-spec fn is_after_closing(event: Event, quote: Quote) -> Bool {
-  event is :reading(reading) and quote.closes is some(closes) and reading.at > closes
+pub spec fn findings_of(readings: [Reading]) -> [Finding] {
+  readings.map(reading => reading.finding)
 }

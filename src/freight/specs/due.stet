@@ -1,6 +1,6 @@
 part of due
 
-spec fn postings_for(shipment: Str, lines: [LedgerLine]) -> [Posting] {
+pub spec fn postings_for(shipment: Str, lines: [LedgerLine]) -> [Posting] {
   postings_in(lines).filter(posting => posting.shipment == shipment)
 }
 
@@ -107,10 +107,18 @@ spec fn has_its_reason(drop: Drop, found: Adjustment, reported: [Event], closes:
     }
 }
 
+// `after` has the postings of `before` and of `dues`, in any order and however often.
+pub spec fn has_appended(after: [LedgerLine], before: [LedgerLine], dues: [Due]) -> Bool {
+  every posting: Posting {
+    after.has(:posting(posting))
+      == (before.has(:posting(posting)) or any due in dues { posts(due, posting) })
+  }
+}
+
 spec fn posts(due: Due, posting: Posting) -> Bool { due is :post(own, _, _) and own == posting }
 
 // Counted once each, the postings come to the adjustment.
-spec fn adds_up(postings: [Posting], found: Adjustment) -> Bool {
+pub spec fn adds_up(postings: [Posting], found: Adjustment) -> Bool {
   any chain: List<Posting> {
     is_chain_of(chain, postings, found.quoted.total) and cents_in(chain) == found.net.units
   }
