@@ -11,7 +11,8 @@ import ./invoice { Invoice, Load, Terms, price }
 import ./missing { missing_event }
 import ./quote { Quote }
 import ./ranking {
-  Subject, are_rivals, counts, is_best, is_in_time, may_govern, subject_of, yields_to_certified,
+  Subject, are_rivals, counts, is_best, is_in_time, may_govern, outranks, subject_of,
+  yields_to_certified,
 }
 import ./tariff { Tariff, Tariffs }
 import ./units { Dollars, Name }

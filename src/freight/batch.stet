@@ -50,7 +50,16 @@ pub fn rebill_all(tariffs: Tariffs, quotes: [Quote], reported: [Event]) -> List<
   }
 
   batch = by_shipment(quotes, in_standard_order(reported))
-  batch.shipments.map(shipment => batch.outcome(tariffs, shipment))
+  prove every event in reported { batch.shipments.has(event.shipment()) }
+  prove every shipment in batch.shipments {
+    agree_about(batch.history(shipment), reported, shipment)
+  }
+
+  prove every shipment in batch.shipments { batch.closes(shipment) == closes_for(shipment, quotes) }
+  outcomes = batch.outcomes(tariffs)
+  prove outcomes.size == batch.shipments.size
+  prove every i in 0..outcomes.size { outcomes[i].shipment() == batch.shipments[i] }
+  outcomes
 }
 
 // A run's quotes and events, grouped by shipment.
@@ -92,7 +101,15 @@ pub fn Batch.closes(self, shipment: Str) -> Moment? {
   quote.closes
 }
 
-pub fn Batch.outcome(self, tariffs: Tariffs, shipment: Str) -> Outcome {
+pub fn Batch.outcomes(self, tariffs: Tariffs) -> List<Outcome> {
+  proved require every shipment in @shipments {
+    every quote in @quotes(shipment) { quote.shipment == shipment }
+  }
+
+  @shipments.map(shipment => @outcome(tariffs, shipment))
+}
+
+fn Batch.outcome(self, tariffs: Tariffs, shipment: Str) -> Outcome {
   proved require every quote in @quotes(shipment) { quote.shipment == shipment }
   claim result.shipment() == shipment
   claim if result is :adjustment(found) {

@@ -5,8 +5,8 @@ must not panic
 
 import ./adjustment { Adjustment, Hold }
 import ./audit { Audit, Reason }
-import ./batch { Held, Outcome, by_shipment, closes_for, is_accounted_for, rebill_all }
-import ./events { Event, Reading, in_standard_order, was_reported }
+import ./batch { Batch, Held, Outcome, by_shipment, closes_for, is_accounted_for, rebill_all }
+import ./events { Event, Reading, agree_about, in_standard_order, was_reported }
 import ./invoice { Invoice }
 import ./ledger {
   Drop, LedgerLine, Posting, balance, cents_in, is_chain_of, is_first_fault, sound_chain,
@@ -15,6 +15,7 @@ import ./missing { has_events_of, lacks, missing_event }
 import ./quote { Quote }
 import ./ranking { is_best, subject_of }
 import ./tariff { Tariffs }
+import ./withdrawals { is_withdrawn, stands }
 
 // `warnings` is the shipment's audit, but of the uncited readings it has only those of a pallet
 // that isn't in the quote.
@@ -40,29 +41,34 @@ pub fn whats_due(
   lines: [LedgerLine],
 ) -> List<Due> {
   spec outcomes = rebill_all(tariffs, quotes, reported)
+
+  // This works out what `rebill_all` does, so all that's claimed of that holds of these outcomes.
+  claim rebill_all(tariffs, quotes, reported) returns _
   claim result.size == outcomes.size
   claim every i in 0..result.size {
-    shipment = outcomes[i].shipment()
-    is_due(
-      result[i],
-      outcomes[i],
-      postings_for(shipment, lines),
-      reported,
-      closes_for(shipment, quotes),
-    )
+    is_due_in_run(result[i], outcomes[i], quotes, reported, lines)
   }
 
   postings_of = postings_in(lines).group_by(posting => Text(posting.shipment))
-  prove every outcome in outcomes {
-    identical(postings_of.get(outcome.shipment()) else [], postings_for(outcome.shipment(), lines))
+  batch = by_shipment(quotes, in_standard_order(reported))
+  prove every shipment in batch.shipments {
+    identical(postings_of.get(shipment) else [], postings_for(shipment, lines))
+      and agree_about(batch.history(shipment), reported, shipment)
+      and batch.closes(shipment) == closes_for(shipment, quotes)
   }
 
-  batch = by_shipment(quotes, in_standard_order(reported))
-  batch.shipments.map(shipment => {
-    outcome = batch.outcome(tariffs, shipment)
+  dues = batch.outcomes(tariffs).map(outcome => {
+    shipment = outcome.shipment()
     postings = postings_of.get(shipment) else []
     due_for(outcome, postings, batch.history(shipment), batch.closes(shipment))
   })
+
+  prove rebill_all(tariffs, quotes, reported) returns _
+  prove identical(outcomes, batch.outcomes(tariffs))
+  prove dues.size == batch.shipments.size and outcomes.size == dues.size
+  prove every i in 0..dues.size { outcomes[i].shipment() == batch.shipments[i] }
+  proof all_are_due(dues, outcomes, batch, quotes, reported, lines)
+  dues
 }
 
 fn postings_in(lines: [LedgerLine]) -> List<Posting> {
@@ -108,6 +114,13 @@ fn next_posting(
   if missing_event(chain, history, adjustment.shipment) is some(id) { fail :missing_event(id) }
 
   prove every earlier in postings { has_events_of(earlier, history, adjustment.shipment) }
+  prove if chain.last() is some(last) {
+    every reading in last.cites {
+      not lacks(history, adjustment.shipment, last, reading.id)
+        and was_reported(history, adjustment.shipment, reading)
+    }
+  }
+
   from = balance(chain, adjustment.quoted.total)
   to = adjustment.billed.total
   if from == to { return none }
@@ -144,6 +157,15 @@ fn drops_from(
   reasons: Map<read Reading, Reason> =
     Map.of(adjustment.audit.uncited, entry => (entry.reading, entry.reason))
   winners = ranking.winners(history, adjustment.shipment, closes)
+  prove every reading, reason in reasons {
+    any entry in adjustment.audit.uncited { entry.reading == reading and entry.reason == reason }
+  }
+
+  prove every reading, reason in reasons {
+    reason != :outranked
+      or (stands(history, adjustment.shipment, reading) and winners.has(subject_of(reading)))
+  }
+
   cited_before.filter_map(reading => {
     reason = try reasons.get(reading)
     if reason != :outranked { return Drop { reason, reading } }

@@ -66,12 +66,28 @@ pub fn winners(events: [Event], shipment: Str, closes: Moment?) -> Map<Subject, 
     if stands(events, shipment, reading) { result.has(subject_of(reading)) }
   }
 
+  claim keeps_order_of(
+    result,
+    with_challengers(
+      Map(),
+      standing_readings(events, shipment).filter(reading => not is_late(reading, closes)),
+      closes,
+    ),
+    events,
+    shipment,
+    closes,
+  )
+
   // A bill cites its readings in this Map's order. The late ones go in last, so that they can't
   // change that order.
   standing = standing_readings(events, shipment)
   in_time = standing.filter(reading => not is_late(reading, closes))
   late = standing.filter(reading => is_late(reading, closes))
-  with_challengers(with_challengers(Map(), in_time, closes), late, closes)
+  leaders = with_challengers(Map(), in_time, closes)
+  spec before = leaders
+  best = with_challengers(leaders, late, closes)
+  proof two_rounds_find_the_best(events, shipment, closes, in_time, late, before, best)
+  best
 }
 
 // Returns the winners that are in time. Nothing governs a subject whose winner is late, so what was
@@ -102,8 +118,12 @@ fn with_challengers(
   challengers: [read Reading],
   closes: Moment?,
 ) -> Map<Subject, Reading> {
+  claim is_after_challenges(result, old leaders, challengers, closes)
+
   var best = leaders
-  for reading in challengers {
+  for done, reading in challengers {
+    invariant is_after_challenges(best, old leaders, challengers[..done], closes)
+
     subject = subject_of(reading)
     if best.get(subject) is some(leader) and not outranks(reading, leader, closes) { continue }
     best[subject] = reading

@@ -5,8 +5,8 @@
 part specs/rules, lemmas/rules
 
 import ./adjustment {
-  corrected_load, findings_of, is_governed_by_impossible, only_its_own_events_matter, rebill,
-  same_readings_differ,
+  Hold, cites_what_governs, corrected_load, findings_of, is_governed_by_impossible,
+  is_true_shipment_hold, only_its_own_events_matter, rebill,
 }
 import ./batch { rebill_all, were_in_time }
 import ./corrections { contradicts, is_explained, reflects }
@@ -34,6 +34,14 @@ pub proof fn a_quote_within_tolerance_stands(tariffs: Tariffs, quote: Quote, rep
       and has_no_doubts(reported, quote.shipment)
       and not is_governed_by_impossible(quote, reported) {
     rebill(tariffs, quote, reported).net == 0
+  }
+
+  if rebill(tariffs, quote, reported) returns found {
+    no_difference_is_cited(tariffs[quote.tariff], quote, reported, found.cited)
+  }
+
+  if rebill(tariffs, quote, reported) fails hold {
+    no_other_hold_is_true(tariffs, quote, reported, hold)
   }
 }
 
@@ -186,7 +194,11 @@ pub proof fn nothing_is_billed_twice_or_left_out(
     }
   }
 
-  due.every_shipment_settles(tariffs, quotes, reported, before, after)
+  if rebill_all(tariffs, quotes, reported) returns _
+      and whats_due(tariffs, quotes, reported, before) returns _
+      and whats_due(tariffs, quotes, reported, after) returns _ {
+    due.every_shipment_settles(outcomes, quotes, reported, dues, before, again, after)
+  }
 }
 
 // 11. I'm never billed on a reading that was taken after my quote closed.
@@ -212,38 +224,21 @@ pub proof fn nothing_late_is_posted(
   claim every due in whats_due(tariffs, quotes, reported, lines) {
     if due is :post(posting, _, _) { were_in_time(posting.cites, posting.shipment, quotes) }
   }
-}
 
-// 2 and 11 together. Adding or taking away late readings does just one thing to a bill: an
-// uncertified reading isn't cited while a late certified one outranks it.
-pub proof fn late_readings_only_outrank_uncertified_ones(
-  tariffs: Tariffs,
-  quote: Quote,
-  a: [Event],
-  b: [Event],
-) {
-  require every event in a { b.has(event) or is_after_closing(event, quote) }
-  require every event in b { a.has(event) or is_after_closing(event, quote) }
-  claim if rebill(tariffs, quote, a) returns one and rebill(tariffs, quote, b) returns other {
-    every reading in one.cited {
-      other.cited.has(reading)
-        or (yields_to_certified(b, quote.shipment, reading)
-          and not yields_to_certified(a, quote.shipment, reading))
+  if rebill_all(tariffs, quotes, reported) returns outcomes
+      and whats_due(tariffs, quotes, reported, lines) returns dues {
+    prove every outcome in outcomes {
+      if outcome is :adjustment(found) { were_in_time(found.cited, found.shipment, quotes) }
+    } by {
+      batch.cites_nothing_late(outcome, tariffs, quotes, reported)
     }
-  }
 
-  claim if rebill(tariffs, quote, a) returns one
-      and rebill(tariffs, quote, b) returns other
-      and ranking.same_readings_yield(a, b, quote.shipment, quote.closes) {
-    one.billed == other.billed and one.cited == other.cited
-  }
-
-  prove every reading: Reading {
-    counts(a, quote.shipment, quote.closes, reading)
-      == counts(b, quote.shipment, quote.closes, reading)
-  }
-
-  if rebill(tariffs, quote, a) returns _ and rebill(tariffs, quote, b) returns _ {
-    same_readings_differ(tariffs[quote.tariff], quote, a, b)
+    prove every i in 0..dues.size {
+      if dues[i] is :post(posting, _, _) {
+        outcomes[i] is :adjustment(found)
+          and posting.cites == found.cited
+          and posting.shipment == found.shipment
+      }
+    }
   }
 }

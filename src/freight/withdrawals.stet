@@ -1,7 +1,9 @@
 // Works out which readings a shipment's withdrawals take, and whether any of them is unclear.
 part lemmas/withdrawals
 
-import ./events { Event, Reading, agree_about, readings_of, was_reported }
+import ./events {
+  Event, Reading, agree_about, is_before, is_in_standard_order, readings_of, was_reported,
+}
 
 // A reading's id, with the device that gave it.
 pub data DeviceId { id: Text, device: Text }
@@ -43,8 +45,10 @@ pub fn withdrawn_from(events: [Event], shipment: Str) -> Withdrawn {
 // Returns the shipment's readings that aren't withdrawn, in the order that they have in `events`.
 pub fn standing_readings(events: [Event], shipment: Str) -> List<read Reading> {
   claim every reading: Reading { result.has(reading) == stands(events, shipment, reading) }
+  claim if is_in_standard_order(events) { result.strictly_sorted((a, b) => is_before(a, b)) }
 
   withdrawn = withdrawn_from(events, shipment)
+  proof readings_keep_their_order(events, shipment)
   readings_of(events, shipment).filter(reading => not withdrawn.takes(reading))
 }
 

@@ -1,5 +1,60 @@
 part of adjustment
 
+// Adding or taking away late readings does just one thing to a bill: an uncertified reading isn't
+// cited while a late certified one outranks it.
+pub proof fn late_readings_only_outrank_uncertified_ones(
+  tariffs: Tariffs,
+  quote: Quote,
+  a: [Event],
+  b: [Event],
+) {
+  require every event in a { b.has(event) or is_after_closing(event, quote) }
+  require every event in b { a.has(event) or is_after_closing(event, quote) }
+  claim if rebill(tariffs, quote, a) returns one and rebill(tariffs, quote, b) returns other {
+    every reading in one.cited {
+      other.cited.has(reading)
+        or (yields_to_certified(b, quote.shipment, reading)
+          and not yields_to_certified(a, quote.shipment, reading))
+    }
+  }
+
+  claim if rebill(tariffs, quote, a) returns one
+      and rebill(tariffs, quote, b) returns other
+      and ranking.same_readings_yield(a, b, quote.shipment, quote.closes) {
+    one.billed == other.billed and one.cited == other.cited
+  }
+
+  prove every reading: Reading {
+    counts(a, quote.shipment, quote.closes, reading)
+      == counts(b, quote.shipment, quote.closes, reading)
+  }
+
+  if rebill(tariffs, quote, a) returns one and rebill(tariffs, quote, b) returns other {
+    cited_is_what_differs(tariffs, quote, a)
+    cited_is_what_differs(tariffs, quote, b)
+    same_readings_differ(tariffs[quote.tariff], quote, a, b)
+    prove every reading in one.cited { not yields_to_certified(a, quote.shipment, reading) }
+    prove every reading in one.cited {
+      other.cited.has(reading) or yields_to_certified(b, quote.shipment, reading)
+    }
+  }
+}
+
+proof fn cited_is_what_differs(tariffs: Tariffs, quote: Quote, reported: [Event]) {
+  claim if rebill(tariffs, quote, reported) returns found {
+    history = history_of(reported, quote.shipment)
+    ranking.governing(history, quote.shipment, quote.closes) returns _
+      and identical(
+        found.cited,
+        differing(
+          tariffs[quote.tariff],
+          quote,
+          ranking.governing(history, quote.shipment, quote.closes),
+        ),
+      )
+  }
+}
+
 pub proof fn only_its_own_events_matter(tariffs: Tariffs, quote: Quote, a: [Event], b: [Event]) {
   require agree_about(a, b, quote.shipment)
   claim if rebill(tariffs, quote, a) returns adjustment { rebill(tariffs, quote, b) == adjustment }
@@ -24,7 +79,7 @@ proof fn cites_the_best(tariff: Tariff, quote: Quote, reported: [Event], history
   prove every _, best in governing { may_govern(reported, quote.shipment, quote.closes, best) }
 }
 
-pub proof fn same_readings_differ(tariff: Tariff, quote: Quote, a: [Event], b: [Event]) {
+proof fn same_readings_differ(tariff: Tariff, quote: Quote, a: [Event], b: [Event]) {
   spec shipment = quote.shipment
   spec closes = quote.closes
 
@@ -92,6 +147,16 @@ proof fn finds_what_is_impossible(
   spec found = impossible_among(tariff, quote, governing)
   claim if found is some(reading) { may_govern(reported, quote.shipment, quote.closes, reading) }
   claim (found is not none) == is_governed_by_impossible(quote, reported)
+
+  prove every _, best in governing { may_govern(reported, quote.shipment, quote.closes, best) }
+  prove every reading: Reading {
+    if may_govern(reported, quote.shipment, quote.closes, reading) {
+      governing.get(subject_of(reading)) is some(best)
+        and are_rivals(best.finding, reading.finding)
+        and not outranks(best, reading, quote.closes)
+        and not outranks(reading, best, quote.closes)
+    }
+  }
 
   prove every reading: Reading {
     if may_govern(reported, quote.shipment, quote.closes, reading)

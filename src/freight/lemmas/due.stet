@@ -1,20 +1,37 @@
 part of due
 
+// `dues` is from a run on the ledger `before`, and `again` from a run once they're appended to it.
 pub proof fn every_shipment_settles(
-  tariffs: Tariffs,
+  outcomes: [Outcome],
   quotes: [Quote],
   reported: [Event],
+  dues: [Due],
   before: [LedgerLine],
+  again: [Due],
   after: [LedgerLine],
 ) {
-  spec outcomes = rebill_all(tariffs, quotes, reported)
-  spec dues = whats_due(tariffs, quotes, reported, before)
-  spec again = whats_due(tariffs, quotes, reported, after)
+  require dues.size == outcomes.size, again.size == outcomes.size
+  require every i in 1..outcomes.size { outcomes[i - 1].shipment() < outcomes[i].shipment() }
+  require every outcome in outcomes {
+    if outcome is :adjustment(found) {
+      is_accounted_for(found, reported, closes_for(found.shipment, quotes))
+    }
+  }
+
+  require every i in 0..outcomes.size {
+    is_due_in_run(dues[i], outcomes[i], quotes, reported, before)
+      and is_due_in_run(again[i], outcomes[i], quotes, reported, after)
+  }
 
   require has_appended(after, before, dues)
 
   claim every i in 0..dues.size {
     settles(dues[i], again[i], outcomes[i], postings_for(outcomes[i].shipment(), after))
+  }
+
+  prove every posting: Posting {
+    postings_in(after).has(posting)
+      == (postings_in(before).has(posting) or any due in dues { posts(due, posting) })
   }
 
   prove every i in 0..dues.size {
@@ -133,5 +150,85 @@ proof fn nothing_follows(
     if is_chain_of(other, postings, quoted) { cents_in(other) == found.net.units }
   } by {
     ledger.has_one_chain(postings, quoted, chain, other)
+  }
+}
+
+// What's worked out from each shipment's own events is what's due on the whole stream.
+proof fn all_are_due(
+  dues: [Due],
+  outcomes: [Outcome],
+  batch: Batch,
+  quotes: [Quote],
+  reported: [Event],
+  lines: [LedgerLine],
+) {
+  require dues.size == outcomes.size
+  require every i in 0..dues.size {
+    shipment = outcomes[i].shipment()
+    history = batch.history(shipment)
+    agree_about(history, reported, shipment)
+      and is_due(
+        dues[i],
+        outcomes[i],
+        postings_for(shipment, lines),
+        history,
+        closes_for(shipment, quotes),
+      )
+  }
+
+  claim every i in 0..dues.size {
+    is_due_in_run(dues[i], outcomes[i], quotes, reported, lines)
+  } by {
+    spec shipment = outcomes[i].shipment()
+    is_due_on_both(
+      dues[i],
+      outcomes[i],
+      postings_for(shipment, lines),
+      batch.history(shipment),
+      reported,
+      closes_for(shipment, quotes),
+    )
+  }
+}
+
+// What's due depends only on the shipment's own events.
+proof fn is_due_on_both(
+  due: Due,
+  outcome: Outcome,
+  postings: [Posting],
+  a: [Event],
+  b: [Event],
+  closes: Moment?,
+) {
+  spec shipment = outcome.shipment()
+
+  require agree_about(a, b, shipment), is_due(due, outcome, postings, a, closes)
+
+  claim is_due(due, outcome, postings, b, closes)
+
+  prove every reading: Reading {
+    was_reported(a, shipment, reading) == was_reported(b, shipment, reading)
+      and is_withdrawn(a, shipment, reading) == is_withdrawn(b, shipment, reading)
+  }
+
+  prove every reading: Reading {
+    is_best(a, shipment, closes, reading) == is_best(b, shipment, closes, reading)
+  }
+
+  prove every posting in postings {
+    every id: Text {
+      lacks(a, shipment, posting, id) == lacks(b, shipment, posting, id)
+    }
+  }
+
+  prove every posting in postings {
+    has_events_of(posting, a, shipment) == has_events_of(posting, b, shipment)
+  }
+
+  if outcome is :adjustment(found) {
+    spec next: Posting? = if due is :post(posting, _, _) { posting } else { none }
+    prove every chain: List<Posting> {
+      if completes(next, chain, found, a, closes) { completes(next, chain, found, b, closes) }
+    }
   }
 }

@@ -48,7 +48,7 @@ spec fn is_rightly_outranked(
 
 // Each cited reading may govern and is out of tolerance, no two are about the same thing, and none
 // is left out.
-spec fn cites_what_governs(
+pub spec fn cites_what_governs(
   tariff: Tariff,
   quote: Quote,
   reported: [Event],
@@ -95,7 +95,7 @@ pub spec fn is_governed_by_impossible(quote: Quote, reported: [Event]) -> Bool {
 
 // A zone or a service only holds a shipment up if it was declared, or is in a reading that may
 // govern.
-spec fn is_true_shipment_hold(
+pub spec fn is_true_shipment_hold(
   tariffs: Tariffs,
   quote: Quote,
   reported: [Event],
@@ -145,4 +145,8 @@ spec fn is_found_to_use(reported: [Event], quote: Quote, service: Str) -> Bool {
 
 pub spec fn findings_of(readings: [Reading]) -> [Finding] {
   readings.map(reading => reading.finding)
+}
+
+spec fn is_after_closing(event: Event, quote: Quote) -> Bool {
+  event is :reading(reading) and quote.closes is some(closes) and reading.at > closes
 }

@@ -4,6 +4,18 @@ pub spec fn postings_for(shipment: Str, lines: [LedgerLine]) -> [Posting] {
   postings_in(lines).filter(posting => posting.shipment == shipment)
 }
 
+// `is_due`, with the shipment's own postings and closing time picked out of the run's inputs.
+spec fn is_due_in_run(
+  due: Due,
+  outcome: Outcome,
+  quotes: [Quote],
+  reported: [Event],
+  lines: [LedgerLine],
+) -> Bool {
+  shipment = outcome.shipment()
+  is_due(due, outcome, postings_for(shipment, lines), reported, closes_for(shipment, quotes))
+}
+
 // A shipment that's held stays held. Any other is only held for a reason that's true, and only
 // gets a posting, or nothing, if its ledger is sound and the events have all that it names.
 spec fn is_due(

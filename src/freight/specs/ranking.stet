@@ -74,3 +74,38 @@ pub spec fn same_readings_yield(a: [Event], b: [Event], shipment: Str, closes: M
     }
   }
 }
+
+// Each leader keeps its place in the Map, and is only replaced by a challenger that outranks it. No
+// challenger outranks the reading that's left with its subject.
+spec fn is_after_challenges(
+  best: Map<Subject, Reading>,
+  leaders: Map<Subject, Reading>,
+  challengers: [read Reading],
+  closes: Moment?,
+) -> Bool {
+  best.size >= leaders.size
+    and (every i in 0..leaders.size { best.entry_list()[i].key == leaders.entry_list()[i].key })
+    and (every subject, leader in leaders {
+      best.get(subject) is some(winner) and (winner == leader or outranks(winner, leader, closes))
+    })
+    and (every subject, winner in best {
+      leaders.get(subject) == winner or (subject_of(winner) == subject and challengers.has(winner))
+    })
+    and (every reading in challengers {
+      best.get(subject_of(reading)) is some(winner) and not outranks(reading, winner, closes)
+    })
+}
+
+// The winners that are in time are the leaders that don't yield, in the same order.
+spec fn keeps_order_of(
+  best: Map<Subject, Reading>,
+  leaders: Map<Subject, Reading>,
+  events: [Event],
+  shipment: Str,
+  closes: Moment?,
+) -> Bool {
+  identical(
+    best.entry_list().filter(entry => not is_late(entry.value, closes)),
+    leaders.entry_list().filter(entry => not yields_to_certified(events, shipment, entry.value)),
+  )
+}

@@ -28,7 +28,3 @@ spec fn shows(invoice: Invoice, finding: Finding) -> Bool {
     :impossible_weight(_) | :impossible_dimensions(_) => false
   }
 }
-
-spec fn is_after_closing(event: Event, quote: Quote) -> Bool {
-  event is :reading(reading) and quote.closes is some(closes) and reading.at > closes
-}
