@@ -113,7 +113,6 @@ fn next_posting(
   chain = sound_chain(postings, adjustment.quoted.total)
   if missing_event(chain, history, adjustment.shipment) is some(id) { fail :missing_event(id) }
 
-  prove every earlier in postings { has_events_of(earlier, history, adjustment.shipment) }
   prove if chain.last() is some(last) {
     every reading in last.cites {
       not lacks(history, adjustment.shipment, last, reading.id)
@@ -159,11 +158,6 @@ fn drops_from(
   winners = ranking.winners(history, adjustment.shipment, closes)
   prove every reading, reason in reasons {
     any entry in adjustment.audit.uncited { entry.reading == reading and entry.reason == reason }
-  }
-
-  prove every reading, reason in reasons {
-    reason != :outranked
-      or (stands(history, adjustment.shipment, reading) and winners.has(subject_of(reading)))
   }
 
   cited_before.filter_map(reading => {

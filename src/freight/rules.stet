@@ -227,12 +227,6 @@ pub proof fn nothing_late_is_posted(
 
   if rebill_all(tariffs, quotes, reported) returns outcomes
       and whats_due(tariffs, quotes, reported, lines) returns dues {
-    prove every outcome in outcomes {
-      if outcome is :adjustment(found) { were_in_time(found.cited, found.shipment, quotes) }
-    } by {
-      batch.cites_nothing_late(outcome, tariffs, quotes, reported)
-    }
-
     prove every i in 0..dues.size {
       if dues[i] is :post(posting, _, _) {
         outcomes[i] is :adjustment(found)

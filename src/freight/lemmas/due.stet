@@ -214,21 +214,4 @@ proof fn is_due_on_both(
   prove every reading: Reading {
     is_best(a, shipment, closes, reading) == is_best(b, shipment, closes, reading)
   }
-
-  prove every posting in postings {
-    every id: Text {
-      lacks(a, shipment, posting, id) == lacks(b, shipment, posting, id)
-    }
-  }
-
-  prove every posting in postings {
-    has_events_of(posting, a, shipment) == has_events_of(posting, b, shipment)
-  }
-
-  if outcome is :adjustment(found) {
-    spec next: Posting? = if due is :post(posting, _, _) { posting } else { none }
-    prove every chain: List<Posting> {
-      if completes(next, chain, found, a, closes) { completes(next, chain, found, b, closes) }
-    }
-  }
 }

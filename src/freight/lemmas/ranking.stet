@@ -73,8 +73,6 @@ proof fn two_rounds_find_the_best(
       and (is_late(winner, closes) or winner == leader)
   }
 
-  prove every i in leaders.size..best.size { not leaders.has(best.entry_list()[i].key) }
-
   filter_alike(
     best.entry_list(),
     leaders.entry_list(),
@@ -141,11 +139,6 @@ pub proof fn same_readings_govern(a: [Event], b: [Event], shipment: Str, closes:
       governing(b, shipment, closes).entry_list(),
       leaders.filter(entry => not yields_to_certified(b, shipment, entry.value)),
     )
-    prove every entry in governing(a, shipment, closes).entry_list() { leaders.has(entry) }
-    prove every entry in leaders {
-      yields_to_certified(b, shipment, entry.value)
-        or governing(b, shipment, closes).entry_list().has(entry)
-    }
 
     prove every entry in governing(b, shipment, closes).entry_list() {
       governing(b, shipment, closes).values().has(entry.value)

@@ -8,12 +8,6 @@ proof fn invoice_shows_load(invoice: Invoice, load: Load, finding: Finding) {
 proof fn no_difference_is_cited(tariff: Tariff, quote: Quote, reported: [Event], cited: [Reading]) {
   require cites_what_governs(tariff, quote, reported, cited)
   claim if is_within_tolerance(tariff, quote, reported) { cited.is_empty() }
-
-  prove every reading in cited { counts(reported, quote.shipment, quote.closes, reading) }
-
-  if cited.size > 0 {
-    prove counts(reported, quote.shipment, quote.closes, cited[0])
-  }
 }
 
 proof fn no_other_hold_is_true(tariffs: Tariffs, quote: Quote, reported: [Event], hold: Hold) {
