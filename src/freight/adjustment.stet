@@ -8,7 +8,6 @@ import ./corrections {
 }
 import ./events { Event, Finding, Reading, agree_about, history_of, was_reported }
 import ./invoice { Invoice, Load, Terms, price }
-import ./missing { missing_event }
 import ./quote { Quote }
 import ./ranking {
   Subject, are_rivals, counts, is_best, is_in_time, may_govern, outranks, subject_of,
@@ -16,7 +15,7 @@ import ./ranking {
 }
 import ./tariff { Tariff, Tariffs }
 import ./units { Dollars, Name }
-import ./withdrawals { has_no_doubts, is_in_doubt, is_withdrawn, stands, unclear_withdrawal }
+import ./withdrawals { has_no_doubts, is_in_doubt, is_withdrawn, stands }
 
 // The difference between two invoices' totals.
 pub type Net = Dollars where -2_000_000_000_000_000 <= it <= 2_000_000_000_000_000

@@ -55,8 +55,7 @@ pub fn rebill_all(tariffs: Tariffs, quotes: [Quote], reported: [Event]) -> List<
     agree_about(batch.history(shipment), reported, shipment)
   }
 
-  outcomes = batch.outcomes(tariffs)
-  outcomes
+  batch.outcomes(tariffs)
 }
 
 // A run's quotes and events, grouped by shipment.

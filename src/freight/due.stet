@@ -15,7 +15,7 @@ import ./missing { has_events_of, lacks, missing_event }
 import ./quote { Quote }
 import ./ranking { is_best, subject_of }
 import ./tariff { Tariffs }
-import ./withdrawals { is_withdrawn, stands }
+import ./withdrawals { is_withdrawn }
 
 // `warnings` is the shipment's audit, but of the uncited readings it has only those of a pallet
 // that isn't in the quote.

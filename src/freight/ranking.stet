@@ -1,9 +1,7 @@
 // Decides which of a shipment's conflicting readings wins. The whole rule is in `outranks`.
 part specs/ranking, lemmas/ranking
 
-import ./events {
-  Event, Finding, Reading, history_of, is_before, is_in_standard_order, readings_of,
-}
+import ./events { Event, Finding, Reading, history_of, is_before, is_in_standard_order }
 import ./withdrawals { standing_readings, stands }
 
 // Readings conflict if they have the same subject. A pallet's weight and its dimensions are
@@ -66,20 +64,12 @@ pub fn winners(events: [Event], shipment: Str, closes: Moment?) -> Map<Subject, 
     if stands(events, shipment, reading) { result.has(subject_of(reading)) }
   }
 
-  claim keeps_order_of(
-    result,
-    with_challengers(
-      Map(),
-      standing_readings(events, shipment).filter(reading => not is_late(reading, closes)),
-      closes,
-    ),
-    events,
-    shipment,
-    closes,
-  )
-
   // A bill cites its readings in this Map's order. The late ones go in last, so that they can't
   // change that order.
+  spec counting =
+    standing_readings(events, shipment).filter(reading => not is_late(reading, closes))
+  claim keeps_order_of(result, with_challengers(Map(), counting, closes), events, shipment, closes)
+
   standing = standing_readings(events, shipment)
   in_time = standing.filter(reading => not is_late(reading, closes))
   late = standing.filter(reading => is_late(reading, closes))

@@ -76,6 +76,12 @@ proof fn cites_the_best(tariff: Tariff, quote: Quote, reported: [Event], history
   claim every reading in cited { may_govern(reported, quote.shipment, quote.closes, reading) }
   claim misses_no_difference(tariff, quote, reported, cited)
 
+  // The history and the stream have the same best readings.
+  prove every reading: Reading {
+    is_best(history, quote.shipment, quote.closes, reading)
+      == is_best(reported, quote.shipment, quote.closes, reading)
+  }
+
   prove every _, best in governing { may_govern(reported, quote.shipment, quote.closes, best) }
 }
 
@@ -201,6 +207,12 @@ proof fn audit_is_complete(tariff: Tariff, quote: Quote, reported: [Event], hist
         and subject_of(best) == subject_of(entry.reading)
         and compare(tariff.tolerance, quote.declared, best.finding) != :unknown_pallet
     }
+  }
+
+  // A cited reading governs and differs, so the audit has no reason to list it.
+  prove every reading in cited {
+    governing.get(subject_of(reading)) == reading
+      and compare(tariff.tolerance, quote.declared, reading.finding) == :differs
   }
 
   prove every entry in listed.uncited { not cited.has(entry.reading) }
