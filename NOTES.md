@@ -1,8 +1,5 @@
 # Notes
 
-## Open questions
-None.
-
 ## Rules that must always hold
 1. If what was measured is within tolerance of what I declared, I pay what I was quoted,
    though an unclear withdrawal, an impossible reading, a broken ledger or a missing event holds the
@@ -25,76 +22,80 @@ None.
     once.
 
 ## Other rules
-- A reading is late if its `at` is after its quote's `closes`, whenever it arrived or the run is.
-  One at that very instant is in time. Anything finer than a microsecond is dropped from both.
-- A late reading isn't billed on, whichever way it would move the bill, and holds nothing up by
-  being impossible or naming an unknown zone or service. It's listed as late, unless it was
-  withdrawn. It still counts as a use of its id, so it can make a withdrawal unclear.
-- An uncertified reading that only late certified ones outrank holds nothing up by being impossible
-  or naming an unknown zone or service. If it was posted, that's undone, even if it was a credit.
-- Adding, moving or removing `closes` isn't repricing the quote, and any difference is posted. A
-  cited reading that's now late is dropped as late, with no `by`, and has to stay in the events.
-- Quotes differ if only one has `closes`, or they close at different instants.
-- A `closes` that's null or isn't a time stops the run. A null `total` counts as left out.
-- Of two readings that are both certified, or both not, the later governs. Times are trusted, so one
-  dated 2099 governs until it's withdrawn, unless it's late. At the same instant, it's an impossible
-  one, then the one that reports less, or for zones the first id. That can be the dearer one, even
-  if the other confirms the quote.
-- An uncertified device may overrule the shipper, where every certified reading of the same thing,
-  if any, was withdrawn. The citation shows that it wasn't certified.
+
+**Readings**
+- Times are trusted, so a reading dated 2099 wins until it's withdrawn, unless it's late. Anything
+  finer than a microsecond is dropped from every time.
+- Readings that rank alike, such as two zones at one instant, go by id, in byte order, and then by
+  device and content. A tie can go to the dearer reading, even if the other confirms the quote.
+- An uncertified reading overrules what was declared, if no certified one outranks it. The citation
+  shows that it wasn't certified.
+- A reading that's withdrawn, late or outranked holds nothing up by being impossible, or by naming
+  an unknown zone or service.
+- A reading that isn't cited is listed with the first of these that's true: it's withdrawn, it's
+  late, its pallet isn't in the quote, it's outranked, or it agrees with the quote. So an unknown
+  pallet is no warning if its reading is withdrawn or late. A drop may have any of these reasons.
+- Ids belong to a shipment. Different readings that share one are all ranked, and even a late or an
+  impossible one counts as a use of it, which can make a withdrawal unclear.
+- Readings that are the same once they're rounded are repeats. An impossible one is listed with its
+  rounded numbers, and one with more than 15 whole digits isn't rounded, as in `1e30`.
+
+**Tolerance**
 - Tolerance is for each pallet, so small differences never add up to a correction, and opposite ones
-  don't cancel.
+  don't cancel. A zone or a service has none.
 - A difference of exactly the tolerance is within it. Beyond it, the whole measured value is billed.
-- A weight and a set of dimensions are corrected separately. If one side is out of tolerance, all
-  three are replaced. A weight or a size that's within tolerance stays as declared, even when the
-  other is corrected, so a bill can have a class that neither the quote nor the devices give.
+- A weight and a size are corrected separately, so a bill can have a class that neither the quote
+  nor the devices give. If one side is out of tolerance, all three are replaced.
 - Length and width may be swapped, since a pallet can be turned. Height can't.
-- Times are compared to the microsecond. Readings that tie in every way go by id, in byte order,
-  and then by device and content.
-- Delivery details are ranked as measurements are, and have no tolerance.
-- A reading of a pallet that isn't in the quote is listed and not billed, so a certified reading of
-  "p1" doesn't outrank an uncertified one of "P1". An unknown service that wasn't provided "agrees
-  with the quote", so "residental" leaves the residential fee on the bill.
-- Ids belong to a shipment. If different readings share one, they all count, and the adjustment
-  points that out. If one device sent several, a withdrawal takes them all.
-- A withdrawal's `device` may be left out, but a null stops the run, as an empty name does.
-- A withdrawal can't be undone. Send the reading again under a new id.
-- Weights aren't rounded to whole pounds, and densities aren't rounded at all.
-- At a higher bracket's minimum weight, the pallets keep their classes, and the missing pounds are
-  billed at the lowest rate among them, as carriers bill deficit weight. Every higher bracket is
-  tried, and not only the next.
+
+**Prices**
+- A pallet is in the last class whose density it reaches. Weights aren't rounded to whole pounds,
+  and densities aren't rounded at all.
+- The linehaul is the cheapest of the shipment's own bracket and every higher one. In a higher one,
+  the missing pounds are billed at the lowest rate among the pallets.
 - The linehaul is rounded to a cent, then discounted and rounded again, and then raised to the
   zone's minimum charge. Fuel is a percentage of that. Half a cent rounds up.
 - Services go by the shipment's weight without any deficit. They and overlength get no discount
   and no fuel. Overlength goes by a pallet's length or width, and never its height.
-- A quote that's repeated is billed once. A shipment is held if its quotes differ, if it has events
-  but no quote, or if its tariff is unknown. So is one whose quote has an unknown zone or service,
-  even if a reading corrects that, or whose governing reading says that one was used.
-- A shipment is held if its quote's total isn't what its rate table gives, even by a cent.
-- Input that's malformed or has an unknown field stops the whole run. So does an empty name in a
-  quote or an event, a measurement that isn't a number, and a quote or a tariff that's out of range.
-- Only a service's JSON has to give a price. In a `Service` that's built in code, one that's left
-  out is 0.
-- Readings that are the same once they're rounded are repeats. An impossible one is listed with its
-  rounded numbers, and one with more than 15 whole digits isn't rounded, as in `1e30`.
-- If several impossible readings govern a shipment, or several of its withdrawals are unclear, the
-  hold names just one.
-- A number may be in quotation marks, if it has no exponent.
-- A quote's or a tariff's numbers have at most two decimal places. To keep the arithmetic exact, a
-  pallet has at most 100,000 lb and 1,000 inches a side, a shipment 10,000 pallets, and a tariff
-  1,000 services, prices up to $100,000, brackets up to 1,000,000 lb and densities up to 1,000.
-  Percentages are 0 to 100.
-- Ledger lines are compared by what they say, and not by their spacing or the order of their fields.
-  Two postings that list the same readings in different orders differ.
-- Every ledger line has to be well formed, even a `held` line or an archived shipment's posting. A
-  drop is malformed if it's outranked and has no `by`, or has one and isn't outranked.
-- A posting's `number` is written as plain digits, so `1.0` and `"1"` stop the run. To keep the
-  arithmetic exact, so does one beyond 64 bits, a `from` or a `to` beyond $40 quadrillion either
-  way, or an `amount` beyond twice that.
-- A posting's drops are in the order that the last posting cited them. A drop can have any of the
-  audit's reasons: after a change of tolerance, for one, a cited reading may agree with the quote.
-- A sound ledger's amounts are trusted, and aren't priced again from the readings that it cites. So
-  a change of tariff that leaves the quoted total alone, but moves the billed one, is posted.
-- A reading of a pallet that isn't in the quote is no warning once it's withdrawn, or if it's late,
-  since the plain statement then lists it for that reason.
-- If several events are missing, the hold names just one, whatever the order of the ledger's lines.
+
+**Holds**
+- A quote that's repeated is billed once. Two quotes differ if only one has `closes`, or they close
+  at different instants.
+- A shipment is held if its tariff is unknown. So is one whose quote has an unknown zone or service,
+  even if a reading corrects that, or whose winning reading says in time that one was used.
+- A hold gives one reason and names one id, whatever the order of the ledger's lines. If several are
+  true, the first of these is given: no quote or quotes that differ, a quote that can't be priced, a
+  total that doesn't match, an unclear withdrawal, an impossible reading, a reading's unknown zone
+  or service, a broken ledger, and a missing event.
+
+**The ledger**
+- Its lines may be in any order, and a repeated posting counts once. Blank lines, `held` lines and
+  the postings of a shipment that no quote or event names are passed over.
+- Lines are compared by what they say, and not by their spacing or the order of their fields. Two
+  postings that list the same readings in different orders differ.
+- A sound ledger's amounts are trusted, and aren't priced again from the readings that it cites.
+- Whatever changes the billed total is posted, so a credit on a reading that's no longer cited is
+  charged back. A posting's drops are in the order that the last posting cited them.
+
+**Output**
+- With a ledger, the statement ends with a total, and the JSON has none. Warnings come last under a
+  shipment's posting, or under `S2: nothing to post`.
+- Without a ledger, the JSON audit has a withdrawal for a device that hasn't used its id in
+  `unmatched_device_withdrawals`, which is left out when it's empty.
+
+**Input**
+- A missing file, a second `--ledger`, or input that's malformed or has an unknown field stops the
+  run. So does an empty name in a quote or an event, or a measurement that isn't a number.
+- Every ledger line has to be a well-formed posting or hold, even one that's passed over. A drop has
+  `by` just if it's outranked. A posting's `number` is plain digits, and not `1.0` or `"1"`.
+- A null `total` or service `maximum` counts as left out. A null `closes`, withdrawal's `device` or
+  other price of a service stops the run.
+- A service's minimum can't be above its maximum. In a `Service` that's built in code, a price
+  that's left out is 0.
+- A measurement, a price or a percentage may be in quotation marks, if it has no exponent. A quote's
+  or a tariff's numbers have at most two decimal places.
+- To keep the arithmetic exact, these limits stop the run. A quote's pallet has at most 100,000 lb
+  and 1,000 inches a side, and a shipment 10,000 pallets. A tariff has at most 1,000 services,
+  prices up to $100,000, brackets up to 1,000,000 lb and densities up to 1,000. Percentages are 0 to
+  100. A posting's `number` fits in 64 bits, its `from` and `to` are within $40 quadrillion either
+  way, and its `amount` is within twice that.
