@@ -216,6 +216,22 @@ proof fn audit_is_complete(tariff: Tariff, quote: Quote, reported: [Event], hist
   }
 
   prove every entry in listed.uncited { not cited.has(entry.reading) }
+
+  // If nothing governs an outranked reading's subject, it lost to a late one.
+  prove every reading: Reading {
+    is_best(history, quote.shipment, quote.closes, reading)
+      == is_best(reported, quote.shipment, quote.closes, reading)
+  }
+
+  prove every entry in listed.uncited {
+    if entry.reason == :outranked and not governing.has(subject_of(entry.reading)) {
+      stands(history, quote.shipment, entry.reading)
+        and is_rightly_outranked(
+          entry.reading, cited, listed, reported, quote.shipment, quote.closes,
+        )
+    }
+  }
+
   prove every entry in listed.uncited {
     entry.reason != :outranked
       or is_rightly_outranked(entry.reading, cited, listed, reported, quote.shipment, quote.closes)
